@@ -187,3 +187,22 @@ pub simd fn Sheet.unit_energies(self, displacements: [F64], edit energies: [F64]
     }
   }
 }
+
+// The element's 8 × 8 matrix, with its unknowns numbered as on a grid of one element.
+pub fn Element.matrix(self) -> [[F64; 8]; 8] {
+  alone = Sheet {
+    grid: Grid { columns: 1, rows: 1 },
+    element: self,
+    moduli: [1.0],
+    springs: List.filled(4, 0.0),
+  }
+
+  var matrix = [[0.0; 8]; 8]
+  for i in 0..8 {
+    var displacements = [0.0; 8]
+    displacements[i] = 1.0
+    alone.multiply(displacements, edit matrix[i])
+  }
+
+  matrix
+}

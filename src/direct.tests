@@ -1,0 +1,14 @@
+import random
+import ./plain { are_near, random_list, random_sample }
+
+type Side = Int where 1 <= it <= 9
+
+test "the solution balances the forces" (columns: Side, rows: Side, seed: u64) {
+  var rng = random.new(seed)
+  grid = Grid { columns, rows }
+  sample = random_sample(grid, edit rng)
+  forces = random_list(grid.unknowns(), edit rng)
+  var displacements = List.filled(forces.size, 0.0)
+  Factors(sample.sheet).solve(forces, edit displacements)
+  expect are_near(sample.product(displacements), forces, 1e-6)
+}
