@@ -1,0 +1,162 @@
+// What the maker asks for, as it's written in a design file. Lengths are in millimeters.
+import json { Json }
+import ./geometry { Point, Region, box, disc }
+
+// These ranges are far wider than any bracket's, and keep the arithmetic well inside an F64's.
+pub type Length = F64 where 0.1 <= it <= 100_000.0, "must be from 0.1 to 100000 mm"
+pub type Position = F64 where -100_000.0 <= it <= 100_000.0, "must be from -100000 to 100000 mm"
+pub type Mass = F64 where 0.001 <= it <= 1_000_000.0, "must be from 0.001 to 1000000 kg"
+pub type Percent = F64 where 0.0 < it <= 100.0, "must be above 0 and at most 100"
+
+// Typical values. The modulus is in N/mm², and the density in g/cm³.
+pub table Material | modulus: F64 | poisson_ratio: F64 | density: F64 {
+  plywood          | 7_000.0      | 0.3                | 0.68
+  mdf              | 3_000.0      | 0.25               | 0.75
+  acrylic          | 3_000.0      | 0.37               | 1.19
+  aluminum         | 69_000.0     | 0.33               | 2.7
+  steel            | 200_000.0    | 0.29               | 7.85
+}
+
+pub data Circle { x: Position, y: Position, diameter: Length }
+pub data Rectangle { x: Position, y: Position, width: Length, height: Length }
+pub type Obstacle = circle(Circle) | box(Rectangle)
+
+// A weight that's spread evenly over part of the shelf.
+pub data ShelfLoad { kg: Mass, from: Position, to: Position }
+
+// A weight that hangs from a rod or a hook, in a hole through the bracket.
+pub data RodLoad { kg: Mass, x: Position, y: Position, diameter: Length }
+
+pub data Design {
+  width: Length,
+  height: Length,
+  material: Material,
+  thickness: Length,
+  keep_percent: Percent,
+  screws: List<Circle>,
+  shelf_loads: List<ShelfLoad> = [],
+  rod_loads: List<RodLoad> = [],
+  keep_clear: List<Obstacle> = [],
+  min_strut: Length = 3.0,
+  shelf_strip: Length = 6.0,
+  hole_margin: Length = 5.0,
+}
+
+pub Design is Json
+pub Obstacle is Json { tag = :member("shape") }
+
+// Why no bracket can be made from a design, in words for the maker.
+pub data Refusal { reason: Text }
+
+pub fn parse(source: [u8]) -> Design {
+  design = json.decode_strict<Design>(source) catch e { fail Refusal { reason: "{e}" } }
+  design.check()
+  design
+}
+
+pub fn Circle.center(self) -> Point { Point { x: @x, y: @y } }
+pub fn Circle.radius(self) -> F64 { @diameter / 2.0 }
+pub fn Circle.region(self) -> Region { disc(@center(), @radius()) }
+pub fn RodLoad.hole(self) -> Circle { Circle { x: @x, y: @y, diameter: @diameter } }
+
+// A screw on the wall's side goes in edgewise, so the cutter makes no hole for it.
+pub fn is_edgewise(screw: Circle) -> Bool { screw.x == 0.0 }
+
+pub fn Design.space(self) -> Region { box(0.0, 0.0, @width, @height) }
+pub fn Design.strip(self) -> Region { box(0.0, 0.0, @width, @shelf_strip) }
+
+pub fn Design.pad(self, hole: Circle) -> Region {
+  disc(hole.center(), hole.radius() + @hole_margin)
+}
+
+pub fn Design.total_kg(self) -> F64 {
+  @shelf_loads.sum(load => load.kg) + @rod_loads.sum(load => load.kg)
+}
+
+pub fn Design.holes(self) -> List<Circle> {
+  @screws.filter(screw => not is_edgewise(screw)) + @rod_loads.map(load => load.hole())
+}
+
+// What has to be solid, apart from the holes in it.
+pub fn Design.solid_regions(self) -> List<Region> {
+  var regions: List<Region> = [@strip()]
+  for screw in @screws { regions.push(@pad(screw)) }
+  for load in @rod_loads { regions.push(@pad(load.hole())) }
+  regions
+}
+
+pub fn Design.clear_regions(self) -> List<Region> {
+  @keep_clear.map(obstacle => match obstacle {
+    :circle(circle) => circle.region()
+    :box(sides) => box(sides.x, sides.y, sides.width, sides.height)
+  })
+}
+
+// A screw or a rod, with its name in the design file.
+data Fitting { name: Text, circle: Circle, has_hole: Bool }
+
+fn Design.fittings(self) -> List<Fitting> {
+  var fittings = List<Fitting>()
+  for i, screw in @screws {
+    fittings.push(Fitting { name: "screws[{i}]", circle: screw, has_hole: not is_edgewise(screw) })
+  }
+
+  for i, load in @rod_loads {
+    fittings.push(Fitting { name: "rod_loads[{i}]", circle: load.hole(), has_hole: true })
+  }
+
+  fittings
+}
+
+fn refuse_if(is_wrong: Bool, reason: Str) {
+  if is_wrong { fail Refusal { reason } }
+}
+
+// Refuses a design whose parts contradict each other.
+fn Design.check(self) {
+  refuse_if(@screws.size < 2, "it takes at least two screws to keep a bracket from turning")
+  refuse_if(
+    @shelf_loads.is_empty() and @rod_loads.is_empty(),
+    "there are no shelf_loads or rod_loads",
+  )
+  refuse_if(@shelf_strip > @height, "shelf_strip is more than the height")
+  for i, load in @shelf_loads {
+    refuse_if(
+      not (0.0 <= load.from <= load.to <= @width),
+      "shelf_loads[{i}] needs 0 <= from <= to <= width",
+    )
+  }
+
+  for i, region in @clear_regions() {
+    refuse_if(region.overlaps(@strip()), "keep_clear[{i}] cuts into the strip under the shelf")
+  }
+
+  fittings = @fittings()
+  for i, fitting in fittings {
+    @check_place(fitting)
+    for other in fittings[..i] {
+      refuse_if(
+        @pad(fitting.circle).overlaps(other.circle.region()),
+        "{fitting.name} is within {@hole_margin} mm of {other.name}",
+      )
+    }
+  }
+}
+
+fn Design.check_place(self, fitting: Fitting) {
+  pad = @pad(fitting.circle)
+  is_inside = if fitting.has_hole {
+    @space().covers(pad)
+  } else {
+    @space().covers(box(0.0, pad.low.y - pad.radius, pad.radius, 2.0 * pad.radius))
+  }
+
+  refuse_if(not is_inside, "{fitting.name} needs {@hole_margin} mm of the space on every side")
+  refuse_if(
+    fitting.has_hole and fitting.circle.region().overlaps(@strip()),
+    "{fitting.name} cuts into the strip under the shelf",
+  )
+  for i, region in @clear_regions() {
+    refuse_if(region.overlaps(pad), "{fitting.name} is within {@hole_margin} mm of keep_clear[{i}]")
+  }
+}
