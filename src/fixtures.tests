@@ -1,4 +1,5 @@
-// A small design for the tests to start from.
+// Small designs for the tests to start from.
+import ./design { Circle, Design, Rectangle, RodLoad, parse }
 
 pub const small_source = `
   {
@@ -7,3 +8,19 @@ pub const small_source = `
     "shelf_loads": [{"kg": 10, "from": 0, "to": 120}]
   }
   `
+
+pub fn small_design() -> Design { parse(small_source) }
+
+// It has one of everything: both kinds of screw, of load and of obstacle.
+pub fn busy_design() -> Design {
+  Design {
+    ..small_design(),
+    keep_percent: 50.0,
+    screws: [Circle { x: 0.0, y: 18.0, diameter: 4.0 }, Circle { x: 10.0, y: 75.0, diameter: 4.0 }],
+    rod_loads: [RodLoad { kg: 5.0, x: 95.0, y: 30.0, diameter: 16.0 }],
+    keep_clear: [
+      :circle(Circle { x: 40.0, y: 30.0, diameter: 18.0 }),
+      :box(Rectangle { x: 50.0, y: 60.0, width: 80.0, height: 40.0 }),
+    ],
+  }
+}

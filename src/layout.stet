@@ -1,0 +1,159 @@
+// Lays a grid of elements over a design, and turns its screws and loads into springs and forces.
+import math { pi }
+import ./budget { Role, full, solid_fill }
+import ./design { Circle, Design, Refusal, ShelfLoad, is_edgewise }
+import ./geometry { Point, Region, box }
+import ./stiffness { Count, Element, Grid, Sheet }
+
+// The grid fills the space exactly, so its cells may not be quite square.
+pub data Mesh { grid: Grid, cell_width: F64, cell_height: F64 }
+
+pub data Layout {
+  mesh: Mesh,
+  element: Element,
+  roles: List<Role>,
+  // The material that may be used, in the units of budget.Fill.
+  budget: Size,
+  springs: List<F64>,
+  // These add up to 1, so displacements are for a unit load, modulus and thickness.
+  forces: List<F64>,
+}
+
+pub fn Layout.new(design: Design, elements: Count) -> Layout {
+  mesh = Mesh(design.width, design.height, elements)
+
+  // A wider cell couldn't follow the rim of a hole or the strip under the shelf.
+  widest_cell = 2.0 * min(design.hole_margin, design.shelf_strip)
+  if mesh.cell_size() > widest_cell {
+    fail Refusal {
+      reason: "cells of {mesh.cell_size().to_fixed(1)} mm are over twice hole_margin or shelf_strip, so raise --elements",
+    }
+  }
+
+  roles = mesh.roles(design)
+  whole = F64(roles.size * full)
+  budget = (whole * design.keep_percent / 100.0).to_int() else panic("a share of an Int is an Int")
+  if solid_fill(roles) > budget {
+    needed = (1000.0 * F64(solid_fill(roles)) / whole).ceil() / 10.0
+    fail Refusal { reason: "keep_percent is below the {needed}% that has to be solid" }
+  }
+
+  Layout {
+    mesh,
+    element: Element(mesh.cell_width / mesh.cell_height, design.material.poisson_ratio),
+    roles,
+    budget,
+    springs: mesh.springs(design),
+    forces: mesh.forces(design),
+  }
+}
+
+// Where there's no material, this much stiffness keeps the equations solvable.
+pub const void_modulus = 1e-6
+
+pub fn Layout.sheet(self, take moduli: List<F64>) -> Sheet {
+  Sheet { grid: @mesh.grid, element: @element, moduli, springs: @springs }
+}
+
+pub fn Mesh.new(width: F64, height: F64, elements: Count) -> Mesh {
+  side = (width * height / F64(elements)).sqrt()
+  grid = Grid {
+    columns: (width / side).round().to_int_clamped(1, elements),
+    rows: (height / side).round().to_int_clamped(1, elements),
+  }
+
+  Mesh { grid, cell_width: width / F64(grid.columns), cell_height: height / F64(grid.rows) }
+}
+
+pub fn Mesh.cell_size(self) -> F64 { max(@cell_width, @cell_height) }
+
+pub fn Mesh.cell(self, index: Int) -> Region {
+  x = F64(index % @grid.columns) * @cell_width
+  y = F64(index / @grid.columns) * @cell_height
+  box(x, y, @cell_width, @cell_height)
+}
+
+// A cell is solid if any of it has to be.
+fn Mesh.roles(self, design: Design) -> List<Role> {
+  holes = design.holes().map(hole => hole.region())
+  solid = design.solid_regions()
+  clear = design.clear_regions()
+  List.filled_by(@grid.cells(), index => {
+    cell = @cell(index)
+    if holes.any(hole => hole.covers(cell)) {
+      Role.empty
+    } else if solid.any(region => region.overlaps(cell)) {
+      Role.solid
+    } else if clear.any(region => region.overlaps(cell)) {
+      Role.empty
+    } else {
+      Role.free
+    }
+  })
+}
+
+// A screw's stiffness, against 1 for an element. It gives way very little.
+const screw_stiffness = 20.0
+
+// Each screw holds the rim of its hole, or the edge where it goes into the wall.
+fn Mesh.springs(self, design: Design) -> List<F64> {
+  var springs = List.filled(@grid.nodes(), 0.0)
+  for screw in design.screws {
+    @spread(edit springs, screw_stiffness, pi * screw.diameter, along => {
+      if is_edgewise(screw) {
+        Point { x: 0.0, y: screw.y + (along - 0.5) * screw.diameter }
+      } else {
+        on_rim(screw, 2.0 * pi * along)
+      }
+    })
+  }
+
+  springs
+}
+
+// A rod presses on the lower half of its hole.
+fn Mesh.forces(self, design: Design) -> List<F64> {
+  var downward = List.filled(@grid.nodes(), 0.0)
+  for load in design.shelf_loads {
+    span = load.to - load.from
+    @spread(edit downward, load.kg / design.total_kg(), span, along => Point {
+      x: load.from + along * span,
+      y: 0.0,
+    })
+  }
+
+  for load in design.rod_loads {
+    @spread(
+      edit downward,
+      load.kg / design.total_kg(),
+      pi * load.diameter,
+      along => on_rim(load.hole(), pi * along),
+    )
+  }
+
+  List.filled(@grid.nodes(), 0.0) + downward
+}
+
+fn on_rim(circle: Circle, angle: F64) -> Point {
+  Point { x: circle.x + circle.radius() * angle.cos(), y: circle.y + circle.radius() * angle.sin() }
+}
+
+// Spreads `total` evenly over the nodes along a path of at most `length`. `path` goes from 0 to 1.
+fn Mesh.spread(self, edit nodes: [F64], total: F64, length: F64, path: fn(F64) -> Point) {
+  count = 8 * (1 + (length / min(@cell_width, @cell_height)).to_int_clamped())
+  for i in 0..count {
+    point = path((F64(i) + 0.5) / F64(count))
+    x = point.x / @cell_width
+    y = point.y / @cell_height
+
+    // A point on the far edge belongs to the last cell.
+    column = x.to_int_clamped(0, @grid.columns - 1)
+    row = y.to_int_clamped(0, @grid.rows - 1)
+    for corner in 0..4 {
+      corner_column = column + corner % 2
+      corner_row = row + corner / 2
+      share = (1.0 - (x - F64(corner_column)).abs()) * (1.0 - (y - F64(corner_row)).abs())
+      nodes[@grid.node(corner_column, corner_row)] += share * total / F64(count)
+    }
+  }
+}
