@@ -1,0 +1,30 @@
+import random
+import ./plain { are_near, random_list }
+
+type Side = Int where 3 <= it <= 12
+
+test "the blur agrees with a cell-by-cell average" (columns: Side, rows: Side, seed: u64) {
+  var rng = random.new(seed)
+  mesh = Mesh { grid: Grid { columns, rows }, cell_width: 2.0, cell_height: 3.0 }
+  values = random_list(columns * rows, edit rng)
+
+  // A radius of 6 mm is three cells across and two down.
+  expected = List.filled_by(values.size, cell => {
+    var sum = 0.0
+    for other, value in values {
+      across = max(3 - (cell % columns - other % columns).abs(), 0)
+      down = max(2 - (cell / columns - other / columns).abs(), 0)
+      sum += value * F64(across * down) / 36.0
+    }
+
+    sum
+  })
+
+  expect are_near(Blur(mesh, 6.0).apply(values), expected, 1e-14)
+}
+
+test "a radius may be less than a cell or more than the grid" {
+  mesh = Mesh { grid: Grid { columns: 2, rows: 1 }, cell_width: 1.0, cell_height: 1.0 }
+  expect Blur(mesh, 0.5).apply([1.0, 0.0]) == [1.0, 0.0]
+  expect Blur(mesh, 5.0).apply([13.0, 0.0]) == [5.0, 4.0]
+}
