@@ -46,55 +46,39 @@ pub inline fn least_fitting(low: F64, high: F64, halvings: Int, fits: fn(F64) ->
   above
 }
 
-simd fn apply_step(step: Step, blurred: [F64], low: [F64], high: [F64], edit densities: [F64]) {
-  require [low.size, high.size, densities.size] == [blurred.size; 3]
+pub simd fn densities(step: Step, blurred: [F64], bounds: Bounds) -> List<F64> {
+  require bounds.low.size == blurred.size, bounds.high.size == blurred.size
 
-  for i in 0..blurred.size { densities[i] = within(step.at(blurred[i]), low[i], high[i]) }
-}
+  var out = List.filled(blurred.size, 0.0)
+  for i in 0..out.size {
+    out[i] = within(step.at(blurred[i]), bounds.low[i], bounds.high[i])
+  }
 
-// Sets `densities` by the step whose threshold makes them add up to `volume`, and returns that
-// step.
-pub fn sharpen(
-  blurred: [F64],
-  bounds: Bounds,
-  steepness: F64,
-  volume: F64,
-  edit densities: [F64],
-) -> Step {
-  threshold = least_fitting(0.0, 1.0, 18, tried => {
-    apply_step(Step(steepness, tried), blurred, bounds.low, bounds.high, edit densities)
-    math.sum(densities) <= volume
-  })
-
-  step = Step(steepness, threshold)
-  apply_step(step, blurred, bounds.low, bounds.high, edit densities)
-  step
+  out
 }
 
 // How fast each cell's density follows its blurred value.
 pub simd fn slopes(step: Step, blurred: [F64], bounds: Bounds) -> List<F64> {
   require bounds.low.size == blurred.size, bounds.high.size == blurred.size
 
-  var result_slopes = List.filled(blurred.size, 0.0)
+  var out = List.filled(blurred.size, 0.0)
   for i in 0..blurred.size {
-    result_slopes[i] = step.slope_at(blurred[i]) * (bounds.high[i] - bounds.low[i])
+    out[i] = step.slope_at(blurred[i]) * (bounds.high[i] - bounds.low[i])
   }
 
-  result_slopes
+  out
 }
 
 // Stiffness grows as the cube of density, so that half-full cells are poor value (the SIMP method).
-pub simd fn moduli(densities: [F64], least: F64) -> List<F64> {
-  densities.map(density => least + (1.0 - least) * density * density * density)
+pub simd fn moduli(filled: [F64], least: F64) -> List<F64> {
+  filled.map(density => least + (1.0 - least) * density * density * density)
 }
 
 // Turns each cell's unit energy into the stiffness that's gained by raising its blurred value.
-pub simd fn weigh_energies(edit energies: [F64], densities: [F64], cell_slopes: [F64]) {
-  require densities.size == energies.size, cell_slopes.size == energies.size
+pub simd fn weigh_energies(edit energies: [F64], filled: [F64], cell_slopes: [F64]) {
+  require filled.size == energies.size, cell_slopes.size == energies.size
 
-  for i in 0..energies.size {
-    energies[i] *= 3.0 * densities[i] * densities[i] * cell_slopes[i]
-  }
+  for i in 0..energies.size { energies[i] *= 3.0 * filled[i] * filled[i] * cell_slopes[i] }
 }
 
 // The most that a cell changes in one round.
@@ -103,17 +87,18 @@ pub const max_move = 0.2
 // A free cell keeps this much, since a cell that reached 0 could never grow again.
 const seed = 1e-4
 
-// Moves material toward the cells that gain most for what they cost, so that `amounts` add up to
-// `volume`, as nearly as one round's moves allow (the optimality criteria method).
+// Moves material toward the cells that gain most for what they cost (the optimality criteria
+// method). The total cost changes by `spare`, as nearly as one round's moves allow.
 pub simd fn move_material(
   edit amounts: [F64],
   gains: [F64],
   costs: [F64],
   bounds: Bounds,
-  volume: F64,
+  spare: F64,
 ) {
   require [gains.size, costs.size, bounds.low.size, bounds.high.size] == [amounts.size; 4]
 
+  allowance = math.dot(amounts, costs) + spare
   count = amounts.size
   var wishes = List.filled(count, 0.0)
   var lows = List.filled(count, 0.0)
@@ -128,7 +113,7 @@ pub simd fn move_material(
   // The price of material can be of any magnitude, so the search is for its logarithm.
   price = least_fitting(-40.0, 40.0, 22, tried => {
     grant(wishes, (-tried).exp(), lows, highs, edit amounts)
-    math.sum(amounts) <= volume
+    math.dot(amounts, costs) <= allowance
   })
 
   grant(wishes, (-price).exp(), lows, highs, edit amounts)

@@ -20,21 +20,22 @@ test "a step goes from 0 to 1, at the slope that it reports" (seed_number: u64) 
   expect (step.slope_at(x) - (step.at(x + 1e-6) - step.at(x - 1e-6)) / 2e-6).abs() < 1e-6
 }
 
-test "sharpening uses up the volume, and leaves fixed cells alone" (seed_number: u64) {
-  var rng = random.new(seed_number), densities = List.filled(37, 0.0)
+test "a step changes only the free cells" (seed_number: u64) {
+  var rng = random.new(seed_number)
   blurred = random_shares(edit rng)
-  step = sharpen(blurred, sample_bounds(), 8.0, 15.0, edit densities)
-  expect 14.99 < math.sum(densities) <= 15.0
-  expect densities[..2] == [1.0, 0.0]
-  expect slopes(step, blurred, sample_bounds())[..2] == [0.0, 0.0]
+  step = Step(8.0, 0.5)
+  expect densities(step, blurred, sample_bounds()) == [1.0, 0.0] + blurred[2..].map(x => step.at(x))
+  expect slopes(step, blurred, sample_bounds())
+    == [0.0, 0.0] + blurred[2..].map(x => step.slope_at(x))
 }
 
 test "material moves to where it gains most, a little at a time" (seed_number: u64) {
   var rng = random.new(seed_number), amounts = List.filled(37, 0.4)
   gains = random_shares(edit rng)
   costs = random_shares(edit rng)
-  move_material(edit amounts, gains, costs, sample_bounds(), 15.0)
-  expect 14.99 < math.sum(amounts) <= 15.0
+  allowance = math.dot(amounts, costs) + 0.5
+  move_material(edit amounts, gains, costs, sample_bounds(), 0.5)
+  expect allowance - 0.01 < math.dot(amounts, costs) <= allowance
   expect amounts[..2] == [1.0, 0.0]
   for i in 2..37 {
     expect 0.4 - max_move <= amounts[i] <= 0.4 + max_move
