@@ -1,5 +1,7 @@
 // Small designs for the tests to start from.
 import ./design { Circle, Design, Rectangle, RodLoad, parse }
+import ./geometry { Point }
+import ./outline { Outline }
 
 pub const small_source = `
   {
@@ -23,4 +25,24 @@ pub fn busy_design() -> Design {
       :box(Rectangle { x: 50.0, y: 60.0, width: 80.0, height: 40.0 }),
     ],
   }
+}
+
+// How many times the outlines wind around a point, which is 1 in the material and 0 outside it.
+pub fn winding(outlines: [Outline], point: Point) -> Int {
+  var turns = 0
+  for outline in outlines {
+    var from = outline.points[outline.points.size - 1]
+    for to in outline.points {
+      if (from.y <= point.y) != (to.y <= point.y) {
+        x = from.x + (point.y - from.y) / (to.y - from.y) * (to.x - from.x)
+        if x > point.x {
+          turns += if to.y > from.y { 1 } else { -1 }
+        }
+      }
+
+      from = to
+    }
+  }
+
+  turns
 }

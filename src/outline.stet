@@ -1,0 +1,43 @@
+// A closed line for the cutter to follow.
+import ./geometry { Point }
+
+// The last point joins the first, so an outline can't be left open. With y pointing down, material
+// is on the right as you follow it: clockwise around a piece, and the other way around an opening.
+pub data Outline { points: List<Point> } where points.size >= 3
+
+pub data Segment { from: Point, to: Point }
+
+pub fn Outline.segments(self) -> List<Segment> {
+  // Each segment ends where the next begins, and the last one where the first begins.
+  claim result.size == @points.size
+  claim every i in 1..result.size { identical(result[i - 1].to, result[i].from) }
+  claim identical(result[result.size - 1].to, result[0].from)
+
+  List.filled_by(@points.size, i => Segment {
+    from: @points[i],
+    to: @points[if i + 1 < @points.size { i + 1 } else { 0 }],
+  })
+}
+
+// It's positive around a piece, and negative around an opening.
+pub fn Outline.area(self) -> F64 {
+  0.5 * @segments().sum(side => (side.from.x - side.to.x) * (side.from.y + side.to.y))
+}
+
+pub fn Segment.length(self) -> F64 { @from.distance_to(@to) }
+
+// Leaves out repeated points, and those in the middle of a level or upright stretch.
+pub fn Outline.simplified(self) -> Outline {
+  var distinct = copy @points
+  distinct.dedup()
+  if distinct.first() == distinct.last() { _ = distinct.pop() }
+
+  var points = List<Point>()
+  for i, point in distinct {
+    before = distinct[(i + distinct.size - 1) % distinct.size]
+    after = distinct[(i + 1) % distinct.size]
+    if not (before.x == point.x == after.x or before.y == point.y == after.y) { points.push(point) }
+  }
+
+  Outline { points }
+}
