@@ -77,9 +77,11 @@ pub fn Design.holes(self) -> List<Circle> {
   @screws.filter(screw => not is_edgewise(screw)) + @rod_loads.map(load => load.hole())
 }
 
-// What has to be solid, apart from the holes in it.
+// What has to be solid, apart from the holes in it. The strip reaches beyond the space, so that the
+// shelf's own edge is well inside it.
 pub fn Design.solid_regions(self) -> List<Region> {
-  var regions: List<Region> = [@strip()]
+  beyond = @shelf_strip
+  var regions: List<Region> = [box(-beyond, -beyond, @width + 2.0 * beyond, beyond + @shelf_strip)]
   for screw in @screws { regions.push(@pad(screw)) }
   for load in @rod_loads { regions.push(@pad(load.hole())) }
   regions

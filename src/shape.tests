@@ -1,0 +1,57 @@
+import random
+import ./fixtures { busy_design, small_design, winding }
+
+type Elements = Int where 150 <= it <= 400
+
+test "whatever the grid holds, the shape keeps to the design" (elements: Elements, seed: u64) {
+  var rng = random.new(seed)
+  design = busy_design()
+  mesh = Mesh(120.0, 90.0, elements)
+  bias = 2.0 * rng.float() - 1.0
+  densities = List.filled_by(mesh.grid.cells(), _ => (bias + rng.float()).clamp(0.0, 1.0))
+  shape = smooth_shape(design, mesh, densities)
+  expect shape.area() <= 5400.0
+  for outline in shape.outlines {
+    expect outline.points.all(point => 0.0 <= point.x <= 120.0 and 0.0 <= point.y <= 90.0)
+  }
+
+  // An edge that's right on a sample moves by a hundredth of their spacing, hence 5.97 and not 6.
+  for _ in 0..200 {
+    (x, y) = (120.0 * rng.float(), 90.0 * rng.float())
+    turns = winding(shape.outlines, Point { x, y })
+    if y < 5.97 or x.hypot(y - 18.0) < 7.0 { expect turns == 1 }
+    if (x - 10.0).hypot(y - 75.0) < 7.0 or (x - 95.0).hypot(y - 30.0) < 13.0 { expect turns == 1 }
+    if (x - 40.0).hypot(y - 30.0) < 9.0 or (x > 50.0 and y > 60.0) { expect turns == 0 }
+  }
+}
+
+test "a staircase of cells becomes a straight edge" {
+  mesh = Mesh(120.0, 90.0, 1200)
+  densities = List.filled_by(1200, i => if i % 40 + i / 40 < 40 { 1.0 } else { 0.0 })
+  shape = smooth_shape(Design { ..small_design(), keep_percent: 100.0 }, mesh, densities)
+  edge = shape.outlines[0].points.filter(point => 20.0 < point.y < 70.0)
+  expect edge.size > 40 and edge.all(point => (point.x + point.y - 121.5).abs() < 0.1)
+}
+
+test "a full grid is the whole space less its holes, or else is trimmed to the budget" {
+  mesh = Mesh(120.0, 90.0, 300)
+  whole =
+    smooth_shape(Design { ..small_design(), keep_percent: 100.0 }, mesh, List.filled(300, 1.0))
+  expect whole.outlines.size == 1 and whole.area().is_near(10_800.0 - 8.0 * pi, 1e-9)
+
+  fading = List.filled_by(300, i => 1.0 - F64(i / 20) / 20.0)
+  expect 4300.0 < smooth_shape(small_design(), mesh, fading).area() <= 4320.0
+  expect smooth_shape(Design { ..small_design(), keep_percent: 1.0 }, mesh, fading) fails Refusal {
+    ..,
+  }
+}
+
+test "pieces are counted, and openings aren't" {
+  mesh = Mesh(120.0, 90.0, 300)
+  design = Design { ..small_design(), keep_percent: 100.0 }
+  expect smooth_shape(design, mesh, List.filled(300, 0.0)).pieces().size == 3
+
+  frame = List.filled_by(300, i => if 4 < i % 20 < 15 and 4 < i / 20 < 10 { 0.0 } else { 1.0 })
+  shape = smooth_shape(design, mesh, frame)
+  expect shape.outlines.size == 2 and shape.pieces().size == 1
+}
