@@ -46,3 +46,7 @@ pub fn winding(outlines: [Outline], point: Point) -> Int {
 
   turns
 }
+
+pub fn polygon(corners: [(F64, F64)]) -> Outline {
+  Outline { points: corners.map(((x, y)) => Point { x, y }) }
+}
