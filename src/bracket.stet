@@ -4,8 +4,9 @@ import ./layout { Layout }
 import ./optimize { optimize }
 import ./shape { Shape, allowed_area, smooth_shape }
 import ./stiffness { Count, Grid }
+import ./struts { ThinSpot, thin_spots }
 
-pub data Bracket { design: Design, grid: Grid, shape: Shape }
+pub data Bracket { design: Design, grid: Grid, shape: Shape, thin_spots: List<ThinSpot> }
 
 pub fn Bracket.new(design: Design, elements: Count, rounds: Int) -> Bracket {
   claim if succeeds { result.shape.area() <= allowed_area(design) }
@@ -13,7 +14,7 @@ pub fn Bracket.new(design: Design, elements: Count, rounds: Int) -> Bracket {
   layout = Layout(design, elements)
   allocation = optimize(layout, design.min_strut, rounds)
   shape = smooth_shape(design, layout.mesh, allocation.densities())
-  Bracket { design, grid: layout.mesh.grid, shape }
+  Bracket { design, grid: layout.mesh.grid, shape, thin_spots: thin_spots(shape, design.min_strut) }
 }
 
 pub fn Bracket.summary(self) -> List<Text> {
@@ -23,4 +24,26 @@ pub fn Bracket.summary(self) -> List<Text> {
     "Space     {@design.width} x {@design.height} mm, as {@grid.columns} x {@grid.rows} elements",
     "Material  {percent.to_fixed(1)}% kept, {grams.to_fixed(0)} g of {@design.thickness} mm {@design.material.name}",
   ]
+}
+
+pub type Warning = pieces(count: Int) | thin_strut(ThinSpot)
+
+pub fn Bracket.warnings(self) -> List<Warning> {
+  claim result.any(warning => warning is :pieces(_)) == (@shape.pieces().size > 1)
+  claim result.any(warning => warning is :thin_strut(_)) == (@thin_spots.size > 0)
+
+  var warnings = @thin_spots.map(spot => Warning.thin_strut(spot))
+  pieces = @shape.pieces().size
+  if pieces > 1 { warnings.insert(0, :pieces(pieces)) }
+  warnings
+}
+
+pub fn Warning.message(self, design: Design) -> Text {
+  match self {
+    :pieces(count) => "the cut shape would fall into {count} pieces"
+    :thin_strut(spot) => {
+      place = "x = {spot.center.x.to_fixed(0)}, y = {spot.center.y.to_fixed(0)}"
+      "a strut at {place} is {spot.width.to_fixed(2)} mm wide, and min_strut is {design.min_strut}"
+    }
+  }
 }

@@ -59,6 +59,11 @@ pub fn Circle.radius(self) -> F64 { @diameter / 2.0 }
 pub fn Circle.region(self) -> Region { disc(@center(), @radius()) }
 pub fn RodLoad.hole(self) -> Circle { Circle { x: @x, y: @y, diameter: @diameter } }
 
+// The angle turns from the direction of x toward that of y.
+pub fn Circle.rim_at(self, angle: F64) -> Point {
+  Point { x: @x + @radius() * angle.cos(), y: @y + @radius() * angle.sin() }
+}
+
 // A screw on the wall's side goes in edgewise, so the cutter makes no hole for it.
 pub fn is_edgewise(screw: Circle) -> Bool { screw.x == 0.0 }
 

@@ -1,7 +1,7 @@
 // Lays a grid of elements over a design, and turns its screws and loads into springs and forces.
 import math { pi }
 import ./budget { Role, full, solid_fill }
-import ./design { Circle, Design, Refusal, ShelfLoad, is_edgewise }
+import ./design { Design, Refusal, ShelfLoad, is_edgewise }
 import ./geometry { Point, Region, box }
 import ./stiffness { Count, Element, Grid, Sheet }
 
@@ -103,7 +103,7 @@ fn Mesh.springs(self, design: Design) -> List<F64> {
       if is_edgewise(screw) {
         Point { x: 0.0, y: screw.y + (along - 0.5) * screw.diameter }
       } else {
-        on_rim(screw, 2.0 * pi * along)
+        screw.rim_at(2.0 * pi * along)
       }
     })
   }
@@ -127,15 +127,11 @@ fn Mesh.forces(self, design: Design) -> List<F64> {
       edit downward,
       load.kg / design.total_kg(),
       pi * load.diameter,
-      along => on_rim(load.hole(), pi * along),
+      along => load.hole().rim_at(pi * along),
     )
   }
 
   List.filled(@grid.nodes(), 0.0) + downward
-}
-
-fn on_rim(circle: Circle, angle: F64) -> Point {
-  Point { x: circle.x + circle.radius() * angle.cos(), y: circle.y + circle.radius() * angle.sin() }
 }
 
 // Spreads `total` evenly over the nodes along a path of at most `length`. `path` goes from 0 to 1.

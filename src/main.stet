@@ -62,6 +62,9 @@ fn run(options: Options) {
 
   for line in bracket.summary() { Console.print(line) }
   Console.print("Wrote     {files.map(((name, _)) => name).join(", ")} in {options.out.text()}")
+  for warning in bracket.warnings() {
+    io.print_error("bracket: warning: {warning.message(bracket.design)}")
+  }
 }
 
 fn main() -> u8 {

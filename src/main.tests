@@ -19,6 +19,34 @@ test "a design becomes files for cutting" with scenarios {
   })
 }
 
+fn small_source_with(field: Str) -> Text { small_source.replace(`"width"`, field + `, "width"`) }
+
+test "a shape that would fall apart is written, with a warning" with scenarios {
+  with_tool(() => {
+    wall = `{"shape": "box", "x": 0, "y": 45, "width": 120, "height": 10}`
+    write_file("split.json", small_source_with(`"keep_clear": [` + wall + "]"))
+    result = run_command("split.json -o out {quick}")
+    expect result.exit_code == 0 and read_file("out/cut.svg") is not none
+    expect result.stderr == "bracket: warning: the cut shape would fall into 2 pieces\n"
+  })
+}
+
+test "a strut that's squeezed between obstacles gets a warning" with scenarios {
+  with_tool(() => {
+    left = `{"shape": "box", "x": 0, "y": 40, "width": 30, "height": 10}`
+    right = `{"shape": "box", "x": 42, "y": 40, "width": 78, "height": 10}`
+    write_file(
+      "neck.json",
+      small_source_with(
+        `"min_strut": 10, "shelf_strip": 11, "hole_margin": 6, "keep_clear": [` + "{left}, {right}]"
+      ),
+    )
+    result = run_command("neck.json -o out {quick}")
+    expect result.exit_code == 0
+    expect result.stderr.contains("bracket: warning: a strut at x = 3")
+  })
+}
+
 test "a design that can't be used exits with 2, and writes nothing" with scenarios {
   with_tool(() => {
     expect run_command("gone.json -o out")

@@ -26,6 +26,17 @@ pub fn Outline.area(self) -> F64 {
 
 pub fn Segment.length(self) -> F64 { @from.distance_to(@to) }
 
+pub fn Segment.nearest_to(self, point: Point) -> Point {
+  (x, y) = (@to.x - @from.x, @to.y - @from.y)
+  share = (x * (point.x - @from.x) + y * (point.y - @from.y)) / (x * x + y * y)
+  @from.toward(@to, share.clamp(0.0, 1.0))
+}
+
+// Whether `point` is on the material's side of the line through this segment.
+pub fn Segment.has_on_right(self, point: Point) -> Bool {
+  (@to.x - @from.x) * (point.y - @from.y) > (@to.y - @from.y) * (point.x - @from.x)
+}
+
 // Leaves out repeated points, and those in the middle of a level or upright stretch.
 pub fn Outline.simplified(self) -> Outline {
   var distinct = copy @points

@@ -1,0 +1,73 @@
+import random
+import ./fixtures { polygon }
+
+fn rectangle(x: F64, y: F64, width: F64, height: F64) -> Outline {
+  polygon([(x, y), (x + width, y), (x + width, y + height), (x, y + height)])
+}
+
+fn opening(x: F64, y: F64, width: F64, height: F64) -> Outline {
+  Outline { points: rectangle(x, y, width, height).points.reversed() }
+}
+
+fn widths(outlines: [Outline], holes: [Circle] = []) -> List<F64> {
+  thin_spots(Shape { outlines: copy outlines, holes: copy holes }, 3.0)
+    .map(spot => spot.width.round_to(6))
+}
+
+fn turned(outline: Outline, angle: F64) -> Outline {
+  (cos, sin) = (angle.cos(), angle.sin())
+  Outline {
+    points: outline.points.map(p => Point { x: p.x * cos - p.y * sin, y: p.x * sin + p.y * cos }),
+  }
+}
+
+// Two blocks with a bar between them.
+fn dumbbell(bar: F64, length: F64) -> Outline {
+  far = 20.0 + length
+  polygon([
+    (0.0, 0.0),
+    (20.0, 0.0),
+    (20.0, 8.0),
+    (far, 8.0),
+    (far, 0.0),
+    (far + 20.0, 0.0),
+    (far + 20.0, 20.0),
+    (far, 20.0),
+    (far, 8.0 + bar),
+    (20.0, 8.0 + bar),
+    (20.0, 20.0),
+    (0.0, 20.0),
+  ])
+}
+
+test "a bar is reported once if it's thin, at any angle, and gaps and corners never are" (
+  seed: u64,
+) {
+  var rng = random.new(seed)
+  bar = F64(1 + rng.below(60)) / 10.0
+  outline = turned(dumbbell(bar, 0.2 + 40.0 * rng.float().powi(3)), tau * rng.float())
+  expect widths([outline]) == if bar < 3.0 { [bar] } else { [] }
+}
+
+test "a lone thin bar is reported" { expect widths([rectangle(0.0, 0.0, 100.0, 2.0)]) == [2.0] }
+
+test "walls between openings and around holes are measured, the thinnest first" {
+  plate = rectangle(0.0, 0.0, 100.0, 60.0)
+  expect widths([plate, opening(2.5, 10.0, 40.0, 40.0), opening(43.5, 10.0, 30.0, 40.0)])
+    == [1.0, 2.5]
+  expect widths([plate], [Circle { x: 50.0, y: 7.0, diameter: 10.0 }]) == [2.0]
+  expect widths([plate], [Circle { x: 50.0, y: 8.0, diameter: 10.0 }]) == []
+}
+
+test "a narrow slot, a pinhole and two pieces that nearly touch aren't struts" {
+  plate = rectangle(0.0, 0.0, 100.0, 60.0)
+  expect widths([plate, opening(10.0, 10.0, 50.0, 0.5), opening(30.0, 30.0, 0.5, 0.5)]) == []
+  expect widths([plate, rectangle(100.5, 0.0, 20.0, 20.0)]) == []
+}
+
+test "the spot is in the middle of the neck" {
+  hourglass =
+    polygon([(0.0, 0.0), (40.0, 0.0), (21.0, 20.0), (40.0, 40.0), (0.0, 40.0), (19.0, 20.0)])
+  expect thin_spots(Shape { outlines: [hourglass], holes: [] }, 3.0)
+    == [ThinSpot { center: Point { x: 20.0, y: 20.0 }, width: 2.0 }]
+}
