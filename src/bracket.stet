@@ -2,11 +2,12 @@
 import ./design { Design }
 import ./layout { Layout }
 import ./optimize { optimize }
+import ./sag { Sag, estimate_sag }
 import ./shape { Shape, allowed_area, smooth_shape }
 import ./stiffness { Count, Grid }
 import ./struts { ThinSpot, thin_spots }
 
-pub data Bracket { design: Design, grid: Grid, shape: Shape, thin_spots: List<ThinSpot> }
+pub data Bracket { design: Design, grid: Grid, shape: Shape, thin_spots: List<ThinSpot>, sag: Sag? }
 
 pub fn Bracket.new(design: Design, elements: Count, rounds: Int) -> Bracket {
   claim if succeeds { result.shape.area() <= allowed_area(design) }
@@ -14,15 +15,27 @@ pub fn Bracket.new(design: Design, elements: Count, rounds: Int) -> Bracket {
   layout = Layout(design, elements)
   allocation = optimize(layout, design.min_strut, rounds)
   shape = smooth_shape(design, layout.mesh, allocation.densities())
-  Bracket { design, grid: layout.mesh.grid, shape, thin_spots: thin_spots(shape, design.min_strut) }
+  Bracket {
+    design,
+    grid: layout.mesh.grid,
+    shape,
+    thin_spots: thin_spots(shape, design.min_strut),
+    sag: estimate_sag(design, layout, shape),
+  }
 }
 
 pub fn Bracket.summary(self) -> List<Text> {
   percent = 100.0 * @shape.area() / (@design.width * @design.height)
   grams = @shape.area() * @design.thickness * @design.material.density / 1000.0
+  sag = match @sag {
+    some(Sag { drop, x }) => "about {drop.to_fixed(3)} mm under {@design.total_kg().round_to(3)} kg, {x.to_fixed(0)} mm from the wall"
+    none => "unknown, since the shape is in pieces"
+  }
+
   [
     "Space     {@design.width} x {@design.height} mm, as {@grid.columns} x {@grid.rows} elements",
     "Material  {percent.to_fixed(1)}% kept, {grams.to_fixed(0)} g of {@design.thickness} mm {@design.material.name}",
+    "Sag       {sag}",
   ]
 }
 

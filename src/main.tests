@@ -14,6 +14,7 @@ test "a design becomes files for cutting" with scenarios {
     result = run_command("in.json --out made/here {quick}")
     expect (result.exit_code, result.stderr) == (0, "")
     expect result.stdout.contains("Space     120 x 90 mm, as 26 x 19 elements\n")
+    expect result.stdout.contains(" mm under 10 kg, 120 mm from the wall\n")
     expect read_file("made/here/cut.svg") is some(svg) and svg.count("<circle") == 2
     expect read_file("made/here/cut.dxf") is some(dxf) and dxf.count("CIRCLE") == 2
   })
@@ -28,6 +29,7 @@ test "a shape that would fall apart is written, with a warning" with scenarios {
     result = run_command("split.json -o out {quick}")
     expect result.exit_code == 0 and read_file("out/cut.svg") is not none
     expect result.stderr == "bracket: warning: the cut shape would fall into 2 pieces\n"
+    expect result.stdout.contains("Sag       unknown, since the shape is in pieces\n")
   })
 }
 

@@ -1,0 +1,66 @@
+// Estimates how far the shelf sags, by loading the smoothed shape that will be cut.
+import ./design { Design }
+import ./layout { Layout, Mesh, void_modulus }
+import ./outline { Outline }
+import ./shape { Shape }
+import ./solver
+
+// The shelf's lowest point drops by `drop` millimeters, at `x` from the wall.
+pub data Sag { drop: F64, x: F64 }
+
+const newtons_per_kg = 9.80665
+const tolerance = 1e-6
+
+// Returns none for a shape in several pieces, since nothing would hold some of them up.
+pub fn estimate_sag(design: Design, layout: Layout, shape: Shape) -> Sag? {
+  if shape.pieces().size != 1 { return none }
+
+  // A cell is as stiff as the share of it that's material. The roles tell which are in holes.
+  shares = coverage(layout.mesh, shape.outlines)
+  moduli = List.filled_by(shares.size, i => if layout.roles[i] is :empty {
+    void_modulus
+  } else {
+    max(shares[i], void_modulus)
+  })
+
+  var displacements = List.filled(layout.forces.size, 0.0)
+  _ = solver.solve(layout.sheet(moduli), layout.forces, edit displacements, tolerance)
+
+  grid = layout.mesh.grid
+  drops = displacements[grid.nodes()..][..grid.columns + 1]
+  lowest = drops.find_max_by(drop => drop) else panic("the shelf has nodes")
+  scale = design.total_kg() * newtons_per_kg / (design.material.modulus * design.thickness)
+  Sag { drop: drops[lowest] * scale, x: F64(lowest) * layout.mesh.cell_width }
+}
+
+const lines_per_cell = 16
+
+// The share of each cell that the outlines enclose, measured along level lines.
+pub fn coverage(mesh: Mesh, outlines: [Outline]) -> List<F64> {
+  columns = mesh.grid.columns
+  lines_per_mm = F64(lines_per_cell) / mesh.cell_height
+
+  // At first each cell holds its difference from the one on its left.
+  var shares = List.filled(mesh.grid.cells(), 0.0)
+  for outline in outlines {
+    for side in outline.segments() {
+      (from, to) = (side.from.y * lines_per_mm - 0.5, side.to.y * lines_per_mm - 0.5)
+
+      // Material begins where an outline goes up, and ends where it comes down.
+      change = (from - to).sign() / F64(lines_per_cell)
+      for line in min(from, to).ceil().to_int_clamped()..max(from, to).ceil().to_int_clamped() {
+        x = side.from.toward(side.to, (F64(line) - from) / (to - from)).x / mesh.cell_width
+        column = x.to_int_clamped()
+        edit row = shares[line / lines_per_cell * columns..][..columns]
+        if column < columns { row[column] += change * (F64(column + 1) - x) }
+        if column + 1 < columns { row[column + 1] += change * (x - F64(column)) }
+      }
+    }
+  }
+
+  for i in 0..shares.size {
+    if i % columns > 0 { shares[i] += shares[i - 1] }
+  }
+
+  shares
+}
