@@ -7,6 +7,7 @@ import system
 import ./bracket { Bracket }
 import ./cut_files
 import ./design { Refusal }
+import ./preview
 import ./solver { NoConvergence }
 import ./stiffness { Count }
 
@@ -57,9 +58,12 @@ fn run(options: Options) {
   files: List<(Str, Text)> = [
     ("cut.svg", cut_files.svg(bracket.design, bracket.shape)),
     ("cut.dxf", cut_files.dxf(bracket.design, bracket.shape)),
+    ("preview.svg", preview.svg(bracket)),
   ]
   save_all(options, files) catch io.Error(e) { fail Failure { exit_code: 3, message: "{e}" } }
 
+  for line in preview.sketch(bracket.design, bracket.shape) { Console.print(line) }
+  Console.print("")
   for line in bracket.summary() { Console.print(line) }
   Console.print("Wrote     {files.map(((name, _)) => name).join(", ")} in {options.out.text()}")
   for warning in bracket.warnings() {

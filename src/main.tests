@@ -17,6 +17,8 @@ test "a design becomes files for cutting" with scenarios {
     expect result.stdout.contains(" mm under 10 kg, 120 mm from the wall\n")
     expect read_file("made/here/cut.svg") is some(svg) and svg.count("<circle") == 2
     expect read_file("made/here/cut.dxf") is some(dxf) and dxf.count("CIRCLE") == 2
+    expect read_file("made/here/preview.svg") is some(picture) and picture.contains("10 kg")
+    expect result.stdout.starts_with("█".repeat(72) + "\n")
   })
 }
 

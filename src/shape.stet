@@ -2,7 +2,7 @@
 //
 // The densities are sampled more finely and blurred, and the outlines follow one level of that
 // field. Smoothing the field and not the lines means that no two outlines can come to cross.
-import math { pi }
+import math { pi, tau }
 import ./blur { Blur }
 import ./contour { Field, position }
 import ./design { Circle, Design, Refusal }
@@ -21,6 +21,16 @@ pub fn Shape.area(self) -> F64 {
 
 // The outer outline of each separate piece.
 pub fn Shape.pieces(self) -> List<Outline> { @outlines.filter(outline => outline.area() > 0.0) }
+
+// The outlines, and each hole as a polygon.
+pub fn Shape.all_outlines(self) -> List<Outline> {
+  @outlines + @holes.map(hole => polygon_of(hole))
+}
+
+// It runs the way that an opening's outline does.
+fn polygon_of(hole: Circle) -> Outline {
+  Outline { points: List.filled_by(96, i => hole.rim_at(-tau * F64(i) / 96.0)) }
+}
 
 // A cell is at most twice a hole's margin, so three samples across it keep outlines off the holes.
 const samples_per_cell = 3

@@ -1,8 +1,6 @@
 // Finds the struts that are too thin to cut, by measuring across the material between the very
 // lines that the cutter will follow.
 import arrays
-import math { tau }
-import ./design { Circle }
 import ./geometry { Point }
 import ./outline { Outline, Segment }
 import ./shape { Shape }
@@ -19,7 +17,7 @@ const wide_enough = 0.99
 
 // Returns one spot for each stretch that's thinner than `min_strut`, the thinnest first.
 pub fn thin_spots(shape: Shape, min_strut: F64) -> List<ThinSpot> {
-  edges = short_edges(shape.outlines + shape.holes.map(hole => polygon_of(hole)), min_strut)
+  edges = short_edges(shape.all_outlines(), min_strut)
 
   // No edge is longer than a strut is wide, so those that matter start in neighboring squares.
   square_size = 2.0 * min_strut
@@ -67,11 +65,6 @@ fn short_edges(outlines: [Outline], max_length: F64) -> List<Edge> {
   }
 
   edges
-}
-
-// It runs the way that an opening's outline does.
-fn polygon_of(hole: Circle) -> Outline {
-  Outline { points: List.filled_by(96, i => hole.rim_at(-tau * F64(i) / 96.0)) }
 }
 
 // Measures from the start of `edge` to the nearest point of `other`, if that's across a thin strut.

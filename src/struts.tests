@@ -1,4 +1,6 @@
+import math { tau }
 import random
+import ./design { Circle }
 import ./fixtures { polygon }
 
 fn rectangle(x: F64, y: F64, width: F64, height: F64) -> Outline {

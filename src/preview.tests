@@ -1,0 +1,29 @@
+import ./fixtures { busy_design, polygon, small_design }
+import ./geometry { Point }
+import ./struts { ThinSpot }
+
+test "the sketch shows the shape in half blocks" {
+  design = Design { ..small_design(), width: 72.0, height: 4.0 }
+  steps = polygon([(0.0, 0.0), (5.0, 0.0), (5.0, 1.0), (3.0, 1.0), (3.0, 3.0), (0.0, 3.0)])
+  expect sketch(design, Shape { outlines: [steps], holes: [] }) == ["███▀▀", "▀▀▀"]
+}
+
+test "the picture shows the loads, the obstacles and the warnings" {
+  design = busy_design()
+  picture = svg(Bracket {
+    design,
+    grid: Grid { columns: 4, rows: 3 },
+    shape: Shape {
+      outlines: [polygon([(0.0, 0.0), (120.0, 0.0), (0.0, 90.0)])],
+      holes: design.holes(),
+    },
+    thin_spots: [ThinSpot { center: Point { x: 30.0, y: 40.0 }, width: 1.5 }],
+    sag: none,
+  })
+
+  expect picture.contains("M0.000,0.000 L120.000,0.000 L0.000,90.000 Z")
+  expect picture.contains(">10 kg<") and picture.contains(">5 kg<")
+  expect picture.count("#d5e0ea") == 2
+  expect picture.contains("<circle cx='30.000' cy='40.000' r='4.200' fill='none' stroke='red'/>")
+  expect picture.contains("Warning: a strut at x = 30, y = 40 is 1.50 mm wide, and min_strut is 3")
+}
