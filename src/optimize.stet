@@ -12,7 +12,7 @@ import ./solver
 import ./update { Bounds, Step }
 
 const first_steepness = 1.0
-const last_steepness = 16.0
+const last_steepness = 8.0
 
 // The thresholds of the thinned and the fattened piece are this far from a half.
 const erosion = 0.2

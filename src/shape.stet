@@ -34,7 +34,7 @@ fn polygon_of(hole: Circle) -> Outline {
 
 // A cell is at most twice a hole's margin, so three samples across it keep outlines off the holes.
 const samples_per_cell = 3
-const smoothing_cells = 2.2
+const smoothing_cells = 3.0
 
 pub fn allowed_area(design: Design) -> F64 {
   design.width * design.height * design.keep_percent / 100.0
