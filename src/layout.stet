@@ -1,7 +1,7 @@
 // Lays a grid of elements over a design, and turns its screws and loads into springs and forces.
 import math { pi }
 import ./budget { Role, full, solid_fill }
-import ./design { Design, Refusal, ShelfLoad, is_edgewise }
+import ./design { Design, Refusal, ShelfLoad }
 import ./geometry { Point, Region, box }
 import ./stiffness { Count, Element, Grid, Sheet }
 
@@ -30,6 +30,11 @@ pub fn Layout.new(design: Design, elements: Count) -> Layout {
     }
   }
 
+  springs = mesh.springs(design)
+  if springs.count(spring => spring > 0.0) < 2 {
+    fail Refusal { reason: "the screws are within one cell of each other, so raise --elements" }
+  }
+
   roles = mesh.roles(design)
   whole = F64(roles.size * full)
   budget = (whole * design.keep_percent / 100.0).to_int() else panic("a share of an Int is an Int")
@@ -43,7 +48,7 @@ pub fn Layout.new(design: Design, elements: Count) -> Layout {
     element: Element(mesh.cell_width / mesh.cell_height, design.material.poisson_ratio),
     roles,
     budget,
-    springs: mesh.springs(design),
+    springs,
     forces: mesh.forces(design),
   }
 }
@@ -73,9 +78,9 @@ pub fn Mesh.cell(self, index: Int) -> Region {
   box(x, y, @cell_width, @cell_height)
 }
 
-// A cell is solid if any of it has to be.
+// A cell is solid if any of it has to be. A screw fills its own hole, so that's solid too.
 fn Mesh.roles(self, design: Design) -> List<Role> {
-  holes = design.holes().map(hole => hole.region())
+  holes = design.rod_loads.map(load => load.hole().region())
   solid = design.solid_regions()
   clear = design.clear_regions()
   List.filled_by(@grid.cells(), index => {
@@ -95,17 +100,14 @@ fn Mesh.roles(self, design: Design) -> List<Role> {
 // A screw's stiffness, against 1 for an element. It gives way very little.
 const screw_stiffness = 20.0
 
-// Each screw holds the rim of its hole, or the edge where it goes into the wall.
+// Each screw holds the one node nearest its center. Holding more would let it resist turning, which
+// a real screw can't be trusted to do, and the optimizer would hang a bracket on just one.
 fn Mesh.springs(self, design: Design) -> List<F64> {
   var springs = List.filled(@grid.nodes(), 0.0)
   for screw in design.screws {
-    @spread(edit springs, screw_stiffness, pi * screw.diameter, along => {
-      if is_edgewise(screw) {
-        Point { x: 0.0, y: screw.y + (along - 0.5) * screw.diameter }
-      } else {
-        screw.rim_at(2.0 * pi * along)
-      }
-    })
+    column = (screw.x / @cell_width).round().to_int_clamped()
+    row = (screw.y / @cell_height).round().to_int_clamped()
+    springs[@grid.node(column, row)] += screw_stiffness
   }
 
   springs

@@ -1,4 +1,5 @@
 import random
+import ./design { Circle }
 import ./fixtures { busy_design, small_design }
 
 test "the grid has about as many cells as were asked for" {
@@ -19,7 +20,7 @@ test "each point's cell has the role that the design gives it" (elements: Elemen
     role = layout.roles[row * layout.mesh.grid.columns + column]
     if y < 6.0 { expect role == :solid }
     if x.hypot(y - 18.0) < 7.0 { expect role == :solid }
-    if 2.0 < (x - 10.0).hypot(y - 75.0) < 7.0 { expect role == :solid }
+    if (x - 10.0).hypot(y - 75.0) < 7.0 { expect role == :solid }
     if 8.0 < (x - 95.0).hypot(y - 30.0) < 13.0 { expect role == :solid }
     if (x - 40.0).hypot(y - 30.0) < 9.0 or (x > 50.0 and y > 60.0) { expect role == :empty }
     if 25.0 < x < 40.0 and y > 50.0 { expect role == :free }
@@ -47,7 +48,9 @@ test "loads and screws act where the design puts them" (elements: Elements) {
 
   (held, middle) = resultant(layout.mesh, layout.springs)
   expect held.is_near(2.0 * screw_stiffness, 1e-9)
-  expect middle.distance_to(Point { x: 5.0, y: 46.5 }) < 1e-9
+  expect layout.springs.count(spring => spring > 0.0) == 2
+  expect (middle.x - 5.0).abs() <= layout.mesh.cell_width / 4.0 + 1e-9
+  expect (middle.y - 46.5).abs() <= layout.mesh.cell_height / 2.0 + 1e-9
 }
 
 test "a load may sit on the shelf's very tip" {
@@ -69,5 +72,15 @@ test "a budget or a grid that's too small is refused" {
 
   expect Layout(small_design(), 48) fails Refusal {
     reason: "cells of 15.0 mm are over twice hole_margin or shelf_strip, so raise --elements",
+  }
+}
+
+test "screws that the grid can't tell apart are refused" {
+  screws: List<Circle> = [
+    Circle { x: 20.0, y: 27.0, diameter: 0.5 },
+    Circle { x: 20.0, y: 33.0, diameter: 0.5 },
+  ]
+  expect Layout(Design { ..small_design(), screws }, 108) fails Refusal {
+    reason: "the screws are within one cell of each other, so raise --elements",
   }
 }

@@ -27,7 +27,8 @@ fn small_source_with(field: Str) -> Text { small_source.replace(`"width"`, field
 test "a shape that would fall apart is written, with a warning" with scenarios {
   with_tool(() => {
     wall = `{"shape": "box", "x": 0, "y": 45, "width": 120, "height": 10}`
-    write_file("split.json", small_source_with(`"keep_clear": [` + wall + "]"))
+    split = small_source_with(`"keep_clear": [` + wall + "]")
+    write_file("split.json", split.replace(`"keep_percent": 40`, `"keep_percent": 100`))
     result = run_command("split.json -o out {quick}")
     expect result.exit_code == 0 and read_file("out/cut.svg") is not none
     expect result.stderr == "bracket: warning: the cut shape would fall into 2 pieces\n"

@@ -15,7 +15,7 @@ const tolerance = 1e-6
 pub fn estimate_sag(design: Design, layout: Layout, shape: Shape) -> Sag? {
   if shape.pieces().size != 1 { return none }
 
-  // A cell is as stiff as the share of it that's material. The roles tell which are in holes.
+  // A cell is as stiff as the share of it that's material. The roles tell which are in rods' holes.
   shares = coverage(layout.mesh, shape.outlines)
   moduli = List.filled_by(shares.size, i => if layout.roles[i] is :empty {
     void_modulus
