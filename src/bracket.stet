@@ -1,5 +1,6 @@
 // Designs a bracket from start to finish, and says what came of it.
 import ./design { Design }
+import ./geometry { Point }
 import ./layout { Layout }
 import ./optimize { optimize }
 import ./sag { Sag, estimate_sag }
@@ -39,24 +40,27 @@ pub fn Bracket.summary(self) -> List<Text> {
   ]
 }
 
-pub type Warning = pieces(count: Int) | thin_strut(ThinSpot)
+pub type Warning = pieces(count: Int, smallest_at: Point) | thin_strut(ThinSpot)
 
 pub fn Bracket.warnings(self) -> List<Warning> {
-  claim result.any(warning => warning is :pieces(_)) == (@shape.pieces().size > 1)
+  claim result.any(warning => warning is :pieces(_, _)) == (@shape.pieces().size > 1)
   claim result.any(warning => warning is :thin_strut(_)) == (@thin_spots.size > 0)
 
   var warnings = @thin_spots.map(spot => Warning.thin_strut(spot))
-  pieces = @shape.pieces().size
-  if pieces > 1 { warnings.insert(0, :pieces(pieces)) }
+  pieces = @shape.pieces().sorted_by(piece => piece.area())
+  if pieces.size > 1 {
+    warnings.insert(0, :pieces(pieces.size, pieces[0].points[0]))
+  }
+
   warnings
 }
 
 pub fn Warning.message(self, design: Design) -> Text {
   match self {
-    :pieces(count) => "the cut shape would fall into {count} pieces"
-    :thin_strut(spot) => {
-      place = "x = {spot.center.x.to_fixed(0)}, y = {spot.center.y.to_fixed(0)}"
-      "a strut at {place} is {spot.width.to_fixed(2)} mm wide, and min_strut is {design.min_strut}"
-    }
+    :pieces(count, smallest_at) =>
+      "the cut shape would fall into {count} pieces, the smallest at {place(smallest_at)}"
+    :thin_strut(ThinSpot { center, width }) => "a strut at {place(center)} is {width.to_fixed(2)} mm wide, and min_strut is {design.min_strut}"
   }
 }
+
+fn place(point: Point) -> Text { "x = {point.x.to_fixed(0)}, y = {point.y.to_fixed(0)}" }

@@ -31,7 +31,8 @@ test "a shape that would fall apart is written, with a warning" with scenarios {
     write_file("split.json", split.replace(`"keep_percent": 40`, `"keep_percent": 100`))
     result = run_command("split.json -o out {quick}")
     expect result.exit_code == 0 and read_file("out/cut.svg") is not none
-    expect result.stderr == "bracket: warning: the cut shape would fall into 2 pieces\n"
+    expect result.stderr
+      == "bracket: warning: the cut shape would fall into 2 pieces, the smallest at x = 0, y = 57\n"
     expect result.stdout.contains("Sag       unknown, since the shape is in pieces\n")
   })
 }
