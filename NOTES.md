@@ -16,3 +16,20 @@
 5. I'm warned if the cut shape would fall into pieces.
 6. I'm warned if it has a strut that's too thin to cut.
 7. The sag that I'm told is that of the shape that I'll cut.
+
+## Other rules that a user would notice
+- Lengths are from 0.1 mm to 100 m, and weights from a gram to 1,000 tonnes. An unknown field is
+  refused, so that a misspelling can't pass.
+- A design is refused if a hole or an obstacle cuts into something else that has to be solid, if a
+  hole's margin leaves the space, or if the solid parts alone are over budget.
+- A grid is refused if its cells are over twice `hole_margin` or `shelf_strip`, or if all the screws
+  fall on one of its nodes.
+- The shelf runs the whole width. Screws are pins that don't resist turning, and the wall itself
+  bears nothing.
+- A screw that adds no stiffness may be left on a loose pad, which gets the warning about pieces.
+- Solid parts are rounded out to whole cells, so they may come out up to a cell larger than asked.
+- A strut is too thin below 99% of `min_strut`. Corners, and stubs shorter than about 1.5 times
+  `min_strut`, aren't struts. Narrow gaps get no warning.
+- A shape in pieces gets no estimate of sag.
+- The files in the output folder are replaced one at a time, but never if one is the design file.
+- In the cut files, holes and openings come before the outer edge.
