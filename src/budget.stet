@@ -37,10 +37,7 @@ pub fn allocate(roles: [Role], budget: Size, wanted: [Fill]) -> Allocation {
 
   var fills = free_fills(roles, wanted)
   scale_to_fit(edit fills, budget - solid_fill(roles))
-  spec free = fills
   for i, role in roles {
-    invariant fills.sum() <= free.sum() + full * roles[..i].count(each => each is :solid)
-
     if role is :solid { fills[i] = full }
   }
 

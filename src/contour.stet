@@ -62,10 +62,7 @@ fn Field.next(self, at: Crossing) -> Crossing {
 
 // Two paths never merge, so a walk along an edge can only end where it began.
 pub proof fn paths_never_merge(field: Field, a: Crossing, b: Crossing) {
-  claim if field.is_edge(a) and field.is_edge(b) and field.next(a) == field.next(b) { a == b } by {
-    cases a.side
-    cases b.side
-  }
+  claim if field.is_edge(a) and field.is_edge(b) and field.next(a) == field.next(b) { a == b }
 }
 
 fn Field.walk(self, start: Crossing) -> List<Crossing> {
