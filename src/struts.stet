@@ -1,6 +1,5 @@
 // Finds the struts that are too thin to cut, by measuring across the material between the very
 // lines that the cutter will follow.
-import arrays
 import ./geometry { Point }
 import ./outline { Outline, Segment }
 import ./shape { Shape }
@@ -98,7 +97,9 @@ fn square_of(point: Point, size: F64) -> Square {
 }
 
 fn neighborhood(square: Square) -> [Square; 9] {
-  arrays.map([0, 1, 2, 3, 4, 5, 6, 7, 8], i => (square.0 + i % 3 - 1, square.1 + i / 3 - 1))
+  var squares = [square; 9]
+  for i in 0..9 { squares[i] = (square.0 + i % 3 - 1, square.1 + i / 3 - 1) }
+  squares
 }
 
 // A stretch is a group of squares that touch.
