@@ -62,7 +62,7 @@ pub fn svg(bracket: Bracket) -> Text {
 
   drawing: Html = """
     <svg xmlns="http://www.w3.org/2000/svg" viewBox="{left} {top} {width} {height}"
-      stroke-width="{mm(0.25 * unit)}" font-family="sans-serif" font-size="{mm(2.6 * unit)}">
+      stroke-width="{mm(0.25 * unit)}" font-family="sans-serif" font-size="{mm(2.2 * unit)}">
     <rect x="{left}" y="{top}" width="{width}" height="{height}" fill="white"/>
     {parts}</svg>
 
