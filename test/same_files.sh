@@ -1,0 +1,21 @@
+#!/bin/sh
+# Checks that $PROGRAM still gives the samples the very files that the untuned program gave them.
+# Only a change to the method should change these sums.
+set -eu
+samples=$(dirname "$0")/../samples
+
+expect_sum() {
+  "$PROGRAM" "$samples/$1.json" --out made --elements "$2" > printed
+  sum=$(cat printed made/cut.svg made/cut.dxf made/preview.svg | cksum)
+  [ "$sum" = "$3" ] || { echo "$1 at $2 elements: expected the sum $3, but got $sum"; exit 1; }
+}
+
+expect_sum around-a-pipe 700 '1047828369 29882'
+expect_sum bookshelf 700 '4075232102 31030'
+expect_sum closet-rod 700 '823446365 33489'
+expect_sum around-a-pipe 10000 '522834750 137512'
+expect_sum bookshelf 10000 '1848643567 132790'
+expect_sum closet-rod 10000 '1686408073 162844'
+expect_sum around-a-pipe 40000 '737901621 280286'
+expect_sum bookshelf 40000 '4092984891 272571'
+expect_sum closet-rod 40000 '1524300892 317465'
