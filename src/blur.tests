@@ -1,5 +1,5 @@
 import random
-import ./plain { are_near, random_list }
+import ./textbook { are_near, random_list }
 
 type Side = Int where 3 <= it <= 12
 

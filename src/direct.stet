@@ -1,105 +1,160 @@
 // Solves a small sheet exactly, by a Cholesky factorization of its banded stiffness matrix.
-import math
+//
+// The sheet is cut across the middle of its longer side. Each half is eliminated on a core of its
+// own, a line of nodes at a time, from its far end toward the cut.
+import ./cholesky { BandMatrix }
+import ./lanes { Lanes, add, zeros }
 import ./stiffness { Grid, Sheet }
 
-pub type Factors {
-  // Where each of the sheet's unknowns comes in the matrix.
-  places: List<Int>,
-  // How far from the diagonal an entry can be.
-  band: Size,
-  // Row i of the lower factor has columns i - band to i. The diagonal holds its own reciprocal.
-  entries: List<F64>,
+pub type Factors { halves: [Half; 2] }
+
+type Half {
+  matrix: BandMatrix,
+  values: List<Lanes>,
+  // The matrix's columns from this one on are for the nodes on the cut.
+  cut: Size,
+  // The sheet's nodes in the matrix's order, which ends with the cut. Each has two unknowns.
+  nodes: List<Node>,
+  nodes_per_line: Size,
+  // The first node's first unknown. Unused ones come before it, so that the cut starts a column.
+  first: Size,
+  // How many of the nodes take their springs and forces here. Only one half does on the cut.
+  owned: Size,
 }
 
-// Numbers the nodes along the shorter side first, which keeps the band narrow.
-fn places_in_band(grid: Grid) -> List<Int> {
-  List.filled_by(grid.unknowns(), unknown => {
-    node = unknown % grid.nodes()
-    place = if grid.columns <= grid.rows {
-      node
-    } else {
-      node % (grid.columns + 1) * (grid.rows + 1) + node / (grid.columns + 1)
-    }
+data Node { column: Size, row: Size }
 
-    2 * place + unknown / grid.nodes()
+fn Half.new(grid: Grid, is_far: Bool) -> Half {
+  length = max(grid.columns, grid.rows)
+  nodes_per_line = min(grid.columns, grid.rows) + 1
+  lines = if is_far { length - length / 2 } else { length / 2 }
+  nodes = List.filled_by((lines + 1) * nodes_per_line, i => {
+    along = if is_far { length - i / nodes_per_line } else { i / nodes_per_line }
+    across = i % nodes_per_line
+    if grid.columns <= grid.rows {
+      Node { column: across, row: along }
+    } else {
+      Node { column: along, row: across }
+    }
   })
+
+  inner = lines * nodes_per_line
+  cut = (2 * inner).ceil_div(8)
+  columns = cut + (2 * nodes_per_line).ceil_div(8)
+  Half {
+    matrix: BandMatrix(columns, 2 * nodes_per_line + 3),
+    values: List.filled(columns, zeros),
+    cut,
+    nodes_per_line,
+    first: 8 * cut - 2 * inner,
+    owned: if is_far { inner } else { nodes.size },
+    nodes,
+  }
 }
 
 // Every modulus has to be positive, and two nodes or more have to be held.
 pub fn Factors.new(sheet: Sheet) -> Factors {
-  band = 2 * min(sheet.grid.columns, sheet.grid.rows) + 5
-  var factors = Factors {
-    places: places_in_band(sheet.grid),
-    band,
-    entries: List.filled(sheet.grid.unknowns() * (band + 1), 0.0),
-  }
+  var halves = [Half(sheet.grid, false), Half(sheet.grid, true)]
+  halves.parallel_each((_, edit half) => {
+    half.assemble(sheet)
+    half.matrix.eliminate(0, half.cut)
+  })
 
-  factors.assemble(sheet)
-  factors.factor()
-  factors
+  halves.edit_two(0, 1, (edit near, edit far) => {
+    near.matrix.add_corner(far.matrix, near.matrix.columns - near.cut)
+    near.matrix.eliminate(near.cut, near.matrix.columns)
+  })
+
+  Factors { halves }
 }
 
-fn Factors.at(self, row: Int, column: Int) -> Int { (row + 1) * @band + column }
+fn Half.assemble(edit self, sheet: Sheet) {
+  @matrix.clear()
+  for unused in 0..@first { @matrix.add_entry(unused, unused, 1.0) }
+  for unused in @first + 2 * @nodes.size..8 * @matrix.columns {
+    @matrix.add_entry(unused, unused, 1.0)
+  }
 
-fn Factors.assemble(edit self, sheet: Sheet) {
-  grid = sheet.grid
-  for unknown in 0..@places.size {
-    place = @places[unknown]
-    @entries[@at(place, place)] = sheet.springs[unknown % grid.nodes()]
+  for i, node in @nodes[..@owned] {
+    for unknown in @first + 2 * i..@first + 2 * i + 2 {
+      @matrix.add_entry(unknown, unknown, sheet.springs[sheet.grid.node(node.column, node.row)])
+    }
+  }
+
+  step = @nodes_per_line
+  if @nodes.size == step { return }
+  entries = @element_matrix(sheet)
+  for line in 0..@nodes.size / step - 1 {
+    for i in line * step..(line + 1) * step - 1 {
+      corner = @cell_after(i)
+      modulus = sheet.moduli[corner.row * sheet.grid.columns + corner.column]
+      start = @first + 2 * i
+      for a in 0..8 {
+        for b in 0..8 {
+          if b <= a {
+            @matrix.add_entry(
+              start + a / 4 * 2 * step + a % 4,
+              start + b / 4 * 2 * step + b % 4,
+              modulus * entries[a][b],
+            )
+          }
+        }
+      }
+    }
+  }
+}
+
+// The top left node of the element between node i, the next, and their neighbors in the next line.
+inline fn Half.cell_after(self, i: Size) -> Node {
+  (start, end) = (@nodes[i], @nodes[i + @nodes_per_line + 1])
+  Node { column: min(start.column, end.column), row: min(start.row, end.row) }
+}
+
+// An element's matrix, with its unknowns in this half's order.
+fn Half.element_matrix(self, sheet: Sheet) -> [[F64; 8]; 8] {
+  corner = @cell_after(0)
+  var places = [0; 8]
+  for i in 0..8 {
+    node = @nodes[i / 4 * @nodes_per_line + i / 2 % 2]
+    places[i] = i % 2 * 4 + 2 * (node.row - corner.row) + node.column - corner.column
   }
 
   matrix = sheet.element.matrix()
-  for cell, modulus in sheet.moduli {
-    var places = [0; 8]
-    for i in 0..8 {
-      node = grid.node(cell % grid.columns + i % 2, cell / grid.columns + i / 2 % 2)
-      places[i] = @places[i / 4 * grid.nodes() + node]
+  var entries = [[0.0; 8]; 8]
+  for a in 0..8 {
+    for b in 0..8 { entries[a][b] = matrix[places[a]][places[b]] }
+  }
+
+  entries
+}
+
+pub fn Factors.solve(edit self, grid: Grid, forces: [F64], edit displacements: [F64]) {
+  @halves.parallel_each((_, edit half) => {
+    half.values.fill(zeros)
+    for i, node in half.nodes[..half.owned] {
+      at = half.first + 2 * i
+      half.values[at / 8][at % 8] = forces[grid.node(node.column, node.row)]
+      half.values[at / 8][at % 8 + 1] = forces[grid.nodes() + grid.node(node.column, node.row)]
     }
 
-    for i, row in places {
-      for j, column in places {
-        if column <= row { @entries[@at(row, column)] += modulus * matrix[i][j] }
-      }
+    half.matrix.forward(edit half.values, 0, half.cut)
+  })
+
+  @halves.edit_two(0, 1, (edit near, edit far) => near.solve_cut(edit far))
+  @halves.parallel_each((_, edit half) => half.matrix.backward(edit half.values, 0, half.cut))
+  for half in @halves {
+    for i, node in half.nodes[..half.owned] {
+      at = half.first + 2 * i
+      displacements[grid.node(node.column, node.row)] = half.values[at / 8][at % 8]
+      displacements[grid.nodes() + grid.node(node.column, node.row)] =
+        half.values[at / 8][at % 8 + 1]
     }
   }
 }
 
-simd fn Factors.factor(edit self) {
-  for row in 0..@places.size {
-    first = max(row - @band, 0)
-    for column in first..=row {
-      left = @entries[@at(row, first)..@at(row, column)]
-      above = @entries[@at(column, first)..@at(column, column)]
-      rest = @entries[@at(row, column)] - math.dot(left, above)
-      @entries[@at(row, column)] = if column == row {
-        1.0 / rest.sqrt()
-      } else {
-        rest * @entries[@at(column, column)]
-      }
-    }
-  }
-}
-
-pub simd fn Factors.solve(self, forces: [F64], edit displacements: [F64]) {
-  require forces.size == displacements.size
-
-  var values = List.filled(forces.size, 0.0)
-  for unknown, place in @places { values[place] = forces[unknown] }
-
-  for row in 0..values.size {
-    first = max(row - @band, 0)
-    known = math.dot(@entries[@at(row, first)..@at(row, row)], values[first..row])
-    values[row] = (values[row] - known) * @entries[@at(row, row)]
-  }
-
-  for row in reverse 0..values.size {
-    first = max(row - @band, 0)
-    value = values[row] * @entries[@at(row, row)]
-    values[row] = value
-    left = @entries[@at(row, first)..][..row - first]
-    edit earlier = values[first..][..row - first]
-    for i in 0..left.size { earlier[i] -= value * left[i] }
-  }
-
-  for unknown, place in @places { displacements[unknown] = values[place] }
+fn Half.solve_cut(edit self, edit far: Half) {
+  for i, share in far.values[far.cut..] { @values[@cut + i] = add(@values[@cut + i], share) }
+  @matrix.forward(edit @values, @cut, @matrix.columns)
+  @matrix.backward(edit @values, @cut, @matrix.columns)
+  far.values[far.cut..].copy_from(@values[@cut..])
 }

@@ -1,5 +1,6 @@
 import random
-import ./plain { are_near, random_list, random_sample }
+import ./plain/direct as plain_direct
+import ./textbook { are_near, random_list, random_sample }
 
 type Side = Int where 1 <= it <= 9
 
@@ -9,6 +10,11 @@ test "the solution balances the forces" (columns: Side, rows: Side, seed: u64) {
   sample = random_sample(grid, edit rng)
   forces = random_list(grid.unknowns(), edit rng)
   var displacements = List.filled(forces.size, 0.0)
-  Factors(sample.sheet).solve(forces, edit displacements)
+  var factors = Factors(sample.sheet)
+  factors.solve(grid, forces, edit displacements)
   expect are_near(sample.product(displacements), forces, 1e-6)
+
+  var expected = List.filled(forces.size, 0.0)
+  plain_direct.Factors(sample.sheet).solve(forces, edit expected)
+  expect are_near(displacements, expected, 1e-8 * expected.sum(value => value.abs()))
 }

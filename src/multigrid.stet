@@ -10,6 +10,7 @@ pub type Multigrid {
   // From the finest to the last but one.
   levels: List<Level>,
   coarsest: direct.Factors,
+  coarsest_grid: Grid,
 }
 
 type Level {
@@ -38,28 +39,40 @@ pub fn Multigrid.new(finest: Sheet, max_direct_nodes: Int) -> Multigrid {
     sheet = coarse
   }
 
-  Multigrid { levels, coarsest: direct.Factors(sheet) }
+  Multigrid { levels, coarsest: direct.Factors(sheet), coarsest_grid: sheet.grid }
 }
 
 // This is symmetric and positive definite in `forces`, as conjugate gradients need it to be.
 pub fn Multigrid.estimate(edit self, forces: [F64], edit displacements: [F64]) {
-  cycle(edit @levels, @coarsest, forces, edit displacements)
+  cycle(edit @levels, edit @coarsest, @coarsest_grid, forces, edit displacements)
 }
 
-fn cycle(edit levels: [Level], coarsest: direct.Factors, forces: [F64], edit displacements: [F64]) {
-  if levels.is_empty() { return coarsest.solve(forces, edit displacements) }
-  levels[0].cycle(edit levels[1..], coarsest, forces, edit displacements)
+fn cycle(
+  edit levels: [Level],
+  edit coarsest: direct.Factors,
+  grid: Grid,
+  forces: [F64],
+  edit displacements: [F64],
+) {
+  if levels.is_empty() { return coarsest.solve(grid, forces, edit displacements) }
+  levels[0].cycle(edit levels[1..], edit coarsest, forces, edit displacements)
 }
 
 fn Level.cycle(
   edit self,
   edit coarser: [Level],
-  coarsest: direct.Factors,
+  edit coarsest: direct.Factors,
   forces: [F64],
   edit displacements: [F64],
 ) {
   @descend(forces, edit displacements)
-  cycle(edit coarser, coarsest, @coarse_forces, edit @coarse_displacements)
+  cycle(
+    edit coarser,
+    edit coarsest,
+    halved(@sheet.grid),
+    @coarse_forces,
+    edit @coarse_displacements,
+  )
   @ascend(forces, edit displacements)
 }
 

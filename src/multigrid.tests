@@ -1,6 +1,6 @@
 import math
 import random
-import ./plain { random_list, random_sample }
+import ./textbook { random_list, random_sample }
 
 type Side = Int where 1 <= it <= 12
 

@@ -1,6 +1,6 @@
 import ./design { Circle, ShelfLoad }
 import ./fixtures { polygon, small_design }
-import ./plain { are_near }
+import ./textbook { are_near }
 
 test "coverage is each cell's share inside the outlines" {
   triangle = polygon([(0.0, 0.0), (6.0, 0.0), (0.0, 6.0)])

@@ -1,5 +1,5 @@
 import random
-import ./plain { are_near, random_list, random_sample }
+import ./textbook { are_near, random_list, random_sample }
 import ./stiffness { Element, Grid }
 
 type Side = Int where 1 <= it <= 12

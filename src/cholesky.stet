@@ -1,0 +1,155 @@
+// Cholesky factorization of a symmetric, positive definite band matrix, in tiles of 8 × 8.
+import ./lanes {
+  Lanes, add, lanes, minus_scaled, multiply, plus_product, plus_scaled, scaled, subtract, totals,
+  zeros,
+}
+
+// Its items are columns.
+type Tile = [Lanes; 8]
+
+// The lower half of a matrix. Eliminating a column of tiles replaces it with the factor's, but with
+// the inverse of the transpose on the diagonal, so that a solve needs no division.
+pub type BandMatrix {
+  // Columns of tiles, each from the diagonal down.
+  tiles: List<Tile>,
+  pub readonly columns: Size,
+  depth: Size,
+}
+
+// It has `8 * columns` unknowns, and no entry is more than `band` from the diagonal.
+pub fn BandMatrix.new(columns: Size, band: Size) -> BandMatrix {
+  depth = (band + 7) / 8 + 1
+  BandMatrix { tiles: List.filled(columns * depth, [zeros; 8]), columns, depth }
+}
+
+pub simd fn BandMatrix.clear(edit self) {
+  for edit tile in @tiles { tile = [zeros; 8] }
+}
+
+pub inline fn BandMatrix.add_entry(edit self, row: Size, column: Size, value: F64) {
+  require column <= row
+
+  @tiles[column / 8 * (@depth - 1) + row / 8][column % 8][row % 8] += value
+}
+
+// Adds the last `count` columns of `other` to this matrix's last ones.
+pub simd fn BandMatrix.add_corner(edit self, other: BandMatrix, count: Size) {
+  require other.depth == @depth
+
+  added = other.tiles.last_items(count * @depth)
+  for i, edit tile in @tiles.last_items(count * @depth) {
+    for c in 0..8 { tile[c] = add(tile[c], added[i][c]) }
+  }
+}
+
+// How many tiles of a column are inside the matrix.
+inline fn BandMatrix.height(self, column: Int) -> Int { min(@depth, @columns - column) }
+
+// Eliminates columns `from` up to `to`. The later ones are left as the matrix of their unknowns.
+pub simd fn BandMatrix.eliminate(edit self, from: Size, to: Size) {
+  depth = @depth
+  for column in from..to {
+    height = @height(column)
+    edit rest = @tiles[column * depth..]
+    eliminate_column(edit rest[..height], edit rest[height..], depth)
+  }
+}
+
+inline fn eliminate_column(edit column: [Tile], edit later: [Tile], depth: Size) {
+  invert_factor(edit column[0])
+  for row in 1..column.size {
+    var tile = [zeros; 8]
+    for c in 0..8 {
+      for t in 0..8 {
+        if t <= c {
+          tile[c] = plus_scaled(tile[c], column[row][t], column[0][c][t])
+        }
+      }
+    }
+
+    column[row] = tile
+  }
+
+  for across in 1..column.size {
+    edit targets = later[across * depth - column.size..][..column.size - across]
+    for i in 0..targets.size {
+      var tile = targets[i]
+      for t in 0..8 {
+        source = column[across + i][t]
+        for c in 0..8 {
+          tile[c] = minus_scaled(tile[c], source, column[across][t][c])
+        }
+      }
+
+      targets[i] = tile
+    }
+  }
+}
+
+// Replaces a diagonal tile with the inverse of the transpose of its lower factor. The steps that
+// turn the tile into its factor turn the identity into that.
+simd fn invert_factor(edit diagonal: Tile) {
+  var tile = copy diagonal, inverse = identity, reciprocals = zeros
+  for t in 0..8 {
+    reciprocal = 1.0 / tile[t][t]
+    reciprocals[t] = reciprocal
+    for c in 0..8 {
+      if c > t {
+        share = tile[t][c] * reciprocal
+        tile[c] = minus_scaled(tile[c], tile[t], share)
+        inverse[c] = minus_scaled(inverse[c], inverse[t], share)
+      }
+    }
+  }
+
+  scales = lanes(k => reciprocals[k].sqrt())
+  for c in 0..8 { diagonal[c] = scaled(inverse[c], scales[c]) }
+}
+
+const identity = identity_tile()
+
+fn identity_tile() -> Tile {
+  var tile = [zeros; 8]
+  for c in 0..8 { tile[c][c] = 1.0 }
+  tile
+}
+
+// The first half of a solve, for the eliminated columns `from` up to `to`.
+pub simd fn BandMatrix.forward(self, edit values: [Lanes], from: Size, to: Size) {
+  for column in from..to {
+    height = @height(column)
+    tiles = @tiles[column * @depth..][..height]
+    edit near = values[column..][..height]
+    var parts = [zeros; 8]
+    for c in 0..8 { parts[c] = multiply(tiles[0][c], near[0]) }
+    known = totals(parts)
+    near[0] = known
+    for row in 1..height { near[row] = subtract(near[row], times(tiles[row], known)) }
+  }
+}
+
+// The second half, which needs the values from `to` on to be solved.
+pub simd fn BandMatrix.backward(self, edit values: [Lanes], from: Size, to: Size) {
+  for column in reverse from..to {
+    height = @height(column)
+    tiles = @tiles[column * @depth..][..height]
+    edit near = values[column..][..height]
+    var parts = [zeros; 8]
+    for row in reverse 1..height {
+      for c in 0..8 { parts[c] = plus_product(parts[c], tiles[row][c], near[row]) }
+    }
+
+    near[0] = times(tiles[0], subtract(near[0], totals(parts)))
+  }
+}
+
+// It adds in two chains, so that each addition has less to wait for.
+inline fn times(tile: Tile, vector: Lanes) -> Lanes {
+  var first = scaled(tile[0], vector[0]), second = scaled(tile[4], vector[4])
+  for c in 1..4 {
+    first = plus_scaled(first, tile[c], vector[c])
+    second = plus_scaled(second, tile[c + 4], vector[c + 4])
+  }
+
+  add(first, second)
+}
