@@ -4,7 +4,7 @@
 // own, a line of nodes at a time, from its far end toward the cut.
 import ./cholesky { BandMatrix }
 import ./lanes { Lanes, add, zeros }
-import ./stiffness { Grid, Sheet }
+import ./stiffness { Grid, Node, Sheet }
 
 pub type Factors { halves: [Half; 2] }
 
@@ -21,8 +21,6 @@ type Half {
   // How many of the nodes take their springs and forces here. Only one half does on the cut.
   owned: Size,
 }
-
-data Node { column: Size, row: Size }
 
 fn Half.new(grid: Grid, is_far: Bool) -> Half {
   length = max(grid.columns, grid.rows)

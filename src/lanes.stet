@@ -29,6 +29,15 @@ pub inline fn plus_product(sums: Lanes, a: Lanes, b: Lanes) -> Lanes {
   lanes(k => a[k].mul_add(b[k], sums[k]))
 }
 
+// These two slide along a row by one place.
+pub inline fn shifted_left(a: Lanes, next: Lanes) -> Lanes {
+  [a[1], a[2], a[3], a[4], a[5], a[6], a[7], next[0]]
+}
+
+pub inline fn shifted_right(previous: Lanes, a: Lanes) -> Lanes {
+  [previous[7], a[0], a[1], a[2], a[3], a[4], a[5], a[6]]
+}
+
 // These two split sixteen numbers in a row.
 pub inline fn evens(a: Lanes, b: Lanes) -> Lanes {
   [a[0], a[2], a[4], a[6], b[0], b[2], b[4], b[6]]
@@ -49,3 +58,32 @@ pub inline fn totals(parts: [Lanes; 8]) -> Lanes {
 }
 
 inline fn pair_sums(a: Lanes, b: Lanes) -> Lanes { add(evens(a, b), odds(a, b)) }
+
+// The two parts of eight nodes' displacements or forces.
+pub data Pair { x: Lanes = zeros, y: Lanes = zeros }
+
+pub inline fn Pair.plus(self, other: Pair) -> Pair {
+  Pair { x: add(@x, other.x), y: add(@y, other.y) }
+}
+
+pub inline fn Pair.minus(self, other: Pair) -> Pair {
+  Pair { x: subtract(@x, other.x), y: subtract(@y, other.y) }
+}
+
+pub inline fn Pair.plus_scaled(self, other: Pair, scale: F64) -> Pair {
+  Pair { x: plus_scaled(@x, other.x, scale), y: plus_scaled(@y, other.y, scale) }
+}
+
+pub inline fn Pair.plus_product(self, a: Pair, b: Pair) -> Pair {
+  Pair { x: plus_product(@x, a.x, b.x), y: plus_product(@y, a.y, b.y) }
+}
+
+pub inline fn Pair.shifted_left(self, next: Pair) -> Pair {
+  Pair { x: shifted_left(@x, next.x), y: shifted_left(@y, next.y) }
+}
+
+pub inline fn Pair.shifted_right(self, previous: Pair) -> Pair {
+  Pair { x: shifted_right(previous.x, @x), y: shifted_right(previous.y, @y) }
+}
+
+pub inline fn Pair.total(self) -> F64 { total(add(@x, @y)) }

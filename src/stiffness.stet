@@ -11,6 +11,12 @@ pub data Grid { columns: Count, rows: Count }
 pub fn Grid.cells(self) -> Size { @columns * @rows }
 pub fn Grid.nodes(self) -> Size { (@columns + 1) * (@rows + 1) }
 pub fn Grid.unknowns(self) -> Size { 2 * @nodes() }
+
+// How many groups of eight a row of nodes takes.
+pub fn Grid.width(self) -> Size { @columns / 8 + 1 }
+
+pub data Node { column: Size, row: Size }
+
 pub fn Grid.node(self, column: Int, row: Int) -> Int { row * (@columns + 1) + column }
 
 // How one direction's displacement varies over an element's corners: from left to right, from top
@@ -33,7 +39,7 @@ inline fn Modes.dot(self, other: Modes) -> F64 {
 
 // An element of unit modulus and thickness. In terms of Modes, its 8 × 8 matrix has only these
 // different entries, so a product takes about a third of the arithmetic.
-pub type Element {
+pub data Element {
   stretch_x: F64,
   stretch_y: F64,
   stretch_both: F64,

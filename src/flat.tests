@@ -1,0 +1,62 @@
+// Converts between planes and the flat lists of the plain versions. A flat list of displacements or
+// forces has the x part of every node, and then the y part of every node.
+import ./lanes { Lanes, Pair, zeros }
+import ./plane { Plane }
+import ./sheet { Sheet, Spring }
+import ./stiffness { Grid, Node }
+import ./stiffness as plain_stiffness
+
+pub fn node_at(grid: Grid, index: Int) -> Node {
+  Node { column: index % (grid.columns + 1), row: index / (grid.columns + 1) }
+}
+
+pub fn cell_plane(grid: Grid, values: [F64]) -> Plane<Lanes> {
+  var plane = Plane.over(grid, zeros)
+  for cell, value in values {
+    column = cell % grid.columns
+    plane.row(cell / grid.columns)[column / 8][column % 8] = value
+  }
+
+  plane
+}
+
+pub fn flat_cells(grid: Grid, plane: Plane<Lanes>) -> List<F64> {
+  List.filled_by(grid.cells(), cell => {
+    column = cell % grid.columns
+    plane.row(cell / grid.columns)[column / 8][column % 8]
+  })
+}
+
+pub fn node_plane(grid: Grid, values: [F64]) -> Plane<Pair> {
+  var plane = Plane.over(grid, Pair {})
+  for index in 0..grid.nodes() {
+    node = node_at(grid, index)
+    edit pair = plane.row(node.row)[node.column / 8]
+    pair.x[node.column % 8] = values[index]
+    pair.y[node.column % 8] = values[grid.nodes() + index]
+  }
+
+  plane
+}
+
+pub fn flat_nodes(grid: Grid, plane: Plane<Pair>) -> List<F64> {
+  List.filled_by(grid.unknowns(), unknown => {
+    node = node_at(grid, unknown % grid.nodes())
+    pair = plane.row(node.row)[node.column / 8]
+    if unknown < grid.nodes() { pair.x[node.column % 8] } else { pair.y[node.column % 8] }
+  })
+}
+
+pub fn fast_sheet(plain: plain_stiffness.Sheet) -> Sheet {
+  var springs = List<Spring>()
+  for index, stiffness in plain.springs {
+    if stiffness > 0.0 {
+      springs.push(Spring { node: node_at(plain.grid, index), stiffness })
+    }
+  }
+
+  Sheet {
+    ..Sheet(plain.grid, plain.element, springs),
+    moduli: cell_plane(plain.grid, plain.moduli),
+  }
+}
