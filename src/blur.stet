@@ -1,7 +1,6 @@
 // A weighted average of each cell's neighborhood. Beyond the grid there's no material, which makes
 // the blur its own transpose, so the same one serves for densities and for their gradients.
 import ./layout { Mesh }
-import ./multigrid { add_scaled }
 import ./stiffness { Grid }
 
 // It's done along the rows and then down the columns. A list's first weight is the cell's own.
@@ -52,4 +51,10 @@ inline fn add_shifted(edit sums: [F64], values: [F64], shares: [F64], stride: Si
     add_scaled(edit sums[shift..], share, values[..overlap])
     if distance > 0 { add_scaled(edit sums[..overlap], share, values[shift..]) }
   }
+}
+
+pub inline fn add_scaled(edit sums: [F64], scale: F64, values: [F64]) {
+  require values.size == sums.size
+
+  for i in 0..sums.size { sums[i] += scale * values[i] }
 }

@@ -1,7 +1,7 @@
 // Cholesky factorization of a symmetric, positive definite band matrix, in tiles of 8 × 8.
 import ./lanes {
-  Lanes, add, lanes, minus_scaled, multiply, plus_product, plus_scaled, scaled, subtract, totals,
-  zeros,
+  Lanes, add, lanes, minus_scaled, multiply, plus_product, plus_scaled, scaled, subtract, total,
+  totals, zeros,
 }
 
 // Its items are columns.
@@ -114,8 +114,10 @@ fn identity_tile() -> Tile {
   tile
 }
 
-// The first half of a solve, for the eliminated columns `from` up to `to`.
-pub simd fn BandMatrix.forward(self, edit values: [Lanes], from: Size, to: Size) {
+// The first half of a solve, for the eliminated columns `from` up to `to`. Returns their share of
+// the product of the right-hand side and the solution.
+pub simd fn BandMatrix.forward(self, edit values: [Lanes], from: Size, to: Size) -> F64 {
+  var squares = zeros
   for column in from..to {
     height = @height(column)
     tiles = @tiles[column * @depth..][..height]
@@ -124,8 +126,11 @@ pub simd fn BandMatrix.forward(self, edit values: [Lanes], from: Size, to: Size)
     for c in 0..8 { parts[c] = multiply(tiles[0][c], near[0]) }
     known = totals(parts)
     near[0] = known
+    squares = plus_product(squares, known, known)
     for row in 1..height { near[row] = subtract(near[row], times(tiles[row], known)) }
   }
+
+  total(squares)
 }
 
 // The second half, which needs the values from `to` on to be solved.

@@ -3,8 +3,10 @@
 // The sheet is cut across the middle of its longer side. Each half is eliminated on a core of its
 // own, a line of nodes at a time, from its far end toward the cut.
 import ./cholesky { BandMatrix }
-import ./lanes { Lanes, add, zeros }
-import ./stiffness { Grid, Node, Sheet }
+import ./lanes { Lanes, Pair, add, zeros }
+import ./plane { Plane }
+import ./sheet { Sheet }
+import ./stiffness { Grid, Node }
 
 pub type Factors { halves: [Half; 2] }
 
@@ -20,6 +22,8 @@ type Half {
   first: Size,
   // How many of the nodes take their springs and forces here. Only one half does on the cut.
   owned: Size,
+  // This half's share of the work that the last solve's forces do.
+  work: F64 = 0.0,
 }
 
 fn Half.new(grid: Grid, is_far: Bool) -> Half {
@@ -50,20 +54,22 @@ fn Half.new(grid: Grid, is_far: Bool) -> Half {
   }
 }
 
+// It has to be refreshed before it's used.
+pub fn Factors.new(grid: Grid) -> Factors {
+  Factors { halves: [Half(grid, false), Half(grid, true)] }
+}
+
 // Every modulus has to be positive, and two nodes or more have to be held.
-pub fn Factors.new(sheet: Sheet) -> Factors {
-  var halves = [Half(sheet.grid, false), Half(sheet.grid, true)]
-  halves.parallel_each((_, edit half) => {
+pub fn Factors.refresh(edit self, sheet: Sheet) {
+  @halves.parallel_each((_, edit half) => {
     half.assemble(sheet)
     half.matrix.eliminate(0, half.cut)
   })
 
-  halves.edit_two(0, 1, (edit near, edit far) => {
+  @halves.edit_two(0, 1, (edit near, edit far) => {
     near.matrix.add_corner(far.matrix, near.matrix.columns - near.cut)
     near.matrix.eliminate(near.cut, near.matrix.columns)
   })
-
-  Factors { halves }
 }
 
 fn Half.assemble(edit self, sheet: Sheet) {
@@ -74,8 +80,9 @@ fn Half.assemble(edit self, sheet: Sheet) {
   }
 
   for i, node in @nodes[..@owned] {
+    spring = sheet.springs.row(node.row).first_where(spring => spring.node == node) else continue
     for unknown in @first + 2 * i..@first + 2 * i + 2 {
-      @matrix.add_entry(unknown, unknown, sheet.springs[sheet.grid.node(node.column, node.row)])
+      @matrix.add_entry(unknown, unknown, spring.stiffness)
     }
   }
 
@@ -85,7 +92,7 @@ fn Half.assemble(edit self, sheet: Sheet) {
   for line in 0..@nodes.size / step - 1 {
     for i in line * step..(line + 1) * step - 1 {
       corner = @cell_after(i)
-      modulus = sheet.moduli[corner.row * sheet.grid.columns + corner.column]
+      modulus = sheet.moduli.from(corner.row)[corner.column / 8][corner.column % 8]
       start = @first + 2 * i
       for a in 0..8 {
         for b in 0..8 {
@@ -126,33 +133,41 @@ fn Half.element_matrix(self, sheet: Sheet) -> [[F64; 8]; 8] {
   entries
 }
 
-pub fn Factors.solve(edit self, grid: Grid, forces: [F64], edit displacements: [F64]) {
-  @halves.parallel_each((_, edit half) => {
-    half.values.fill(zeros)
-    for i, node in half.nodes[..half.owned] {
-      at = half.first + 2 * i
-      half.values[at / 8][at % 8] = forces[grid.node(node.column, node.row)]
-      half.values[at / 8][at % 8 + 1] = forces[grid.nodes() + grid.node(node.column, node.row)]
-    }
-
-    half.matrix.forward(edit half.values, 0, half.cut)
-  })
-
+// Returns the work that the forces do.
+pub fn Factors.solve(edit self, forces: Plane<Pair>, edit displacements: Plane<Pair>) -> F64 {
+  @halves.parallel_each((_, edit half) => half.start(forces))
   @halves.edit_two(0, 1, (edit near, edit far) => near.solve_cut(edit far))
   @halves.parallel_each((_, edit half) => half.matrix.backward(edit half.values, 0, half.cut))
+
+  var work = 0.0
   for half in @halves {
+    work += half.work
     for i, node in half.nodes[..half.owned] {
       at = half.first + 2 * i
-      displacements[grid.node(node.column, node.row)] = half.values[at / 8][at % 8]
-      displacements[grid.nodes() + grid.node(node.column, node.row)] =
-        half.values[at / 8][at % 8 + 1]
+      edit pair = displacements.from(node.row)[node.column / 8]
+      pair.x[node.column % 8] = half.values[at / 8][at % 8]
+      pair.y[node.column % 8] = half.values[at / 8][at % 8 + 1]
     }
   }
+
+  work
+}
+
+fn Half.start(edit self, forces: Plane<Pair>) {
+  @values[@cut..].fill(zeros)
+  for i, node in @nodes[..@owned] {
+    at = @first + 2 * i
+    pair = forces.from(node.row)[node.column / 8]
+    @values[at / 8][at % 8] = pair.x[node.column % 8]
+    @values[at / 8][at % 8 + 1] = pair.y[node.column % 8]
+  }
+
+  @work = @matrix.forward(edit @values, 0, @cut)
 }
 
 fn Half.solve_cut(edit self, edit far: Half) {
   for i, share in far.values[far.cut..] { @values[@cut + i] = add(@values[@cut + i], share) }
-  @matrix.forward(edit @values, @cut, @matrix.columns)
+  @work += @matrix.forward(edit @values, @cut, @matrix.columns)
   @matrix.backward(edit @values, @cut, @matrix.columns)
   far.values[far.cut..].copy_from(@values[@cut..])
 }

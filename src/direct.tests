@@ -1,4 +1,6 @@
+import math
 import random
+import ./flat { fast_sheet, flat_nodes, node_plane }
 import ./plain/direct as plain_direct
 import ./textbook { are_near, random_list, random_sample }
 
@@ -9,9 +11,11 @@ test "the solution balances the forces" (columns: Side, rows: Side, seed: u64) {
   grid = Grid { columns, rows }
   sample = random_sample(grid, edit rng)
   forces = random_list(grid.unknowns(), edit rng)
-  var displacements = List.filled(forces.size, 0.0)
-  var factors = Factors(sample.sheet)
-  factors.solve(grid, forces, edit displacements)
+  var factors = Factors(grid), found = Plane.over(grid, Pair {})
+  factors.refresh(fast_sheet(sample.sheet))
+  work = factors.solve(node_plane(grid, forces), edit found)
+  displacements = flat_nodes(grid, found)
+  expect (work / math.dot(forces, displacements) - 1.0).abs() < 1e-9
   expect are_near(sample.product(displacements), forces, 1e-6)
 
   var expected = List.filled(forces.size, 0.0)

@@ -45,6 +45,14 @@ pub inline fn evens(a: Lanes, b: Lanes) -> Lanes {
 
 pub inline fn odds(a: Lanes, b: Lanes) -> Lanes { [a[1], a[3], a[5], a[7], b[1], b[3], b[5], b[7]] }
 
+// This undoes that split.
+pub inline fn interleaved(a: Lanes, b: Lanes) -> (Lanes, Lanes) {
+  (
+    [a[0], b[0], a[1], b[1], a[2], b[2], a[3], b[3]],
+    [a[4], b[4], a[5], b[5], a[6], b[6], a[7], b[7]],
+  )
+}
+
 pub inline fn total(a: Lanes) -> F64 {
   ((a[0] + a[1]) + (a[2] + a[3])) + ((a[4] + a[5]) + (a[6] + a[7]))
 }
@@ -68,6 +76,14 @@ pub inline fn Pair.plus(self, other: Pair) -> Pair {
 
 pub inline fn Pair.minus(self, other: Pair) -> Pair {
   Pair { x: subtract(@x, other.x), y: subtract(@y, other.y) }
+}
+
+pub inline fn Pair.times(self, other: Pair) -> Pair {
+  Pair { x: multiply(@x, other.x), y: multiply(@y, other.y) }
+}
+
+pub inline fn Pair.scaled(self, scale: F64) -> Pair {
+  Pair { x: scaled(@x, scale), y: scaled(@y, scale) }
 }
 
 pub inline fn Pair.plus_scaled(self, other: Pair, scale: F64) -> Pair {

@@ -37,3 +37,34 @@ pub fn ByRow.new<T: Plain>(grid: Grid, items: [T], row_of: fn(T) -> Int) -> ByRo
 pub inline fn ByRow.row<T: Plain>(self, row: Int) -> [T] { @rows[row + margin] }
 
 pub fn ByRow.all<T: Plain>(self) -> List<T> { @rows.flatten() }
+
+// How a grid's rows are shared among cores. It depends on the grid alone, so that sums come out the
+// same on every machine. Each band has an even number of rows, and the last may run past the grid.
+pub data Bands { count: Size, height: Size, end: Size }
+
+// A smaller grid is done before other cores could join in.
+const least_shared_nodes = 1500
+
+// A larger one gets four bands for each this many nodes.
+const nodes_per_four_bands = 400_000
+
+pub fn Bands.new(grid: Grid) -> Bands {
+  pairs = (grid.rows + 1) / 2 + 1
+  wanted = if grid.nodes() < least_shared_nodes {
+    1
+  } else {
+    4 * grid.nodes().ceil_div(nodes_per_four_bands)
+  }
+
+  height = 2 * max(pairs.ceil_div(wanted), 2)
+  Bands { count: (2 * pairs).ceil_div(height), height, end: 2 * pairs }
+}
+
+// A band has rows `from` up to `to`.
+pub data Band { from: Size, to: Size }
+
+pub inline fn Bands.get(self, index: Int) -> Band {
+  Band { from: index * @height, to: min((index + 1) * @height, @end) }
+}
+
+pub inline fn Band.has(self, row: Int) -> Bool { @from <= row < @to }

@@ -1,6 +1,8 @@
 // Works out how a sheet bends, by conjugate gradients with a multigrid preconditioner.
 import math
-import ./multigrid { Multigrid, add_scaled }
+import ./blur { add_scaled }
+import ./flat
+import ./multigrid { Multigrid }
 import ./stiffness { Sheet }
 
 pub data NoConvergence {}
@@ -19,7 +21,8 @@ pub simd fn solve(
 ) -> Int {
   require forces.size == sheet.grid.unknowns(), displacements.size == forces.size
 
-  var preconditioner = Multigrid(sheet, max_direct_nodes)
+  var preconditioner = Multigrid(flat.fast_sheet(sheet), max_direct_nodes)
+  preconditioner.refresh()
   var unbalanced = copy forces, direction = List.filled(forces.size, 0.0)
   var scratch = List.filled(forces.size, 0.0)
   sheet.multiply(displacements, edit scratch)
@@ -29,8 +32,9 @@ pub simd fn solve(
   var last_error = 1.0
   for iteration in 0..max_iterations {
     if math.dot(unbalanced, unbalanced) <= goal { return iteration }
-    preconditioner.estimate(unbalanced, edit scratch)
-    error = math.dot(unbalanced, scratch)
+    preconditioner.finest().forces = flat.node_plane(sheet.grid, unbalanced)
+    error = preconditioner.estimate()
+    scratch = flat.flat_nodes(sheet.grid, preconditioner.finest().displacements)
     turn(edit direction, error / last_error, scratch)
     last_error = error
 
