@@ -3,6 +3,7 @@
 import ./lanes { Lanes, Pair, zeros }
 import ./plane { Plane }
 import ./sheet { Sheet, Spring }
+import ./solver { Load, Solver }
 import ./stiffness { Grid, Node }
 import ./stiffness as plain_stiffness
 
@@ -59,4 +60,19 @@ pub fn fast_sheet(plain: plain_stiffness.Sheet) -> Sheet {
     ..Sheet(plain.grid, plain.element, springs),
     moduli: cell_plane(plain.grid, plain.moduli),
   }
+}
+
+pub fn fast_solver(
+  plain: plain_stiffness.Sheet,
+  forces: [F64],
+  max_direct_nodes: Int = 1000,
+) -> Solver {
+  nodes = plain.grid.nodes()
+  var loads = List<Load>()
+  for i in 0..nodes {
+    (x, y) = (forces[i], forces[nodes + i])
+    if x != 0.0 or y != 0.0 { loads.push(Load { node: node_at(plain.grid, i), x, y }) }
+  }
+
+  Solver(fast_sheet(plain), loads, max_direct_nodes)
 }

@@ -8,7 +8,8 @@ import math
 import ./blur { Blur }
 import ./budget { Allocation, Fill, allocate, full }
 import ./layout { Layout, void_modulus }
-import ./solver
+import ./flat
+import ./solver { Solver }
 import ./update { Bounds, Step }
 
 const first_steepness = 1.0
@@ -53,8 +54,7 @@ type Optimizer {
   // The budget, in cells.
   volume: F64,
   amounts: List<F64>,
-  // Each solve starts from the last one's answer.
-  displacements: List<F64>,
+  solver: Solver,
 }
 
 // Starts with the material spread evenly over the free cells.
@@ -75,7 +75,7 @@ fn Optimizer.new(layout: Layout, min_strut: F64) -> Optimizer {
       :free => share
       :empty => 0.0
     }),
-    displacements: List.filled(layout.forces.size, 0.0),
+    solver: flat.fast_solver(layout.sheet([]), layout.forces),
   }
 }
 
@@ -85,9 +85,10 @@ fn Optimizer.improve(edit self, layout: Layout, steepness: F64) {
   thinning = Step(steepness, 0.5 + erosion)
   thinned = update.densities(thinning, blurred, @bounds)
   sheet = layout.sheet(update.moduli(thinned, void_modulus))
-  _ = solver.solve(sheet, layout.forces, edit @displacements, tolerance)
+  @solver.sheet.moduli = flat.cell_plane(sheet.grid, sheet.moduli)
+  _ = @solver.solve(tolerance)
   var gains = List.filled(@amounts.size, 0.0)
-  sheet.unit_energies(@displacements, edit gains)
+  sheet.unit_energies(flat.flat_nodes(sheet.grid, @solver.displacements), edit gains)
   update.weigh_energies(edit gains, thinned, update.slopes(thinning, blurred, @bounds))
 
   // The fattened piece may grow or has to shrink in the same proportion as the real one.

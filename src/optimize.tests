@@ -1,11 +1,12 @@
 import ./design { Design }
 import ./fixtures { busy_design, small_design }
+import ./plain/solver as plain_solver
 
 // How far the loads sink, if a cell's stiffness is in proportion to the cube of its density.
 fn compliance(layout: Layout, densities: [F64]) -> F64 {
   var displacements = List.filled(layout.forces.size, 0.0)
   sheet = layout.sheet(densities.map(density => max(density.powi(3), 1e-6)))
-  _ = solver.solve(sheet, layout.forces, edit displacements, 1e-6)
+  _ = plain_solver.solve(sheet, layout.forces, edit displacements, 1e-6)
   math.dot(layout.forces, displacements)
 }
 

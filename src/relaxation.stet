@@ -104,6 +104,8 @@ pub type Lines {
   even: List<Pair>,
   // On the way down, this adds up the band's share of the work that the forces do.
   work: Pair = Pair {},
+  // This keeps the next band's lines off the cache lines that this one writes.
+  padding: [u8; 128] = [0; 128],
 }
 
 pub fn Lines.new(sheet: Sheet) -> Lines {

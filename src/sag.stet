@@ -3,7 +3,7 @@ import ./design { Design }
 import ./layout { Layout, Mesh, void_modulus }
 import ./outline { Outline }
 import ./shape { Shape }
-import ./solver
+import ./flat
 
 // The shelf's lowest point drops by `drop` millimeters, at `x` from the wall.
 pub data Sag { drop: F64, x: F64 }
@@ -23,11 +23,14 @@ pub fn estimate_sag(design: Design, layout: Layout, shape: Shape) -> Sag? {
     max(shares[i], void_modulus)
   })
 
-  var displacements = List.filled(layout.forces.size, 0.0)
-  _ = solver.solve(layout.sheet(moduli), layout.forces, edit displacements, tolerance)
+  var solver = flat.fast_solver(layout.sheet(moduli), layout.forces)
+  _ = solver.solve(tolerance)
 
   grid = layout.mesh.grid
-  drops = displacements[grid.nodes()..][..grid.columns + 1]
+  drops = List.filled_by(
+    grid.columns + 1,
+    column => solver.displacements.row(0)[column / 8].y[column % 8],
+  )
   lowest = drops.find_max_by(drop => drop) else panic("the shelf has nodes")
   scale = design.total_kg() * newtons_per_kg / (design.material.modulus * design.thickness)
   Sag { drop: drops[lowest] * scale, x: F64(lowest) * layout.mesh.cell_width }

@@ -1,7 +1,8 @@
 // A sheet's stiffness products. The matrix is never stored: a product is worked out along each row
 // of elements, eight neighbors at a time. Element i of a row is between its nodes i and i + 1.
 import ./lanes {
-  Lanes, Pair, minus_scaled, multiply, plus_product, plus_scaled, scaled, shifted_right, zeros,
+  Lanes, Pair, minus_scaled, multiply, plus_product, plus_scaled, scaled, shifted_right, total,
+  zeros,
 }
 import ./plane { ByRow, Plane }
 import ./stiffness { Element, Grid, Node }
@@ -188,7 +189,7 @@ pub inline fn Sheet.unit_energies(
 
 // Twice the energy in a row of elements and in the springs below it. Over all rows, that adds up to
 // the displacements times their forces, with less work than a product takes.
-pub simd fn Sheet.row_energy(self, row: Int, top: [Pair], bottom: [Pair]) -> Lanes {
+pub simd fn Sheet.row_energy(self, row: Int, top: [Pair], bottom: [Pair]) -> F64 {
   require top.size == @moduli.width, bottom.size == top.size
 
   // Each pass takes the elements on the left of eight nodes, so it reads nothing beyond the row.
@@ -216,5 +217,5 @@ pub simd fn Sheet.row_energy(self, row: Int, top: [Pair], bottom: [Pair]) -> Lan
     held += spring.stiffness * (bottom[i].x[k].powi(2) + bottom[i].y[k].powi(2))
   }
 
-  plus_scaled(sums, [1.0, 0.0, 0.0, 0.0, 0.0, 0.0, 0.0, 0.0], held)
+  total(sums) + held
 }

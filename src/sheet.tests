@@ -1,7 +1,6 @@
 import math
 import random
 import ./flat { fast_sheet, flat_cells, flat_nodes, node_plane }
-import ./lanes { total }
 import ./textbook { are_near, random_list, random_sample }
 
 type Side = Int where 1 <= it <= 20
@@ -29,7 +28,7 @@ fn check_against_plain(grid: Grid, seed: u64) {
   var energies = Plane.over(grid, zeros), energy = 0.0
   for row in -1..grid.rows {
     sheet.unit_energies(row, plane, (i, found) => { energies.row(row)[i] = found })
-    energy += total(sheet.row_energy(row, plane.row(row), plane.row(row + 1)))
+    energy += sheet.row_energy(row, plane.row(row), plane.row(row + 1))
   }
 
   expected = List.filled_by(grid.cells(), cell => sample.unit_energy(cell, displacements))

@@ -1,8 +1,46 @@
+import math
 import random
+import ./flat { fast_solver, flat_nodes, node_plane }
+import ./plain/solver as plain_solver
 import ./textbook { are_near, random_list, random_sample }
 import ./stiffness { Element, Grid }
+import ./stiffness as plain_stiffness
 
 type Side = Int where 1 <= it <= 12
+
+fn solve(
+  sheet: plain_stiffness.Sheet,
+  forces: [F64],
+  edit displacements: [F64],
+  tolerance: F64,
+  max_direct_nodes: Int = multigrid.direct_nodes,
+) -> Int {
+  var solver = fast_solver(sheet, forces, max_direct_nodes)
+  solver.displacements = node_plane(sheet.grid, displacements)
+  iterations = solver.solve(tolerance)
+  displacements.copy_from(flat_nodes(sheet.grid, solver.displacements))
+  iterations
+}
+
+// A loose tolerance stops both long before the answer, so they only agree if they take one path.
+fn check_against_plain(grid: Grid, max_direct_nodes: Int, seed: u64) {
+  var rng = random.new(seed)
+  sheet = random_sample(grid, edit rng).sheet
+  forces = random_list(grid.unknowns(), edit rng)
+  var found = random_list(grid.unknowns(), edit rng), expected = copy found
+  expect solve(sheet, forces, edit found, 0.5, max_direct_nodes)
+    == plain_solver.solve(sheet, forces, edit expected, 0.5, max_direct_nodes)
+  expect are_near(found, expected, 1e-5 * math.dot(expected, expected).sqrt())
+}
+
+test "it takes the plain version's steps" (columns: Side, rows: Side, seed: u64) {
+  check_against_plain(Grid { columns, rows }, 12, seed)
+}
+
+test "it does where the rows are shared among bands" {
+  (columns, rows) = each((47, 33), (31, 48), (300, 5))
+  check_against_plain(Grid { columns, rows }, each(1000, 2000), 1)
+}
 
 test "the solution balances the forces, from any start" (columns: Side, rows: Side, seed: u64) {
   var rng = random.new(seed)
@@ -16,7 +54,7 @@ test "the solution balances the forces, from any start" (columns: Side, rows: Si
 
 test "a cantilever bends as beam theory says, in few iterations" {
   grid = Grid { columns: 161, rows: 16 }
-  sheet = Sheet {
+  sheet = plain_stiffness.Sheet {
     grid,
     element: Element(1.0, 0.3),
     moduli: List.filled(grid.cells(), 1.0),
