@@ -1,4 +1,5 @@
 import random
+import ./plain/blur as plain_blur
 import ./textbook { are_near, random_list }
 
 type Side = Int where 3 <= it <= 12
@@ -27,4 +28,14 @@ test "a radius may be less than a cell or more than the grid" {
   mesh = Mesh { grid: Grid { columns: 2, rows: 1 }, cell_width: 1.0, cell_height: 1.0 }
   expect Blur(mesh, 0.5).apply([1.0, 0.0]) == [1.0, 0.0]
   expect Blur(mesh, 5.0).apply([13.0, 0.0]) == [5.0, 4.0]
+}
+
+type Width = Int where 1 <= it <= 70
+
+test "it rounds just as the plain version does" (columns: Width, rows: Side, seed: u64) {
+  var rng = random.new(seed)
+  mesh = Mesh { grid: Grid { columns, rows }, cell_width: 2.0, cell_height: 3.0 }
+  values = random_list(columns * rows, edit rng)
+  radius = 1.0 + 40.0 * rng.float()
+  expect Blur(mesh, radius).apply(values) == plain_blur.Blur(mesh, radius).apply(values)
 }

@@ -9,7 +9,7 @@ const margin = 4
 
 // Has rows `from` up to `to`.
 pub fn Plane.new<T: Plain>(width: Size, from: Int, to: Int, blank: T) -> Plane<T> {
-  Plane { width, top: from, items: List.filled((to - from) * width + 2, blank) }
+  Plane { width, top: from, items: List.filled((to - from) * width + 3, blank) }
 }
 
 pub fn Plane.over<T: Plain>(grid: Grid, blank: T) -> Plane<T> {
