@@ -56,10 +56,9 @@ pub fn fast_sheet(plain: plain_stiffness.Sheet) -> Sheet {
     }
   }
 
-  Sheet {
-    ..Sheet(plain.grid, plain.element, springs),
-    moduli: cell_plane(plain.grid, plain.moduli),
-  }
+  var sheet = Sheet(plain.grid, plain.element, springs)
+  sheet.moduli = cell_plane(plain.grid, plain.moduli)
+  sheet
 }
 
 pub fn fast_solver(

@@ -4,13 +4,17 @@
 // The amounts that are moved aren't the piece itself. They're blurred, which rules out
 // checkerboards, and then sharpened, more so with each round. Stiffness is judged on a slightly
 // thinned piece and cost on a slightly fattened one, so hairline struts and pinholes never pay.
-import math
-import ./blur { Blur }
+import parallel
+import ./blur { Blur, Line }
 import ./budget { Allocation, Fill, allocate, full }
-import ./layout { Layout, void_modulus }
 import ./flat
+import ./lanes { Lanes, zeros }
+import ./layout { Layout, void_modulus }
+import ./plane { Band, Bands, Plane }
+import ./search { least_fitting, least_without_excess }
+import ./sheet
 import ./solver { Solver }
-import ./update { Bounds, Step }
+import ./update { Cells, Kinds, Step }
 
 const first_steepness = 1.0
 const last_steepness = 8.0
@@ -31,11 +35,9 @@ pub fn optimize(layout: Layout, min_strut: F64, rounds: Int) -> Allocation {
   }
 
   var optimizer = Optimizer(layout, min_strut)
-  for round in 0..rounds {
-    optimizer.improve(layout, steepness_at(F64(round) / F64(rounds)))
-  }
+  for round in 0..rounds { optimizer.improve(steepness_at(F64(round) / F64(rounds))) }
 
-  allocate(layout.roles, layout.budget, optimizer.piece().map(density => fill_of(density)))
+  allocate(layout.roles, layout.budget, optimizer.fills())
 }
 
 // The main struts form while the step is gentle, and the last rounds settle their edges.
@@ -50,68 +52,262 @@ fn fill_of(density: F64) -> Fill {
 
 type Optimizer {
   blur: Blur,
-  bounds: Bounds,
   // The budget, in cells.
   volume: F64,
-  amounts: List<F64>,
   solver: Solver,
+  bands: Bands,
+  parts: List<Part>,
+  kinds: Plane<Kinds>,
+  amounts: Plane<Lanes>,
+  // The amounts, blurred along the rows. In the middle of a round, it holds the gains in their
+  // place.
+  half_blurred: Plane<Lanes>,
+  blurred: Plane<Lanes>,
+  // The logarithm of the last round's price of material, where the next search starts.
+  price: F64 = 0.0,
+}
+
+// One band's scratch space, and its shares of the last pass's sums.
+type Part {
+  band: Band,
+  line: Line,
+  gains: List<Lanes>,
+  costs: List<Lanes>,
+  sums: (F64, F64) = (0.0, 0.0),
 }
 
 // Starts with the material spread evenly over the free cells.
 fn Optimizer.new(layout: Layout, min_strut: F64) -> Optimizer {
+  grid = layout.mesh.grid
   volume = F64(layout.budget) / F64(full)
   solid = F64(layout.roles.count(role => role is :solid))
   free = F64(layout.roles.count(role => role is :free))
   share = if solid + free <= volume { 1.0 } else { (volume - solid) / free }
+
+  blur = Blur(layout.mesh, max(blur_struts * min_strut, blur_cells * layout.mesh.cell_size()))
+  var kinds = Plane.over(grid, [update.beyond_grid; 8]), amounts = Plane.over(grid, zeros)
+  for row in 0..grid.rows {
+    edit row_kinds = kinds.row(row)
+    edit row_amounts = amounts.row(row)
+    for column, role in layout.roles.chunk(row, grid.columns) {
+      row_kinds[column / 8][column % 8] = if role is :free { update.free } else { update.fixed }
+      row_amounts[column / 8][column % 8] = match role {
+        :solid => 1.0
+        :free => share
+        :empty => 0.0
+      }
+    }
+  }
+
+  var half_blurred = copy amounts, line = blur.line()
+  for row in 0..grid.rows { blur.along(edit half_blurred.row(row), edit line) }
+
+  bands = Bands(grid)
+  blank = List.filled(grid.width(), zeros)
   Optimizer {
-    blur: Blur(layout.mesh, max(blur_struts * min_strut, blur_cells * layout.mesh.cell_size())),
-    bounds: Bounds {
-      low: layout.roles.map(role => if role is :solid { 1.0 } else { 0.0 }),
-      high: layout.roles.map(role => if role is :empty { 0.0 } else { 1.0 }),
-    },
+    blur,
     volume,
-    amounts: layout.roles.map(role => match role {
-      :solid => 1.0
-      :free => share
-      :empty => 0.0
-    }),
     solver: flat.fast_solver(layout.sheet([]), layout.forces),
+    bands,
+    parts: List.filled_by(bands.count, i => Part {
+      band: bands.get(i),
+      line,
+      gains: blank,
+      costs: blank,
+    }),
+    kinds,
+    amounts,
+    half_blurred,
+    blurred: Plane.over(grid, zeros),
   }
 }
 
-fn Optimizer.improve(edit self, layout: Layout, steepness: F64) {
-  blurred = @blur.apply(@amounts)
+inline fn cells_in(kinds: Plane<Kinds>, amounts: Plane<Lanes>, from: Int, to: Int) -> Cells {
+  Cells { kinds: kinds.rows(from, to), amounts: amounts.rows(from, to) }
+}
 
+fn Optimizer.sums(self) -> (F64, F64) {
+  (@parts.sum(part => part.sums.0), @parts.sum(part => part.sums.1))
+}
+
+fn Optimizer.improve(edit self, steepness: F64) {
   thinning = Step(steepness, 0.5 + erosion)
-  thinned = update.densities(thinning, blurred, @bounds)
-  sheet = layout.sheet(update.moduli(thinned, void_modulus))
-  @solver.sheet.moduli = flat.cell_plane(sheet.grid, sheet.moduli)
+  @set_moduli(thinning)
   _ = @solver.solve(tolerance)
-  var gains = List.filled(@amounts.size, 0.0)
-  sheet.unit_energies(flat.flat_nodes(sheet.grid, @solver.displacements), edit gains)
-  update.weigh_energies(edit gains, thinned, update.slopes(thinning, blurred, @bounds))
 
   // The fattened piece may grow or has to shrink in the same proportion as the real one.
-  fattening = Step(steepness, 0.5 - erosion)
-  costs = update.slopes(fattening, blurred, @bounds)
-  growth = @volume / @volume_at(Step(steepness, 0.5), blurred) - 1.0
-  spare = growth * @volume_at(fattening, blurred)
-
-  update.move_material(edit @amounts, @blur.apply(gains), @blur.apply(costs), @bounds, spare)
+  @weigh_cells(thinning, Step(steepness, 0.5), Step(steepness, 0.5 - erosion))
+  (real, fattened) = @sums()
+  @move_material((@volume / real - 1.0) * fattened)
 }
 
-fn Optimizer.volume_at(self, step: Step, blurred: [F64]) -> F64 {
-  math.sum(update.densities(step, blurred, @bounds))
+// Finishes blurring the amounts, and gives the sheet the stiffness of the thinned piece.
+fn Optimizer.set_moduli(edit self, thinning: Step) {
+  (bands, width, rows) = (@bands, @amounts.width, @solver.sheet.grid.rows)
+  blur = @blur
+  kinds = @kinds
+  amounts = @amounts
+  half_blurred = @half_blurred
+  edit all_blurred = @blurred.rows(0, bands.end)
+  edit all_moduli = @solver.sheet.moduli.rows(0, bands.end)
+  parallel.each_index(bands.count, index => {
+    band = bands.get(index)
+    edit blurred = all_blurred.chunk_up_to(index, bands.height * width)
+    edit moduli = all_moduli.chunk_up_to(index, bands.height * width)
+    for row in band.from..min(band.to, rows) {
+      blur.down_plane(half_blurred, row, edit blurred.chunk(row - band.from, width))
+    }
+
+    update.set_moduli(
+      thinning,
+      cells_in(kinds, amounts, band.from, band.to),
+      blurred,
+      void_modulus,
+      edit moduli,
+    )
+  })
 }
 
-// The densities of the piece that the amounts stand for, at the threshold that uses up the budget.
-fn Optimizer.piece(self) -> List<F64> {
-  blurred = @blur.apply(@amounts)
-  threshold = update.least_fitting(
-    0.0,
-    1.0,
-    20,
-    tried => @volume_at(Step(last_steepness, tried), blurred) <= @volume,
-  )
-  update.densities(Step(last_steepness, threshold), blurred, @bounds)
+// Works out each cell's gain and cost, and blurs them along the rows. The costs take the place of
+// the moduli. It leaves the real and the fattened piece's volumes in the sums.
+fn Optimizer.weigh_cells(edit self, thinning: Step, real: Step, fattening: Step) {
+  (bands, width, rows) = (@bands, @amounts.width, @solver.sheet.grid.rows)
+  blur = @blur
+  kinds = @kinds
+  amounts = @amounts
+  all_blurred = @blurred
+  displacements = @solver.displacements
+  element = @solver.sheet.element
+  edit parts = @parts[..]
+  edit all_gains = @half_blurred.rows(0, bands.end)
+  edit all_costs = @solver.sheet.moduli.rows(0, bands.end)
+  parallel.each_index(bands.count, index => {
+    edit part = parts[index]
+    edit gains = all_gains.chunk_up_to(index, bands.height * width)
+    edit costs = all_costs.chunk_up_to(index, bands.height * width)
+    band = part.band
+    cells = cells_in(kinds, amounts, band.from, band.to)
+    blurred = all_blurred.rows(band.from, band.to)
+    part.sums = (
+      update.volume(real, cells, blurred),
+      update.set_slopes(thinning, fattening, cells, blurred, edit gains, edit costs),
+    )
+    for row in band.from..min(band.to, rows) {
+      edit row_gains = gains.chunk(row - band.from, width)
+      sheet.weigh_by_energy(element, displacements, row, edit row_gains)
+      blur.along(edit row_gains, edit part.line)
+      blur.along(edit costs.chunk(row - band.from, width), edit part.line)
+    }
+  })
+}
+
+// The total cost changes by `spare`, as nearly as one round's moves allow.
+fn Optimizer.move_material(edit self, spare: F64) {
+  @collect_bids()
+
+  // The price of material can be of any magnitude, so the search is for its logarithm.
+  @price = least_without_excess(-40.0, 40.0, 22, @price, (lower, higher) => {
+    (first, second) = @added_costs(((-lower).exp(), (-higher).exp()))
+    (first - spare, second - spare)
+  })
+
+  @grant((-@price).exp())
+}
+
+// Finishes blurring the gains and costs. The bids go in the solver's spare plane.
+fn Optimizer.collect_bids(edit self) {
+  (bands, width, rows) = (@bands, @amounts.width, @solver.sheet.grid.rows)
+  blur = @blur
+  kinds = @kinds
+  amounts = @amounts
+  gains = @half_blurred
+  costs = @solver.sheet.moduli
+  edit parts = @parts[..]
+  edit all_bids = @solver.directions.rows(0, bands.end)
+  parallel.each_index(bands.count, index => {
+    edit part = parts[index]
+    edit bids = all_bids.chunk_up_to(index, bands.height * width)
+    for row in part.band.from..min(part.band.to, rows) {
+      blur.down_plane(gains, row, edit part.gains)
+      blur.down_plane(costs, row, edit part.costs)
+      update.set_bids(
+        cells_in(kinds, amounts, row, row + 1),
+        part.gains,
+        part.costs,
+        edit bids.chunk(row - part.band.from, width),
+      )
+    }
+  })
+}
+
+fn Optimizer.added_costs(edit self, shares: (F64, F64)) -> (F64, F64) {
+  rows = @solver.sheet.grid.rows
+  amounts = @amounts
+  bids = @solver.directions
+  @parts.parallel_each((_, edit part) => {
+    (from, to) = (min(part.band.from, rows), min(part.band.to, rows))
+    part.sums = update.added_costs(amounts.rows(from, to), bids.rows(from, to), shares)
+  })
+
+  @sums()
+}
+
+// Moves the material, and starts to blur it for the next round.
+fn Optimizer.grant(edit self, share: F64) {
+  (bands, width) = (@bands, @amounts.width)
+  blur = @blur
+  kinds = @kinds
+  bids = @solver.directions
+  edit parts = @parts[..]
+  edit all_amounts = @amounts.rows(0, bands.end)
+  edit all_half_blurred = @half_blurred.rows(0, bands.end)
+  parallel.each_index(bands.count, index => {
+    edit part = parts[index]
+    edit amounts = all_amounts.chunk_up_to(index, bands.height * width)
+    edit half_blurred = all_half_blurred.chunk_up_to(index, bands.height * width)
+    for i in 0..part.band.to - part.band.from {
+      row = part.band.from + i
+      update.grant(kinds.row(row), bids.row(row), share, edit amounts.chunk(i, width))
+      half_blurred.chunk(i, width).copy_from(amounts.chunk(i, width))
+      blur.along(edit half_blurred.chunk(i, width), edit part.line)
+    }
+  })
+}
+
+// The fills of the piece that the amounts stand for, at the threshold that uses up the budget.
+fn Optimizer.fills(take self) -> List<Fill> {
+  var optimizer = self
+  optimizer.set_moduli(Step(last_steepness, 0.5))
+  grid = optimizer.solver.sheet.grid
+  Optimizer { volume, bands, kinds, amounts, blurred, .. } = take optimizer
+
+  // The volume doesn't always fall as the threshold rises, so only bisection will do.
+  threshold = least_fitting(0.0, 1.0, 20, tried => {
+    parallel
+        .filled_by(bands.count, index => {
+          Band { from, to } = bands.get(index)
+          update.volume(
+            Step(last_steepness, tried),
+            cells_in(kinds, amounts, from, to),
+            blurred.rows(from, to),
+          )
+        })
+        .sum()
+      <= volume
+  })
+
+  step = Step(last_steepness, threshold)
+  var fills = List<Fill>(), densities = List.filled(grid.width(), zeros)
+  fills.reserve(grid.cells())
+  for row in 0..grid.rows {
+    update.set_densities(
+      step,
+      cells_in(kinds, amounts, row, row + 1),
+      blurred.row(row),
+      edit densities,
+    )
+    for column in 0..grid.columns { fills.push(fill_of(densities[column / 8][column % 8])) }
+  }
+
+  fills
 }

@@ -1,5 +1,7 @@
+import math
 import ./design { Design }
 import ./fixtures { busy_design, small_design }
+import ./plain/optimize as plain_optimize
 import ./plain/solver as plain_solver
 
 // How far the loads sink, if a cell's stiffness is in proportion to the cube of its density.
@@ -13,7 +15,8 @@ fn compliance(layout: Layout, densities: [F64]) -> F64 {
 test "the result is nearly black and white, and far stiffer than the material spread evenly" {
   layout = Layout(each(small_design(), busy_design()), 800)
   densities = optimize(layout, 3.0, 30).densities()
-  expect compliance(layout, densities) < 0.4 * compliance(layout, Optimizer(layout, 3.0).amounts)
+  even = flat.flat_cells(layout.mesh.grid, Optimizer(layout, 3.0).amounts)
+  expect compliance(layout, densities) < 0.4 * compliance(layout, even)
   expect densities.count(density => 0.2 < density < 0.8) < densities.size / 10
 }
 
@@ -37,4 +40,12 @@ test "the budget is used but never passed, however tight or loose, and in any nu
   expect fills.sum() <= layout.budget
   expect F64(fills.sum()) > 0.98 * keep_percent * 3.0 * F64(full)
   expect fills[..20] == List.filled(20, full)
+}
+
+// A fill is rounded down from a density, so a rounding error can move it by one.
+test "the fills are the plain version's" {
+  (design, elements) = each((small_design(), 400), (busy_design(), 1600))
+  layout = Layout(design, elements)
+  expected = plain_optimize.optimize(layout, 3.0, 8).fills
+  for i, fill in optimize(layout, 3.0, 8).fills { expect (fill - expected[i]).abs() <= 1 }
 }

@@ -183,7 +183,7 @@ simd fn Relaxation.relax_from_rest(
   steps = @steps.from(row + 1)[..width + 1]
   (above, below) = (forces.from(row)[..width], forces.from(row + 1)[..width + 1])
   var bottom = steps[0].widened().times(below[0]), work = Pair {}
-  var sweep = Sweep(sheet.element, 1.0, displacements[0], bottom)
+  var sweep = Sweep(sheet, 1.0, displacements[0], bottom)
   for i in 0..width {
     next = steps[i + 1].widened().times(below[i + 1])
     (upper, lower) = sweep.advance(moduli[i], displacements[i + 1], next, unbalanced[i], below[i])
@@ -291,7 +291,7 @@ simd fn Relaxation.relax_again(
   sheet.subtract_springs(row, 1.0, top, edit unbalanced)
   moduli = sheet.moduli.from(row)[..width]
   (steps, below) = (@steps.from(row)[..width], forces.from(row + 1)[..width])
-  var sweep = Sweep(sheet.element, 1.0, top[0], bottom[0])
+  var sweep = Sweep(sheet, 1.0, top[0], bottom[0])
   for i in 0..width {
     (upper, lower) = sweep.advance(moduli[i], top[i + 1], bottom[i + 1], unbalanced[i], below[i])
     unbalanced[i] = lower

@@ -9,8 +9,8 @@ import ./design { Circle, Design, Refusal }
 import ./geometry { Point, Region }
 import ./layout { Mesh }
 import ./outline { Outline }
+import ./search { least_fitting }
 import ./stiffness { Grid }
-import ./update { least_fitting }
 
 // The holes for screws and rods are true circles, inside the material that the outlines enclose.
 pub data Shape { outlines: List<Outline>, holes: List<Circle> }

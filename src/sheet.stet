@@ -11,7 +11,13 @@ import ./stiffness { Element, Grid, Node }
 pub data Spring { node: Node, stiffness: F64 }
 
 // The moduli are 0 beyond the grid, so whatever displacements are there make no difference.
-pub data Sheet { grid: Grid, element: Element, moduli: Plane<Lanes>, springs: ByRow<Spring> }
+pub type Sheet {
+  pub readonly grid: Grid,
+  pub readonly element: Element,
+  pub moduli: Plane<Lanes>,
+  pub readonly springs: ByRow<Spring>,
+  ratios: Ratios,
+}
 
 // Its moduli have yet to be set.
 pub fn Sheet.new(grid: Grid, element: Element, springs: [Spring]) -> Sheet {
@@ -20,6 +26,7 @@ pub fn Sheet.new(grid: Grid, element: Element, springs: [Spring]) -> Sheet {
     element,
     moduli: Plane.over(grid, zeros),
     springs: ByRow(grid, springs, spring => spring.node.row),
+    ratios: Ratios(element),
   }
 }
 
@@ -46,9 +53,28 @@ inline fn Sides.modes_before(self, next: Sides) -> Modes {
   Modes(self, Sides { sums: @sums.shifted_left(next.sums), rises: @rises.shifted_left(next.rises) })
 }
 
+// The ratios of an element's constants that a Sweep needs, for the x and the y part.
+data Ratios {
+  shear: F64,
+  stretch: (F64, F64),
+  twist: (F64, F64),
+  down: (F64, F64),
+  across: (F64, F64),
+}
+
+inline fn Ratios.new(e: Element) -> Ratios {
+  Ratios {
+    shear: e.shear_both / e.shear_x,
+    stretch: (e.stretch_both / e.stretch_x, e.stretch_both / e.stretch_y),
+    twist: (e.twist_x / e.shear_x, e.twist_y / e.stretch_y),
+    down: (e.shear_x / e.stretch_x, e.stretch_y / e.shear_both),
+    across: (e.stretch_x, e.shear_both),
+  }
+}
+
 // A product that's under way along one row of elements.
 pub type Sweep {
-  element: Element,
+  ratios: Ratios,
   scale: F64,
   sides: Sides,
   // The last eight elements' forces on the nodes at their right.
@@ -57,8 +83,8 @@ pub type Sweep {
 }
 
 // `top` and `bottom` are the displacements of the first eight nodes above and below the row.
-pub inline fn Sweep.new(element: Element, scale: F64, top: Pair, bottom: Pair) -> Sweep {
-  Sweep { element, scale, sides: Sides(top, bottom) }
+pub inline fn Sweep.new(sheet: Sheet, scale: F64, top: Pair, bottom: Pair) -> Sweep {
+  Sweep { ratios: sheet.ratios, scale, sides: Sides(top, bottom) }
 }
 
 // Takes `scale` times the row's forces on eight nodes from `upper`, and those on the eight below
@@ -76,28 +102,23 @@ pub inline fn Sweep.advance(
 
   // Each force leaves out one of the element's constants, until a later addition can multiply by it
   // for nothing. The two directions' shear forces then are the same.
-  e = @element
-  shear = multiply(moduli, plus_scaled(modes.down.x, modes.across.y, e.shear_both / e.shear_x))
-  stretch_x =
-    multiply(moduli, plus_scaled(modes.across.x, modes.down.y, e.stretch_both / e.stretch_x))
-  stretch_y =
-    multiply(moduli, plus_scaled(modes.down.y, modes.across.x, e.stretch_both / e.stretch_y))
+  shear = multiply(moduli, plus_scaled(modes.down.x, modes.across.y, @ratios.shear))
+  stretch_x = multiply(moduli, plus_scaled(modes.across.x, modes.down.y, @ratios.stretch.0))
+  stretch_y = multiply(moduli, plus_scaled(modes.down.y, modes.across.x, @ratios.stretch.1))
   twist = Pair { x: multiply(moduli, modes.twist.x), y: multiply(moduli, modes.twist.y) }
-  twisting = (e.twist_x / e.shear_x, e.twist_y / e.stretch_y)
   across = Pair { x: stretch_x, y: shear }
   down = Pair { x: shear, y: stretch_y }
-  down_right = plus_each(down, twist, twisting)
+  down_right = plus_each(down, twist, @ratios.twist)
 
   // Each node adds up its share of the elements on its left and right.
   node_across = across.shifted_right(@across).minus(across)
-  node_down = down_right.shifted_right(@down).plus(minus_each(down, twist, twisting))
+  node_down = down_right.shifted_right(@down).plus(minus_each(down, twist, @ratios.twist))
   (@sides, @across, @down) = (next, across, down_right)
 
-  leaning = (e.shear_x / e.stretch_x, e.stretch_y / e.shear_both)
-  scales = (@scale * e.stretch_x, @scale * e.shear_both)
+  scales = (@scale * @ratios.across.0, @scale * @ratios.across.1)
   (
-    minus_each(upper, minus_each(node_across, node_down, leaning), scales),
-    minus_each(lower, plus_each(node_across, node_down, leaning), scales),
+    minus_each(upper, minus_each(node_across, node_down, @ratios.down), scales),
+    minus_each(lower, plus_each(node_across, node_down, @ratios.down), scales),
   )
 }
 
@@ -142,7 +163,7 @@ pub inline fn Sheet.subtract_row(
   @subtract_springs(row, scale, top, edit both)
   both.edit_split(width, (edit upper, edit rest) => {
     edit lower = rest[..width]
-    var sweep = Sweep(@element, scale, top[0], bottom[0])
+    var sweep = Sweep(self, scale, top[0], bottom[0])
     for i in 0..width {
       (above, below) = sweep.advance(moduli[i], top[i + 1], bottom[i + 1], upper[i], lower[i])
       (upper[i], lower[i]) = (above, below)
@@ -152,10 +173,10 @@ pub inline fn Sheet.subtract_row(
 }
 
 // Twice the energy that each element would hold at unit modulus, as a sum of squares.
-inline fn energies_of(e: Element, modes: Modes) -> Lanes {
-  coupling = e.stretch_both / e.stretch_x
+inline fn energies_of(e: Element, ratios: Ratios, modes: Modes) -> Lanes {
+  coupling = ratios.stretch.0
   stretch = plus_scaled(modes.across.x, modes.down.y, coupling)
-  shear = plus_scaled(modes.down.x, modes.across.y, e.shear_both / e.shear_x)
+  shear = plus_scaled(modes.down.x, modes.across.y, ratios.shear)
   var energies = multiply(scaled(stretch, e.stretch_x), stretch)
   energies = plus_square(energies, modes.down.y, e.stretch_y - coupling * e.stretch_both)
   energies = plus_square(energies, shear, e.shear_x)
@@ -167,22 +188,21 @@ inline fn plus_square(sums: Lanes, a: Lanes, scale: F64) -> Lanes {
   plus_product(sums, scaled(a, scale), a)
 }
 
-// Passes on twice the energy that each element of a row would hold at unit modulus. That's how much
-// less the loads would sink for a little more stiffness there.
-pub inline fn Sheet.unit_energies(
-  self,
-  row: Int,
+// Multiplies `weights` by twice the energy that each element of a row would hold at unit modulus.
+// That's how much less the loads would sink for a little more stiffness there.
+pub simd fn weigh_by_energy(
+  element: Element,
   displacements: Plane<Pair>,
-  found: fn(Size, Lanes),
+  row: Int,
+  edit weights: [Lanes],
 ) {
-  width = @moduli.width
-  element = @element
-  top = displacements.from(row)[..width + 1]
-  bottom = displacements.from(row + 1)[..width + 1]
+  ratios = Ratios(element)
+  top = displacements.from(row)[..weights.size + 1]
+  bottom = displacements.from(row + 1)[..weights.size + 1]
   var sides = Sides(top[0], bottom[0])
-  for i in 0..width {
+  for i in 0..weights.size {
     next = Sides(top[i + 1], bottom[i + 1])
-    found(i, energies_of(element, sides.modes_before(next)))
+    weights[i] = multiply(weights[i], energies_of(element, ratios, sides.modes_before(next)))
     sides = next
   }
 }
@@ -193,7 +213,7 @@ pub simd fn Sheet.row_energy(self, row: Int, top: [Pair], bottom: [Pair]) -> F64
   require top.size == @moduli.width, bottom.size == top.size
 
   // Each pass takes the elements on the left of eight nodes, so it reads nothing beyond the row.
-  element = @element
+  (element, ratios) = (@element, @ratios)
   moduli = @moduli.from(row)[..top.size]
   var sums = zeros, last = Sides {}, last_moduli = zeros
   for i in 0..top.size {
@@ -206,7 +226,7 @@ pub simd fn Sheet.row_energy(self, row: Int, top: [Pair], bottom: [Pair]) -> F64
     sums = plus_product(
       sums,
       shifted_right(last_moduli, moduli[i]),
-      energies_of(element, Modes(left, right)),
+      energies_of(element, ratios, Modes(left, right)),
     )
     (last, last_moduli) = (right, moduli[i])
   }

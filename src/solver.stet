@@ -23,7 +23,8 @@ pub type Solver {
   pub displacements: Plane<Pair>,
   loads: ByRow<Load>,
   load_squared: F64,
-  directions: Plane<Pair>,
+  // Between solves, its rows are free to hold any finite numbers.
+  pub directions: Plane<Pair>,
   relaxation: Relaxation,
   // It starts from the next coarser sheet, or else from this one if that can be solved exactly.
   multigrid: Multigrid,

@@ -1,9 +1,20 @@
 // The material updates of one round. Each is a loop with no branches over rows of neighboring
-// cells, which the compiler turns into vector instructions.
-import math
+// cells, eight at a time.
+import ./lanes { Lanes, Pair, add, lanes, multiply, plus_product, scaled, subtract, total, zeros }
 
-// What a cell's density may be: 0 to 1 if it's free, or else just one of the two.
-pub data Bounds { low: List<F64>, high: List<F64> }
+// What each of eight cells is. A fixed cell's amount is its density, which is 0 or 1.
+pub type Kinds = [u8; 8]
+
+pub const beyond_grid: u8 = 0
+pub const fixed: u8 = 1
+pub const free: u8 = 2
+
+inline fn if_free(kinds: Kinds, value: Lanes, otherwise: Lanes) -> Lanes {
+  lanes(k => if kinds[k] == free { value[k] } else { otherwise[k] })
+}
+
+// The same cells' kinds and amounts, in one or more rows.
+pub data Cells { kinds: [Kinds], amounts: [Lanes] } where kinds.size == amounts.size
 
 // A smooth step from 0 at 0 to 1 at 1, which turns blurred densities into nearly solid or empty
 // ones. It's built on a square root and not the usual tanh, which has no vector instruction.
@@ -25,60 +36,100 @@ inline fn Step.at(self, x: F64) -> F64 {
   @scale * (@offset + sigmoid(@steepness * (x - @threshold)))
 }
 
-inline fn Step.slope_at(self, x: F64) -> F64 {
-  t = @steepness * (x - @threshold)
-  @scale * @steepness / ((1.0 + t * t) * (1.0 + t * t).sqrt())
+// Returns the step's heights, to within rounding, and its slopes.
+inline fn Step.at_each(self, blurred: Lanes) -> (Lanes, Lanes) {
+  t = lanes(k => @steepness * (blurred[k] - @threshold))
+  root = reciprocal_roots(plus_product([1.0; 8], t, t))
+  (
+    scaled(plus_product([@offset; 8], t, root), @scale),
+    multiply(multiply(root, root), scaled(root, @scale * @steepness)),
+  )
 }
 
-inline fn within(x: F64, low: F64, high: F64) -> F64 {
-  raised = if x < low { low } else { x }
-  if raised > high { high } else { raised }
+// Square roots and divisions are far quicker in single precision, and two terms of a series make up
+// the other digits.
+inline fn reciprocal_roots(values: Lanes) -> Lanes {
+  var narrow = [F32(0); 8]
+  for k in 0..8 { narrow[k] = 1.0 / F32(values[k]).sqrt() }
+  rough = lanes(k => narrow[k])
+  error = lanes(k => (-(values[k] * rough[k])).mul_add(rough[k], 1.0))
+  plus_product(rough, multiply(rough, error), lanes(k => error[k].mul_add(0.375, 0.5)))
 }
 
-// Finds by bisection the least number from `low` to `high` that fits, or else returns `high`.
-pub inline fn least_fitting(low: F64, high: F64, halvings: Int, fits: fn(F64) -> Bool) -> F64 {
-  var below = low, above = high
-  for _ in 0..halvings {
-    middle = 0.5 * (below + above)
-    if fits(middle) { above = middle } else { below = middle }
-  }
-
-  above
+inline fn at_least(x: Lanes, low: Lanes) -> Lanes {
+  lanes(k => if x[k] > low[k] { x[k] } else { low[k] })
 }
 
-pub simd fn densities(step: Step, blurred: [F64], bounds: Bounds) -> List<F64> {
-  require bounds.low.size == blurred.size, bounds.high.size == blurred.size
-
-  var out = List.filled(blurred.size, 0.0)
-  for i in 0..out.size {
-    out[i] = within(step.at(blurred[i]), bounds.low[i], bounds.high[i])
-  }
-
-  out
+inline fn at_most(x: Lanes, high: Lanes) -> Lanes {
+  lanes(k => if x[k] < high[k] { x[k] } else { high[k] })
 }
 
-// How fast each cell's density follows its blurred value.
-pub simd fn slopes(step: Step, blurred: [F64], bounds: Bounds) -> List<F64> {
-  require bounds.low.size == blurred.size, bounds.high.size == blurred.size
+inline fn Cells.densities(self, i: Size, heights: Lanes) -> Lanes {
+  if_free(@kinds[i], at_most(at_least(heights, zeros), [1.0; 8]), @amounts[i])
+}
 
-  var out = List.filled(blurred.size, 0.0)
+// The total of the cells' densities.
+pub simd fn volume(step: Step, cells: Cells, blurred: [Lanes]) -> F64 {
+  require blurred.size == cells.kinds.size
+
+  var sums = zeros
   for i in 0..blurred.size {
-    out[i] = step.slope_at(blurred[i]) * (bounds.high[i] - bounds.low[i])
+    sums = add(sums, cells.densities(i, step.at_each(blurred[i]).0))
   }
 
-  out
+  total(sums)
+}
+
+// These are rounded down to whole fills, where the last bit can matter, so it takes no shortcut.
+pub simd fn set_densities(step: Step, cells: Cells, blurred: [Lanes], edit densities: [Lanes]) {
+  require blurred.size == cells.kinds.size, densities.size == blurred.size
+
+  for i in 0..blurred.size {
+    densities[i] = cells.densities(i, lanes(k => step.at(blurred[i][k])))
+  }
 }
 
 // Stiffness grows as the cube of density, so that half-full cells are poor value (the SIMP method).
-pub simd fn moduli(filled: [F64], least: F64) -> List<F64> {
-  filled.map(density => least + (1.0 - least) * density * density * density)
+pub simd fn set_moduli(
+  step: Step,
+  cells: Cells,
+  blurred: [Lanes],
+  least: F64,
+  edit moduli: [Lanes],
+) {
+  require blurred.size == cells.kinds.size, moduli.size == blurred.size
+
+  for i in 0..blurred.size {
+    filled = cells.densities(i, step.at_each(blurred[i]).0)
+    found = plus_product([least; 8], scaled(filled, 1.0 - least), multiply(filled, filled))
+    kinds = cells.kinds[i]
+    moduli[i] = lanes(k => if kinds[k] == beyond_grid { 0.0 } else { found[k] })
+  }
 }
 
-// Turns each cell's unit energy into the stiffness that's gained by raising its blurred value.
-pub simd fn weigh_energies(edit energies: [F64], filled: [F64], cell_slopes: [F64]) {
-  require filled.size == energies.size, cell_slopes.size == energies.size
+// Sets how fast each cell's modulus and its cost follow its blurred value, and returns the volume
+// that the cost is judged on.
+pub simd fn set_slopes(
+  thinning: Step,
+  fattening: Step,
+  cells: Cells,
+  blurred: [Lanes],
+  edit gains: [Lanes],
+  edit costs: [Lanes],
+) -> F64 {
+  require blurred.size == cells.kinds.size, gains.size == blurred.size, costs.size == blurred.size
 
-  for i in 0..energies.size { energies[i] *= 3.0 * filled[i] * filled[i] * cell_slopes[i] }
+  var sums = zeros
+  for i in 0..blurred.size {
+    (thin, thin_slopes) = thinning.at_each(blurred[i])
+    (fat, fat_slopes) = fattening.at_each(blurred[i])
+    gains[i] =
+      if_free(cells.kinds[i], multiply(multiply(thin, thin), scaled(thin_slopes, 3.0)), zeros)
+    costs[i] = if_free(cells.kinds[i], fat_slopes, zeros)
+    sums = add(sums, cells.densities(i, fat))
+  }
+
+  total(sums)
 }
 
 // The most that a cell changes in one round.
@@ -87,40 +138,47 @@ pub const max_move = 0.2
 // A free cell keeps this much, since a cell that reached 0 could never grow again.
 const seed = 1e-4
 
-// Moves material toward the cells that gain most for what they cost (the optimality criteria
-// method). The total cost changes by `spare`, as nearly as one round's moves allow.
-pub simd fn move_material(
-  edit amounts: [F64],
-  gains: [F64],
-  costs: [F64],
-  bounds: Bounds,
-  spare: F64,
-) {
-  require [gains.size, costs.size, bounds.low.size, bounds.high.size] == [amounts.size; 4]
+// Material moves toward the cells that gain most for what they cost (the optimality criteria
+// method). Each bid's x is the amount that a cell wishes for at a price of 1, and its y is its
+// cost.
+pub simd fn set_bids(cells: Cells, gains: [Lanes], costs: [Lanes], edit bids: [Pair]) {
+  require gains.size == cells.kinds.size, costs.size == gains.size, bids.size == gains.size
 
-  allowance = math.dot(amounts, costs) + spare
-  count = amounts.size
-  var wishes = List.filled(count, 0.0)
-  var lows = List.filled(count, 0.0)
-  var highs = List.filled(count, 0.0)
-  for i in 0..count {
+  for i in 0..gains.size {
     // A cell with no free neighbor has neither gain nor cost.
-    wishes[i] = amounts[i] * (gains[i].abs() / (costs[i] + 1e-30)).sqrt()
-    lows[i] = within(within(amounts[i] - max_move, seed, 1.0), bounds.low[i], bounds.high[i])
-    highs[i] = within(amounts[i] + max_move, bounds.low[i], bounds.high[i])
+    (gain, cost) = (gains[i], costs[i])
+    bids[i] = Pair {
+      x: multiply(cells.amounts[i], lanes(k => (gain[k].abs() / (cost[k] + 1e-30)).sqrt())),
+      y: if_free(cells.kinds[i], cost, zeros),
+    }
   }
-
-  // The price of material can be of any magnitude, so the search is for its logarithm.
-  price = least_fitting(-40.0, 40.0, 22, tried => {
-    grant(wishes, (-tried).exp(), lows, highs, edit amounts)
-    math.dot(amounts, costs) <= allowance
-  })
-
-  grant(wishes, (-price).exp(), lows, highs, edit amounts)
 }
 
-inline fn grant(wishes: [F64], share: F64, lows: [F64], highs: [F64], edit amounts: [F64]) {
-  require [lows.size, highs.size, amounts.size] == [wishes.size; 3]
+inline fn granted(amounts: Lanes, wishes: Lanes, share: F64) -> Lanes {
+  low = at_least(subtract(amounts, [max_move; 8]), [seed; 8])
+  high = at_most(add(amounts, [max_move; 8]), [1.0; 8])
+  at_most(at_least(scaled(wishes, share), low), high)
+}
 
-  for i in 0..wishes.size { amounts[i] = within(share * wishes[i], lows[i], highs[i]) }
+// How much the total cost would grow if each wish were multiplied by one share, or by the other.
+pub simd fn added_costs(amounts: [Lanes], bids: [Pair], shares: (F64, F64)) -> (F64, F64) {
+  require bids.size == amounts.size
+
+  var first = zeros, second = zeros
+  for i in 0..bids.size {
+    (had, bid) = (amounts[i], bids[i])
+    first = plus_product(first, subtract(granted(had, bid.x, shares.0), had), bid.y)
+    second = plus_product(second, subtract(granted(had, bid.x, shares.1), had), bid.y)
+  }
+
+  (total(first), total(second))
+}
+
+// Gives each free cell `share` times its wish, as nearly as one round's move allows.
+pub simd fn grant(kinds: [Kinds], bids: [Pair], share: F64, edit amounts: [Lanes]) {
+  require kinds.size == amounts.size, bids.size == amounts.size
+
+  for i in 0..bids.size {
+    amounts[i] = if_free(kinds[i], granted(amounts[i], bids[i].x, share), amounts[i])
+  }
 }
