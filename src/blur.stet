@@ -1,6 +1,5 @@
 // A weighted average of each cell's neighborhood. Beyond the grid there's no material, which makes
 // the blur its own transpose, so the same one serves for densities and for their gradients.
-import ./flat
 import ./lanes { Lanes, lanes, scaled, zeros }
 import ./layout { Mesh }
 import ./plane { Plane }
@@ -109,8 +108,18 @@ pub simd fn Blur.down_plane(self, plane: Plane<Lanes>, row: Int, edit out: [Lane
 }
 
 pub fn Blur.apply(self, values: [F64]) -> List<F64> {
-  var plane = flat.cell_plane(@grid, values), blurred = Plane.over(@grid, zeros), line = @line()
-  for row in 0..@grid.rows { @along(edit plane.row(row), edit line) }
-  for row in 0..@grid.rows { @down_plane(plane, row, edit blurred.row(row)) }
-  flat.flat_cells(@grid, blurred)
+  var plane = Plane.over(@grid, zeros), line = @line(), blurred = List<F64>()
+  for row in 0..@grid.rows {
+    edit cells = plane.row(row)
+    for column, value in values.chunk(row, @grid.columns) { cells[column / 8][column % 8] = value }
+    @along(edit cells, edit line)
+  }
+
+  var cells = List.filled(plane.width, zeros)
+  for row in 0..@grid.rows {
+    @down_plane(plane, row, edit cells)
+    for column in 0..@grid.columns { blurred.push(cells[column / 8][column % 8]) }
+  }
+
+  blurred
 }

@@ -41,6 +41,17 @@ pub fn Region.covers(self, other: Region) -> Bool {
   })
 }
 
+// Of `count` places that are `spacing` apart from 0, returns a range that has all those within
+// `reach` of the span from `low` to `high`, and one more on each side.
+pub fn places_near(low: F64, high: F64, reach: F64, spacing: F64, count: Size) -> (Int, Int) {
+  (
+    ((low - reach) / spacing - 1.0).to_int_clamped(0, count),
+    ((high + reach) / spacing + 3.0).to_int_clamped(0, count),
+  )
+}
+
+expect places_near(10.0, 14.0, 1.0, 2.0, 100) == (3, 10)
+expect places_near(-9.0, 500.0, 0.0, 2.0, 100) == (0, 100)
 expect box(0.0, 0.0, 4.0, 2.0).distance_to(Point { x: 7.0, y: 6.0 }) == 5.0
 expect box(0.0, 0.0, 4.0, 2.0).distance_to(Point { x: 2.0, y: 0.5 }) == -0.5
 expect box(0.0, 0.0, 4.0, 2.0).gap_to(disc(Point { x: 2.0, y: 5.0 }, 1.0)) == 2.0

@@ -2,8 +2,10 @@
 import math { pi }
 import ./budget { Role, full, solid_fill }
 import ./design { Design, Refusal, ShelfLoad }
-import ./geometry { Point, Region, box }
-import ./stiffness { Count, Element, Grid, Sheet }
+import ./geometry { Point, Region, box, places_near }
+import ./sheet { Sheet, Spring }
+import ./solver { Load, Solver }
+import ./stiffness { Count, Element, Grid, Node }
 
 // The grid fills the space exactly, so its cells may not be quite square.
 pub data Mesh { grid: Grid, cell_width: F64, cell_height: F64 }
@@ -14,9 +16,9 @@ pub data Layout {
   roles: List<Role>,
   // The material that may be used, in the units of budget.Fill.
   budget: Size,
-  springs: List<F64>,
+  springs: List<Spring>,
   // These add up to 1, so displacements are for a unit load, modulus and thickness.
-  forces: List<F64>,
+  loads: List<Load>,
 }
 
 pub fn Layout.new(design: Design, elements: Count) -> Layout {
@@ -31,7 +33,7 @@ pub fn Layout.new(design: Design, elements: Count) -> Layout {
   }
 
   springs = mesh.springs(design)
-  if springs.count(spring => spring > 0.0) < 2 {
+  if springs.size < 2 {
     fail Refusal { reason: "the screws are within one cell of each other, so raise --elements" }
   }
 
@@ -49,16 +51,15 @@ pub fn Layout.new(design: Design, elements: Count) -> Layout {
     roles,
     budget,
     springs,
-    forces: mesh.forces(design),
+    loads: mesh.loads(design),
   }
 }
 
 // Where there's no material, this much stiffness keeps the equations solvable.
 pub const void_modulus = 1e-6
 
-pub fn Layout.sheet(self, take moduli: List<F64>) -> Sheet {
-  Sheet { grid: @mesh.grid, element: @element, moduli, springs: @springs }
-}
+// Its sheet's moduli have yet to be set.
+pub fn Layout.solver(self) -> Solver { Solver(Sheet(@mesh.grid, @element, @springs), @loads) }
 
 pub fn Mesh.new(width: F64, height: F64, elements: Count) -> Mesh {
   side = (width * height / F64(elements)).sqrt()
@@ -72,29 +73,39 @@ pub fn Mesh.new(width: F64, height: F64, elements: Count) -> Mesh {
 
 pub fn Mesh.cell_size(self) -> F64 { max(@cell_width, @cell_height) }
 
-pub fn Mesh.cell(self, index: Int) -> Region {
-  x = F64(index % @grid.columns) * @cell_width
-  y = F64(index / @grid.columns) * @cell_height
-  box(x, y, @cell_width, @cell_height)
+pub fn Mesh.cell_at(self, column: Int, row: Int) -> Region {
+  box(F64(column) * @cell_width, F64(row) * @cell_height, @cell_width, @cell_height)
 }
 
 // A cell is solid if any of it has to be. A screw fills its own hole, so that's solid too.
 fn Mesh.roles(self, design: Design) -> List<Role> {
-  holes = design.rod_loads.map(load => load.hole().region())
-  solid = design.solid_regions()
-  clear = design.clear_regions()
-  List.filled_by(@grid.cells(), index => {
-    cell = @cell(index)
-    if holes.any(hole => hole.covers(cell)) {
-      Role.empty
-    } else if solid.any(region => region.overlaps(cell)) {
-      Role.solid
-    } else if clear.any(region => region.overlaps(cell)) {
-      Role.empty
-    } else {
-      Role.free
+  var roles = List.filled(@grid.cells(), Role.free)
+  for region in design.clear_regions() {
+    @mark(edit roles, region, :empty, cell => region.overlaps(cell))
+  }
+
+  for region in design.solid_regions() {
+    @mark(edit roles, region, :solid, cell => region.overlaps(cell))
+  }
+
+  for load in design.rod_loads {
+    hole = load.hole().region()
+    @mark(edit roles, hole, :empty, cell => hole.covers(cell))
+  }
+
+  roles
+}
+
+// Gives `role` to the cells that pass a test, which only those that touch `region` can.
+fn Mesh.mark(self, edit roles: [Role], region: Region, role: Role, passes: fn(Region) -> Bool) {
+  (left, right) =
+    places_near(region.low.x, region.high.x, region.radius, @cell_width, @grid.columns)
+  (top, bottom) = places_near(region.low.y, region.high.y, region.radius, @cell_height, @grid.rows)
+  for row in top..bottom {
+    for column in left..right {
+      if passes(@cell_at(column, row)) { roles[row * @grid.columns + column] = role }
     }
-  })
+  }
 }
 
 // A screw's stiffness, against 1 for an element. It gives way very little.
@@ -102,20 +113,20 @@ const screw_stiffness = 20.0
 
 // Each screw holds the one node nearest its center. Holding more would let it resist turning, which
 // a real screw can't be trusted to do, and the optimizer would hang a bracket on just one.
-fn Mesh.springs(self, design: Design) -> List<F64> {
-  var springs = List.filled(@grid.nodes(), 0.0)
+fn Mesh.springs(self, design: Design) -> List<Spring> {
+  var stiffnesses = Map<Node, F64>()
   for screw in design.screws {
     column = (screw.x / @cell_width).round().to_int_clamped()
     row = (screw.y / @cell_height).round().to_int_clamped()
-    springs[@grid.node(column, row)] += screw_stiffness
+    stiffnesses.get_or_insert(Node { column, row }, 0.0) += screw_stiffness
   }
 
-  springs
+  stiffnesses.map((node, stiffness) => Spring { node, stiffness })
 }
 
 // A rod presses on the lower half of its hole.
-fn Mesh.forces(self, design: Design) -> List<F64> {
-  var downward = List.filled(@grid.nodes(), 0.0)
+fn Mesh.loads(self, design: Design) -> List<Load> {
+  var downward = Map<Node, F64>()
   for load in design.shelf_loads {
     span = load.to - load.from
     @spread(edit downward, load.kg / design.total_kg(), span, along => Point {
@@ -133,11 +144,11 @@ fn Mesh.forces(self, design: Design) -> List<F64> {
     )
   }
 
-  List.filled(@grid.nodes(), 0.0) + downward
+  downward.map((node, y) => Load { node, x: 0.0, y })
 }
 
 // Spreads `total` evenly over the nodes along a path of at most `length`. `path` goes from 0 to 1.
-fn Mesh.spread(self, edit nodes: [F64], total: F64, length: F64, path: fn(F64) -> Point) {
+fn Mesh.spread(self, edit nodes: Map<Node, F64>, total: F64, length: F64, path: fn(F64) -> Point) {
   count = 8 * (1 + (length / min(@cell_width, @cell_height)).to_int_clamped())
   for i in 0..count {
     point = path((F64(i) + 0.5) / F64(count))
@@ -151,7 +162,8 @@ fn Mesh.spread(self, edit nodes: [F64], total: F64, length: F64, path: fn(F64) -
       corner_column = column + corner % 2
       corner_row = row + corner / 2
       share = (1.0 - (x - F64(corner_column)).abs()) * (1.0 - (y - F64(corner_row)).abs())
-      nodes[@grid.node(corner_column, corner_row)] += share * total / F64(count)
+      nodes.get_or_insert(Node { column: corner_column, row: corner_row }, 0.0) += share * total
+        / F64(count)
     }
   }
 }

@@ -1,6 +1,7 @@
 import random
 import ./design { Circle }
 import ./fixtures { busy_design, small_design }
+import ./flat { flat_forces, flat_springs }
 
 test "the grid has about as many cells as were asked for" {
   expect Mesh(200.0, 150.0, 10_000).grid == Grid { columns: 115, rows: 87 }
@@ -42,13 +43,13 @@ fn resultant(mesh: Mesh, values: [F64]) -> (F64, Point) {
 test "loads and screws act where the design puts them" (elements: Elements) {
   layout = Layout(busy_design(), elements)
   nodes = layout.mesh.grid.nodes()
-  expect layout.forces[..nodes].all(force => force == 0.0)
-  (load, center) = resultant(layout.mesh, layout.forces[nodes..])
+  expect flat_forces(layout)[..nodes].all(force => force == 0.0)
+  (load, center) = resultant(layout.mesh, flat_forces(layout)[nodes..])
   expect load.is_near(1.0, 1e-9) and center.x.is_near((10.0 * 60.0 + 5.0 * 95.0) / 15.0, 1e-9)
 
-  (held, middle) = resultant(layout.mesh, layout.springs)
+  (held, middle) = resultant(layout.mesh, flat_springs(layout))
   expect held.is_near(2.0 * screw_stiffness, 1e-9)
-  expect layout.springs.count(spring => spring > 0.0) == 2
+  expect flat_springs(layout).count(spring => spring > 0.0) == 2
   expect (middle.x - 5.0).abs() <= layout.mesh.cell_width / 4.0 + 1e-9
   expect (middle.y - 46.5).abs() <= layout.mesh.cell_height / 2.0 + 1e-9
 }
@@ -58,7 +59,7 @@ test "a load may sit on the shelf's very tip" {
     Design { ..small_design(), shelf_loads: [ShelfLoad { kg: 1.0, from: 120.0, to: 120.0 }] },
     300,
   )
-  expect layout.forces[layout.mesh.grid.nodes() + layout.mesh.grid.columns] == 1.0
+  expect flat_forces(layout)[layout.mesh.grid.nodes() + layout.mesh.grid.columns] == 1.0
 }
 
 test "the budget is the share that's kept" {
@@ -83,4 +84,22 @@ test "screws that the grid can't tell apart are refused" {
   expect Layout(Design { ..small_design(), screws }, 108) fails Refusal {
     reason: "the screws are within one cell of each other, so raise --elements",
   }
+}
+
+test "the roles are those that testing every cell gives" (elements: Elements) {
+  design = busy_design()
+  mesh = Mesh(design.width, design.height, elements)
+  (solid, clear) = (design.solid_regions(), design.clear_regions())
+  expect mesh.roles(design) == List.filled_by(mesh.grid.cells(), index => {
+    cell = mesh.cell_at(index % mesh.grid.columns, index / mesh.grid.columns)
+    if design.rod_loads.any(load => load.hole().region().covers(cell)) {
+      Role.empty
+    } else if solid.any(region => region.overlaps(cell)) {
+      Role.solid
+    } else if clear.any(region => region.overlaps(cell)) {
+      Role.empty
+    } else {
+      Role.free
+    }
+  })
 }

@@ -7,7 +7,6 @@
 import parallel
 import ./blur { Blur, Line }
 import ./budget { Allocation, Fill, allocate, full }
-import ./flat
 import ./lanes { Lanes, zeros }
 import ./layout { Layout, void_modulus }
 import ./plane { Band, Bands, Plane }
@@ -107,7 +106,7 @@ fn Optimizer.new(layout: Layout, min_strut: F64) -> Optimizer {
   Optimizer {
     blur,
     volume,
-    solver: flat.fast_solver(layout.sheet([]), layout.forces),
+    solver: layout.solver(),
     bands,
     parts: List.filled_by(bands.count, i => Part {
       band: bands.get(i),

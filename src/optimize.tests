@@ -1,15 +1,16 @@
 import math
 import ./design { Design }
 import ./fixtures { busy_design, small_design }
+import ./flat
 import ./plain/optimize as plain_optimize
 import ./plain/solver as plain_solver
 
 // How far the loads sink, if a cell's stiffness is in proportion to the cube of its density.
 fn compliance(layout: Layout, densities: [F64]) -> F64 {
-  var displacements = List.filled(layout.forces.size, 0.0)
-  sheet = layout.sheet(densities.map(density => max(density.powi(3), 1e-6)))
-  _ = plain_solver.solve(sheet, layout.forces, edit displacements, 1e-6)
-  math.dot(layout.forces, displacements)
+  var displacements = List.filled(layout.mesh.grid.unknowns(), 0.0)
+  sheet = flat.plain_sheet(layout, densities.map(density => max(density.powi(3), 1e-6)))
+  _ = plain_solver.solve(sheet, flat.flat_forces(layout), edit displacements, 1e-6)
+  math.dot(flat.flat_forces(layout), displacements)
 }
 
 test "the result is nearly black and white, and far stiffer than the material spread evenly" {
@@ -23,7 +24,8 @@ test "the result is nearly black and white, and far stiffer than the material sp
 test "it beats a plain diagonal brace that weighs more" {
   layout = Layout(small_design(), 800)
   brace = List.filled_by(layout.roles.size, index => {
-    corner = layout.mesh.cell(index).low
+    corner =
+      layout.mesh.cell_at(index % layout.mesh.grid.columns, index / layout.mesh.grid.columns).low
     is_brace = (corner.y - (82.0 - corner.x * 0.7)).abs() < 16.0 or corner.y < 7.0
     if is_brace or layout.roles[index] is :solid { 1.0 } else { 0.0 }
   })

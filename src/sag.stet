@@ -2,8 +2,9 @@
 import ./design { Design }
 import ./layout { Layout, Mesh, void_modulus }
 import ./outline { Outline }
+import ./plane { Plane }
 import ./shape { Shape }
-import ./flat
+import ./lanes { Lanes }
 
 // The shelf's lowest point drops by `drop` millimeters, at `x` from the wall.
 pub data Sag { drop: F64, x: F64 }
@@ -15,15 +16,8 @@ const tolerance = 1e-6
 pub fn estimate_sag(design: Design, layout: Layout, shape: Shape) -> Sag? {
   if shape.pieces().size != 1 { return none }
 
-  // A cell is as stiff as the share of it that's material. The roles tell which are in rods' holes.
-  shares = coverage(layout.mesh, shape.outlines)
-  moduli = List.filled_by(shares.size, i => if layout.roles[i] is :empty {
-    void_modulus
-  } else {
-    max(shares[i], void_modulus)
-  })
-
-  var solver = flat.fast_solver(layout.sheet(moduli), layout.forces)
+  var solver = layout.solver()
+  set_moduli(layout, shape, edit solver.sheet.moduli)
   _ = solver.solve(tolerance)
 
   grid = layout.mesh.grid
@@ -34,6 +28,23 @@ pub fn estimate_sag(design: Design, layout: Layout, shape: Shape) -> Sag? {
   lowest = drops.find_max_by(drop => drop) else panic("the shelf has nodes")
   scale = design.total_kg() * newtons_per_kg / (design.material.modulus * design.thickness)
   Sag { drop: drops[lowest] * scale, x: F64(lowest) * layout.mesh.cell_width }
+}
+
+// A cell is as stiff as the share of it that's material. The roles tell which are in rods' holes.
+fn set_moduli(layout: Layout, shape: Shape, edit moduli: Plane<Lanes>) {
+  columns = layout.mesh.grid.columns
+  shares = coverage(layout.mesh, shape.outlines)
+  for row in 0..layout.mesh.grid.rows {
+    roles = layout.roles.chunk(row, columns)
+    edit line = moduli.row(row)
+    for column, share in shares.chunk(row, columns) {
+      line[column / 8][column % 8] = if roles[column] is :empty {
+        void_modulus
+      } else {
+        max(share, void_modulus)
+      }
+    }
+  }
 }
 
 const lines_per_cell = 16
@@ -61,8 +72,12 @@ pub fn coverage(mesh: Mesh, outlines: [Outline]) -> List<F64> {
     }
   }
 
-  for i in 0..shares.size {
-    if i % columns > 0 { shares[i] += shares[i - 1] }
+  for row in 0..mesh.grid.rows {
+    var sum = 0.0
+    for edit share in shares.chunk(row, columns) {
+      sum += share
+      share = sum
+    }
   }
 
   shares

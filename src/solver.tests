@@ -4,7 +4,7 @@ import ./flat { fast_solver, flat_nodes, node_plane }
 import ./plain/solver as plain_solver
 import ./textbook { are_near, random_list, random_sample }
 import ./stiffness { Element, Grid }
-import ./stiffness as plain_stiffness
+import ./plain/stiffness as plain_stiffness
 
 type Side = Int where 1 <= it <= 12
 

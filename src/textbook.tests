@@ -1,7 +1,8 @@
 // The textbook finite element method, which the tests hold the fast code to. It integrates an
-// element's 8 × 8 matrix at Gauss points, and shares no arithmetic with src/stiffness.stet.
+// element's 8 × 8 matrix at Gauss points, and shares no arithmetic with the program.
 import random
-import ./stiffness { Element, Grid, Sheet }
+import ./plain/stiffness as plain_stiffness { Sheet }
+import ./stiffness { Element, Grid }
 
 // A sheet with random moduli, and what the plain method needs to know about it.
 pub data Sample { sheet: Sheet, matrix: [[F64; 8]; 8] }

@@ -1,6 +1,7 @@
 // Solves a small sheet exactly, by a Cholesky factorization of its banded stiffness matrix.
 import math
-import ../stiffness { Grid, Sheet }
+import ../stiffness { Grid }
+import ./stiffness as plain_stiffness { Sheet }
 
 pub type Factors {
   // Where each of the sheet's unknowns comes in the matrix.
@@ -48,7 +49,7 @@ fn Factors.assemble(edit self, sheet: Sheet) {
     @entries[@at(place, place)] = sheet.springs[unknown % grid.nodes()]
   }
 
-  matrix = sheet.element.matrix()
+  matrix = plain_stiffness.matrix_of(sheet.element)
   for cell, modulus in sheet.moduli {
     var places = [0; 8]
     for i in 0..8 {

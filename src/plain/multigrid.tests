@@ -1,7 +1,8 @@
 // An approximate inverse of the stiffness matrix. Relaxation removes the error that varies from one
 // node to the next, and a sheet with half as many elements each way removes the rest.
 import ./direct
-import ../stiffness { Grid, Sheet }
+import ../stiffness { Grid }
+import ./stiffness as plain_stiffness { Sheet }
 
 // A sheet with no more nodes than this is solved exactly.
 pub const direct_nodes = 1000
@@ -102,7 +103,7 @@ fn relaxation_steps(sheet: Sheet) -> List<F64> {
     }
   }
 
-  matrix = sheet.element.matrix()
+  matrix = plain_stiffness.matrix_of(sheet.element)
   var steps = List<F64>()
   for row in [matrix[0], matrix[4]] {
     magnitude = row.sum(entry => entry.abs()) / over_relaxation

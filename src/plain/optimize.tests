@@ -7,6 +7,7 @@
 import math
 import ./blur { Blur }
 import ../budget { Allocation, Fill, allocate, full }
+import ../flat
 import ../layout { Layout, void_modulus }
 import ./solver
 import ./update { Bounds, Step }
@@ -25,10 +26,6 @@ const blur_struts = 1.5
 const blur_cells = 2.5
 
 pub fn optimize(layout: Layout, min_strut: F64, rounds: Int) -> Allocation {
-  claim if succeeds {
-    result.roles == layout.roles and result.budget == layout.budget
-  }
-
   var optimizer = Optimizer(layout, min_strut)
   for round in 0..rounds {
     optimizer.improve(layout, steepness_at(F64(round) / F64(rounds)))
@@ -75,7 +72,7 @@ fn Optimizer.new(layout: Layout, min_strut: F64) -> Optimizer {
       :free => share
       :empty => 0.0
     }),
-    displacements: List.filled(layout.forces.size, 0.0),
+    displacements: List.filled(layout.mesh.grid.unknowns(), 0.0),
   }
 }
 
@@ -84,8 +81,8 @@ fn Optimizer.improve(edit self, layout: Layout, steepness: F64) {
 
   thinning = Step(steepness, 0.5 + erosion)
   thinned = update.densities(thinning, blurred, @bounds)
-  sheet = layout.sheet(update.moduli(thinned, void_modulus))
-  _ = solver.solve(sheet, layout.forces, edit @displacements, tolerance)
+  sheet = flat.plain_sheet(layout, update.moduli(thinned, void_modulus))
+  _ = solver.solve(sheet, flat.flat_forces(layout), edit @displacements, tolerance)
   var gains = List.filled(@amounts.size, 0.0)
   sheet.unit_energies(@displacements, edit gains)
   update.weigh_energies(edit gains, thinned, update.slopes(thinning, blurred, @bounds))

@@ -1,7 +1,7 @@
 // Works out how a sheet bends, by conjugate gradients with a multigrid preconditioner.
 import math
 import ./multigrid { Multigrid, add_scaled }
-import ../stiffness { Sheet }
+import ./stiffness { Sheet }
 
 pub data NoConvergence {}
 

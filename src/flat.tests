@@ -1,11 +1,12 @@
 // Converts between planes and the flat lists of the plain versions. A flat list of displacements or
 // forces has the x part of every node, and then the y part of every node.
 import ./lanes { Lanes, Pair, zeros }
+import ./layout { Layout }
 import ./plane { Plane }
 import ./sheet { Sheet, Spring }
 import ./solver { Load, Solver }
 import ./stiffness { Grid, Node }
-import ./stiffness as plain_stiffness
+import ./plain/stiffness as plain_stiffness
 
 pub fn node_at(grid: Grid, index: Int) -> Node {
   Node { column: index % (grid.columns + 1), row: index / (grid.columns + 1) }
@@ -74,4 +75,34 @@ pub fn fast_solver(
   }
 
   Solver(fast_sheet(plain), loads, max_direct_nodes)
+}
+
+pub fn flat_springs(layout: Layout) -> List<F64> {
+  grid = layout.mesh.grid
+  var springs = List.filled(grid.nodes(), 0.0)
+  for spring in layout.springs {
+    springs[grid.node(spring.node.column, spring.node.row)] += spring.stiffness
+  }
+
+  springs
+}
+
+pub fn flat_forces(layout: Layout) -> List<F64> {
+  grid = layout.mesh.grid
+  var forces = List.filled(grid.unknowns(), 0.0)
+  for load in layout.loads {
+    forces[grid.node(load.node.column, load.node.row)] += load.x
+    forces[grid.nodes() + grid.node(load.node.column, load.node.row)] += load.y
+  }
+
+  forces
+}
+
+pub fn plain_sheet(layout: Layout, take moduli: List<F64>) -> plain_stiffness.Sheet {
+  plain_stiffness.Sheet {
+    grid: layout.mesh.grid,
+    element: layout.element,
+    moduli,
+    springs: flat_springs(layout),
+  }
 }
