@@ -107,19 +107,5 @@ pub simd fn Blur.down_plane(self, plane: Plane<Lanes>, row: Int, edit out: [Lane
   @down_from(plane.from(-1), row, edit out, at => (min(max(at, -1), rows) + 1) * width)
 }
 
-pub fn Blur.apply(self, values: [F64]) -> List<F64> {
-  var plane = Plane.over(@grid, zeros), line = @line(), blurred = List<F64>()
-  for row in 0..@grid.rows {
-    edit cells = plane.row(row)
-    for column, value in values.chunk(row, @grid.columns) { cells[column / 8][column % 8] = value }
-    @along(edit cells, edit line)
-  }
-
-  var cells = List.filled(plane.width, zeros)
-  for row in 0..@grid.rows {
-    @down_plane(plane, row, edit cells)
-    for column in 0..@grid.columns { blurred.push(cells[column / 8][column % 8]) }
-  }
-
-  blurred
-}
+// How many rows away a neighbor can be.
+pub fn Blur.reach_down(self) -> Size { @down.size - 1 }

@@ -1,8 +1,16 @@
 import random
+import ./flat { cell_plane, flat_cells }
 import ./plain/blur as plain_blur
 import ./textbook { are_near, random_list }
 
 type Side = Int where 3 <= it <= 12
+
+fn Blur.apply(self, values: [F64]) -> List<F64> {
+  var plane = cell_plane(@grid, values), blurred = Plane.over(@grid, zeros), line = @line()
+  for row in 0..@grid.rows { @along(edit plane.row(row), edit line) }
+  for row in 0..@grid.rows { @down_plane(plane, row, edit blurred.row(row)) }
+  flat_cells(@grid, blurred)
+}
 
 test "the blur agrees with a cell-by-cell average" (columns: Side, rows: Side, seed: u64) {
   var rng = random.new(seed)

@@ -3,9 +3,16 @@ import ./geometry { Point }
 import ./outline { Outline }
 import ./stiffness { Grid }
 
-// A value at each node of a grid. Nothing beyond the grid is inside.
-pub data Field { grid: Grid, width: F64, height: F64, values: List<F64> }
-  where values.size == grid.nodes()
+// Which nodes of a grid are inside: a bit for each, with each row starting a new word. Nothing
+// beyond the grid is inside, so a row's spare bits are 0.
+pub data Field { grid: Grid, width: F64, height: F64, inside: List<u64> }
+  where inside.size == (grid.rows + 1) * words_per_row(grid)
+
+pub inline fn words_per_row(grid: Grid) -> Size { grid.columns / 64 + 1 }
+
+inline fn Field.word_of(self, column: Int, row: Int) -> Int {
+  row * words_per_row(@grid) + column / 64
+}
 
 pub fn position(grid: Grid, width: F64, height: F64, column: Int, row: Int) -> Point {
   Point { x: F64(column) / F64(grid.columns) * width, y: F64(row) / F64(grid.rows) * height }
@@ -16,7 +23,7 @@ fn Field.has(self, column: Int, row: Int) -> Bool {
 }
 
 fn Field.is_inside(self, column: Int, row: Int) -> Bool {
-  @has(column, row) and @values[@grid.node(column, row)] > 0.0
+  @has(column, row) and (@inside[@word_of(column, row)] >> (column % 64)) & 1 == 1
 }
 
 pub table Side | x: Int | y: Int {
@@ -82,33 +89,41 @@ fn Field.walk(self, start: Crossing) -> List<Crossing> {
 // An outline stays this far from a node, as a share of the spacing, so that two never touch.
 const least_share = 0.01
 
-fn Field.point(self, at: Crossing) -> Point {
+inline fn Field.point(self, at: Crossing, value_at: fn(Int, Int, Point) -> F64) -> Point {
   inner = position(@grid, @width, @height, at.column, at.row)
   column = at.column + at.side.x
   row = at.row + at.side.y
   if not @has(column, row) { return inner }
 
-  value = @values[@grid.node(at.column, at.row)]
-  share = value / (value - @values[@grid.node(column, row)])
-  inner.toward(
-    position(@grid, @width, @height, column, row),
-    share.clamp(least_share, 1.0 - least_share),
-  )
+  outer = position(@grid, @width, @height, column, row)
+  value = value_at(at.column, at.row, inner)
+  share = value / (value - value_at(column, row, outer))
+  inner.toward(outer, share.clamp(least_share, 1.0 - least_share))
 }
 
-pub fn Field.outlines(self) -> List<Outline> {
+// `value_at` is given a node's column, row and position, and has to be positive at just those that
+// are inside. It's only asked about the nodes beside an outline.
+pub fn Field.outlines(self, value_at: fn(Int, Int, Point) -> F64) -> List<Outline> {
   // Every outline passes above some node, so it's enough to start at those places.
-  var outlines = List<Outline>(), is_traced = List.filled(@values.size, false)
-  for row in 0..=@grid.rows {
-    for column in 0..=@grid.columns {
-      start = Crossing { column, row, side: :up }
-      if not @is_edge(start) or is_traced[@grid.node(column, row)] { continue }
-      path = @walk(start)
+  words = words_per_row(@grid)
+  var outlines = List<Outline>(), starts = copy @inside
+  for i in words..starts.size { starts[i] &= ~@inside[i - words] }
+
+  for i in 0..starts.size {
+    while starts[i] != 0 {
+      path = @walk(Crossing {
+        column: i % words * 64 + starts[i].trailing_zeros(),
+        row: i / words,
+        side: :up,
+      })
+
       for at in path {
-        if at.side is :up { is_traced[@grid.node(at.column, at.row)] = true }
+        if at.side is :up {
+          starts[@word_of(at.column, at.row)] &= ~(u64(1) << (at.column % 64))
+        }
       }
 
-      outlines.push(Outline { points: path.map(at => @point(at)) }.simplified())
+      outlines.push(Outline { points: path.map(at => @point(at, value_at)) }.simplified())
     }
   }
 

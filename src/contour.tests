@@ -1,14 +1,40 @@
 import math { pi }
 import random
 import ./fixtures { winding }
+import ./plain/contour as plain_contour
 
-fn field_of(columns: Int, rows: Int, value_at: fn(F64, F64) -> F64) -> Field {
+data Sampled { grid: Grid, width: F64, height: F64, values: List<F64> }
+
+// It also checks that the plain version finds the very same outlines.
+fn Sampled.outlines(self) -> List<Outline> {
+  words = words_per_row(@grid)
+  var inside = List.filled((@grid.rows + 1) * words, u64(0))
+  for node, value in @values {
+    (column, row) = (node % (@grid.columns + 1), node / (@grid.columns + 1))
+    if value > 0.0 { inside[row * words + column / 64] |= u64(1) << (column % 64) }
+  }
+
+  found = Field { grid: @grid, width: @width, height: @height, inside }.outlines(
+    (column, row, _) => @values[@grid.node(column, row)]
+  )
+  expect found
+    == plain_contour.Field {
+      grid: @grid,
+      width: @width,
+      height: @height,
+      values: @values,
+    }.outlines()
+
+  found
+}
+
+fn field_of(columns: Int, rows: Int, value_at: fn(F64, F64) -> F64) -> Sampled {
   grid = Grid { columns, rows }
   values = List.filled_by(
     grid.nodes(),
     node => value_at(F64(node % (columns + 1)), F64(node / (columns + 1))),
   )
-  Field { grid, width: F64(columns), height: F64(rows), values }
+  Sampled { grid, width: F64(columns), height: F64(rows), values }
 }
 
 test "a full field is the space's four corners, and an empty one is nothing" {
@@ -25,7 +51,7 @@ test "a ring has a round piece and a round opening" {
 }
 
 // Counts the groups of inside nodes by flooding each one.
-fn count_groups(field: Field) -> Int {
+fn count_groups(field: Sampled) -> Int {
   width = field.grid.columns + 1
   var is_left = field.values.map(value => value > 0.0), groups = 0
   while is_left.find(true) is some(first) {
@@ -63,4 +89,10 @@ test "on any field, the outlines enclose just what's inside, with one around eac
 
     expect winding(outlines, point) == Int(value > 0.0)
   }
+}
+
+test "outlines cross from one word of a row to the next" (seed: u64) {
+  var rng = random.new(seed)
+  field = field_of(each(63, 64, 130), 3, (_, _) => F64(rng.below(6) - 2))
+  expect field.outlines().count(outline => outline.area() > 0.0) == count_groups(field)
 }

@@ -3,14 +3,12 @@
 // The densities are sampled more finely and blurred, and the outlines follow one level of that
 // field. Smoothing the field and not the lines means that no two outlines can come to cross.
 import math { pi, tau }
-import ./blur { Blur }
-import ./contour { Field, position }
+import parallel
 import ./design { Circle, Design, Refusal }
-import ./geometry { Point, Region }
 import ./layout { Mesh }
 import ./outline { Outline }
-import ./search { least_fitting }
-import ./stiffness { Grid }
+import ./samples { Samples }
+import ./search { least_without_excess }
 
 // The holes for screws and rods are true circles, inside the material that the outlines enclose.
 pub data Shape { outlines: List<Outline>, holes: List<Circle> }
@@ -32,10 +30,6 @@ fn polygon_of(hole: Circle) -> Outline {
   Outline { points: List.filled_by(96, i => hole.rim_at(-tau * F64(i) / 96.0)) }
 }
 
-// A cell is at most twice a hole's margin, so three samples across it keep outlines off the holes.
-const samples_per_cell = 3
-const smoothing_cells = 3.0
-
 pub fn allowed_area(design: Design) -> F64 {
   design.width * design.height * design.keep_percent / 100.0
 }
@@ -44,111 +38,24 @@ pub fn smooth_shape(design: Design, mesh: Mesh, densities: [F64]) -> Shape {
   claim if succeeds { result.area() <= allowed_area(design) }
 
   samples = Samples(design, mesh, densities)
-  halfway = samples.shape_at(0.5)
+  halfway = shape_at(design, samples, 0.5)
   if halfway.area() <= allowed_area(design) { return halfway }
 
   // Smoothing has added a little, so draw the edges in. By level 2, only the solid regions are
   // left.
-  level =
-    least_fitting(0.5, 2.0, 14, tried => samples.shape_at(tried).area() <= allowed_area(design))
-  shape = samples.shape_at(level)
+  level = least_without_excess(0.5, 2.0, 14, 0.5, (lower, higher) => {
+    excesses = parallel.map(
+      [lower, higher],
+      tried => shape_at(design, samples, tried).area() - allowed_area(design),
+    )
+    (excesses[0], excesses[1])
+  })
+
+  shape = shape_at(design, samples, level)
   if shape.area() <= allowed_area(design) { return shape }
   fail Refusal { reason: "keep_percent leaves too little for what has to be solid" }
 }
 
-type Samples {
-  densities: Field,
-  // How many millimeters an edge moves for a unit of density, roughly.
-  edge_width: F64,
-  // How far each sample is inside what has to be solid, and outside what has to be clear.
-  solid_depths: List<F64>,
-  clearances: List<F64>,
-  holes: List<Circle>,
-}
-
-fn Samples.new(design: Design, mesh: Mesh, densities: [F64]) -> Samples {
-  grid = Grid {
-    columns: samples_per_cell * mesh.grid.columns,
-    rows: samples_per_cell * mesh.grid.rows,
-  }
-
-  spacing = mesh.cell_size() / F64(samples_per_cell)
-  solid = design.solid_regions().map(region => with_room_for_chords(region, spacing))
-  clear = design.clear_regions()
-  var values = List<F64>(), solid_depths = List<F64>(), clearances = List<F64>()
-  for row in 0..=grid.rows {
-    for column in 0..=grid.columns {
-      point = position(grid, design.width, design.height, column, row)
-      values.push(density_at(mesh, densities, point))
-      solid_depths.push(-distance_to_nearest(solid, point))
-
-      // An outline cuts corners between samples, so it keeps one spacing away from obstacles.
-      clearances.push(distance_to_nearest(clear, point) - spacing)
-    }
-  }
-
-  Samples {
-    densities: Field {
-      grid,
-      width: design.width,
-      height: design.height,
-      values: smoothed(mesh, grid, values),
-    },
-    edge_width: smoothing_cells * mesh.cell_size(),
-    solid_depths,
-    clearances,
-    holes: design.holes(),
-  }
-}
-
-// Straight segments between samples pass inside a circle, so a round pad grows by more than that.
-fn with_room_for_chords(region: Region, spacing: F64) -> Region {
-  if region.radius == 0.0 { return region }
-  Region { ..region, radius: region.radius + spacing * spacing / (2.0 * region.radius) }
-}
-
-fn distance_to_nearest(regions: [Region], point: Point) -> F64 {
-  var nearest = F64.infinity()
-  for region in regions { nearest = min(nearest, region.distance_to(point)) }
-  nearest
-}
-
-// Blends the four nearest cells. Outside the outermost centers, the density stays level.
-fn density_at(mesh: Mesh, densities: [F64], point: Point) -> F64 {
-  columns = mesh.grid.columns
-  x = (point.x / mesh.cell_width - 0.5).clamp(0.0, F64(columns - 1))
-  y = (point.y / mesh.cell_height - 0.5).clamp(0.0, F64(mesh.grid.rows - 1))
-  (left, right) = (x.floor().to_int_clamped(), x.ceil().to_int_clamped())
-  (top, bottom) = (y.floor().to_int_clamped() * columns, y.ceil().to_int_clamped() * columns)
-  blend(
-    blend(densities[top + left], densities[top + right], x - x.floor()),
-    blend(densities[bottom + left], densities[bottom + right], x - x.floor()),
-    y - y.floor(),
-  )
-}
-
-fn blend(a: F64, b: F64, share: F64) -> F64 { a + share * (b - a) }
-
-// Averages over just the neighbors that exist, so that the space's own edges stay sharp.
-fn smoothed(mesh: Mesh, grid: Grid, values: [F64]) -> List<F64> {
-  blur = Blur(
-    Mesh {
-      grid: Grid { columns: grid.columns + 1, rows: grid.rows + 1 },
-      cell_width: mesh.cell_width / F64(samples_per_cell),
-      cell_height: mesh.cell_height / F64(samples_per_cell),
-    },
-    smoothing_cells * mesh.cell_size(),
-  )
-  weights = blur.apply(List.filled(values.size, 1.0))
-  var sums = blur.apply(values)
-  for i, weight in weights { sums[i] /= weight }
-  sums
-}
-
-fn Samples.shape_at(self, level: F64) -> Shape {
-  values = List.filled_by(@solid_depths.size, i => {
-    max(@solid_depths[i], min(@clearances[i], (@densities.values[i] - level) * @edge_width))
-  })
-
-  Shape { outlines: Field { ..@densities, values }.outlines(), holes: @holes }
+fn shape_at(design: Design, samples: Samples, level: F64) -> Shape {
+  Shape { outlines: samples.outlines(level), holes: design.holes() }
 }

@@ -1,5 +1,7 @@
 import random
 import ./fixtures { busy_design, small_design, winding }
+import ./geometry { Point }
+import ./plain/shape as plain_shape
 
 type Elements = Int where 150 <= it <= 400
 
@@ -54,4 +56,17 @@ test "pieces are counted, and openings aren't" {
   frame = List.filled_by(300, i => if 4 < i % 20 < 15 and 4 < i / 20 < 10 { 0.0 } else { 1.0 })
   shape = smooth_shape(design, mesh, frame)
   expect shape.outlines.size == 2 and shape.pieces().size == 1
+}
+
+// Runs of full and empty cells put samples right on the level, where rounding decides.
+test "the shape is the plain version's, to the last bit" (elements: Elements, seed: u64) {
+  var rng = random.new(seed)
+  design = if rng.below(2) == 0 { busy_design() } else { small_design() }
+  mesh = Mesh(120.0, 90.0, elements)
+  (bias, noise) = (2.0 * rng.float() - 1.0, F64(rng.below(2)))
+  densities = List.filled_by(
+    mesh.grid.cells(),
+    i => (F64(i / 70 % 2) + noise * (bias + rng.float())).clamp(0.0, 1.0),
+  )
+  expect smooth_shape(design, mesh, densities) == plain_shape.smooth_shape(design, mesh, densities)
 }
