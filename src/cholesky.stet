@@ -16,20 +16,48 @@ pub type BandMatrix {
   depth: Size,
 }
 
-// It has `8 * columns` unknowns, and no entry is more than `band` from the diagonal.
+// It has `8 * columns` unknowns. No entry is more than `band` below the last row of its column's
+// diagonal tile.
 pub fn BandMatrix.new(columns: Size, band: Size) -> BandMatrix {
   depth = (band + 7) / 8 + 1
   BandMatrix { tiles: List.filled(columns * depth, [zeros; 8]), columns, depth }
 }
 
 pub simd fn BandMatrix.clear(edit self) {
-  for edit tile in @tiles { tile = [zeros; 8] }
+  for edit tile in @tiles {
+    for c in 0..8 { tile[c] = lanes(_ => 0.0) }
+  }
 }
 
 pub inline fn BandMatrix.add_entry(edit self, row: Size, column: Size, value: F64) {
   require column <= row
 
   @tiles[column / 8 * (@depth - 1) + row / 8][column % 8][row % 8] += value
+}
+
+// Adds `scale` times a symmetric matrix of the four unknowns from `first`, and the four from
+// `second`, which come later. Both are even.
+pub inline fn BandMatrix.add_element(
+  edit self,
+  first: Size,
+  second: Size,
+  entries: [[F64; 8]; 8],
+  scale: F64,
+) {
+  starts = [first, first + 2, second, second + 2]
+  for a in 0..4 {
+    for b in 0..4 {
+      if b <= a {
+        edit tile = @tiles[starts[b] / 8 * (@depth - 1) + starts[a] / 8]
+        (row, column) = (starts[a] & 6, starts[b] & 6)
+        for c in 0..2 {
+          for r in 0..2 {
+            tile[column + c][row + r] += scale * entries[2 * b + c][2 * a + r]
+          }
+        }
+      }
+    }
+  }
 }
 
 // Adds the last `count` columns of `other` to this matrix's last ones.

@@ -4,54 +4,87 @@
 // own, a line of nodes at a time, from its far end toward the cut.
 import ./cholesky { BandMatrix }
 import ./lanes { Lanes, Pair, add, zeros }
-import ./plane { Plane }
+import ./plane { Band, Plane }
 import ./sheet { Sheet }
-import ./stiffness { Grid, Node }
+import ./stiffness { Grid }
 
 pub type Factors { halves: [Half; 2] }
 
 type Half {
   matrix: BandMatrix,
   values: List<Lanes>,
-  // The matrix's columns from this one on are for the nodes on the cut.
-  cut: Size,
-  // The sheet's nodes in the matrix's order, which ends with the cut. Each has two unknowns.
-  nodes: List<Node>,
-  nodes_per_line: Size,
-  // The first node's first unknown. Unused ones come before it, so that the cut starts a column.
-  first: Size,
-  // How many of the nodes take their springs and forces here. Only one half does on the cut.
-  owned: Size,
+  order: Order,
   // This half's share of the work that the last solve's forces do.
   work: F64 = 0.0,
+  // This keeps the other half off the cache lines that this one writes.
+  padding: [u8; 128] = [0; 128],
+}
+
+// Where a half's nodes come in its matrix. Each has two unknowns in a row.
+type Order {
+  // The first unknown of the node at a column and a row is `origin + column * across + row * down`.
+  origin: Int,
+  across: Int,
+  down: Int,
+  // The nodes that take their springs and forces here. Only the near half's do on the cut.
+  columns: Band,
+  rows: Band,
+  // The elements, by their top left nodes.
+  cell_columns: Band,
+  cell_rows: Band,
+  // The unknowns that are in use. Unused ones come first, so that the cut starts a column of tiles.
+  used: Band,
+  cut: Size,
 }
 
 fn Half.new(grid: Grid, is_far: Bool) -> Half {
-  length = max(grid.columns, grid.rows)
-  nodes_per_line = min(grid.columns, grid.rows) + 1
-  lines = if is_far { length - length / 2 } else { length / 2 }
-  nodes = List.filled_by((lines + 1) * nodes_per_line, i => {
-    along = if is_far { length - i / nodes_per_line } else { i / nodes_per_line }
-    across = i % nodes_per_line
-    if grid.columns <= grid.rows {
-      Node { column: across, row: along }
-    } else {
-      Node { column: along, row: across }
-    }
-  })
-
-  inner = lines * nodes_per_line
-  cut = (2 * inner).ceil_div(8)
-  columns = cut + (2 * nodes_per_line).ceil_div(8)
-  Half {
-    matrix: BandMatrix(columns, 2 * nodes_per_line + 3),
-    values: List.filled(columns, zeros),
-    cut,
-    nodes_per_line,
-    first: 8 * cut - 2 * inner,
-    owned: if is_far { inner } else { nodes.size },
-    nodes,
+  (length, breadth) = (max(grid.columns, grid.rows), min(grid.columns, grid.rows))
+  (middle, line) = (length / 2, 2 * (breadth + 1))
+  inner = line * if is_far { length - middle } else { middle }
+  cut = inner.ceil_div(8)
+  used = Band { from: 8 * cut - inner, to: 8 * cut + line }
+  (origin, along) = if is_far { (used.from + length * line, -line) } else { (used.from, line) }
+  nodes = if is_far {
+    Band { from: middle + 1, to: length + 1 }
+  } else {
+    Band { from: 0, to: middle + 1 }
   }
+
+  cells = if is_far { Band { from: middle, to: length } } else { Band { from: 0, to: middle } }
+  (all_nodes, all_cells) = (Band { from: 0, to: breadth + 1 }, Band { from: 0, to: breadth })
+  order = if grid.columns <= grid.rows {
+    Order {
+      origin,
+      across: 2,
+      down: along,
+      columns: all_nodes,
+      rows: nodes,
+      cell_columns: all_cells,
+      cell_rows: cells,
+      used,
+      cut,
+    }
+  } else {
+    Order {
+      origin,
+      across: along,
+      down: 2,
+      columns: nodes,
+      rows: all_nodes,
+      cell_columns: cells,
+      cell_rows: all_cells,
+      used,
+      cut,
+    }
+  }
+
+  // A tile's last column is a node's y, which reaches the y of the next node in the next line.
+  columns = used.to.ceil_div(8)
+  Half { matrix: BandMatrix(columns, line + 2), values: List.filled(columns, zeros), order }
+}
+
+inline fn Order.place(self, column: Int, row: Int) -> Size {
+  @origin + column * @across + row * @down
 }
 
 // It has to be refreshed before it's used.
@@ -63,111 +96,100 @@ pub fn Factors.new(grid: Grid) -> Factors {
 pub fn Factors.refresh(edit self, sheet: Sheet) {
   @halves.parallel_each((_, edit half) => {
     half.assemble(sheet)
-    half.matrix.eliminate(0, half.cut)
+    half.matrix.eliminate(0, half.order.cut)
   })
 
   @halves.edit_two(0, 1, (edit near, edit far) => {
-    near.matrix.add_corner(far.matrix, near.matrix.columns - near.cut)
-    near.matrix.eliminate(near.cut, near.matrix.columns)
+    near.matrix.add_corner(far.matrix, near.matrix.columns - near.order.cut)
+    near.matrix.eliminate(near.order.cut, near.matrix.columns)
   })
 }
 
 fn Half.assemble(edit self, sheet: Sheet) {
+  order = @order
   @matrix.clear()
-  for unused in 0..@first { @matrix.add_entry(unused, unused, 1.0) }
-  for unused in @first + 2 * @nodes.size..8 * @matrix.columns {
-    @matrix.add_entry(unused, unused, 1.0)
-  }
-
-  for i, node in @nodes[..@owned] {
-    spring = sheet.springs.row(node.row).first_where(spring => spring.node == node) else continue
-    for unknown in @first + 2 * i..@first + 2 * i + 2 {
-      @matrix.add_entry(unknown, unknown, spring.stiffness)
+  for unused in 0..order.used.from { @matrix.add_entry(unused, unused, 1.0) }
+  for unused in order.used.to..8 * @matrix.columns { @matrix.add_entry(unused, unused, 1.0) }
+  for row in order.rows.from..order.rows.to {
+    for spring in sheet.springs.row(row) {
+      if not order.columns.has(spring.node.column) { continue }
+      at = order.place(spring.node.column, row)
+      for unknown in at..at + 2 { @matrix.add_entry(unknown, unknown, spring.stiffness) }
     }
   }
 
-  step = @nodes_per_line
-  if @nodes.size == step { return }
-  entries = @element_matrix(sheet)
-  for line in 0..@nodes.size / step - 1 {
-    for i in line * step..(line + 1) * step - 1 {
-      corner = @cell_after(i)
-      modulus = sheet.moduli.from(corner.row)[corner.column / 8][corner.column % 8]
-      start = @first + 2 * i
-      for a in 0..8 {
-        for b in 0..8 {
-          if b <= a {
-            @matrix.add_entry(
-              start + a / 4 * 2 * step + a % 4,
-              start + b / 4 * 2 * step + b % 4,
-              modulus * entries[a][b],
-            )
-          }
-        }
-      }
+  // An element has two neighboring nodes in one line, and two in the next.
+  line = max(order.across.abs(), order.down.abs())
+  first = min(order.across, 0) + min(order.down, 0)
+  entries = order.element_matrix(sheet, first, line)
+  for row in order.cell_rows.from..order.cell_rows.to {
+    moduli = sheet.moduli.row(row)
+    for column in order.cell_columns.from..order.cell_columns.to {
+      start = order.place(column, row) + first
+      @matrix.add_element(start, start + line, entries, moduli[column / 8][column % 8])
     }
   }
 }
 
-// The top left node of the element between node i, the next, and their neighbors in the next line.
-inline fn Half.cell_after(self, i: Size) -> Node {
-  (start, end) = (@nodes[i], @nodes[i + @nodes_per_line + 1])
-  Node { column: min(start.column, end.column), row: min(start.row, end.row) }
-}
-
-// An element's matrix, with its unknowns in this half's order.
-fn Half.element_matrix(self, sheet: Sheet) -> [[F64; 8]; 8] {
-  corner = @cell_after(0)
+// An element's matrix, with its unknowns in the matrix's order.
+fn Order.element_matrix(self, sheet: Sheet, first: Int, line: Int) -> [[F64; 8]; 8] {
   var places = [0; 8]
   for i in 0..8 {
-    node = @nodes[i / 4 * @nodes_per_line + i / 2 % 2]
-    places[i] = i % 2 * 4 + 2 * (node.row - corner.row) + node.column - corner.column
+    offset = i % 2 * @across + i / 2 % 2 * @down - first
+    places[i] = offset / line * 4 + offset % line + i / 4
   }
 
-  matrix = sheet.element.matrix()
   var entries = [[0.0; 8]; 8]
-  for a in 0..8 {
-    for b in 0..8 { entries[a][b] = matrix[places[a]][places[b]] }
+  for a, row in sheet.element.matrix() {
+    for b, entry in row { entries[places[a]][places[b]] = entry }
   }
 
   entries
 }
 
-// Returns the work that the forces do.
-pub fn Factors.solve(edit self, forces: Plane<Pair>, edit displacements: Plane<Pair>) -> F64 {
+// Returns the work that the forces do. `copy_answer` then gives the displacements.
+pub fn Factors.solve(edit self, forces: Plane<Pair>) -> F64 {
   @halves.parallel_each((_, edit half) => half.start(forces))
   @halves.edit_two(0, 1, (edit near, edit far) => near.solve_cut(edit far))
-  @halves.parallel_each((_, edit half) => half.matrix.backward(edit half.values, 0, half.cut))
-
-  var work = 0.0
-  for half in @halves {
-    work += half.work
-    for i, node in half.nodes[..half.owned] {
-      at = half.first + 2 * i
-      edit pair = displacements.from(node.row)[node.column / 8]
-      pair.x[node.column % 8] = half.values[at / 8][at % 8]
-      pair.y[node.column % 8] = half.values[at / 8][at % 8 + 1]
-    }
-  }
-
-  work
+  @halves.parallel_each((_, edit half) => half.matrix.backward(edit half.values, 0, half.order.cut))
+  @halves[0].work + @halves[1].work
 }
 
 fn Half.start(edit self, forces: Plane<Pair>) {
-  @values[@cut..].fill(zeros)
-  for i, node in @nodes[..@owned] {
-    at = @first + 2 * i
-    pair = forces.from(node.row)[node.column / 8]
-    @values[at / 8][at % 8] = pair.x[node.column % 8]
-    @values[at / 8][at % 8 + 1] = pair.y[node.column % 8]
+  order = @order
+  edit values = @values[..]
+  values[order.cut..].fill(zeros)
+  for row in order.rows.from..order.rows.to {
+    pairs = forces.row(row)
+    for column in order.columns.from..order.columns.to {
+      at = order.place(column, row)
+      values[at / 8][at % 8] = pairs[column / 8].x[column % 8]
+      values[at / 8][at % 8 + 1] = pairs[column / 8].y[column % 8]
+    }
   }
 
-  @work = @matrix.forward(edit @values, 0, @cut)
+  @work = @matrix.forward(edit @values, 0, order.cut)
 }
 
 fn Half.solve_cut(edit self, edit far: Half) {
-  for i, share in far.values[far.cut..] { @values[@cut + i] = add(@values[@cut + i], share) }
-  @work += @matrix.forward(edit @values, @cut, @matrix.columns)
-  @matrix.backward(edit @values, @cut, @matrix.columns)
-  far.values[far.cut..].copy_from(@values[@cut..])
+  cut = @order.cut
+  edit shares = far.values[far.order.cut..]
+  for i, share in shares { @values[cut + i] = add(@values[cut + i], share) }
+  @work += @matrix.forward(edit @values, cut, @matrix.columns)
+  @matrix.backward(edit @values, cut, @matrix.columns)
+  shares.copy_from(@values[cut..])
+}
+
+pub fn Factors.copy_answer(self, rows: Band, edit displacements: Plane<Pair>) {
+  for half in @halves {
+    (order, values) = (half.order, half.values[..])
+    for row in max(rows.from, order.rows.from)..min(rows.to, order.rows.to) {
+      edit pairs = displacements.row(row)
+      for column in order.columns.from..order.columns.to {
+        at = order.place(column, row)
+        pairs[column / 8].x[column % 8] = values[at / 8][at % 8]
+        pairs[column / 8].y[column % 8] = values[at / 8][at % 8 + 1]
+      }
+    }
+  }
 }

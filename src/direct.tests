@@ -13,7 +13,8 @@ test "the solution balances the forces" (columns: Side, rows: Side, seed: u64) {
   forces = random_list(grid.unknowns(), edit rng)
   var factors = Factors(grid), found = Plane.over(grid, Pair {})
   factors.refresh(fast_sheet(sample.sheet))
-  work = factors.solve(node_plane(grid, forces), edit found)
+  work = factors.solve(node_plane(grid, forces))
+  factors.copy_answer(Band { from: 0, to: rows + 1 }, edit found)
   displacements = flat_nodes(grid, found)
   expect (work / math.dot(forces, displacements) - 1.0).abs() < 1e-9
   expect are_near(sample.product(displacements), forces, 1e-6)

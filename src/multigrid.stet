@@ -3,8 +3,8 @@
 import parallel
 import ./direct
 import ./lanes { Pair }
-import ./plane { Plane }
-import ./relaxation { Lines, Relaxation }
+import ./plane { Band, Plane }
+import ./relaxation { Lines, Relaxation, coarse_rows_for }
 import ./sheet { Sheet, Spring }
 import ./stiffness { Grid, Node }
 
@@ -18,7 +18,7 @@ pub type Multigrid {
   coarsest: direct.Factors,
 }
 
-pub data Level { sheet: Sheet, forces: Plane<Pair>, displacements: Plane<Pair> }
+pub data Level { sheet: Sheet, forces: Plane<Pair> }
 
 type Smoother { relaxation: Relaxation, lines: List<Lines> }
 
@@ -44,11 +44,7 @@ pub fn Multigrid.new(take finest: Sheet, max_direct_nodes: Int) -> Multigrid {
 }
 
 fn Level.new(take sheet: Sheet) -> Level {
-  Level {
-    forces: Plane.over(sheet.grid, Pair {}),
-    displacements: Plane.over(sheet.grid, Pair {}),
-    sheet,
-  }
+  Level { forces: Plane.over(sheet.grid, Pair {}), sheet }
 }
 
 // A sheet with half as many elements each way, whose moduli have yet to be set. Where a side is
@@ -81,10 +77,9 @@ pub fn Multigrid.refresh(edit self) {
   @coarsest.refresh(@levels[@smoothers.size].sheet)
 }
 
-// Sets the finest level's displacements from its forces, and returns the work that those do. It's
-// symmetric and positive definite, as conjugate gradients need it to be.
-pub fn Multigrid.estimate(edit self) -> F64 {
-  var work = 0.0
+// The first half of an estimate of how the finest level's forces move it, which ends by solving the
+// coarsest sheet. It returns the work that the forces do in the whole estimate.
+pub fn Multigrid.descend(edit self) -> F64 {
   for i, edit smoother in @smoothers {
     @levels.edit_two(
       i,
@@ -93,18 +88,8 @@ pub fn Multigrid.estimate(edit self) -> F64 {
     )
   }
 
-  edit last = @levels[@smoothers.size]
-  work += @coarsest.solve(last.forces, edit last.displacements)
-  for i, edit smoother in reverse @smoothers {
-    @levels.edit_two(
-      i,
-      i + 1,
-      (edit fine, edit coarse) => smoother.ascend(edit fine, coarse.displacements),
-    )
-    work += smoother.lines.sum(lines => lines.work())
-  }
-
-  work
+  @coarsest.solve(@levels[@smoothers.size].forces)
+    + @smoothers.sum(smoother => smoother.lines.sum(lines => lines.work()))
 }
 
 fn Smoother.descend(edit self, level: Level, edit coarse: Plane<Pair>) {
@@ -123,28 +108,53 @@ fn Smoother.descend(edit self, level: Level, edit coarse: Plane<Pair>) {
   })
 }
 
-fn Smoother.ascend(edit self, edit level: Level, coarse: Plane<Pair>) {
-  relaxation = @relaxation
-  (bands, width) = (relaxation.bands, level.forces.width)
-  sheet = level.sheet
-  forces = level.forces
-  edit all_lines = @lines[..]
-  edit all_displacements = level.displacements.rows(0, bands.end)
-  parallel.each_index(bands.count, index => {
-    band = bands.get(index)
-    edit lines = all_lines[index]
-    edit displacements = all_displacements.chunk_up_to(index, bands.height * width)
-    relaxation.start_ascent(sheet, band.from, forces, coarse, edit lines)
-    for row in band.from..band.to {
-      relaxation.ascend(
-        sheet,
-        row,
-        forces,
-        coarse,
-        edit lines,
-        0.0,
-        edit displacements.chunk(row - band.from, width),
-      )
-    }
-  })
+// One core's part in the second half of an estimate. It works out every coarser row that its own
+// rows depend on, so that the cores needn't meet at each level.
+pub type Ascent { stages: List<Stage> }
+
+// Beyond `rows`, the displacements stay 0.
+type Stage { rows: Band, displacements: Plane<Pair>, lines: Lines }
+
+// It gives the finest level's displacements in rows `from` up to `to`.
+pub fn Multigrid.ascent(self, from: Int, to: Int) -> Ascent {
+  var stages = List<Stage>(), wanted = (from, to)
+  for Level { sheet, .. } in @levels {
+    end = min(wanted.1, sheet.grid.rows + 1)
+    rows = Band { from: min(max(wanted.0, 0), end), to: end }
+    stages.push(Stage {
+      rows,
+      displacements: Plane(sheet.grid.width(), wanted.0, wanted.1, Pair {}),
+      lines: Lines(sheet),
+    })
+
+    wanted = coarse_rows_for(rows.from, rows.to)
+  }
+
+  Ascent { stages }
 }
+
+// The estimate is symmetric and positive definite in the forces, as conjugate gradients need.
+pub fn Multigrid.ascend(self, edit ascent: Ascent) {
+  edit last = ascent.stages[@smoothers.size]
+  @coarsest.copy_answer(last.rows, edit last.displacements)
+  for i, smoother in reverse @smoothers {
+    ascent.stages.edit_two(i, i + 1, (edit fine, edit coarse) => {
+      Level { sheet, forces } = @levels[i]
+      relaxation = smoother.relaxation
+      relaxation.start_ascent(sheet, fine.rows.from, forces, coarse.displacements, edit fine.lines)
+      for row in fine.rows.from..fine.rows.to {
+        relaxation.ascend(
+          sheet,
+          row,
+          forces,
+          coarse.displacements,
+          edit fine.lines,
+          0.0,
+          edit fine.displacements.row(row),
+        )
+      }
+    })
+  }
+}
+
+pub inline fn Ascent.displacements(self) -> read Plane<Pair> { @stages[0].displacements }

@@ -9,8 +9,19 @@ type Side = Int where 1 <= it <= 12
 fn Multigrid.answer(edit self, forces: [F64]) -> List<F64> {
   grid = @finest().sheet.grid
   @finest().forces = node_plane(grid, forces)
-  work = @estimate()
-  displacements = flat_nodes(grid, @finest().displacements)
+  work = @descend()
+
+  // Each row comes from an ascent that's for just a few rows.
+  var found = Plane.over(grid, Pair {})
+  height = max(grid.rows / 3, 1)
+  for from in 0..=grid.rows by height {
+    to = min(from + height, grid.rows + 1)
+    var ascent = @ascent(from, to)
+    @ascend(edit ascent)
+    found.rows(from, to).copy_from(ascent.displacements().rows(from, to))
+  }
+
+  displacements = flat_nodes(grid, found)
   expect (work / math.dot(forces, displacements) - 1.0).abs() < 1e-9
   displacements
 }

@@ -213,6 +213,9 @@ simd fn gather(even: [Pair], odd: [Pair], edit coarse: [Pair]) {
   }
 }
 
+// The rows of the coarser sheet that it takes to `ascend` rows `from` up to `to`.
+pub fn coarse_rows_for(from: Int, to: Int) -> (Int, Int) { ((from - 1) >> 1, (to + 1) / 2 + 1) }
+
 // Gets ready to `ascend` from `row` on.
 pub fn Relaxation.start_ascent(
   self,

@@ -5,9 +5,9 @@
 // straight on to the next direction. Neither stores the cycle's answer or a stiffness product.
 import parallel
 import ./lanes { Pair, add, total, zeros }
-import ./multigrid { Multigrid, coarsened }
+import ./multigrid { Ascent, Multigrid, coarsened }
 import ./plane { Band, ByRow, Plane }
-import ./relaxation { Lines, Relaxation }
+import ./relaxation { Lines, Relaxation, coarse_rows_for }
 import ./sheet { Sheet }
 import ./stiffness { Node }
 
@@ -42,6 +42,7 @@ type Part {
   direction_above: List<Pair>,
   unused: List<Pair>,
   lines: Lines,
+  ascent: Ascent,
   // The band's share of the last pass's sum.
   sum: F64 = 0.0,
 }
@@ -54,15 +55,23 @@ pub fn Solver.new(
   grid = sheet.grid
   is_exact = grid.nodes() <= max_direct_nodes
   relaxation = Relaxation(sheet)
+  coarser = Multigrid(if is_exact { sheet } else { coarsened(sheet) }, max_direct_nodes)
   parts = List.filled_by(relaxation.bands.count, index => {
     band = relaxation.bands.get(index)
     line = List.filled(grid.width(), Pair {})
+    (from, to) = if is_exact {
+      (band.from - 1, band.to)
+    } else {
+      coarse_rows_for(band.from - 1, band.to)
+    }
+
     Part {
       band,
       unbalanced: Plane(grid.width(), band.from - 3, band.to + 2, Pair {}),
       direction_above: line,
       unused: line,
       lines: Lines(sheet),
+      ascent: coarser.ascent(from, to),
     }
   })
 
@@ -72,7 +81,7 @@ pub fn Solver.new(
     load_squared: loads.sum(load => load.x * load.x + load.y * load.y),
     directions: Plane.over(grid, Pair {}),
     relaxation,
-    multigrid: Multigrid(if is_exact { sheet } else { coarsened(sheet) }, max_direct_nodes),
+    multigrid: coarser,
     is_exact,
     parts,
     sheet,
@@ -99,7 +108,7 @@ pub fn Solver.solve(edit self, tolerance: F64) -> Int {
   var last_error = 0.0
   for iteration in 0..max_iterations {
     if @parts.sum(part => part.sum) <= goal { return iteration }
-    error = @parts.sum(part => part.lines.work()) + @multigrid.estimate()
+    error = @parts.sum(part => part.lines.work()) + @multigrid.descend()
     @turn(if iteration == 0 { 0.0 } else { error / last_error })
     last_error = error
 
@@ -205,7 +214,7 @@ simd fn move_row(
 fn Solver.turn(edit self, kept: F64) {
   sheet = @sheet
   relaxation = @relaxation
-  coarse = @multigrid.finest().displacements
+  coarser = @multigrid
   (bands, width, is_exact) = (relaxation.bands, sheet.moduli.width, @is_exact)
   edit all_directions = @directions.rows(0, bands.end)
   edit parts = @parts[..]
@@ -213,6 +222,8 @@ fn Solver.turn(edit self, kept: F64) {
     edit part = parts[index]
     edit directions = all_directions.chunk_up_to(index, bands.height * width)
     band = part.band
+    coarser.ascend(edit part.ascent)
+    coarse = part.ascent.displacements()
     if not is_exact {
       relaxation.start_ascent(sheet, band.from - 1, part.unbalanced, coarse, edit part.lines)
     }
