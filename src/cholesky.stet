@@ -76,40 +76,41 @@ inline fn BandMatrix.height(self, column: Int) -> Int { min(@depth, @columns - c
 // Eliminates columns `from` up to `to`. The later ones are left as the matrix of their unknowns.
 pub simd fn BandMatrix.eliminate(edit self, from: Size, to: Size) {
   depth = @depth
-  for column in from..to {
+  for column in from..@columns {
     height = @height(column)
-    edit rest = @tiles[column * depth..]
-    eliminate_column(edit rest[..height], edit rest[height..], depth)
+    @tiles.edit_split(column * depth, (edit earlier, edit rest) => {
+      edit tiles = rest[..height]
+      for below in 0..height {
+        // The tile stays in registers while each earlier column that reaches it takes its share.
+        var tile = tiles[below]
+        for source in max(from, column + below - depth + 1)..min(column, to) {
+          factors = earlier[source * (depth - 1) + column..][..below + 1]
+          for t in 0..8 {
+            for c in 0..8 {
+              tile[c] = minus_scaled(tile[c], factors[below][t], factors[0][t][c])
+            }
+          }
+        }
+
+        tiles[below] = tile
+        if below == 0 and column < to { invert_factor(edit tiles[0]) }
+      }
+
+      if column < to { divide(edit tiles[1..], tiles[0]) }
+    })
   }
 }
 
-inline fn eliminate_column(edit column: [Tile], edit later: [Tile], depth: Size) {
-  invert_factor(edit column[0])
-  for row in 1..column.size {
-    var tile = [zeros; 8]
-    for c in 0..8 {
+// Multiplies each tile by an upper triangle.
+inline fn divide(edit tiles: [Tile], inverse: Tile) {
+  for edit tile in tiles {
+    for c in reverse 0..8 {
+      var sum = scaled(tile[c], inverse[c][c])
       for t in 0..8 {
-        if t <= c {
-          tile[c] = plus_scaled(tile[c], column[row][t], column[0][c][t])
-        }
-      }
-    }
-
-    column[row] = tile
-  }
-
-  for across in 1..column.size {
-    edit targets = later[across * depth - column.size..][..column.size - across]
-    for i in 0..targets.size {
-      var tile = targets[i]
-      for t in 0..8 {
-        source = column[across + i][t]
-        for c in 0..8 {
-          tile[c] = minus_scaled(tile[c], source, column[across][t][c])
-        }
+        if t < c { sum = plus_scaled(sum, tile[t], inverse[c][t]) }
       }
 
-      targets[i] = tile
+      tile[c] = sum
     }
   }
 }

@@ -2,6 +2,7 @@
 //
 // The sheet is cut across the middle of its longer side. Each half is eliminated on a core of its
 // own, a line of nodes at a time, from its far end toward the cut.
+import hint
 import ./cholesky { BandMatrix }
 import ./lanes { Lanes, Pair, add, zeros }
 import ./plane { Band, Plane }
@@ -92,13 +93,24 @@ pub fn Factors.new(grid: Grid) -> Factors {
   Factors { halves: [Half(grid, false), Half(grid, true)] }
 }
 
+type Job = factor(read Sheet) | forward(read Plane<Pair>) | backward
+
+// All the jobs share this one loop, since that keeps each half on the same core, and in its cache.
+fn Factors.run(edit self, job: Job) {
+  hint.no_inline()
+  @halves.parallel_each((_, edit half) => match job {
+    :factor(sheet) => {
+      half.assemble(sheet)
+      half.matrix.eliminate(0, half.order.cut)
+    }
+    :forward(forces) => half.start(forces)
+    :backward => half.matrix.backward(edit half.values, 0, half.order.cut)
+  })
+}
+
 // Every modulus has to be positive, and two nodes or more have to be held.
 pub fn Factors.refresh(edit self, sheet: Sheet) {
-  @halves.parallel_each((_, edit half) => {
-    half.assemble(sheet)
-    half.matrix.eliminate(0, half.order.cut)
-  })
-
+  @run(:factor(sheet))
   @halves.edit_two(0, 1, (edit near, edit far) => {
     near.matrix.add_corner(far.matrix, near.matrix.columns - near.order.cut)
     near.matrix.eliminate(near.order.cut, near.matrix.columns)
@@ -149,16 +161,20 @@ fn Order.element_matrix(self, sheet: Sheet, first: Int, line: Int) -> [[F64; 8];
 
 // Returns the work that the forces do. `copy_answer` then gives the displacements.
 pub fn Factors.solve(edit self, forces: Plane<Pair>) -> F64 {
-  @halves.parallel_each((_, edit half) => half.start(forces))
+  @run(:forward(forces))
   @halves.edit_two(0, 1, (edit near, edit far) => near.solve_cut(edit far))
-  @halves.parallel_each((_, edit half) => half.matrix.backward(edit half.values, 0, half.order.cut))
+  @run(:backward)
   @halves[0].work + @halves[1].work
 }
 
 fn Half.start(edit self, forces: Plane<Pair>) {
   order = @order
   edit values = @values[..]
-  values[order.cut..].fill(zeros)
+  for row in order.rows.from..order.rows.to {
+    for i in order.columns.from / 8..order.columns.to.ceil_div(8) { forces.row(row).prefetch(i) }
+  }
+
+  values.fill(zeros)
   for row in order.rows.from..order.rows.to {
     pairs = forces.row(row)
     for column in order.columns.from..order.columns.to {
@@ -181,6 +197,10 @@ fn Half.solve_cut(edit self, edit far: Half) {
 }
 
 pub fn Factors.copy_answer(self, rows: Band, edit displacements: Plane<Pair>) {
+  for half in @halves {
+    for i in 0..half.values.size { half.values.prefetch(i) }
+  }
+
   for half in @halves {
     (order, values) = (half.order, half.values[..])
     for row in max(rows.from, order.rows.from)..min(rows.to, order.rows.to) {
