@@ -54,7 +54,10 @@ pub inline fn interleaved(a: Lanes, b: Lanes) -> (Lanes, Lanes) {
 }
 
 pub inline fn total(a: Lanes) -> F64 {
-  ((a[0] + a[1]) + (a[2] + a[3])) + ((a[4] + a[5]) + (a[6] + a[7]))
+  fours = add(a, [a[4], a[5], a[6], a[7], a[0], a[1], a[2], a[3]])
+  twos =
+    add(fours, [fours[2], fours[3], fours[0], fours[1], fours[6], fours[7], fours[4], fours[5]])
+  twos[0] + twos[1]
 }
 
 // Has the total of `parts[k]` in lane k.

@@ -47,8 +47,7 @@ fn Level.new(take sheet: Sheet) -> Level {
   Level { forces: Plane.over(sheet.grid, Pair {}), sheet }
 }
 
-// A sheet with half as many elements each way, whose moduli have yet to be set. Where a side is
-// odd, the last coarse element hangs over the edge.
+// A sheet with half as many elements each way, whose moduli have yet to be set.
 pub fn coarsened(sheet: Sheet) -> Sheet {
   var stiffnesses = Map<Node, F64>()
   for Spring { node, stiffness } in sheet.springs.all() {
@@ -58,11 +57,10 @@ pub fn coarsened(sheet: Sheet) -> Sheet {
     }
   }
 
-  Sheet(
-    Grid { columns: (sheet.grid.columns + 1) / 2, rows: (sheet.grid.rows + 1) / 2 },
-    sheet.element,
-    stiffnesses.map((node, stiffness) => Spring { node, stiffness }),
-  )
+  Sheet(sheet.grid.halved(), sheet.element, stiffnesses.map((node, stiffness) => Spring {
+    node,
+    stiffness,
+  }))
 }
 
 pub inline fn Multigrid.finest(self) -> edit Level { @levels[0] }
@@ -89,7 +87,7 @@ pub fn Multigrid.descend(edit self) -> F64 {
   }
 
   @coarsest.solve(@levels[@smoothers.size].forces)
-    + @smoothers.sum(smoother => smoother.lines.sum(lines => lines.work()))
+    + @smoothers.sum(smoother => smoother.lines.sum(lines => lines.work))
 }
 
 fn Smoother.descend(edit self, level: Level, edit coarse: Plane<Pair>) {

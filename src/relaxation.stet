@@ -1,6 +1,8 @@
 // One sheet's part in a multigrid cycle, done a row at a time, so that each row's steps follow each
 // other while it's in the cache. A band works out the rows just beyond its ends for itself, and so
 // never waits for another.
+//
+// The loops with the most arithmetic also prefetch the rows that come next, even for other loops.
 import parallel
 import ./lanes {
   Lanes, Pair, add, evens, interleaved, lanes, odds, plus_scaled, scaled, shifted_left,
@@ -15,11 +17,15 @@ data Steps { x: [F32; 8] = [0.0; 8], y: [F32; 8] = [0.0; 8] }
 
 inline fn Steps.widened(self) -> Pair { Pair { x: lanes(k => @x[k]), y: lanes(k => @y[k]) } }
 
-pub type Relaxation { pub readonly bands: Bands, steps: Plane<Steps> }
+pub type Relaxation { pub readonly bands: Bands, steps: Plane<Steps>, coarse_width: Size }
 
 // It has to be refreshed before it's used.
 pub fn Relaxation.new(sheet: Sheet) -> Relaxation {
-  Relaxation { bands: Bands(sheet.grid), steps: Plane.over(sheet.grid, Steps {}) }
+  Relaxation {
+    bands: Bands(sheet.grid),
+    steps: Plane.over(sheet.grid, Steps {}),
+    coarse_width: sheet.grid.halved().width(),
+  }
 }
 
 // Dividing by the sum of a row's magnitudes converges for any factor below 2, whatever the moduli
@@ -102,8 +108,8 @@ pub type Lines {
   // before.
   odd: List<Pair>,
   even: List<Pair>,
-  // On the way down, this adds up the band's share of the work that the forces do.
-  work: Pair = Pair {},
+  // The work that the forces do in a cycle is this, for all bands, plus that on the coarser sheet.
+  pub readonly work: F64 = 0.0,
   // This keeps the next band's lines off the cache lines that this one writes.
   padding: [u8; 128] = [0; 128],
 }
@@ -112,10 +118,6 @@ pub fn Lines.new(sheet: Sheet) -> Lines {
   line = List.filled(sheet.moduli.width + 2, Pair {})
   Lines { top: line, bottom: line, unbalanced: line, odd: line, even: line }
 }
-
-// The work that the forces do in a cycle is this, for all bands, plus the work on the coarser
-// sheet.
-pub fn Lines.work(self) -> F64 { @work.total() }
 
 // Relaxes from rest, and passes the forces that are still unbalanced to the band's rows of the
 // coarser sheet. Call it for each row from `band.from - 2` to `band.to`, once its forces are known.
@@ -129,22 +131,29 @@ pub inline fn Relaxation.descend(
   edit coarse: [Pair],
 ) {
   if row == band.from - 2 {
-    lines.work = Pair {}
-    return @start_from_rest(row, forces, edit lines.top)
+    lines.work = 0.0
+    return @start_from_rest(row, forces, edit lines.bottom)
   }
 
-  // That finishes the row above.
+  // This finishes the row above.
+  swap(edit lines.top, edit lines.bottom)
   if row % 2 != 0 { swap(edit lines.even, edit lines.odd) }
-
   edit sums = if row % 2 == 0 { lines.odd } else { lines.even }
   kept = if row % 2 == 0 { 0.0 } else { 0.5 }
-  work =
-    @relax_from_rest(sheet, row - 1, forces, edit lines.top, edit lines.unbalanced, kept, edit sums)
+  work = @relax_from_rest(
+    sheet,
+    row - 1,
+    forces,
+    lines.top,
+    edit lines.bottom,
+    edit lines.unbalanced,
+    kept,
+    edit sums,
+  )
   if row > band.from {
-    lines.work = lines.work.plus(work)
+    lines.work += work
     if row % 2 == 0 {
-      width = coarse.size / ((band.to - band.from) / 2)
-      gather(lines.even, lines.odd, edit coarse.chunk((row - band.from) / 2 - 1, width))
+      gather(lines.even, lines.odd, edit coarse.chunk((row - band.from) / 2 - 1, @coarse_width))
     }
   }
 }
@@ -161,38 +170,44 @@ simd fn Relaxation.start_from_rest(
   for i in 0..width { line[i] = steps[i].widened().times(pushes[i]) }
 }
 
-// Does one row of elements, and moves `displacements` and `unbalanced` on to the nodes below it.
-// The nodes above add their unbalanced forces to `kept` times `sums`, and return their work.
+// Does one row of elements. It sets `bottom`, and moves `unbalanced` on to the nodes below. The
+// nodes above add their unbalanced forces to `kept` times `sums`, and return their work.
 simd fn Relaxation.relax_from_rest(
   self,
   sheet: Sheet,
   row: Int,
   forces: Plane<Pair>,
-  edit displacements: [Pair],
+  top: [Pair],
+  edit bottom: [Pair],
   edit unbalanced: [Pair],
   kept: F64,
   edit sums: [Pair],
-) -> Pair {
-  require displacements.size > @steps.width,
+) -> F64 {
+  require top.size > @steps.width,
+    bottom.size > @steps.width,
     unbalanced.size >= @steps.width,
     sums.size >= @steps.width
 
   width = @steps.width
-  sheet.subtract_springs(row, 1.0, displacements, edit unbalanced)
+  sheet.subtract_springs(row, 1.0, top, edit unbalanced)
   moduli = sheet.moduli.from(row)[..width]
   steps = @steps.from(row + 1)[..width + 1]
   (above, below) = (forces.from(row)[..width], forces.from(row + 1)[..width + 1])
-  var bottom = steps[0].widened().times(below[0]), work = Pair {}
-  var sweep = Sweep(sheet, 1.0, displacements[0], bottom)
+  bottom[0] = steps[0].widened().times(below[0])
+  var sweep = Sweep(sheet, 1.0, top[0], bottom[0]), work = Pair {}
   for i in 0..width {
     next = steps[i + 1].widened().times(below[i + 1])
-    (upper, lower) = sweep.advance(moduli[i], displacements[i + 1], next, unbalanced[i], below[i])
-    work = work.plus_product(displacements[i], above[i].plus(upper))
+    bottom[i + 1] = next
+    below.prefetch(i + 2 * width)
+    moduli.prefetch(i + 2 * width)
+    steps.prefetch(i + width)
+    (upper, lower) = sweep.advance(moduli[i], top[i + 1], next, unbalanced[i], below[i])
+    unbalanced[i] = lower
+    work = work.plus_product(top[i], above[i].plus(upper))
     sums[i] = upper.plus_scaled(sums[i], kept)
-    (displacements[i], unbalanced[i], bottom) = (bottom, lower, next)
   }
 
-  work
+  work.total()
 }
 
 // Shares each fine node's force among the coarse nodes around it. It's the transpose of
@@ -297,6 +312,8 @@ simd fn Relaxation.relax_again(
   var sweep = Sweep(sheet, 1.0, top[0], bottom[0])
   for i in 0..width {
     (upper, lower) = sweep.advance(moduli[i], top[i + 1], bottom[i + 1], unbalanced[i], below[i])
+    below.prefetch(i + width)
+    steps.prefetch(i + 2 * width)
     unbalanced[i] = lower
     sums[i] = top[i].plus_product(steps[i].widened(), upper).plus_scaled(sums[i], kept)
   }

@@ -167,6 +167,7 @@ pub inline fn Sheet.subtract_row(
     for i in 0..width {
       (above, below) = sweep.advance(moduli[i], top[i + 1], bottom[i + 1], upper[i], lower[i])
       (upper[i], lower[i]) = (above, below)
+      bottom.prefetch(i + width)
       finished(i, above)
     }
   })
@@ -218,6 +219,8 @@ pub simd fn Sheet.row_energy(self, row: Int, top: [Pair], bottom: [Pair]) -> F64
   var sums = zeros, last = Sides {}, last_moduli = zeros
   for i in 0..top.size {
     right = Sides(top[i], bottom[i])
+    bottom.prefetch(i + top.size)
+    moduli.prefetch(i + 2 * top.size)
     left = Sides {
       sums: right.sums.shifted_right(last.sums),
       rises: right.rises.shifted_right(last.rises),

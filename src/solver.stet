@@ -108,7 +108,7 @@ pub fn Solver.solve(edit self, tolerance: F64) -> Int {
   var last_error = 0.0
   for iteration in 0..max_iterations {
     if @parts.sum(part => part.sum) <= goal { return iteration }
-    error = @parts.sum(part => part.lines.work()) + @multigrid.descend()
+    error = @parts.sum(part => part.lines.work) + @multigrid.descend()
     @turn(if iteration == 0 { 0.0 } else { error / last_error })
     last_error = error
 
@@ -202,6 +202,7 @@ simd fn move_row(
   direction = directions.from(row)[..displacements.size]
   var squares = Pair {}
   sheet.subtract_row(row, step, directions, edit unbalanced, (i, forces) => {
+    displacements.prefetch(i + displacements.size)
     squares = squares.plus_product(forces, forces)
     displacements[i] = displacements[i].plus_scaled(direction[i], step)
   })

@@ -12,6 +12,9 @@ pub fn Grid.unknowns(self) -> Size { 2 * @nodes() }
 // How many groups of eight a row of nodes takes.
 pub fn Grid.width(self) -> Size { @columns / 8 + 1 }
 
+// Where a side is odd, the last coarse element hangs over the edge.
+pub fn Grid.halved(self) -> Grid { Grid { columns: (@columns + 1) / 2, rows: (@rows + 1) / 2 } }
+
 pub data Node { column: Size, row: Size }
 
 pub fn Grid.node(self, column: Int, row: Int) -> Int { row * (@columns + 1) + column }
