@@ -1,5 +1,6 @@
 // Finds the struts that are too thin to cut, by measuring across the material between the very
 // lines that the cutter will follow.
+import parallel
 import ./geometry { Point }
 import ./outline { Outline, Segment }
 import ./shape { Shape }
@@ -20,27 +21,76 @@ pub fn thin_spots(shape: Shape, min_strut: F64) -> List<ThinSpot> {
 
   // No edge is longer than a strut is wide, so those that matter start in neighboring squares.
   square_size = 2.0 * min_strut
-  var edges_by_square = Map<Square, List<Edge>>()
-  for edge in edges {
-    edges_by_square.get_or_insert(square_of(edge.line.from, square_size), []).push(edge)
+
+  // A visit is the edges from where the outlines enter a square to where they leave it.
+  visits = edges.chunks_by(edge => square_of(edge.line.from, square_size))
+  var visits_by_square = Map<Square, List<Int>>()
+  for i, visit in visits {
+    visits_by_square.get_or_insert(square_of(visit[0].line.from, square_size), []).push(i)
   }
 
-  var thinnest = Map<Square, ThinSpot>()
-  for edge in edges {
-    for square in neighborhood(square_of(edge.line.from, square_size)) {
-      for other in edges_by_square.get(square) else continue {
-        spot = measure(edge, other, min_strut) else continue
-        edit best = thinnest.get_or_insert(square_of(spot.center, min_strut), spot)
-        if spot.width < best.width { best = spot }
-      }
+  found = parallel.map(visits, visit => {
+    var near = List<Int>()
+    for square in neighborhood(square_of(visit[0].line.from, square_size)) {
+      if visits_by_square.get(square) is some(others) { near.extend(others) }
     }
+
+    spots_from(visit, near.map(i => visits[i]), min_strut)
+  })
+
+  var thinnest = Map<Square, ThinSpot>()
+  for spots in found {
+    for _, spot in spots { keep_if_thinnest(edit thinnest, spot, min_strut) }
   }
 
   one_for_each_stretch(thinnest)
 }
 
+fn keep_if_thinnest(edit thinnest: Map<Square, ThinSpot>, spot: ThinSpot, square_size: F64) {
+  edit best = thinnest.get_or_insert(square_of(spot.center, square_size), spot)
+  if spot.width < best.width { best = spot }
+}
+
+// Measures from each edge to each of the others. A few edges in a row share a first look at those,
+// which usually rules them all out.
+fn spots_from(edges: [Edge], others: [[Edge]], min_strut: F64) -> Map<Square, ThinSpot> {
+  var spots = Map<Square, ThinSpot>(), candidates = List<Edge>()
+  for run in edges.chunks_by(
+    edge => (edge.outline, (2.0 * edge.along / min_strut).to_int_clamped())
+  ) {
+    candidates.clear()
+    for visit in others {
+      for other in visit {
+        if could_face(run[0], run[run.size - 1], other, min_strut) { candidates.push(other) }
+      }
+    }
+
+    for edge in run {
+      for other in candidates {
+        if measure(edge, other, min_strut) is some(spot) {
+          keep_if_thinnest(edit spots, spot, min_strut)
+        }
+      }
+    }
+  }
+
+  spots
+}
+
+// It's false only if `measure` would find `other` too far from, or around a corner from, every edge
+// from `first` to `last`. Each test leaves 1% to spare for rounding.
+inline fn could_face(first: Edge, last: Edge, other: Edge, min_strut: F64) -> Bool {
+  reach = min_strut + (last.along - first.along) + other.length
+  (x, y) = (other.line.from.x - first.line.from.x, other.line.from.y - first.line.from.y)
+  corner = 0.99 * corner_widths * min_strut
+  is_corner = (first.outline == other.outline)
+    & (other.along + other.length - first.along < corner)
+    & (last.along - other.along < corner)
+  (x * x + y * y < reach * reach) & (not is_corner)
+}
+
 // A short part of an outline, which starts `along` millimeters around it.
-data Edge { line: Segment, previous: Point, outline: Int, along: F64, perimeter: F64 }
+data Edge { line: Segment, length: F64, previous: Point, outline: Int, along: F64, perimeter: F64 }
 
 fn short_edges(outlines: [Outline], max_length: F64) -> List<Edge> {
   var edges = List<Edge>()
@@ -56,7 +106,7 @@ fn short_edges(outlines: [Outline], max_length: F64) -> List<Edge> {
           to: segment.from.toward(segment.to, F64(part + 1) / F64(parts)),
         }
 
-        edges.push(Edge { line, previous, outline: index, along, perimeter })
+        edges.push(Edge { line, length: line.length(), previous, outline: index, along, perimeter })
         along += line.length()
         previous = line.from
       }

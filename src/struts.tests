@@ -2,6 +2,7 @@ import math { tau }
 import random
 import ./design { Circle }
 import ./fixtures { polygon }
+import ./plain/struts as plain_struts
 
 fn rectangle(x: F64, y: F64, width: F64, height: F64) -> Outline {
   polygon([(x, y), (x + width, y), (x + width, y + height), (x, y + height)])
@@ -72,4 +73,28 @@ test "the spot is in the middle of the neck" {
     polygon([(0.0, 0.0), (40.0, 0.0), (21.0, 20.0), (40.0, 40.0), (0.0, 40.0), (19.0, 20.0)])
   expect thin_spots(Shape { outlines: [hourglass], holes: [] }, 3.0)
     == [ThinSpot { center: Point { x: 20.0, y: 20.0 }, width: 2.0 }]
+}
+
+// A closed line that wanders in and out, in steps that are short or long.
+fn blob(center_x: F64, edit rng: random.Rng) -> Outline {
+  count = 5 + rng.below(120)
+  (lobes, depth, noise) = (F64(rng.below(7)), 8.5 * rng.float(), rng.float().powi(2))
+  Outline {
+    points: List.filled_by(count, i => {
+      angle = tau * F64(i) / F64(count)
+      radius = 9.0 + depth * (lobes * angle).sin() + noise * rng.float()
+      Point { x: center_x + radius * angle.cos(), y: radius * angle.sin() }
+    }),
+  }
+}
+
+test "the spots are those that measuring every pair of edges gives" (seed: u64) {
+  var rng = random.new(seed)
+  shape = Shape {
+    outlines: [blob(0.0, edit rng), blob(25.0, edit rng)],
+    holes: [Circle { x: 0.0, y: 0.0, diameter: 0.5 + 12.0 * rng.float() }],
+  }
+
+  min_strut = 0.5 + 4.0 * rng.float()
+  expect thin_spots(shape, min_strut) == plain_struts.thin_spots(shape, min_strut)
 }
