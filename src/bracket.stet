@@ -14,8 +14,7 @@ pub fn Bracket.new(design: Design, elements: Count, rounds: Int) -> Bracket {
   claim if succeeds { result.shape.area() <= allowed_area(design) }
 
   layout = Layout(design, elements)
-  allocation = optimize(layout, design.min_strut, rounds)
-  shape = smooth_shape(design, layout.mesh, allocation.densities())
+  shape = optimized_shape(design, layout, rounds)
   Bracket {
     design,
     grid: layout.mesh.grid,
@@ -23,6 +22,14 @@ pub fn Bracket.new(design: Design, elements: Count, rounds: Int) -> Bracket {
     thin_spots: thin_spots(shape, design.min_strut),
     sag: estimate_sag(design, layout, shape),
   }
+}
+
+// The grids that it works on are freed before the sag needs its own.
+fn optimized_shape(design: Design, layout: Layout, rounds: Int) -> Shape {
+  claim if succeeds { result.area() <= allowed_area(design) }
+
+  densities = optimize(layout, design.min_strut, rounds).densities()
+  smooth_shape(design, layout.mesh, densities)
 }
 
 pub fn Bracket.summary(self) -> List<Text> {

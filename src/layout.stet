@@ -4,7 +4,7 @@ import ./budget { Role, full, solid_fill }
 import ./design { Design, Refusal, ShelfLoad }
 import ./geometry { Point, Region, box, places_near }
 import ./sheet { Sheet, Spring }
-import ./solver { Load, Solver }
+import ./solver { Load }
 import ./stiffness { Count, Element, Grid, Node }
 
 // The grid fills the space exactly, so its cells may not be quite square.
@@ -58,8 +58,8 @@ pub fn Layout.new(design: Design, elements: Count) -> Layout {
 // Where there's no material, this much stiffness keeps the equations solvable.
 pub const void_modulus = 1e-6
 
-// Its sheet's moduli have yet to be set.
-pub fn Layout.solver(self) -> Solver { Solver(Sheet(@mesh.grid, @element, @springs), @loads) }
+// Its moduli have yet to be set.
+pub fn Layout.blank_sheet(self) -> Sheet { Sheet(@mesh.grid, @element, @springs) }
 
 pub fn Mesh.new(width: F64, height: F64, elements: Count) -> Mesh {
   side = (width * height / F64(elements)).sqrt()

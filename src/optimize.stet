@@ -13,6 +13,7 @@ import ./plane { Band, Bands, Plane }
 import ./search { least_fitting, least_without_excess }
 import ./sheet
 import ./solver { Solver }
+import ./stiffness { Grid }
 import ./update { Cells, Kinds, Step }
 
 const first_steepness = 1.0
@@ -36,7 +37,7 @@ pub fn optimize(layout: Layout, min_strut: F64, rounds: Int) -> Allocation {
   var optimizer = Optimizer(layout, min_strut)
   for round in 0..rounds { optimizer.improve(steepness_at(F64(round) / F64(rounds))) }
 
-  allocate(layout.roles, layout.budget, optimizer.fills())
+  allocate(layout.roles, layout.budget, optimizer.into_piece().fills())
 }
 
 // The main struts form while the step is gentle, and the last rounds settle their edges.
@@ -49,6 +50,11 @@ fn fill_of(density: F64) -> Fill {
   (density * F64(full)).to_int(0, full) else panic("a density is from 0 to 1")
 }
 
+// To save memory, three planes are reused in the course of a round:
+// - The sheet's moduli start it as the amounts, blurred along the rows. After the solve they hold
+//   the costs.
+// - `blurred` holds the blurred amounts, and after the solve the gains.
+// - The solver's directions hold the bids.
 type Optimizer {
   blur: Blur,
   // The budget, in cells.
@@ -58,9 +64,6 @@ type Optimizer {
   parts: List<Part>,
   kinds: Plane<Kinds>,
   amounts: Plane<Lanes>,
-  // The amounts, blurred along the rows. In the middle of a round, it holds the gains in their
-  // place.
-  half_blurred: Plane<Lanes>,
   blurred: Plane<Lanes>,
   // The logarithm of the last round's price of material, where the next search starts.
   price: F64 = 0.0,
@@ -98,15 +101,16 @@ fn Optimizer.new(layout: Layout, min_strut: F64) -> Optimizer {
     }
   }
 
-  var half_blurred = copy amounts, line = blur.line()
-  for row in 0..grid.rows { blur.along(edit half_blurred.row(row), edit line) }
+  var half_blurred = layout.blank_sheet(), line = blur.line()
+  half_blurred.moduli.rows(0, grid.rows).copy_from(amounts.rows(0, grid.rows))
+  for row in 0..grid.rows { blur.along(edit half_blurred.moduli.row(row), edit line) }
 
   bands = Bands(grid)
   blank = List.filled(grid.width(), zeros)
   Optimizer {
     blur,
     volume,
-    solver: layout.solver(),
+    solver: Solver(half_blurred, layout.loads),
     bands,
     parts: List.filled_by(bands.count, i => Part {
       band: bands.get(i),
@@ -116,7 +120,6 @@ fn Optimizer.new(layout: Layout, min_strut: F64) -> Optimizer {
     }),
     kinds,
     amounts,
-    half_blurred,
     blurred: Plane.over(grid, zeros),
   }
 }
@@ -131,6 +134,7 @@ fn Optimizer.sums(self) -> (F64, F64) {
 
 fn Optimizer.improve(edit self, steepness: F64) {
   thinning = Step(steepness, 0.5 + erosion)
+  @finish_blur()
   @set_moduli(thinning)
   _ = @solver.solve(tolerance)
 
@@ -140,45 +144,45 @@ fn Optimizer.improve(edit self, steepness: F64) {
   @move_material((@volume / real - 1.0) * fattened)
 }
 
-// Finishes blurring the amounts, and gives the sheet the stiffness of the thinned piece.
-fn Optimizer.set_moduli(edit self, thinning: Step) {
+fn Optimizer.finish_blur(edit self) {
   (bands, width, rows) = (@bands, @amounts.width, @solver.sheet.grid.rows)
   blur = @blur
-  kinds = @kinds
-  amounts = @amounts
-  half_blurred = @half_blurred
+  half_blurred = @solver.sheet.moduli
   edit all_blurred = @blurred.rows(0, bands.end)
-  edit all_moduli = @solver.sheet.moduli.rows(0, bands.end)
   parallel.each_index(bands.count, index => {
     band = bands.get(index)
     edit blurred = all_blurred.chunk_up_to(index, bands.height * width)
-    edit moduli = all_moduli.chunk_up_to(index, bands.height * width)
     for row in band.from..min(band.to, rows) {
       blur.down_plane(half_blurred, row, edit blurred.chunk(row - band.from, width))
     }
-
-    update.set_moduli(
-      thinning,
-      cells_in(kinds, amounts, band.from, band.to),
-      blurred,
-      void_modulus,
-      edit moduli,
-    )
   })
 }
 
-// Works out each cell's gain and cost, and blurs them along the rows. The costs take the place of
-// the moduli. It leaves the real and the fattened piece's volumes in the sums.
+fn Optimizer.set_moduli(edit self, thinning: Step) {
+  (bands, width) = (@bands, @amounts.width)
+  kinds = @kinds
+  amounts = @amounts
+  blurred = @blurred
+  edit all_moduli = @solver.sheet.moduli.rows(0, bands.end)
+  parallel.each_index(bands.count, index => {
+    Band { from, to } = bands.get(index)
+    edit moduli = all_moduli.chunk_up_to(index, bands.height * width)
+    cells = cells_in(kinds, amounts, from, to)
+    update.set_moduli(thinning, cells, blurred.rows(from, to), void_modulus, edit moduli)
+  })
+}
+
+// Works out each cell's gain and cost, and blurs them along the rows. It leaves the real and the
+// fattened piece's volumes in the sums.
 fn Optimizer.weigh_cells(edit self, thinning: Step, real: Step, fattening: Step) {
   (bands, width, rows) = (@bands, @amounts.width, @solver.sheet.grid.rows)
   blur = @blur
   kinds = @kinds
   amounts = @amounts
-  all_blurred = @blurred
   displacements = @solver.displacements
   element = @solver.sheet.element
   edit parts = @parts[..]
-  edit all_gains = @half_blurred.rows(0, bands.end)
+  edit all_gains = @blurred.rows(0, bands.end)
   edit all_costs = @solver.sheet.moduli.rows(0, bands.end)
   parallel.each_index(bands.count, index => {
     edit part = parts[index]
@@ -186,10 +190,9 @@ fn Optimizer.weigh_cells(edit self, thinning: Step, real: Step, fattening: Step)
     edit costs = all_costs.chunk_up_to(index, bands.height * width)
     band = part.band
     cells = cells_in(kinds, amounts, band.from, band.to)
-    blurred = all_blurred.rows(band.from, band.to)
     part.sums = (
-      update.volume(real, cells, blurred),
-      update.set_slopes(thinning, fattening, cells, blurred, edit gains, edit costs),
+      update.volume(real, cells, gains),
+      update.set_slopes(thinning, fattening, cells, edit gains, edit costs),
     )
     for row in band.from..min(band.to, rows) {
       edit row_gains = gains.chunk(row - band.from, width)
@@ -213,13 +216,13 @@ fn Optimizer.move_material(edit self, spare: F64) {
   @grant((-@price).exp())
 }
 
-// Finishes blurring the gains and costs. The bids go in the solver's spare plane.
+// Finishes blurring the gains and costs.
 fn Optimizer.collect_bids(edit self) {
   (bands, width, rows) = (@bands, @amounts.width, @solver.sheet.grid.rows)
   blur = @blur
   kinds = @kinds
   amounts = @amounts
-  gains = @half_blurred
+  gains = @blurred
   costs = @solver.sheet.moduli
   edit parts = @parts[..]
   edit all_bids = @solver.directions.rows(0, bands.end)
@@ -259,7 +262,7 @@ fn Optimizer.grant(edit self, share: F64) {
   bids = @solver.directions
   edit parts = @parts[..]
   edit all_amounts = @amounts.rows(0, bands.end)
-  edit all_half_blurred = @half_blurred.rows(0, bands.end)
+  edit all_half_blurred = @solver.sheet.moduli.rows(0, bands.end)
   parallel.each_index(bands.count, index => {
     edit part = parts[index]
     edit amounts = all_amounts.chunk_up_to(index, bands.height * width)
@@ -273,39 +276,51 @@ fn Optimizer.grant(edit self, share: F64) {
   })
 }
 
-// The fills of the piece that the amounts stand for, at the threshold that uses up the budget.
-fn Optimizer.fills(take self) -> List<Fill> {
-  var optimizer = self
-  optimizer.set_moduli(Step(last_steepness, 0.5))
-  grid = optimizer.solver.sheet.grid
-  Optimizer { volume, bands, kinds, amounts, blurred, .. } = take optimizer
+// What's needed of the optimizer once the rounds are over.
+type Piece {
+  grid: Grid,
+  budget: F64,
+  kinds: Plane<Kinds>,
+  amounts: Plane<Lanes>,
+  blurred: Plane<Lanes>,
+}
 
-  // The volume doesn't always fall as the threshold rises, so only bisection will do.
-  threshold = least_fitting(0.0, 1.0, 20, tried => {
-    parallel
-        .filled_by(bands.count, index => {
-          Band { from, to } = bands.get(index)
-          update.volume(
-            Step(last_steepness, tried),
-            cells_in(kinds, amounts, from, to),
-            blurred.rows(from, to),
-          )
-        })
-        .sum()
-      <= volume
+// This frees the solver.
+fn Optimizer.into_piece(take self) -> Piece {
+  var optimizer = self
+  optimizer.finish_blur()
+  Piece {
+    grid: optimizer.solver.sheet.grid,
+    budget: optimizer.volume,
+    kinds: take optimizer.kinds,
+    amounts: take optimizer.amounts,
+    blurred: take optimizer.blurred,
+  }
+}
+
+fn Piece.volume_at(self, step: Step) -> F64 {
+  bands = Bands(@grid)
+  volumes = parallel.filled_by(bands.count, index => {
+    Band { from, to } = bands.get(index)
+    update.volume(step, cells_in(@kinds, @amounts, from, to), @blurred.rows(from, to))
   })
 
+  volumes.sum()
+}
+
+// The fills that the amounts stand for, at the threshold that uses up the budget.
+fn Piece.fills(take self) -> List<Fill> {
+  // The volume doesn't always fall as the threshold rises, so only bisection will do.
+  threshold =
+    least_fitting(0.0, 1.0, 20, tried => @volume_at(Step(last_steepness, tried)) <= @budget)
   step = Step(last_steepness, threshold)
-  var fills = List<Fill>(), densities = List.filled(grid.width(), zeros)
-  fills.reserve(grid.cells())
-  for row in 0..grid.rows {
-    update.set_densities(
-      step,
-      cells_in(kinds, amounts, row, row + 1),
-      blurred.row(row),
-      edit densities,
-    )
-    for column in 0..grid.columns { fills.push(fill_of(densities[column / 8][column % 8])) }
+  var fills = List<Fill>.filled(@grid.cells(), 0), densities = List.filled(@grid.width(), zeros)
+  for row in 0..@grid.rows {
+    cells = cells_in(@kinds, @amounts, row, row + 1)
+    update.set_densities(step, cells, @blurred.row(row), edit densities)
+    for column, edit fill in fills.chunk(row, @grid.columns) {
+      fill = fill_of(densities[column / 8][column % 8])
+    }
   }
 
   fills

@@ -2,9 +2,9 @@
 import ./design { Design }
 import ./layout { Layout, Mesh, void_modulus }
 import ./outline { Outline }
-import ./plane { Plane }
 import ./shape { Shape }
-import ./lanes { Lanes }
+import ./sheet { Sheet }
+import ./solver { Solver }
 
 // The shelf's lowest point drops by `drop` millimeters, at `x` from the wall.
 pub data Sag { drop: F64, x: F64 }
@@ -16,8 +16,7 @@ const tolerance = 1e-6
 pub fn estimate_sag(design: Design, layout: Layout, shape: Shape) -> Sag? {
   if shape.pieces().size != 1 { return none }
 
-  var solver = layout.solver()
-  set_moduli(layout, shape, edit solver.sheet.moduli)
+  var solver = Solver(sheet_of(layout, shape), layout.loads)
   _ = solver.solve(tolerance)
 
   grid = layout.mesh.grid
@@ -31,12 +30,13 @@ pub fn estimate_sag(design: Design, layout: Layout, shape: Shape) -> Sag? {
 }
 
 // A cell is as stiff as the share of it that's material. The roles tell which are in rods' holes.
-fn set_moduli(layout: Layout, shape: Shape, edit moduli: Plane<Lanes>) {
+fn sheet_of(layout: Layout, shape: Shape) -> Sheet {
+  var sheet = layout.blank_sheet()
   columns = layout.mesh.grid.columns
   shares = coverage(layout.mesh, shape.outlines)
   for row in 0..layout.mesh.grid.rows {
     roles = layout.roles.chunk(row, columns)
-    edit line = moduli.row(row)
+    edit line = sheet.moduli.row(row)
     for column, share in shares.chunk(row, columns) {
       line[column / 8][column % 8] = if roles[column] is :empty {
         void_modulus
@@ -45,6 +45,8 @@ fn set_moduli(layout: Layout, shape: Shape, edit moduli: Plane<Lanes>) {
       }
     }
   }
+
+  sheet
 }
 
 const lines_per_cell = 16

@@ -34,7 +34,21 @@ type Rules {
 }
 
 // A band's rows of samples. The bits are laid out as a Field's are.
-type Part { densities: List<Lanes>, is_solid: List<u64>, is_clear: List<u64> }
+type Part { densities: Sparse, is_solid: List<u64>, is_clear: List<u64> }
+
+// Groups of eight samples. All those that are too faint to matter share place 0, which holds zeros.
+type Sparse { places: List<u32>, groups: List<Lanes> }
+
+// No level is below a half, and the blur keeps neighboring samples within 0.15 of each other. So a
+// sample this faint is never beside an outline, unless a solid region decides its value anyway.
+const faint = 0.25
+
+inline fn Sparse.push(edit self, group: Lanes) {
+  var is_needed = false
+  for k in 0..8 { is_needed = is_needed | (group[k] > faint) }
+  @places.push(if is_needed { u32(@groups.size) } else { 0 })
+  if is_needed { @groups.push(group) }
+}
 
 pub fn Samples.new(design: Design, mesh: Mesh, densities: [F64]) -> Samples {
   grid = Grid {
@@ -146,7 +160,7 @@ fn Stretched.set(edit self, row: Size, cells: [F64], columns: [Between]) {
 
 // A band's samples, each the average over just the neighbors that exist, so that the space's own
 // edges stay sharp. Only the rows that the blur can still reach are kept while it goes down.
-simd fn smoothed(rules: Rules, mesh: Mesh, densities: [F64], band: Band) -> List<Lanes> {
+simd fn smoothed(rules: Rules, mesh: Mesh, densities: [F64], band: Band) -> Sparse {
   (grid, width) = (rules.grid, rules.grid.width())
   blur = Blur(
     Mesh {
@@ -170,7 +184,9 @@ simd fn smoothed(rules: Rules, mesh: Mesh, densities: [F64], band: Band) -> List
   blur.along(edit rows.chunk(1, width), edit line)
   var starts = List.filled(grid.rows + 1 + 2 * reach, 0)
 
-  var weights = List.filled(width, zeros), out = List.filled((band.to - band.from) * width, zeros)
+  var weights = List.filled(width, zeros), sums = List.filled(width, zeros)
+  var out = Sparse { places: [], groups: [zeros] }
+  out.places.reserve((band.to - band.from) * width)
   var upper = Stretched { values: weights }, lower = Stretched { values: weights }
   var next = max(band.from - reach, 0)
   for row in band.from..band.to {
@@ -197,9 +213,8 @@ simd fn smoothed(rules: Rules, mesh: Mesh, densities: [F64], band: Band) -> List
       })
     }
 
-    edit sums = out.chunk(row - band.from, width)
     blur.down_from(rows, row, edit sums, other => starts[other + reach])
-    for i in 0..width { sums[i] = lanes(k => sums[i][k] / weights[i][k]) }
+    for i in 0..width { out.push(lanes(k => sums[i][k] / weights[i][k])) }
   }
 
   out
@@ -212,7 +227,8 @@ pub fn Samples.outlines(self, level: F64) -> List<Outline> {
   Field { grid: rules.grid, width: rules.width, height: rules.height, inside }.outlines(
     (column, row, point) => {
       index = row % @band_height * rules.grid.width() + column / 8
-      depth = (@parts[row / @band_height].densities[index][column % 8] - level) * @edge_width
+      densities = @parts[row / @band_height].densities
+      depth = (densities.groups[densities.places[index]][column % 8] - level) * @edge_width
 
       // An outline cuts corners between samples, so it keeps one spacing away from obstacles.
       clearance = distance_to_nearest(rules.clear, point) - rules.spacing
@@ -231,11 +247,12 @@ inline fn distance_to_nearest(regions: [Region], point: Point) -> F64 {
 simd fn Part.add_inside(self, grid: Grid, level: F64, edit inside: List<u64>) {
   (width, words) = (grid.width(), words_per_row(grid))
   on_grid = u64.max_value() >> (63 - grid.columns % 64)
-  for row in 0..@densities.size / width {
-    densities = @densities.chunk(row, width)
+  for row in 0..@densities.places.size / width {
+    places = @densities.places.chunk(row, width)
     for word in 0..words {
       var dense: u64 = 0
-      for j, group in densities[8 * word..].first_items(8) {
+      for j, place in places[8 * word..].first_items(8) {
+        group = @densities.groups[place]
         var bits: u8 = 0
         for k in 0..8 {
           bits |= if group[k] > level { u8(1) << k } else { 0 }

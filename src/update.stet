@@ -107,22 +107,21 @@ pub simd fn set_moduli(
   }
 }
 
-// Sets how fast each cell's modulus and its cost follow its blurred value, and returns the volume
-// that the cost is judged on.
+// Replaces each cell's blurred value in `gains` with how fast its modulus follows that, and sets
+// how fast its cost does. Returns the volume that the cost is judged on.
 pub simd fn set_slopes(
   thinning: Step,
   fattening: Step,
   cells: Cells,
-  blurred: [Lanes],
   edit gains: [Lanes],
   edit costs: [Lanes],
 ) -> F64 {
-  require blurred.size == cells.kinds.size, gains.size == blurred.size, costs.size == blurred.size
+  require gains.size == cells.kinds.size, costs.size == gains.size
 
   var sums = zeros
-  for i in 0..blurred.size {
-    (thin, thin_slopes) = thinning.at_each(blurred[i])
-    (fat, fat_slopes) = fattening.at_each(blurred[i])
+  for i in 0..gains.size {
+    (thin, thin_slopes) = thinning.at_each(gains[i])
+    (fat, fat_slopes) = fattening.at_each(gains[i])
     gains[i] =
       if_free(cells.kinds[i], multiply(multiply(thin, thin), scaled(thin_slopes, 3.0)), zeros)
     costs[i] = if_free(cells.kinds[i], fat_slopes, zeros)

@@ -46,18 +46,19 @@ test "a step goes from 0 to 1, at the slope that it reports" (seed_number: u64) 
 }
 
 test "a step changes only the free cells" (seed_number: u64) {
-  var rng = random.new(seed_number), densities = packed([]), gains = packed([]), costs = packed([])
+  var rng = random.new(seed_number), densities = packed([]), costs = packed([])
   blurred = random_shares(edit rng)
   (kinds, amounts) = (sample_kinds(), packed(sample_amounts()))
   step = Step(8.0, 0.5)
   set_densities(step, Cells { kinds, amounts }, packed(blurred), edit densities)
   expect densities == packed([1.0, 0.0] + blurred[2..].map(x => step.at(x)))
-  _ = set_slopes(step, step, Cells { kinds, amounts }, packed(blurred), edit gains, edit costs)
+  var gains = packed(blurred)
+  _ = set_slopes(step, step, Cells { kinds, amounts }, edit gains, edit costs)
   expect costs == packed([0.0, 0.0] + blurred[2..].map(x => step.at_each([x; 8]).1[0]))
 }
 
 test "moduli, gains and volumes are the plain version's" (seed_number: u64) {
-  var rng = random.new(seed_number), moduli = packed([]), gains = packed([]), costs = packed([])
+  var rng = random.new(seed_number), moduli = packed([]), costs = packed([])
   blurred = random_shares(edit rng)
   (kinds, amounts) = (sample_kinds(), packed(sample_amounts()))
   cells = Cells { kinds, amounts }
@@ -67,14 +68,13 @@ test "moduli, gains and volumes are the plain version's" (seed_number: u64) {
   expect are_near(unpacked(moduli), plain_update.moduli(filled, 1e-6), 1e-14)
   expect moduli[4][5..] == [0.0; 3]
 
-  var expected = List.filled(count, 1.0)
+  var gains = packed(blurred), expected = List.filled(count, 1.0)
   plain_update.weigh_energies(
     edit expected,
     filled,
     plain_update.slopes(plain_step, blurred, sample_bounds()),
   )
-  expect set_slopes(step, step, cells, packed(blurred), edit gains, edit costs)
-    .is_near(filled.sum(), 1e-13)
+  expect set_slopes(step, step, cells, edit gains, edit costs).is_near(filled.sum(), 1e-13)
   expect are_near(unpacked(gains), expected, 1e-13)
   expect volume(step, cells, packed(blurred)).is_near(filled.sum(), 1e-13)
 }
