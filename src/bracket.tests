@@ -1,5 +1,8 @@
+import random
 import ./design { Circle, ShelfLoad }
 import ./fixtures { small_design }
+import ./plain/optimize as plain_optimize
+import ./plain/shape as plain_shape
 
 test "a narrow bracket uses both of its screws, since one alone would let it turn" {
   design = Design {
@@ -17,4 +20,46 @@ test "a narrow bracket uses both of its screws, since one alone would let it tur
   }
 
   expect Bracket(design, 2000, 30).warnings() == []
+}
+
+// Runs the whole plain version, and compares the outlines to well under the files' last digit.
+fn check_against_plain(design: Design, elements: Count, rounds: Int) {
+  layout = Layout(design, elements)
+  densities = plain_optimize.optimize(layout, design.min_strut, rounds).densities()
+  expected = plain_shape.smooth_shape(design, layout.mesh, densities)
+  found = optimized_shape(design, layout, rounds)
+  expect found.outlines.map(outline => outline.points.size)
+    == expected.outlines.map(outline => outline.points.size)
+  for i, outline in found.outlines {
+    for j, point in outline.points {
+      expect point.distance_to(expected.outlines[i].points[j]) < 1e-4
+    }
+  }
+}
+
+const samples = embed "../samples/"
+
+test "the samples come out as the plain version makes them" {
+  check_against_plain(design.parse(samples[each(0..3)].1), 1100, 5)
+}
+
+test "so do generated designs" {
+  var rng = random.new(u64(each(0..8)))
+  (width, height) = (80.0 + 100.0 * rng.float(), 80.0 + 60.0 * rng.float())
+  screws: List<Circle> = [
+    Circle { x: F64(12 * rng.below(2)), y: 18.0, diameter: 4.0 },
+    Circle { x: 10.0 + 20.0 * rng.float(), y: height - 12.0, diameter: 5.0 },
+  ]
+  generated = Design {
+    ..small_design(),
+    width,
+    height,
+    screws,
+    keep_percent: 25.0 + 50.0 * rng.float(),
+    min_strut: 1.0 + 9.0 * rng.float(),
+    shelf_loads: [ShelfLoad { kg: 10.0, from: width * rng.float(), to: width }],
+    keep_clear: [:circle(Circle { x: width / 2.0, y: 40.0, diameter: 1.0 + 30.0 * rng.float() })],
+  }
+
+  check_against_plain(generated, 300 + rng.below(1400), 1 + rng.below(6))
 }

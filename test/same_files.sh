@@ -19,3 +19,9 @@ expect_sum closet-rod 10000 '1686408073 162844'
 expect_sum around-a-pipe 40000 '737901621 280286'
 expect_sum bookshelf 40000 '4092984891 272571'
 expect_sum closet-rod 40000 '1524300892 317465'
+
+# The bands don't depend on how many cores share them.
+export STET_CORES=1
+expect_sum bookshelf 40000 '4092984891 272571'
+export STET_CORES=3
+expect_sum bookshelf 40000 '4092984891 272571'
