@@ -7,6 +7,8 @@
   that have to be solid count against it.
 - **Do the loads act together?** Here they do. The bracket isn't also optimized for each one alone.
 - **Should a warning stop the run?** Here it doesn't: the files are written, and the exit code is 0.
+- **Must a faster version give the same bracket?** Here it must, to within rounding. So the solver
+  keeps its method, its starting guess and its tolerance, since changing those moves the outlines.
 
 ## Rules that must always hold
 1. The fast stiffness products give what a plain element-by-element sum gives, within rounding.

@@ -48,7 +48,9 @@ error tells you if the shape would fall into pieces or has a strut that's too th
 direction and the screws to stay put, and knows nothing of breaking, buckling or creep.
 
 `--elements` (10,000) sets how fine the grid is, and `--rounds` (60) how often the material moves.
-On one core of a recent Xeon that takes 0.2 s, 100,000 elements take 3 s, and a million a minute.
+On four cores of a recent Xeon that takes 0.05 s and 6 MB, 250,000 elements take 0.7 s and 30 MB,
+and a million take 3 s and 110 MB. To use fewer cores, set `STET_CORES`. The files are the same on
+any number of them.
 
 The exit code is 0 if the files were written, even with warnings, 1 if the solver failed, 2 for a
 design or an option that can't be used, and 3 if a file couldn't be written.
@@ -90,17 +92,23 @@ is too thin, keep more material, or give it more room between obstacles.
 
 ## How it works
 The sheet is a grid of plane-stress elements, solved by conjugate gradients with a multigrid
-preconditioner. Stiffness products (src/stiffness.stet) and material updates (src/update.stet) run
+preconditioner. Stiffness products (src/sheet.stet) and material updates (src/update.stet) run
 in vector instructions along the grid's rows. The optimizer judges stiffness on a thinned copy of
 the piece and cost on a fattened one, which discourages hairlines and pinholes. The result is
 blurred and traced, and the warnings and the sag are worked out from those final outlines.
+
+For speed, each core takes a band of rows, and does as many steps as it can on each row while that's
+in its cache. src/plain/ has the same method written plainly, for the tests to compare with. The two
+differ only by rounding. That can move a last digit in the files, or more in a design that's
+sensitive to any rounding, such as a very slender one or one in pieces. `bench/session.py OLD NEW`
+times two builds on a maker's working session, and compares what they write.
 
 ## What's proved and what's tested
 **Proved:**
 - The optimized grid stays within its budget. Cells that are marked solid are full, and those marked
   empty are empty. Turning a design into that budget and those marks is only tested.
 - When tracing an outline ends, it has followed the edge without a jump and is back at its start.
-  Turning those steps into points, and points into files, is only tested.
+  Marking which samples are inside, and turning the steps into points and files, are only tested.
 - If several pieces or a thin strut were found, the list of warnings says so. Finding them and
   printing the list are only tested.
 
@@ -109,6 +117,8 @@ blurred and traced, and the warnings and the sag are worked out from those final
 **Only tested:**
 - Stiffness products agree with a textbook element-by-element version to 1e-13, on random sheets.
 - The solver's answers balance the forces, and the sag matches beam theory.
+- The fast solver, updates, smoothing and search for thin struts agree with src/plain/, on the samples
+  and on generated input. test/same_files.sh checks that the samples' files haven't changed.
 - The result is stiffer than a heavier diagonal brace.
 - The cut shape is solid around the screws and under the shelf, inside the space and clear of
   obstacles. test/cut_files.py measures that, and the time, on each sample's real files.
