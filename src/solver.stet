@@ -93,7 +93,7 @@ const max_iterations = 5000
 
 // Improves the displacements until the unbalanced forces are at most `tolerance` times the applied
 // ones, and returns how many iterations that took.
-pub fn Solver.solve(edit self, tolerance: F64) -> Int {
+pub fn Solver.solve(edit self, tolerance: F64, limit: Int = max_iterations) -> Int {
   edit coarse = @multigrid.finest().sheet
   if @is_exact {
     coarse.moduli = @sheet.moduli
@@ -106,7 +106,7 @@ pub fn Solver.solve(edit self, tolerance: F64) -> Int {
   goal = tolerance * tolerance * @load_squared
   @advance(:start)
   var last_error = 0.0
-  for iteration in 0..max_iterations {
+  for iteration in 0..limit {
     if @parts.sum(part => part.sum) <= goal { return iteration }
     error = @parts.sum(part => part.lines.work) + @multigrid.descend()
     @turn(if iteration == 0 { 0.0 } else { error / last_error })

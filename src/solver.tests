@@ -22,24 +22,32 @@ fn solve(
   iterations
 }
 
-// A loose tolerance stops both long before the answer, so they only agree if they take one path.
-fn check_against_plain(grid: Grid, max_direct_nodes: Int, seed: u64) {
+// Over dozens of iterations on such sheets, even the plain version's path turns on its last bits.
+test "it takes the plain version's first steps" (columns: Side, rows: Side, seed: u64) {
   var rng = random.new(seed)
+  grid = Grid { columns, rows }
+  sheet = random_sample(grid, edit rng).sheet
+  forces = random_list(grid.unknowns(), edit rng)
+  var expected = random_list(grid.unknowns(), edit rng), solver = fast_solver(sheet, forces, 12)
+  solver.displacements = node_plane(grid, expected)
+  iterations = solver.solve(1e-6, limit: 3) catch NoConvergence(_) { 3 }
+  expect iterations
+    == (plain_solver.solve(sheet, forces, edit expected, 1e-6, 12, limit: 3) catch _ { 3 })
+  found = flat_nodes(grid, solver.displacements)
+  expect are_near(found, expected, 1e-5 * math.dot(expected, expected).sqrt())
+}
+
+// A loose tolerance stops both long before the answer, so they only agree if they take one path.
+test "it stops where the plain version does, with the rows shared among bands" {
+  (columns, rows) = each((47, 33), (31, 48), (300, 5))
+  (grid, max_direct_nodes) = (Grid { columns, rows }, each(1000, 2000))
+  var rng = random.new(1)
   sheet = random_sample(grid, edit rng).sheet
   forces = random_list(grid.unknowns(), edit rng)
   var found = random_list(grid.unknowns(), edit rng), expected = copy found
   expect solve(sheet, forces, edit found, 0.5, max_direct_nodes)
     == plain_solver.solve(sheet, forces, edit expected, 0.5, max_direct_nodes)
   expect are_near(found, expected, 1e-5 * math.dot(expected, expected).sqrt())
-}
-
-test "it takes the plain version's steps" (columns: Side, rows: Side, seed: u64) {
-  check_against_plain(Grid { columns, rows }, 12, seed)
-}
-
-test "it does where the rows are shared among bands" {
-  (columns, rows) = each((47, 33), (31, 48), (300, 5))
-  check_against_plain(Grid { columns, rows }, each(1000, 2000), 1)
 }
 
 test "the solution balances the forces, from any start" (columns: Side, rows: Side, seed: u64) {

@@ -16,6 +16,7 @@ pub simd fn solve(
   edit displacements: [F64],
   tolerance: F64,
   max_direct_nodes: Int = multigrid.direct_nodes,
+  limit: Int = max_iterations,
 ) -> Int {
   require forces.size == sheet.grid.unknowns(), displacements.size == forces.size
 
@@ -27,7 +28,7 @@ pub simd fn solve(
 
   goal = tolerance * tolerance * math.dot(forces, forces)
   var last_error = 1.0
-  for iteration in 0..max_iterations {
+  for iteration in 0..limit {
     if math.dot(unbalanced, unbalanced) <= goal { return iteration }
     preconditioner.estimate(unbalanced, edit scratch)
     error = math.dot(unbalanced, scratch)
