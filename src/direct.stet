@@ -2,7 +2,6 @@
 //
 // The sheet is cut across the middle of its longer side. Each half is eliminated on a core of its
 // own, a line of nodes at a time, from its far end toward the cut.
-import hint
 import ./cholesky { BandMatrix }
 import ./lanes { Lanes, Pair, add, zeros }
 import ./plane { Band, Plane }
@@ -97,7 +96,6 @@ type Job = factor(read Sheet) | forward(read Plane<Pair>) | backward
 
 // All the jobs share this one loop, since that keeps each half on the same core, and in its cache.
 fn Factors.run(edit self, job: Job) {
-  hint.no_inline()
   @halves.parallel_each((_, edit half) => match job {
     :factor(sheet) => {
       half.assemble(sheet)
