@@ -117,8 +117,8 @@ times two builds on a maker's working session, and compares what they write.
 **Only tested:**
 - Stiffness products agree with a textbook element-by-element version to 1e-13, on random sheets.
 - The solver's answers balance the forces, and the sag matches beam theory.
-- The fast solver, updates, smoothing and search for thin struts agree with src/plain/, on the samples
-  and on generated input. test/same_files.sh checks that the samples' files haven't changed.
+- The fast solver, updates, smoothing and search for thin struts agree with src/plain/, on the
+  samples and on generated input. test/same_files.sh checks that the samples keep their files.
 - The result is stiffer than a heavier diagonal brace.
 - The cut shape is solid around the screws and under the shelf, inside the space and clear of
   obstacles. test/cut_files.py measures that, and the time, on each sample's real files.
