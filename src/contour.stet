@@ -87,7 +87,7 @@ fn Field.walk(self, start: Crossing) -> List<Crossing> {
 }
 
 // An outline stays this far from a node, as a share of the spacing, so that two never touch.
-const least_share = 0.01
+pub const least_share = 0.01
 
 inline fn Field.point(self, at: Crossing, value_at: fn(Int, Int, Point) -> F64) -> Point {
   inner = position(@grid, @width, @height, at.column, at.row)

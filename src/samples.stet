@@ -2,7 +2,7 @@
 // each sample. The shape's outlines follow one level of this field.
 import parallel
 import ./blur { Blur }
-import ./contour { Field, position, words_per_row }
+import ./contour { Field, least_share, position, words_per_row }
 import ./design { Design }
 import ./geometry { Point, Region, places_near }
 import ./lanes { Lanes, lanes, zeros }
@@ -62,7 +62,7 @@ pub fn Samples.new(design: Design, mesh: Mesh, densities: [F64]) -> Samples {
     width: design.width,
     height: design.height,
     spacing,
-    solid: design.solid_regions().map(region => with_room_for_chords(region, spacing)),
+    solid: design.solid_regions().map(region => with_room_to_spare(region, spacing)),
     clear: design.clear_regions(),
   }
 
@@ -88,10 +88,11 @@ pub fn Samples.new(design: Design, mesh: Mesh, densities: [F64]) -> Samples {
   }
 }
 
-// Straight segments between samples pass inside a circle, so a round pad grows by more than that.
-fn with_room_for_chords(region: Region, spacing: F64) -> Region {
-  if region.radius == 0.0 { return region }
-  Region { ..region, radius: region.radius + spacing * spacing / (2.0 * region.radius) }
+// An outline gives way to a sample that it would touch, and its straight segments pass inside a
+// circle. A solid region grows by more than those two take from it.
+fn with_room_to_spare(region: Region, spacing: F64) -> Region {
+  for_chords = if region.radius == 0.0 { 0.0 } else { spacing * spacing / (2.0 * region.radius) }
+  Region { ..region, radius: region.radius + for_chords + least_share * spacing }
 }
 
 inline fn Rules.position(self, column: Int, row: Int) -> Point {

@@ -1,4 +1,6 @@
+import math { tau }
 import random
+import ./drawn { any_design, any_elements }
 import ./fixtures { busy_design, small_design, winding }
 import ./geometry { Point }
 import ./plain/shape as plain_shape
@@ -17,14 +19,67 @@ test "whatever the grid holds, the shape keeps to the design" (elements: Element
     expect outline.points.all(point => 0.0 <= point.x <= 120.0 and 0.0 <= point.y <= 90.0)
   }
 
-  // An edge that's right on a sample moves by a hundredth of their spacing, hence 5.97 and not 6.
   for _ in 0..200 {
     (x, y) = (120.0 * rng.float(), 90.0 * rng.float())
     turns = winding(shape.outlines, Point { x, y })
-    if y < 5.97 or x.hypot(y - 18.0) < 7.0 { expect turns == 1 }
+    if y < 6.0 or x.hypot(y - 18.0) < 7.0 { expect turns == 1 }
     if (x - 10.0).hypot(y - 75.0) < 7.0 or (x - 95.0).hypot(y - 30.0) < 13.0 { expect turns == 1 }
     if (x - 40.0).hypot(y - 30.0) < 9.0 or (x > 50.0 and y > 60.0) { expect turns == 0 }
   }
+}
+
+// Rule 3 may be missed by this many millimeters, which is well under the files' last digit.
+const slack = 0.0002
+
+// Points just inside the rim of a circle, and its center.
+fn disc_points(circle: Circle, radius: F64) -> List<Point> {
+  inner = Circle { ..circle, diameter: 2.0 * (radius - slack) }
+  List.filled_by(120, i => inner.rim_at(tau * F64(i) / 120.0)) + [circle.center()]
+}
+
+// Points just inside the sides of a box.
+fn box_points(x: F64, y: F64, width: F64, height: F64) -> List<Point> {
+  var points = List<Point>()
+  for i in 0..=30 {
+    along = x + slack + (width - 2.0 * slack) * F64(i) / 30.0
+    down = y + slack + (height - 2.0 * slack) * F64(i) / 30.0
+    for side in [y + slack, y + height - slack] { points.push(Point { x: along, y: side }) }
+    for side in [x + slack, x + width - slack] { points.push(Point { x: side, y: down }) }
+  }
+
+  points
+}
+
+// It goes by the design's own numbers, and uses none of the program's regions.
+fn check_solid(design: Design, shape: Shape) {
+  corners = shape.outlines.flat_map(outline => outline.points)
+  expect corners.all(point => 0.0 <= point.x <= design.width and 0.0 <= point.y <= design.height)
+
+  var solid = box_points(0.0, 0.0, design.width, design.shelf_strip)
+  for hole in design.screws + design.rod_loads.map(load => load.hole()) {
+    solid += disc_points(hole, hole.diameter / 2.0 + design.hole_margin)
+  }
+
+  expect solid.filter(point => point.x > 0.0 and winding(shape.outlines, point) != 1) == []
+}
+
+// The grid is empty, full, noisy or something between.
+fn any_shape(edit rng: random.Rng, design: Design) -> Shape {
+  mesh = Mesh(design.width, design.height, any_elements(edit rng, design, 2500))
+  bias = 3.0 * rng.float() - 1.5
+  densities = List.filled_by(mesh.grid.cells(), _ => (bias + rng.float()).clamp(0.0, 1.0))
+  smooth_shape(design, mesh, densities)
+}
+
+test "on any design and grid, the strip and the pads are whole" (seed: u64) {
+  var rng = random.new(seed)
+  design = any_design(edit rng, 0)
+  check_solid(design, any_shape(edit rng, design))
+}
+
+test "a strip whose edge is right on a row of samples has its full depth" {
+  shape = smooth_shape(small_design(), Mesh(120.0, 90.0, 300), List.filled(300, 0.0))
+  check_solid(small_design(), shape)
 }
 
 test "a staircase of cells becomes a straight edge" {

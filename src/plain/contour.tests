@@ -68,7 +68,7 @@ fn Field.walk(self, start: Crossing) -> List<Crossing> {
 }
 
 // An outline stays this far from a node, as a share of the spacing, so that two never touch.
-const least_share = 0.01
+pub const least_share = 0.01
 
 fn Field.point(self, at: Crossing) -> Point {
   inner = position(@grid, @width, @height, at.column, at.row)

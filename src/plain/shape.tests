@@ -1,6 +1,6 @@
 // Smooths the optimized grid with a whole list for each step, and finds its level by bisection.
 import ./blur { Blur }
-import ./contour { Field, position }
+import ./contour { Field, least_share, position }
 import ../design { Circle, Design, Refusal }
 import ../geometry { Point, Region }
 import ../layout { Mesh }
@@ -43,7 +43,7 @@ fn Samples.new(design: Design, mesh: Mesh, densities: [F64]) -> Samples {
   }
 
   spacing = mesh.cell_size() / F64(samples_per_cell)
-  solid = design.solid_regions().map(region => with_room_for_chords(region, spacing))
+  solid = design.solid_regions().map(region => with_room_to_spare(region, spacing))
   clear = design.clear_regions()
   var values = List<F64>(), solid_depths = List<F64>(), clearances = List<F64>()
   for row in 0..=grid.rows {
@@ -71,10 +71,11 @@ fn Samples.new(design: Design, mesh: Mesh, densities: [F64]) -> Samples {
   }
 }
 
-// Straight segments between samples pass inside a circle, so a round pad grows by more than that.
-fn with_room_for_chords(region: Region, spacing: F64) -> Region {
-  if region.radius == 0.0 { return region }
-  Region { ..region, radius: region.radius + spacing * spacing / (2.0 * region.radius) }
+// An outline gives way to a sample that it would touch, and its straight segments pass inside a
+// circle. A solid region grows by more than those two take from it.
+fn with_room_to_spare(region: Region, spacing: F64) -> Region {
+  for_chords = if region.radius == 0.0 { 0.0 } else { spacing * spacing / (2.0 * region.radius) }
+  Region { ..region, radius: region.radius + for_chords + least_share * spacing }
 }
 
 fn distance_to_nearest(regions: [Region], point: Point) -> F64 {
