@@ -24,6 +24,13 @@ pub fn Outline.area(self) -> F64 {
   0.5 * @segments().sum(side => (side.from.x - side.to.x) * (side.from.y + side.to.y))
 }
 
+// It's 1 for a point within a piece's outline, -1 within an opening's, and 0 outside either.
+pub fn Outline.turns_around(self, point: Point) -> Int {
+  sides = @segments()
+  sides.count(side => side.from.y <= point.y < side.to.y and side.has_on_right(point))
+    - sides.count(side => side.to.y <= point.y < side.from.y and not side.has_on_right(point))
+}
+
 pub fn Segment.length(self) -> F64 { @from.distance_to(@to) }
 
 pub fn Segment.nearest_to(self, point: Point) -> Point {

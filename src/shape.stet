@@ -9,6 +9,7 @@ import ./layout { Mesh }
 import ./outline { Outline }
 import ./samples { Samples }
 import ./search { least_without_excess }
+import ./trim { without_obstacles }
 
 // The holes for screws and rods are true circles, inside the material that the outlines enclose.
 pub data Shape { outlines: List<Outline>, holes: List<Circle> }
@@ -57,5 +58,6 @@ pub fn smooth_shape(design: Design, mesh: Mesh, densities: [F64]) -> Shape {
 }
 
 fn shape_at(design: Design, samples: Samples, level: F64) -> Shape {
-  Shape { outlines: samples.outlines(level), holes: design.holes() }
+  outlines = without_obstacles(samples.outlines(level), design.clear_regions())
+  Shape { outlines, holes: design.holes() }
 }

@@ -1,5 +1,6 @@
 import math { tau }
 import random
+import ./design { Rectangle }
 import ./drawn { any_design, any_elements }
 import ./fixtures { busy_design, small_design, winding }
 import ./geometry { Point }
@@ -33,8 +34,15 @@ const slack = 0.0002
 
 // Points just inside the rim of a circle, and its center.
 fn disc_points(circle: Circle, radius: F64) -> List<Point> {
-  inner = Circle { ..circle, diameter: 2.0 * (radius - slack) }
-  List.filled_by(120, i => inner.rim_at(tau * F64(i) / 120.0)) + [circle.center()]
+  rim = List.filled_by(120, i => {
+    angle = tau * F64(i) / 120.0
+    Point {
+      x: circle.x + (radius - slack) * angle.cos(),
+      y: circle.y + (radius - slack) * angle.sin(),
+    }
+  })
+
+  rim + [circle.center()]
 }
 
 // Points just inside the sides of a box.
@@ -63,6 +71,23 @@ fn check_solid(design: Design, shape: Shape) {
   expect solid.filter(point => point.x > 0.0 and winding(shape.outlines, point) != 1) == []
 }
 
+fn check_clear(design: Design, shape: Shape) {
+  corners = shape.outlines.flat_map(outline => outline.points)
+  for obstacle in design.keep_clear {
+    clear = match obstacle {
+      :circle(circle) => disc_points(circle, circle.diameter / 2.0)
+      :box(sides) => box_points(sides.x, sides.y, sides.width, sides.height)
+    }
+
+    expect clear.filter(point => winding(shape.outlines, point) != 0) == []
+    expect corners.filter(point => match obstacle {
+      :circle(Circle { x, y, diameter }) => (point.x - x).hypot(point.y - y) < diameter / 2.0
+      :box(Rectangle { x, y, width, height }) =>
+        x < point.x < x + width and y < point.y < y + height
+    }) == []
+  }
+}
+
 // The grid is empty, full, noisy or something between.
 fn any_shape(edit rng: random.Rng, design: Design) -> Shape {
   mesh = Mesh(design.width, design.height, any_elements(edit rng, design, 2500))
@@ -71,10 +96,26 @@ fn any_shape(edit rng: random.Rng, design: Design) -> Shape {
   smooth_shape(design, mesh, densities)
 }
 
-test "on any design and grid, the strip and the pads are whole" (seed: u64) {
+test "on any design and grid, the strip and the pads are whole and the obstacles are clear" (
+  seed: u64,
+) {
   var rng = random.new(seed)
-  design = any_design(edit rng, 0)
-  check_solid(design, any_shape(edit rng, design))
+  design = any_design(edit rng, rng.below(10))
+  shape = any_shape(edit rng, design)
+  check_solid(design, shape)
+  check_clear(design, shape)
+}
+
+test "an obstacle may touch a pad and the strip, or be hidden between them" {
+  obstacle = each(
+    Rectangle { x: 17.0, y: 6.0, width: 30.0, height: 30.0 },
+    Rectangle { x: 9.9, y: 6.0, width: 0.2, height: 0.4 },
+  )
+  screws: List<Circle> = [Circle { x: 10.0, y: 13.4, diameter: 4.0 }, small_design().screws[1]]
+  design = Design { ..small_design(), screws, keep_clear: [:box(obstacle)] }
+  shape = smooth_shape(design, Mesh(120.0, 90.0, 150), List.filled(154, 0.0))
+  check_solid(design, shape)
+  check_clear(design, shape)
 }
 
 test "a strip whose edge is right on a row of samples has its full depth" {

@@ -6,6 +6,7 @@ import ../geometry { Point, Region }
 import ../layout { Mesh }
 import ../shape { Shape, allowed_area }
 import ../stiffness { Grid }
+import ../trim { without_obstacles }
 import ./update { least_fitting }
 
 // A cell is at most twice a hole's margin, so three samples across it keep outlines off the holes.
@@ -33,6 +34,7 @@ type Samples {
   // How far each sample is inside what has to be solid, and outside what has to be clear.
   solid_depths: List<F64>,
   clearances: List<F64>,
+  obstacles: List<Region>,
   holes: List<Circle>,
 }
 
@@ -67,6 +69,7 @@ fn Samples.new(design: Design, mesh: Mesh, densities: [F64]) -> Samples {
     edge_width: smoothing_cells * mesh.cell_size(),
     solid_depths,
     clearances,
+    obstacles: clear,
     holes: design.holes(),
   }
 }
@@ -121,5 +124,6 @@ fn Samples.shape_at(self, level: F64) -> Shape {
     max(@solid_depths[i], min(@clearances[i], (@densities.values[i] - level) * @edge_width))
   })
 
-  Shape { outlines: Field { ..@densities, values }.outlines(), holes: @holes }
+  outlines = without_obstacles(Field { ..@densities, values }.outlines(), @obstacles)
+  Shape { outlines, holes: @holes }
 }
