@@ -4,14 +4,16 @@ import ./geometry { Point }
 import ./layout { Layout }
 import ./optimize { optimize }
 import ./sag { Sag, estimate_sag }
-import ./shape { Shape, allowed_area, smooth_shape }
+import ./shape { Shape, follows, smooth_shape }
 import ./stiffness { Count, Grid }
 import ./struts { ThinSpot, thin_spots }
 
 pub data Bracket { design: Design, grid: Grid, shape: Shape, thin_spots: List<ThinSpot>, sag: Sag? }
 
 pub fn Bracket.new(design: Design, elements: Count, rounds: Int) -> Bracket {
-  claim if succeeds { result.shape.area() <= allowed_area(design) }
+  claim if succeeds {
+    identical(result.design, design) and follows(design, result.shape)
+  }
 
   layout = Layout(design, elements)
   shape = optimized_shape(design, layout, rounds)
@@ -26,7 +28,7 @@ pub fn Bracket.new(design: Design, elements: Count, rounds: Int) -> Bracket {
 
 // The grids that it works on are freed before the sag needs its own.
 fn optimized_shape(design: Design, layout: Layout, rounds: Int) -> Shape {
-  claim if succeeds { result.area() <= allowed_area(design) }
+  claim if succeeds { follows(design, result) }
 
   densities = optimize(layout, design.min_strut, rounds).densities()
   smooth_shape(design, layout.mesh, densities)

@@ -5,6 +5,7 @@
 import math { pi, tau }
 import parallel
 import ./design { Circle, Design, Refusal }
+import ./inspect { keeps_to }
 import ./layout { Mesh }
 import ./outline { Outline }
 import ./samples { Samples }
@@ -35,12 +36,30 @@ pub fn allowed_area(design: Design) -> F64 {
   design.width * design.height * design.keep_percent / 100.0
 }
 
-pub fn smooth_shape(design: Design, mesh: Mesh, densities: [F64]) -> Shape {
-  claim if succeeds { result.area() <= allowed_area(design) }
+// Rules 2 and 3, for the very lines that are cut.
+pub spec fn follows(design: Design, shape: Shape) -> Bool {
+  shape.area() <= allowed_area(design)
+    and keeps_to(design, shape.outlines)
+    and identical(shape.holes, design.holes())
+}
 
+pub fn smooth_shape(design: Design, mesh: Mesh, densities: [F64]) -> Shape {
+  claim if succeeds { follows(design, result) }
+
+  shape = Shape { outlines: outlines_within_budget(design, mesh, densities), holes: design.holes() }
+  if not (shape.area() <= allowed_area(design)) {
+    fail Refusal { reason: "keep_percent leaves too little for what has to be solid" }
+  }
+
+  if not keeps_to(design, shape.outlines) { panic("the outlines don't keep to the design") }
+  shape
+}
+
+// If no level is within the budget, it returns the least that it can.
+fn outlines_within_budget(design: Design, mesh: Mesh, densities: [F64]) -> List<Outline> {
   samples = Samples(design, mesh, densities)
   halfway = shape_at(design, samples, 0.5)
-  if halfway.area() <= allowed_area(design) { return halfway }
+  if halfway.area() <= allowed_area(design) { return take halfway.outlines }
 
   // Smoothing has added a little, so draw the edges in. By level 2, only the solid regions are
   // left.
@@ -52,9 +71,7 @@ pub fn smooth_shape(design: Design, mesh: Mesh, densities: [F64]) -> Shape {
     (excesses[0], excesses[1])
   })
 
-  shape = shape_at(design, samples, level)
-  if shape.area() <= allowed_area(design) { return shape }
-  fail Refusal { reason: "keep_percent leaves too little for what has to be solid" }
+  shape_at(design, samples, level).outlines
 }
 
 fn shape_at(design: Design, samples: Samples, level: F64) -> Shape {
