@@ -16,7 +16,7 @@ pub fn Bracket.new(design: Design, elements: Count, rounds: Int) -> Bracket {
   }
 
   layout = Layout(design, elements)
-  shape = optimized_shape(design, layout, rounds)
+  shape = optimized_shape(layout, rounds)
   Bracket {
     design,
     grid: layout.mesh.grid,
@@ -27,11 +27,11 @@ pub fn Bracket.new(design: Design, elements: Count, rounds: Int) -> Bracket {
 }
 
 // The grids that it works on are freed before the sag needs its own.
-fn optimized_shape(design: Design, layout: Layout, rounds: Int) -> Shape {
-  claim if succeeds { follows(design, result) }
+fn optimized_shape(layout: Layout, rounds: Int) -> Shape {
+  claim if succeeds { follows(layout.design, result) }
 
-  densities = optimize(layout, design.min_strut, rounds).densities()
-  smooth_shape(design, layout.mesh, densities)
+  densities = optimize(layout, layout.design.min_strut, rounds).densities()
+  smooth_shape(layout.design, layout.mesh, densities)
 }
 
 pub fn Bracket.summary(self) -> List<Text> {

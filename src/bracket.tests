@@ -27,7 +27,7 @@ fn check_against_plain(design: Design, elements: Count, rounds: Int) {
   layout = Layout(design, elements)
   densities = plain_optimize.optimize(layout, design.min_strut, rounds).densities()
   expected = plain_shape.smooth_shape(design, layout.mesh, densities)
-  found = optimized_shape(design, layout, rounds)
+  found = optimized_shape(layout, rounds)
   expect found.outlines.map(outline => outline.points.size)
     == expected.outlines.map(outline => outline.points.size)
   for i, outline in found.outlines {

@@ -32,8 +32,15 @@ pub fn Region.gap_to(self, other: Region) -> F64 {
 // The distance to the region's edge, which is negative inside it.
 pub fn Region.distance_to(self, point: Point) -> F64 { @gap_to(disc(point, 0.0)) }
 
+// Whether some level line passes through both.
+pub fn Region.is_level_with(self, other: Region) -> Bool {
+  max(@low.y - other.high.y, other.low.y - @high.y) < @radius + other.radius
+}
+
 // Regions that are meant to touch may seem to overlap by a rounding error.
-pub fn Region.overlaps(self, other: Region) -> Bool { @gap_to(other) < -1e-9 }
+pub fn Region.overlaps(self, other: Region) -> Bool {
+  @is_level_with(other) and @gap_to(other) < -1e-9
+}
 
 pub fn Region.covers(self, other: Region) -> Bool {
   [other.low.x, other.high.x].all(x => {

@@ -2,7 +2,7 @@
 import math { pi }
 import ./budget { Role, full, solid_fill }
 import ./design { Design, Refusal, ShelfLoad }
-import ./geometry { Point, Region, box, places_near }
+import ./geometry { Point, Region, box }
 import ./sheet { Sheet, Spring }
 import ./solver { Load }
 import ./stiffness { Count, Element, Grid, Node }
@@ -10,18 +10,40 @@ import ./stiffness { Count, Element, Grid, Node }
 // The grid fills the space exactly, so its cells may not be quite square.
 pub data Mesh { grid: Grid, cell_width: F64, cell_height: F64 }
 
-pub data Layout {
-  mesh: Mesh,
-  element: Element,
-  roles: List<Role>,
+pub type Layout {
+  pub readonly design: Design,
+  pub readonly mesh: Mesh,
+  pub readonly element: Element,
+  pub readonly roles: List<Role>,
   // The material that may be used, in the units of budget.Fill.
-  budget: Size,
-  springs: List<Spring>,
+  pub readonly budget: Size,
+  pub readonly springs: List<Spring>,
   // These add up to 1, so displacements are for a unit load, modulus and thickness.
-  loads: List<Load>,
+  pub readonly loads: List<Load>,
+}
+  claim @roles.size == @mesh.grid.cells()
+  claim is_within_share(@design, @mesh, @budget)
+  claim every i in 0..@roles.size { @roles[i] == role_of(@design, @mesh.cell(i)) }
+
+// Whether this much fill is at most the share of a full grid that the design says to keep.
+pub spec fn is_within_share(design: Design, mesh: Mesh, fill: Int) -> Bool {
+  F64(fill) <= F64(mesh.grid.cells() * full) * design.keep_percent / 100.0
+}
+
+// A cell is solid if any of it has to be. A screw fills its own hole, so that's solid too.
+pub spec fn role_of(design: Design, cell: Region) -> Role {
+  if design.solid_regions().any(region => region.overlaps(cell)) {
+    if design.rod_loads.any(load => load.hole().region().covers(cell)) { :empty } else { :solid }
+  } else if design.clear_regions().any(region => region.overlaps(cell)) {
+    :empty
+  } else {
+    :free
+  }
 }
 
 pub fn Layout.new(design: Design, elements: Count) -> Layout {
+  claim if succeeds { identical(result.design, design) }
+
   mesh = Mesh(design.width, design.height, elements)
 
   // A wider cell couldn't follow the rim of a hole or the strip under the shelf.
@@ -39,13 +61,14 @@ pub fn Layout.new(design: Design, elements: Count) -> Layout {
 
   roles = mesh.roles(design)
   whole = F64(roles.size * full)
-  budget = (whole * design.keep_percent / 100.0).to_int() else panic("a share of an Int is an Int")
+  budget = rounded_down(whole * design.keep_percent / 100.0)
   if solid_fill(roles) > budget {
     needed = (1000.0 * F64(solid_fill(roles)) / whole).ceil() / 10.0
     fail Refusal { reason: "keep_percent is below the {needed}% that has to be solid" }
   }
 
   Layout {
+    design,
     mesh,
     element: Element(mesh.cell_width / mesh.cell_height, design.material.poisson_ratio),
     roles,
@@ -53,6 +76,13 @@ pub fn Layout.new(design: Design, elements: Count) -> Layout {
     springs,
     loads: mesh.loads(design),
   }
+}
+
+fn rounded_down(amount: F64) -> Size {
+  require 0.0 <= amount <= 1e15
+  claim F64(result) <= amount
+
+  amount.to_int() else panic("it's in range")
 }
 
 // Where there's no material, this much stiffness keeps the equations solvable.
@@ -77,35 +107,37 @@ pub fn Mesh.cell_at(self, column: Int, row: Int) -> Region {
   box(F64(column) * @cell_width, F64(row) * @cell_height, @cell_width, @cell_height)
 }
 
-// A cell is solid if any of it has to be. A screw fills its own hole, so that's solid too.
-fn Mesh.roles(self, design: Design) -> List<Role> {
-  var roles = List.filled(@grid.cells(), Role.free)
-  for region in design.clear_regions() {
-    @mark(edit roles, region, :empty, cell => region.overlaps(cell))
-  }
-
-  for region in design.solid_regions() {
-    @mark(edit roles, region, :solid, cell => region.overlaps(cell))
-  }
-
-  for load in design.rod_loads {
-    hole = load.hole().region()
-    @mark(edit roles, hole, :empty, cell => hole.covers(cell))
-  }
-
-  roles
+// Cells are numbered row by row.
+pub fn Mesh.cell(self, index: Int) -> Region {
+  @cell_at(index % @grid.columns, index / @grid.columns)
 }
 
-// Gives `role` to the cells that pass a test, which only those that touch `region` can.
-fn Mesh.mark(self, edit roles: [Role], region: Region, role: Role, passes: fn(Region) -> Bool) {
-  (left, right) =
-    places_near(region.low.x, region.high.x, region.radius, @cell_width, @grid.columns)
-  (top, bottom) = places_near(region.low.y, region.high.y, region.radius, @cell_height, @grid.rows)
-  for row in top..bottom {
-    for column in left..right {
-      if passes(@cell_at(column, row)) { roles[row * @grid.columns + column] = role }
+fn Mesh.roles(self, design: Design) -> List<Role> {
+  claim result.size == @grid.cells()
+  claim every i in 0..result.size { result[i] == role_of(design, @cell(i)) }
+
+  (solid, clear) = (design.solid_regions(), design.clear_regions())
+
+  // Most rows have nothing in them, and needn't be tested a cell at a time.
+  is_busy = List.filled_by(@grid.rows, row => {
+    first = @cell_at(0, row)
+    solid.any(region => region.is_level_with(first))
+      or clear.any(region => region.is_level_with(first))
+  })
+
+  List.filled_by(@grid.cells(), i => {
+    cell = @cell(i)
+    if not is_busy[i / @grid.columns] {
+      Role.free
+    } else if solid.any(region => region.overlaps(cell)) {
+      is_in_hole = design.rod_loads.any(load => load.hole().region().covers(cell))
+      if is_in_hole { Role.empty } else { Role.solid }
+    } else if clear.any(region => region.overlaps(cell)) {
+      Role.empty
+    } else {
+      Role.free
     }
-  }
+  })
 }
 
 // A screw's stiffness, against 1 for an element. It gives way very little.

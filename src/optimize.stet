@@ -8,7 +8,7 @@ import parallel
 import ./blur { Blur, Line }
 import ./budget { Allocation, Fill, allocate, full }
 import ./lanes { Lanes, zeros }
-import ./layout { Layout, void_modulus }
+import ./layout { Layout, is_within_share, role_of, void_modulus }
 import ./plane { Band, Bands, Plane }
 import ./search { least_fitting, least_without_excess }
 import ./sheet
@@ -32,6 +32,23 @@ const blur_cells = 2.5
 pub fn optimize(layout: Layout, min_strut: F64, rounds: Int) -> Allocation {
   claim if succeeds {
     result.roles == layout.roles and result.budget == layout.budget
+  }
+
+  // Rules 2 and 3 for the grid, in terms of the design.
+  claim if succeeds {
+    result.fills.size == layout.mesh.grid.cells()
+      and result.fills.sum() <= layout.budget
+      and is_within_share(layout.design, layout.mesh, layout.budget)
+  }
+
+  claim if succeeds {
+    every i, fill in result.fills {
+      match role_of(layout.design, layout.mesh.cell(i)) {
+        :solid => fill == full
+        :empty => fill == 0
+        :free => true
+      }
+    }
   }
 
   var optimizer = Optimizer(layout, min_strut)
