@@ -85,11 +85,33 @@ pub fn Design.holes(self) -> List<Circle> {
 // What has to be solid, apart from the holes in it. The strip reaches beyond the space, so that the
 // shelf's own edge is well inside it.
 pub fn Design.solid_regions(self) -> List<Region> {
+  // No screw or rod is left out, and each gets the whole margin.
+  claim result.size == 1 + @screws.size + @rod_loads.size
+  claim every i, screw in @screws {
+    identical(
+      result[1 + i],
+      disc(Point { x: screw.x, y: screw.y }, screw.diameter / 2.0 + @hole_margin),
+    )
+  }
+
+  claim every i, rod in @rod_loads {
+    identical(
+      result[1 + @screws.size + i],
+      disc(Point { x: rod.x, y: rod.y }, rod.diameter / 2.0 + @hole_margin),
+    )
+  }
+
   beyond = @shelf_strip
-  var regions: List<Region> = [box(-beyond, -beyond, @width + 2.0 * beyond, beyond + @shelf_strip)]
-  for screw in @screws { regions.push(@pad(screw)) }
-  for load in @rod_loads { regions.push(@pad(load.hole())) }
-  regions
+  strip = box(-beyond, -beyond, @width + 2.0 * beyond, beyond + @shelf_strip)
+  [strip] + @screws.map(screw => @pad(screw)) + @rod_loads.map(load => @pad(load.hole()))
+}
+
+// A cell that reaches even a millionth of a millimeter into the strip counts as solid.
+pub proof fn strip_is_solid(design: Design, cell: Region) {
+  require cell.radius == 0.0
+  require 0.0 <= cell.low.x <= design.width, 0.0 <= cell.high.x <= 1e6
+  require 0.0 <= cell.low.y <= design.shelf_strip - 1e-6, 0.0 <= cell.high.y <= 1e6
+  claim design.solid_regions()[0].overlaps(cell)
 }
 
 pub fn Design.clear_regions(self) -> List<Region> {

@@ -1,5 +1,7 @@
 import math
-import ./design { Design }
+import random
+import ./design { Circle, Design, Rectangle }
+import ./drawn { any_design, any_elements }
 import ./fixtures { busy_design, small_design }
 import ./flat
 import ./plain/optimize as plain_optimize
@@ -50,4 +52,57 @@ test "the fills are the plain version's" {
   layout = Layout(design, elements)
   expected = plain_optimize.optimize(layout, 3.0, 8).fills
   for i, fill in optimize(layout, 3.0, 8).fills { expect (fill - expected[i]).abs() <= 1 }
+}
+
+// How far a point is from the nearest point of a cell.
+fn distance_to_cell(x: F64, y: F64, cell: Rectangle) -> F64 {
+  (x - x.clamp(cell.x, cell.x + cell.width)).hypot(y - y.clamp(cell.y, cell.y + cell.height))
+}
+
+// It goes by the design's own numbers, where the claims go by its regions.
+fn check_cell(design: Design, cell: Rectangle, density: F64) {
+  (right, bottom) = (cell.x + cell.width, cell.y + cell.height)
+  holes = design.screws + design.rod_loads.map(load => load.hole())
+  pad_gaps = holes.map(
+    hole => distance_to_cell(hole.x, hole.y, cell) - hole.diameter / 2.0 - design.hole_margin
+  )
+  gap = (pad_gaps + [cell.y - design.shelf_strip]).min() else panic("there's a strip")
+  depths_in_rods = design.rod_loads.map(rod => {
+    rod.diameter / 2.0
+      - max(rod.x - cell.x, right - rod.x).hypot(max(rod.y - cell.y, bottom - rod.y))
+  })
+
+  is_blocked = design.keep_clear.any(obstacle => match obstacle {
+    :circle(Circle { x, y, diameter }) => distance_to_cell(x, y, cell) < diameter / 2.0 - 1e-6
+    :box(Rectangle { x, y, width, height }) =>
+      min(right - x, x + width - cell.x) > 1e-6 and min(bottom - y, y + height - cell.y) > 1e-6
+  })
+
+  if gap < -1e-6 and depths_in_rods.all(depth => depth < -1e-6) { expect density == 1.0 }
+  if gap > 1e-6 and is_blocked or depths_in_rods.any(depth => depth > 1e-6) {
+    expect density == 0.0
+  }
+}
+
+test "on any design, the grid keeps to the budget, the solid parts and the obstacles" (seed: u64) {
+  var rng = random.new(seed)
+  design = any_design(edit rng, 6)
+  layout = Layout(design, any_elements(edit rng, design, 1000)) catch e {
+    // A coarse grid may round the solid parts out to more than the budget, or merge the screws.
+    expect e.reason.contains("has to be solid") or e.reason.contains("within one cell")
+    return
+  }
+
+  Grid { columns, rows } = layout.mesh.grid
+  (width, height) = (design.width / F64(columns), design.height / F64(rows))
+  densities = optimize(layout, design.min_strut, 2).densities()
+  expect densities.sum() * width * height
+    <= design.width * design.height * design.keep_percent / 100.0 + 1e-9
+  for i, density in densities {
+    check_cell(
+      design,
+      Rectangle { x: F64(i % columns) * width, y: F64(i / columns) * height, width, height },
+      density,
+    )
+  }
 }
