@@ -8,15 +8,18 @@ data Sampled { grid: Grid, width: F64, height: F64, values: List<F64> }
 // It also checks that the plain version finds the very same outlines.
 fn Sampled.outlines(self) -> List<Outline> {
   words = words_per_row(@grid)
-  var inside = List.filled((@grid.rows + 1) * words, u64(0))
+
+  // The spare bits are left set, which mustn't matter.
+  var inside = List.filled((@grid.rows + 1) * words, u64.max_value())
   for node, value in @values {
     (column, row) = (node % (@grid.columns + 1), node / (@grid.columns + 1))
-    if value > 0.0 { inside[row * words + column / 64] |= u64(1) << (column % 64) }
+    if value <= 0.0 {
+      inside[row * words + column / 64] &= ~(u64(1) << (column % 64))
+    }
   }
 
-  found = Field { grid: @grid, width: @width, height: @height, inside }.outlines(
-    (column, row, _) => @values[@grid.node(column, row)]
-  )
+  found = Field(@grid, @width, @height, inside)
+    .outlines((column, row, _) => @values[@grid.node(column, row)])
   expect found
     == plain_contour.Field {
       grid: @grid,

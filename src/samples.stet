@@ -225,17 +225,15 @@ pub fn Samples.outlines(self, level: F64) -> List<Outline> {
   rules = @rules
   var inside = List<u64>()
   for part in @parts { part.add_inside(rules.grid, level, edit inside) }
-  Field { grid: rules.grid, width: rules.width, height: rules.height, inside }.outlines(
-    (column, row, point) => {
-      index = row % @band_height * rules.grid.width() + column / 8
-      densities = @parts[row / @band_height].densities
-      depth = (densities.groups[densities.places[index]][column % 8] - level) * @edge_width
+  Field(rules.grid, rules.width, rules.height, inside).outlines((column, row, point) => {
+    index = row % @band_height * rules.grid.width() + column / 8
+    densities = @parts[row / @band_height].densities
+    depth = (densities.groups[densities.places[index]][column % 8] - level) * @edge_width
 
-      // An outline cuts corners between samples, so it keeps one spacing away from obstacles.
-      clearance = distance_to_nearest(rules.clear, point) - rules.spacing
-      max(-distance_to_nearest(rules.solid, point), min(clearance, depth))
-    }
-  )
+    // An outline cuts corners between samples, so it keeps one spacing away from obstacles.
+    clearance = distance_to_nearest(rules.clear, point) - rules.spacing
+    max(-distance_to_nearest(rules.solid, point), min(clearance, depth))
+  })
 }
 
 inline fn distance_to_nearest(regions: [Region], point: Point) -> F64 {
@@ -247,7 +245,6 @@ inline fn distance_to_nearest(regions: [Region], point: Point) -> F64 {
 // Adds a bit for each sample, which is set where the value in `outlines` is positive.
 simd fn Part.add_inside(self, grid: Grid, level: F64, edit inside: List<u64>) {
   (width, words) = (grid.width(), words_per_row(grid))
-  on_grid = u64.max_value() >> (63 - grid.columns % 64)
   for row in 0..@densities.places.size / width {
     places = @densities.places.chunk(row, width)
     for word in 0..words {
@@ -262,7 +259,6 @@ simd fn Part.add_inside(self, grid: Grid, level: F64, edit inside: List<u64>) {
         dense |= u64(bits) << (8 * j)
       }
 
-      if word == words - 1 { dense &= on_grid }
       inside.push(@is_solid[row * words + word] | (dense & ~@is_clear[row * words + word]))
     }
   }
