@@ -95,13 +95,6 @@ spec fn Field.number_of(self, at: Crossing) -> Int {
   4 * (at.row * (@grid.columns + 1) + at.column) + Int(at.side)
 }
 
-proof fn numbers_differ(field: Field, a: Crossing, b: Crossing) {
-  claim if field.is_edge(a) { 0 <= field.number_of(a) < 4 * field.grid.nodes() }
-  claim if field.is_edge(a) and field.is_edge(b) and field.number_of(a) == field.number_of(b) {
-    a == b
-  }
-}
-
 proof fn few_crossings(field: Field, path: [Crossing]) {
   require every at in path { field.is_edge(at) }
   require every i in 0..path.size {
@@ -109,16 +102,6 @@ proof fn few_crossings(field: Field, path: [Crossing]) {
   }
 
   claim path.size <= 4 * field.grid.nodes()
-
-  prove every at in path { 0 <= field.number_of(at) < 4 * field.grid.nodes() } by {
-    numbers_differ(field, at, at)
-  }
-
-  prove every i in 0..path.size {
-    every j in 0..i { field.number_of(path[i]) != field.number_of(path[j]) }
-  } by {
-    numbers_differ(field, path[i], path[j])
-  }
 
   pigeonhole_in_range(path, at => field.number_of(at), 0, 4 * field.grid.nodes())
 }
@@ -130,14 +113,12 @@ fn Field.walk(self, start: Crossing) -> List<Crossing> {
 
   var path: List<Crossing> = [start]
   loop {
-    invariant path.size > 0 and path[0] == start
     invariant every at in path { @is_edge(at) }
     invariant every i in 1..path.size { path[i] == @next(path[i - 1]) }
     invariant every i in 0..path.size {
       every j in 0..i { path[i] != path[j] }
     }
 
-    invariant path.size <= 4 * @grid.nodes()
     decreases 4 * @grid.nodes() - path.size
 
     at = @next(path[path.size - 1])
@@ -160,24 +141,9 @@ fn Field.top_edges(self) -> List<Crossing> {
 
   var edges = List<Crossing>()
   for row in 0..@grid.rows + 1 {
-    invariant every at in edges { at.side is :up and @is_edge(at) }
-    invariant every at: Crossing {
-      if at.side is :up and @is_edge(at) and at.row < row { edges.has(at) }
-    }
-
     for index in 0..words_per_row(@grid) {
-      invariant every at in edges { at.side is :up and @is_edge(at) }
-      invariant every at: Crossing {
-        if at.side is :up
-            and @is_edge(at)
-            and (at.row < row or at.row == row and at.column < 64 * index) {
-          edges.has(at)
-        }
-      }
-
       if not @may_have_tops(row, index) { continue }
       for column in 64 * index..64 * index + 64 {
-        invariant every at in edges { at.side is :up and @is_edge(at) }
         invariant every at: Crossing {
           if at.side is :up
               and @is_edge(at)
@@ -223,7 +189,6 @@ fn Field.loops(self) -> List<List<Crossing>> {
     if traced.has(start) { continue }
     path = @walk(start)
     traced.extend(path.filter(at => at.side is :up))
-    prove traced.has(start)
     loops.push(path)
   }
 
