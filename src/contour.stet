@@ -30,7 +30,7 @@ inline fn Field.word(self, row: Int, index: Int) -> u64 {
   @inside[row * words_per_row(@grid) + index]
 }
 
-fn Field.is_inside(self, column: Int, row: Int) -> Bool {
+pub fn Field.is_inside(self, column: Int, row: Int) -> Bool {
   claim never panics
 
   @has(column, row) and is_set(@word(row, column / 64), column % 64)
@@ -205,13 +205,22 @@ inline fn Field.point(self, at: Crossing, value_at: fn(Int, Int, Point) -> F64) 
   if not @has(column, row) { return inner }
 
   outer = position(@grid, @width, @height, column, row)
-  value = value_at(at.column, at.row, inner)
-  share = value / (value - value_at(column, row, outer))
-  inner.toward(outer, share.clamp(least_share, 1.0 - least_share))
+  inner.toward(
+    outer,
+    zero_between(value_at(at.column, at.row, inner), value_at(column, row, outer)),
+  )
+}
+
+// The share of the way from an inner node to an outer one at which the value passes 0.
+inline fn zero_between(inner: F64, outer: F64) -> F64 {
+  // This fails if the bits and the values disagree about either node.
+  require inner > 0.0, outer <= 0.0
+
+  (inner / (inner - outer)).clamp(least_share, 1.0 - least_share)
 }
 
 // `value_at` is given a node's column, row and position, and has to be positive at just those that
-// are inside. It's only asked about the nodes beside an outline.
+// are inside. It's asked about the nodes beside an outline, and that's checked for each.
 pub fn Field.outlines(self, value_at: fn(Int, Int, Point) -> F64) -> List<Outline> {
   @loops().map(path => Outline { points: path.map(at => @point(at, value_at)) }.simplified())
 }

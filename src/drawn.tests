@@ -3,7 +3,7 @@ import json
 import math { tau }
 import random { Rng }
 import ./design { Circle, Design, Material, Obstacle, Rectangle, RodLoad, ShelfLoad, parse }
-import ./stiffness { Count }
+import ./stiffness { Count, Grid }
 
 // Half of the numbers are whole, since those put edges right on a cell's side or on a sample.
 fn between(edit rng: Rng, low: F64, high: F64) -> F64 {
@@ -106,4 +106,15 @@ pub fn any_elements(edit rng: Rng, design: Design, most: Int) -> Count {
   widest = 1.85 * min(design.hole_margin, design.shelf_strip)
   side = between(edit rng, min((area / F64(most)).sqrt(), widest), widest)
   (area / (side * side)).round().to_int_clamped(1, 1 << 24)
+}
+
+// They're empty, full or noisy, or else in full and empty runs, which put samples right on a level.
+pub fn any_densities(edit rng: Rng, grid: Grid) -> List<F64> {
+  if rng.below(3) == 0 {
+    run = 1 + rng.below(4 * grid.columns)
+    return List.filled_by(grid.cells(), i => F64(i / run % 2))
+  }
+
+  bias = 3.0 * rng.float() - 1.5
+  List.filled_by(grid.cells(), _ => (bias + rng.float()).clamp(0.0, 1.0))
 }

@@ -222,18 +222,24 @@ simd fn smoothed(rules: Rules, mesh: Mesh, densities: [F64], band: Band) -> Spar
 }
 
 pub fn Samples.outlines(self, level: F64) -> List<Outline> {
-  rules = @rules
-  var inside = List<u64>()
-  for part in @parts { part.add_inside(rules.grid, level, edit inside) }
-  Field(rules.grid, rules.width, rules.height, inside).outlines((column, row, point) => {
-    index = row % @band_height * rules.grid.width() + column / 8
-    densities = @parts[row / @band_height].densities
-    depth = (densities.groups[densities.places[index]][column % 8] - level) * @edge_width
+  @field(level).outlines((column, row, point) => @value_at(level, column, row, point))
+}
 
-    // An outline cuts corners between samples, so it keeps one spacing away from obstacles.
-    clearance = distance_to_nearest(rules.clear, point) - rules.spacing
-    max(-distance_to_nearest(rules.solid, point), min(clearance, depth))
-  })
+fn Samples.field(self, level: F64) -> Field {
+  var inside = List<u64>()
+  for part in @parts { part.add_inside(@rules.grid, level, edit inside) }
+  Field(@rules.grid, @rules.width, @rules.height, inside)
+}
+
+// About how many millimeters a sample is inside the shape.
+inline fn Samples.value_at(self, level: F64, column: Int, row: Int, point: Point) -> F64 {
+  index = row % @band_height * @rules.grid.width() + column / 8
+  densities = @parts[row / @band_height].densities
+  depth = (densities.groups[densities.places[index]][column % 8] - level) * @edge_width
+
+  // An outline cuts corners between samples, so it keeps one spacing away from obstacles.
+  clearance = distance_to_nearest(@rules.clear, point) - @rules.spacing
+  max(-distance_to_nearest(@rules.solid, point), min(clearance, depth))
 }
 
 inline fn distance_to_nearest(regions: [Region], point: Point) -> F64 {
@@ -242,7 +248,7 @@ inline fn distance_to_nearest(regions: [Region], point: Point) -> F64 {
   nearest
 }
 
-// Adds a bit for each sample, which is set where the value in `outlines` is positive.
+// Adds a bit for each sample, which is set where `value_at` is positive.
 simd fn Part.add_inside(self, grid: Grid, level: F64, edit inside: List<u64>) {
   (width, words) = (grid.width(), words_per_row(grid))
   for row in 0..@densities.places.size / width {

@@ -1,7 +1,7 @@
 import math { tau }
 import random
 import ./design { Rectangle }
-import ./drawn { any_design, any_elements }
+import ./drawn { any_densities, any_design, any_elements }
 import ./fixtures { busy_design, small_design, winding }
 import ./geometry { Point }
 import ./plain/shape as plain_shape
@@ -88,12 +88,9 @@ fn check_clear(design: Design, shape: Shape) {
   }
 }
 
-// The grid is empty, full, noisy or something between.
 fn any_shape(edit rng: random.Rng, design: Design) -> Shape {
   mesh = Mesh(design.width, design.height, any_elements(edit rng, design, 2500))
-  bias = 3.0 * rng.float() - 1.5
-  densities = List.filled_by(mesh.grid.cells(), _ => (bias + rng.float()).clamp(0.0, 1.0))
-  smooth_shape(design, mesh, densities)
+  smooth_shape(design, mesh, any_densities(edit rng, mesh.grid))
 }
 
 test "on any design and grid, the strip and the pads are whole and the obstacles are clear" (
@@ -164,5 +161,13 @@ test "the shape is the plain version's, to the last bit" (elements: Elements, se
     mesh.grid.cells(),
     i => (F64(i / 70 % 2) + noise * (bias + rng.float())).clamp(0.0, 1.0),
   )
+  expect smooth_shape(design, mesh, densities) == plain_shape.smooth_shape(design, mesh, densities)
+}
+
+test "so it is on generated designs" (seed: u64) {
+  var rng = random.new(seed)
+  design = any_design(edit rng, 4)
+  mesh = Mesh(design.width, design.height, any_elements(edit rng, design, 600))
+  densities = any_densities(edit rng, mesh.grid)
   expect smooth_shape(design, mesh, densities) == plain_shape.smooth_shape(design, mesh, densities)
 }
