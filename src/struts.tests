@@ -1,7 +1,10 @@
 import math { tau }
 import random
-import ./design { Circle }
-import ./fixtures { polygon }
+import ./bracket { Bracket }
+import ./design { Circle, Design, Refusal }
+import ./drawn { any_design }
+import ./fixtures { polygon, small_design, winding }
+import ./gauge { thin_strut_bound }
 import ./plain/struts as plain_struts
 
 fn rectangle(x: F64, y: F64, width: F64, height: F64) -> Outline {
@@ -97,4 +100,58 @@ test "the spots are those that measuring every pair of edges gives" (seed: u64) 
 
   min_strut = 0.5 + 4.0 * rng.float()
   expect thin_spots(shape, min_strut) == plain_struts.thin_spots(shape, min_strut)
+}
+
+test "the gauge finds a neck, a wall or a long stub, to within two pixels" {
+  outlines: List<Outline> = each(
+    [dumbbell(3.0, 1.0)],
+    [rectangle(0.0, 0.0, 60.0, 40.0), opening(3.0, 15.0, 10.0, 10.0)],
+    [polygon([(0.0, 0.0), (80.0, 0.0), (80.0, 3.0), (20.0, 3.0), (20.0, 20.0), (0.0, 20.0)])],
+  )
+  bound = thin_strut_bound(small_design(), Shape { outlines, holes: [] }) else panic("it's thin")
+  expect 3.0 <= bound <= 3.0 + 2.0 * gauge.pixel
+}
+
+// Whether some line through the spot has material in the middle and none just beyond its width.
+fn is_real(shape: Shape, spot: ThinSpot) -> Bool {
+  (outlines, reach) = (shape.all_outlines(), spot.width / 2.0 + 0.02)
+  winding(outlines, spot.center) == 1 and any step in 0..720 {
+    (x, y) = (reach * (tau * F64(step) / 1440.0).cos(), reach * (tau * F64(step) / 1440.0).sin())
+    winding(outlines, Point { x: spot.center.x + x, y: spot.center.y + y }) == 0
+      and winding(outlines, Point { x: spot.center.x - x, y: spot.center.y - y }) == 0
+  }
+}
+
+// With `min_strut` just over what the gauge finds, there has to be a warning, and a true one.
+fn check_against_gauge(bracket: Bracket) {
+  if bracket.shape.pieces().size > 1 { return }
+  bound = thin_strut_bound(bracket.design, bracket.shape) else return
+  spot = thin_spots(bracket.shape, bound / 0.98).first() else panic("no warning for {bound} mm")
+  expect spot.width <= bound + 0.01
+  expect is_real(bracket.shape, spot)
+
+  // The bracket's own list is for the design's `min_strut`.
+  if bound < 0.98 * bracket.design.min_strut { expect not bracket.thin_spots.is_empty() }
+}
+
+// The strip and the margins are so wide that the thinnest strut is one that the optimizer made.
+test "a strut that the optimizer made is found if wearing the edges away breaks it" (seed: u64) {
+  set_time_limit(120s)
+  var rng = random.new(seed)
+  design = Design {
+    ..small_design(),
+    keep_percent: 28.0 + 14.0 * rng.float(),
+    min_strut: 1.0 + 3.0 * rng.float(),
+    shelf_strip: 8.0,
+    hole_margin: 8.0,
+  }
+
+  check_against_gauge(Bracket(design, 1000 + rng.below(1500), 25))
+}
+
+test "so is one between crowded pads and obstacles" (seed: u64) {
+  set_time_limit(120s)
+  var rng = random.new(seed)
+  design = any_design(edit rng, 6)
+  check_against_gauge(Bracket(design, 1500, 8) catch Refusal(_) { return })
 }
