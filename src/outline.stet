@@ -44,6 +44,17 @@ pub fn Segment.has_on_right(self, point: Point) -> Bool {
   (@to.x - @from.x) * (point.y - @from.y) > (@to.y - @from.y) * (point.x - @from.x)
 }
 
+// It's false for two that only touch or are in line, however their ends were rounded.
+pub fn Segment.is_crossed_by(self, other: Segment) -> Bool { @parts(other) and other.parts(self) }
+
+// Whether the ends of `other` are clearly on opposite sides of the line through this segment.
+fn Segment.parts(self, other: Segment) -> Bool {
+  (x, y) = (@to.x - @from.x, @to.y - @from.y)
+  first = x * (other.from.y - @from.y) - y * (other.from.x - @from.x)
+  second = x * (other.to.y - @from.y) - y * (other.to.x - @from.x)
+  first * second < 0.0 and min(first.abs(), second.abs()) > 1e-8 * @length()
+}
+
 // Leaves out repeated points, and those in the middle of a level or upright stretch.
 pub fn Outline.simplified(self) -> Outline {
   var distinct = copy @points

@@ -67,8 +67,14 @@ fn spots_from(edges: [Edge], others: [[Edge]], min_strut: F64) -> Map<Square, Th
 
     for edge in run {
       for other in candidates {
-        if measure(edge, other, min_strut) is some(spot) {
-          keep_if_thinnest(edit spots, spot, min_strut)
+        across = measure(edge, other, min_strut) else continue
+        spot = ThinSpot { center: across.from.toward(across.to, 0.5), width: across.length() }
+        square = square_of(spot.center, min_strut)
+        if spots.get(square) is some(best) and best.width <= spot.width { continue }
+
+        // A line that passes through a gap isn't across a strut. This is slow, so it's tested last.
+        if not others.any(visit => visit.any(near => across.is_crossed_by(near.line))) {
+          spots[square] = spot
         }
       }
     }
@@ -116,18 +122,17 @@ fn short_edges(outlines: [Outline], max_length: F64) -> List<Edge> {
   edges
 }
 
-// Measures from the start of `edge` to the nearest point of `other`, if that's across a thin strut.
-fn measure(edge: Edge, other: Edge, min_strut: F64) -> ThinSpot? {
+// The line from the start of `edge` to the nearest point of `other`, if it may cross a thin strut.
+fn measure(edge: Edge, other: Edge, min_strut: F64) -> Segment? {
   from = edge.line.from
   to = other.line.nearest_to(from)
-  width = from.distance_to(to)
-  if width >= wide_enough * min_strut { return none }
+  if from.distance_to(to) >= wide_enough * min_strut { return none }
 
   apart = (other.along + other.line.from.distance_to(to) - edge.along).abs()
   is_corner = edge.outline == other.outline
     and min(apart, edge.perimeter - apart) <= corner_widths * min_strut
   if is_corner or not edge.opens_toward(to) or not other.line.has_on_right(from) { return none }
-  ThinSpot { center: from.toward(to, 0.5), width }
+  Segment { from, to }
 }
 
 // Whether the way from the edge's start to `point` begins in the material, and not in a gap.

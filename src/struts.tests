@@ -55,6 +55,10 @@ test "a bar is reported once if it's thin, at any angle, and gaps and corners ne
   expect widths([outline]) == if bar < 3.0 { [bar] } else { [] }
 }
 
+test "a short bar is reported, though the blocks' sides are in line with the way across it" {
+  expect widths([turned(dumbbell(0.2, 0.5), tau * F64(each(0..360)) / 360.0)]) == [0.2]
+}
+
 test "a lone thin bar is reported" { expect widths([rectangle(0.0, 0.0, 100.0, 2.0)]) == [2.0] }
 
 test "walls between openings and around holes are measured, the thinnest first" {
@@ -154,4 +158,10 @@ test "so is one between crowded pads and obstacles" (seed: u64) {
   var rng = random.new(seed)
   design = any_design(edit rng, 6)
   check_against_gauge(Bracket(design, 1500, 8) catch Refusal(_) { return })
+}
+
+// This bracket has a narrow slot at the wall, and a line through its mouth once counted as a strut.
+test "a line that passes through a gap isn't a strut" {
+  var rng = random.new(5284616467239446821)
+  check_against_gauge(Bracket(any_design(edit rng, 6), 1500, 8))
 }

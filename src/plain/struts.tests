@@ -27,7 +27,9 @@ pub fn thin_spots(shape: Shape, min_strut: F64) -> List<ThinSpot> {
   for edge in edges {
     for square in neighborhood(square_of(edge.line.from, square_size)) {
       for other in edges_by_square.get(square) else continue {
-        spot = measure(edge, other, min_strut) else continue
+        across = measure(edge, other, min_strut) else continue
+        if edges.any(any_edge => across.is_crossed_by(any_edge.line)) { continue }
+        spot = ThinSpot { center: across.from.toward(across.to, 0.5), width: across.length() }
         edit best = thinnest.get_or_insert(square_of(spot.center, min_strut), spot)
         if spot.width < best.width { best = spot }
       }
@@ -64,8 +66,8 @@ fn short_edges(outlines: [Outline], max_length: F64) -> List<Edge> {
   edges
 }
 
-// Measures from the start of `edge` to the nearest point of `other`, if that's across a thin strut.
-fn measure(edge: Edge, other: Edge, min_strut: F64) -> ThinSpot? {
+// The line from the start of `edge` to the nearest point of `other`, if it may cross a thin strut.
+fn measure(edge: Edge, other: Edge, min_strut: F64) -> Segment? {
   from = edge.line.from
   to = other.line.nearest_to(from)
   width = from.distance_to(to)
@@ -75,7 +77,7 @@ fn measure(edge: Edge, other: Edge, min_strut: F64) -> ThinSpot? {
   is_corner = edge.outline == other.outline
     and min(apart, edge.perimeter - apart) <= corner_widths * min_strut
   if is_corner or not edge.opens_toward(to) or not other.line.has_on_right(from) { return none }
-  ThinSpot { center: from.toward(to, 0.5), width }
+  Segment { from, to }
 }
 
 // Whether the way from the edge's start to `point` begins in the material, and not in a gap.
