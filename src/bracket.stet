@@ -22,7 +22,7 @@ pub fn Bracket.new(design: Design, elements: Count, rounds: Int) -> Bracket {
     grid: layout.mesh.grid,
     shape,
     thin_spots: thin_spots(shape, design.min_strut),
-    sag: estimate_sag(design, layout, shape),
+    sag: estimate_sag(layout, shape),
   }
 }
 

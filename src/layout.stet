@@ -148,12 +148,17 @@ const screw_stiffness = 20.0
 fn Mesh.springs(self, design: Design) -> List<Spring> {
   var stiffnesses = Map<Node, F64>()
   for screw in design.screws {
-    column = (screw.x / @cell_width).round().to_int_clamped()
-    row = (screw.y / @cell_height).round().to_int_clamped()
-    stiffnesses.get_or_insert(Node { column, row }, 0.0) += screw_stiffness
+    stiffnesses.get_or_insert(@nearest_node(screw.center()), 0.0) += screw_stiffness
   }
 
   stiffnesses.map((node, stiffness) => Spring { node, stiffness })
+}
+
+pub fn Mesh.nearest_node(self, point: Point) -> Node {
+  Node {
+    column: (point.x / @cell_width).round().to_int_clamped(),
+    row: (point.y / @cell_height).round().to_int_clamped(),
+  }
 }
 
 // A rod presses on the lower half of its hole.

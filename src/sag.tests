@@ -1,4 +1,4 @@
-import ./design { Circle, ShelfLoad }
+import ./design { Design, ShelfLoad }
 import ./fixtures { polygon, small_design }
 import ./textbook { are_near }
 
@@ -33,7 +33,7 @@ fn arm_sag(depth: F64) -> Sag? {
     (40.0, 60.0),
     (0.0, 60.0),
   ])
-  estimate_sag(design, Layout(design, 12_000), Shape { outlines: [arm], holes: design.holes() })
+  estimate_sag(Layout(design, 12_000), Shape { outlines: [arm], holes: design.holes() })
 }
 
 test "an arm sags as beam theory says, and a little more for its root" {
@@ -45,10 +45,19 @@ test "an arm sags as beam theory says, and a little more for its root" {
   expect theory < sag.drop < 1.15 * theory
 }
 
+// Most of a solid plate's sag is its give around the screws.
+test "a shape sags about as much on the default grid as on a far finer one" {
+  design = small_design()
+  plate = polygon([(0.0, 0.0), (120.0, 0.0), (120.0, 90.0), (0.0, 90.0)])
+  shape = Shape { outlines: [plate], holes: design.holes() }
+  coarse = estimate_sag(Layout(design, 10_000), shape) else panic("it's one piece")
+  fine = estimate_sag(Layout(design, 90_000), shape) else panic("it's one piece")
+  expect 0.96 < coarse.drop / fine.drop < 1.04
+}
+
 test "a shape in pieces has no sag" {
   design = small_design()
   top = polygon([(0.0, 0.0), (120.0, 0.0), (0.0, 40.0)])
   bottom = polygon([(0.0, 50.0), (120.0, 90.0), (0.0, 90.0)])
-  expect estimate_sag(design, Layout(design, 300), Shape { outlines: [top, bottom], holes: [] })
-    is none
+  expect estimate_sag(Layout(design, 300), Shape { outlines: [top, bottom], holes: [] }) is none
 }

@@ -10,18 +10,18 @@ expect_sum() {
   [ "$sum" = "$3" ] || { echo "$1 at $2 elements: expected the sum $3, but got $sum"; exit 1; }
 }
 
-expect_sum around-a-pipe 700 '1097876637 29817'
+expect_sum around-a-pipe 700 '365246832 29817'
 expect_sum bookshelf 700 '4073995283 31158'
 expect_sum closet-rod 700 '823446365 33489'
-expect_sum around-a-pipe 10000 '522834750 137512'
-expect_sum bookshelf 10000 '1848643567 132790'
-expect_sum closet-rod 10000 '1686408073 162844'
-expect_sum around-a-pipe 40000 '737901621 280286'
-expect_sum bookshelf 40000 '4092984891 272571'
-expect_sum closet-rod 40000 '1524300892 317465'
+expect_sum around-a-pipe 10000 '2918457729 137512'
+expect_sum bookshelf 10000 '2820679707 132790'
+expect_sum closet-rod 10000 '1880339003 162844'
+expect_sum around-a-pipe 40000 '1722675113 280286'
+expect_sum bookshelf 40000 '399303456 272571'
+expect_sum closet-rod 40000 '926075147 317465'
 
 # The bands don't depend on how many cores share them.
 export STET_CORES=1
-expect_sum bookshelf 40000 '4092984891 272571'
+expect_sum bookshelf 40000 '399303456 272571'
 export STET_CORES=3
-expect_sum bookshelf 40000 '4092984891 272571'
+expect_sum bookshelf 40000 '399303456 272571'
