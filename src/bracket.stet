@@ -38,7 +38,10 @@ pub fn Bracket.summary(self) -> List<Text> {
   percent = 100.0 * @shape.area() / (@design.width * @design.height)
   grams = @shape.area() * @design.thickness * @design.material.density / 1000.0
   sag = match @sag {
-    some(Sag { drop, x }) => "about {drop.to_fixed(3)} mm under {@design.total_kg().round_to(3)} kg, {x.to_fixed(0)} mm from the wall"
+    some(Sag { drop, x, is_rough }) => {
+      doubt = if is_rough { ", but maybe much more" } else { "" }
+      "about {drop.to_fixed(3)} mm under {@design.total_kg().round_to(3)} kg, {x.to_fixed(0)} mm from the wall{doubt}"
+    }
     none => "unknown, since the shape is in pieces"
   }
 

@@ -1,33 +1,96 @@
 // Estimates how far the shelf sags, by loading the smoothed shape that will be cut.
-import ./design { Circle }
+import ./design { Circle, Design }
 import ./geometry { places_near }
+import ./lanes { Pair, total }
 import ./layout { Layout, Mesh, void_modulus }
 import ./outline { Outline }
+import ./plane { Plane }
 import ./shape { Shape }
 import ./sheet { Sheet }
-import ./solver { Solver }
+import ./solver { Load, Solver }
+import ./stiffness { Count, Node }
 
-// The shelf's lowest point drops by `drop` millimeters, at `x` from the wall.
-pub data Sag { drop: F64, x: F64 }
+// The shelf's lowest point drops by `drop` millimeters, at `x` from the wall. If it's rough, some
+// part was too thin for the grid, and the real drop may be much more.
+pub data Sag { drop: F64, x: F64, is_rough: Bool }
 
 const newtons_per_kg = 9.80665
-const tolerance = 1e-6
 
-// Returns none for a shape in several pieces, since nothing would hold some of them up.
-pub fn estimate_sag(layout: Layout, shape: Shape) -> Sag? {
+// The grid leaves far larger errors than these do.
+const tolerance = 1e-4
+const probe_tolerance = 1e-2
+
+// A part that's only a few cells thick comes out too stiff in bending, by up to about three times
+// the share of the sag that's due to bending within single cells. This is the most that's allowed.
+const most_within_cells = 0.03
+
+// Returns none for a shape in several pieces, since nothing would hold some of them up. It makes
+// the grid finer until the thin parts bend as they should, but not beyond `max_cells`.
+pub fn estimate_sag(layout: Layout, shape: Shape, max_cells: Count = 1 << 20) -> Sag? {
+  claim if succeeds { (result is none) == (shape.pieces().size != 1) }
+
   if shape.pieces().size != 1 { return none }
 
+  // Nothing is optimized on the finer grids, so the budget mustn't rule one out.
+  design = Design { ..layout.design, keep_percent: 100.0 }
+  var sag = sag_on(layout, shape), cells = layout.mesh.grid.cells()
+  while sag.is_rough and 4 * cells <= max_cells {
+    cells *= 4
+    sag = sag_on(Layout(design, cells), shape) catch _ { break }
+  }
+
+  sag
+}
+
+fn sag_on(layout: Layout, shape: Shape) -> Sag {
+  (design, grid) = (layout.design, layout.mesh.grid)
   var solver = Solver(sheet_of(layout, shape), layout.loads)
   _ = solver.solve(tolerance)
+  (sheet, moved) = (take solver.sheet, take solver.displacements)
 
-  (design, grid) = (layout.design, layout.mesh.grid)
-  drops = List.filled_by(
-    grid.columns + 1,
-    column => solver.displacements.row(0)[column / 8].y[column % 8],
-  )
+  drops = List.filled_by(grid.columns + 1, column => drop_at(moved, Node { column, row: 0 }))
   lowest = drops.find_max_by(drop => drop) else panic("the shelf has nodes")
+  work = layout.loads.sum(load => load.y * drop_at(moved, load.node))
+
+  // A unit load at the lowest point shows which cells its drop is due to. Another part may be too
+  // stiff to be the lowest, so the work of all the loads is judged too.
+  var probe = Solver(sheet, [Load { node: Node { column: lowest, row: 0 }, x: 0.0, y: 1.0 }])
+  _ = probe.solve(probe_tolerance)
+  within_cells = max(
+    bending_work(probe.sheet, moved, probe.displacements) / drops[lowest],
+    bending_work(probe.sheet, moved, moved) / work,
+  )
+
   scale = design.total_kg() * newtons_per_kg / (design.material.modulus * design.thickness)
-  Sag { drop: drops[lowest] * scale, x: F64(lowest) * layout.mesh.cell_width }
+  Sag {
+    drop: drops[lowest] * scale,
+    x: F64(lowest) * layout.mesh.cell_width,
+    is_rough: within_cells > most_within_cells,
+  }
+}
+
+fn drop_at(displacements: Plane<Pair>, node: Node) -> F64 {
+  displacements.row(node.row)[node.column / 8].y[node.column % 8]
+}
+
+// The work that the cells' bending under one set of displacements does through another.
+simd fn bending_work(sheet: Sheet, first: Plane<Pair>, second: Plane<Pair>) -> F64 {
+  var sums = Pair {}
+  for row in 0..sheet.grid.rows {
+    for i, moduli in sheet.moduli.row(row) {
+      products = twists(first, row, i).times(twists(second, row, i))
+      sums = sums.plus_product(products, Pair { x: moduli, y: moduli })
+    }
+  }
+
+  sheet.element.twist_x * total(sums.x) + sheet.element.twist_y * total(sums.y)
+}
+
+// How the displacements differ between the two diagonals of eight cells, which is how a cell bends.
+inline fn twists(displacements: Plane<Pair>, row: Int, i: Int) -> Pair {
+  (top, bottom) = (displacements.from(row), displacements.from(row + 1))
+  rises = bottom[i].minus(top[i])
+  rises.shifted_left(bottom[i + 1].minus(top[i + 1])).minus(rises)
 }
 
 // A cell is as stiff as the share of it that's material. One that touches an obstacle counts as

@@ -1,4 +1,4 @@
-import ./design { Design, ShelfLoad }
+import ./design { Design, RodLoad, ShelfLoad }
 import ./fixtures { polygon, small_design }
 import ./textbook { are_near }
 
@@ -12,19 +12,23 @@ test "coverage is each cell's share inside the outlines" {
   )
 }
 
-// A block that's screwed to the wall, with 2 kg at the tip of an arm 160 mm long.
-fn arm_sag(depth: F64) -> Sag? {
-  design = Design {
+fn arm_design() -> Design {
+  Design {
     ..small_design(),
     width: 200.0,
     height: 60.0,
+    shelf_strip: 2.0,
     screws: [
       Circle { x: 30.0, y: 15.0, diameter: 4.0 },
       Circle { x: 10.0, y: 50.0, diameter: 4.0 },
     ],
-    shelf_loads: [ShelfLoad { kg: 2.0, from: 200.0, to: 200.0 }],
+    shelf_loads: [],
   }
+}
 
+// A block that's screwed to the wall, with 2 kg at the tip of an arm 160 mm long.
+fn arm_sag(depth: F64) -> Sag? {
+  design = Design { ..arm_design(), shelf_loads: [ShelfLoad { kg: 2.0, from: 200.0, to: 200.0 }] }
   arm = polygon([
     (0.0, 0.0),
     (200.0, 0.0),
@@ -43,6 +47,70 @@ test "an arm sags as beam theory says, and a little more for its root" {
   theory = 2.0 * 9.81 * F64(160).powi(3) / (3.0 * 7000.0 * inertia)
   expect sag.x == 200.0
   expect theory < sag.drop < 1.15 * theory
+}
+
+// The same block, with an arm that may have a lug for a rod at its end.
+fn check_thin_arm(
+  design: Design,
+  depth: F64,
+  elements: Int,
+  modulus: F64,
+  moment_at: fn(F64) -> F64,
+) {
+  var corners: List<(F64, F64)> = [(0.0, 0.0), (200.0, 0.0)]
+  end = if design.rod_loads.is_empty() { 200.0 } else { 184.0 }
+  corners += if end == 200.0 { [] } else { [(200.0, 22.0), (end, 22.0)] }
+  corners += [(end, depth), (40.0, depth), (40.0, 60.0), (0.0, 60.0)]
+  shape = Shape { outlines: [polygon(corners)], holes: design.holes() }
+  sag = estimate_sag(Layout(design, elements), shape) else panic("it's one piece")
+
+  // Each slice of the arm bends by its moment. The root gives as 0.7 depths more of it would.
+  root = 40.0 - 0.7 * depth
+  stiffness = modulus * design.thickness * depth.powi(3) / 12.0
+  var theory = 0.0
+  for i in 0..1000 {
+    x = root + (end - root) * (F64(i) + 0.5) / 1000.0
+    theory += 9.81 * moment_at(x) / stiffness * (200.0 - x) * (end - root) / 1000.0
+  }
+
+  expect sag.x.is_near(200.0, 1e-9) and not sag.is_rough
+  expect 0.9 < sag.drop / theory < 1.05
+}
+
+// The cells are 4 mm, so these arms are from half a cell to three cells deep.
+test "a thin arm under a spread load sags as beam theory says" {
+  set_time_limit(120s)
+  design = Design { ..arm_design(), shelf_loads: [ShelfLoad { kg: 2.0, from: 0.0, to: 200.0 }] }
+  check_thin_arm(
+    design,
+    each(2.0, 4.0, 5.0, 7.0, 12.0),
+    750,
+    7000.0,
+    x => 0.01 * (200.0 - x).powi(2) / 2.0,
+  )
+}
+
+test "so does a steel one with a rod at its end, and a load on part of the shelf" {
+  set_time_limit(120s)
+  design = Design {
+    ..arm_design(),
+    material: :steel,
+    thickness: 3.0,
+    shelf_loads: [ShelfLoad { kg: 6.0, from: 60.0, to: 120.0 }],
+    rod_loads: [RodLoad { kg: 2.0, x: 192.0, y: 14.0, diameter: 6.0 }],
+  }
+
+  check_thin_arm(design, each(4.5, 9.0), 750, 200_000.0, x => {
+    start = x.clamp(60.0, 120.0)
+    2.0 * (192.0 - x) + 0.1 * (120.0 - start) * ((start + 120.0) / 2.0 - x)
+  })
+}
+
+test "a sag is marked as rough if the grid can't be made fine enough" {
+  design = Design { ..arm_design(), shelf_loads: [ShelfLoad { kg: 2.0, from: 0.0, to: 200.0 }] }
+  arm = polygon([(0.0, 0.0), (200.0, 0.0), (200.0, 2.0), (40.0, 2.0), (40.0, 60.0), (0.0, 60.0)])
+  sag = estimate_sag(Layout(design, 750), Shape { outlines: [arm], holes: design.holes() }, 3000)
+  expect sag?.is_rough == true
 }
 
 // Most of a solid plate's sag is its give around the screws.

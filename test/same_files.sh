@@ -10,9 +10,9 @@ expect_sum() {
   [ "$sum" = "$3" ] || { echo "$1 at $2 elements: expected the sum $3, but got $sum"; exit 1; }
 }
 
-expect_sum around-a-pipe 700 '365246832 29817'
-expect_sum bookshelf 700 '4073995283 31158'
-expect_sum closet-rod 700 '823446365 33489'
+expect_sum around-a-pipe 700 '2598198170 29817'
+expect_sum bookshelf 700 '3229634256 31158'
+expect_sum closet-rod 700 '2900910879 33489'
 expect_sum around-a-pipe 10000 '2918457729 137512'
 expect_sum bookshelf 10000 '2820679707 132790'
 expect_sum closet-rod 10000 '1880339003 162844'
