@@ -1,5 +1,7 @@
-import ./design { Design, RodLoad, ShelfLoad }
-import ./fixtures { polygon, small_design }
+import ./bracket { Bracket }
+import ./design { Rectangle, RodLoad, ShelfLoad }
+import ./fine_model { fine_sag }
+import ./fixtures { busy_design, polygon, small_design }
 import ./textbook { are_near }
 
 test "coverage is each cell's share inside the outlines" {
@@ -128,4 +130,30 @@ test "a shape in pieces has no sag" {
   top = polygon([(0.0, 0.0), (120.0, 0.0), (0.0, 40.0)])
   bottom = polygon([(0.0, 50.0), (120.0, 90.0), (0.0, 90.0)])
   expect estimate_sag(Layout(design, 300), Shape { outlines: [top, bottom], holes: [] }) is none
+}
+
+fn check_against_fine_model(design: Design, elements: Int) {
+  bracket = Bracket(design, elements, 20)
+  sag = bracket.sag else panic("it's one piece")
+  expect not sag.is_rough
+  expect 0.9 < sag.drop / fine_sag(design, bracket.shape, 0.5) < 1.1
+}
+
+test "a finished bracket sags as a far finer model says, under a spread load or a rod" {
+  set_time_limit(120s)
+  design = each(small_design(), busy_design(), Design { ..busy_design(), shelf_loads: [] })
+  check_against_fine_model(design, 1200)
+}
+
+// The cells are 3 mm, and so is the strip.
+test "so does one whose strip is one cell deep, and has to bridge an obstacle or reach past it" {
+  set_time_limit(120s)
+  obstacle = each(
+    Rectangle { x: 40.0, y: 3.0, width: 45.0, height: 12.0 },
+    Rectangle { x: 95.0, y: 3.0, width: 25.0, height: 87.0 },
+  )
+  check_against_fine_model(
+    Design { ..small_design(), shelf_strip: 3.0, keep_clear: [:box(obstacle)] },
+    1200,
+  )
 }
