@@ -39,7 +39,7 @@ pub fn Bracket.summary(self) -> List<Text> {
   grams = @shape.area() * @design.thickness * @design.material.density / 1000.0
   sag = match @sag {
     some(Sag { drop, x, is_rough }) => {
-      doubt = if is_rough { ", but maybe much more" } else { "" }
+      doubt = if is_rough { ", but it may be more" } else { "" }
       "about {drop.to_fixed(3)} mm under {@design.total_kg().round_to(3)} kg, {x.to_fixed(0)} mm from the wall{doubt}"
     }
     none => "unknown, since the shape is in pieces"

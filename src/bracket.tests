@@ -63,3 +63,9 @@ test "so do generated designs" {
 
   check_against_plain(generated, 300 + rng.below(1400), 1 + rng.below(6))
 }
+
+test "the summary says if the sag is rough" {
+  sag = Sag { drop: 1.5, x: 120.0, is_rough: true }
+  expect Bracket { ..Bracket(small_design(), 300, 1), sag }.summary()[2]
+    == "Sag       about 1.500 mm under 10 kg, 120 mm from the wall, but it may be more"
+}

@@ -11,7 +11,7 @@ import ./solver { Load, Solver }
 import ./stiffness { Count, Node }
 
 // The shelf's lowest point drops by `drop` millimeters, at `x` from the wall. If it's rough, some
-// part was too thin for the grid, and the real drop may be much more.
+// part was too thin for the grid, and the real drop may be more.
 pub data Sag { drop: F64, x: F64, is_rough: Bool }
 
 const newtons_per_kg = 9.80665
@@ -23,6 +23,9 @@ const probe_tolerance = 1e-2
 // A part that's only a few cells thick comes out too stiff in bending, by up to about three times
 // the share of the sag that's due to bending within single cells. This is the most that's allowed.
 const most_within_cells = 0.03
+
+// A strip that's fewer cells deep is so stiff that a span could sag most, and hardly seem to bend.
+const least_strip_cells = 1.5
 
 // Returns none for a shape in several pieces, since nothing would hold some of them up. It makes
 // the grid finer until the thin parts bend as they should, but not beyond `max_cells`.
@@ -65,7 +68,8 @@ fn sag_on(layout: Layout, shape: Shape) -> Sag {
   Sag {
     drop: drops[lowest] * scale,
     x: F64(lowest) * layout.mesh.cell_width,
-    is_rough: within_cells > most_within_cells,
+    is_rough: within_cells > most_within_cells
+      or design.shelf_strip < least_strip_cells * layout.mesh.cell_height,
   }
 }
 

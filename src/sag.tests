@@ -157,3 +157,26 @@ test "so does one whose strip is one cell deep, and has to bridge an obstacle or
     1200,
   )
 }
+
+// On this grid the span seems to sag less than the tip, and takes little of the loads' work.
+test "a thin span is found to be the lowest point, though a coarse grid hides it" {
+  set_time_limit(120s)
+  design = Design {
+    ..small_design(),
+    width: 320.0,
+    height: 280.0,
+    shelf_strip: 2.0,
+    screws: [
+      Circle { x: 10.0, y: 20.0, diameter: 4.0 },
+      Circle { x: 10.0, y: 265.0, diameter: 4.0 },
+    ],
+    shelf_loads: [ShelfLoad { kg: 10.0, from: 0.0, to: 320.0 }],
+    keep_clear: [:box(Rectangle { x: 150.0, y: 2.0, width: 20.0, height: 30.0 })],
+  }
+
+  plate = polygon([(0.0, 0.0), (320.0, 0.0), (320.0, 280.0), (0.0, 280.0)])
+  opening = polygon([(150.0, 2.0), (150.0, 32.0), (170.0, 32.0), (170.0, 2.0)])
+  shape = Shape { outlines: [plate, opening], holes: design.holes() }
+  sag = estimate_sag(Layout(design, 10_000), shape, 170_000) else panic("it's one piece")
+  expect sag.x.is_near(160.0, 2.0)
+}
