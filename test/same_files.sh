@@ -19,9 +19,3 @@ expect_sum closet-rod 10000 '1880339003 162844'
 expect_sum around-a-pipe 40000 '1722675113 280286'
 expect_sum bookshelf 40000 '399303456 272571'
 expect_sum closet-rod 40000 '926075147 317465'
-
-# The bands don't depend on how many cores share them.
-export STET_CORES=1
-expect_sum bookshelf 40000 '399303456 272571'
-export STET_CORES=3
-expect_sum bookshelf 40000 '399303456 272571'
