@@ -47,9 +47,7 @@ pub fn estimate_sag(layout: Layout, shape: Shape, max_cells: Count = 1 << 20) ->
 
 fn sag_on(layout: Layout, shape: Shape) -> Sag {
   (design, grid) = (layout.design, layout.mesh.grid)
-  var solver = Solver(sheet_of(layout, shape), layout.loads)
-  _ = solver.solve(tolerance)
-  (sheet, moved) = (take solver.sheet, take solver.displacements)
+  (sheet, moved) = loaded(sheet_of(layout, shape), layout.loads)
 
   drops = List.filled_by(grid.columns + 1, column => drop_at(moved, Node { column, row: 0 }))
   lowest = drops.find_max_by(drop => drop) else panic("the shelf has nodes")
@@ -71,6 +69,13 @@ fn sag_on(layout: Layout, shape: Shape) -> Sag {
     is_rough: within_cells > most_within_cells
       or design.shelf_strip < least_strip_cells * layout.mesh.cell_height,
   }
+}
+
+// Returns the sheet and its displacements, and frees the rest of the solver.
+fn loaded(take sheet: Sheet, loads: [Load]) -> (Sheet, Plane<Pair>) {
+  var solver = Solver(sheet, loads)
+  _ = solver.solve(tolerance)
+  (take solver.sheet, take solver.displacements)
 }
 
 fn drop_at(displacements: Plane<Pair>, node: Node) -> F64 {
