@@ -7,7 +7,7 @@ import ./outline { Outline }
 import ./plane { Plane }
 import ./shape { Shape }
 import ./sheet { Sheet }
-import ./solver { Load, Solver }
+import ./solver { Load, Solver, max_iterations }
 import ./stiffness { Count, Node }
 
 // The shelf's lowest point drops by `drop` millimeters, at `x` from the wall. If it's rough, some
@@ -24,6 +24,10 @@ const probe_tolerance = 1e-2
 // the share of the sag that's due to bending within single cells. This is the most that's allowed.
 const most_within_cells = 0.03
 
+// Ordinary brackets take under 150 iterations on a finer grid. A very slender one may take
+// thousands, and keeps its rough estimate, so that it doesn't hold up the run.
+const finer_iterations = 300
+
 // A strip that's fewer cells deep is so stiff that a span could sag most, and hardly seem to bend.
 const least_strip_cells = 1.5
 
@@ -36,18 +40,18 @@ pub fn estimate_sag(layout: Layout, shape: Shape, max_cells: Count = 1 << 20) ->
 
   // Nothing is optimized on the finer grids, so the budget mustn't rule one out.
   design = Design { ..layout.design, keep_percent: 100.0 }
-  var sag = sag_on(layout, shape), cells = layout.mesh.grid.cells()
+  var sag = sag_on(layout, shape, max_iterations), cells = layout.mesh.grid.cells()
   while sag.is_rough and 4 * cells <= max_cells {
     cells *= 4
-    sag = sag_on(Layout(design, cells), shape) catch _ { break }
+    sag = sag_on(Layout(design, cells), shape, finer_iterations) catch _ { break }
   }
 
   sag
 }
 
-fn sag_on(layout: Layout, shape: Shape) -> Sag {
+fn sag_on(layout: Layout, shape: Shape, limit: Int) -> Sag {
   (design, grid) = (layout.design, layout.mesh.grid)
-  (sheet, moved) = loaded(sheet_of(layout, shape), layout.loads)
+  (sheet, moved) = loaded(sheet_of(layout, shape), layout.loads, limit)
 
   drops = List.filled_by(grid.columns + 1, column => drop_at(moved, Node { column, row: 0 }))
   lowest = drops.find_max_by(drop => drop) else panic("the shelf has nodes")
@@ -56,7 +60,7 @@ fn sag_on(layout: Layout, shape: Shape) -> Sag {
   // A unit load at the lowest point shows which cells its drop is due to. Another part may be too
   // stiff to be the lowest, so the work of all the loads is judged too.
   var probe = Solver(sheet, [Load { node: Node { column: lowest, row: 0 }, x: 0.0, y: 1.0 }])
-  _ = probe.solve(probe_tolerance)
+  _ = probe.solve(probe_tolerance, limit)
   within_cells = max(
     bending_work(probe.sheet, moved, probe.displacements) / drops[lowest],
     bending_work(probe.sheet, moved, moved) / work,
@@ -72,9 +76,9 @@ fn sag_on(layout: Layout, shape: Shape) -> Sag {
 }
 
 // Returns the sheet and its displacements, and frees the rest of the solver.
-fn loaded(take sheet: Sheet, loads: [Load]) -> (Sheet, Plane<Pair>) {
+fn loaded(take sheet: Sheet, loads: [Load], limit: Int) -> (Sheet, Plane<Pair>) {
   var solver = Solver(sheet, loads)
-  _ = solver.solve(tolerance)
+  _ = solver.solve(tolerance, limit)
   (take solver.sheet, take solver.displacements)
 }
 

@@ -89,7 +89,7 @@ pub fn Solver.new(
 }
 
 // Ordinary brackets take a few dozen.
-const max_iterations = 5000
+pub const max_iterations = 5000
 
 // Improves the displacements until the unbalanced forces are at most `tolerance` times the applied
 // ones, and returns how many iterations that took.
