@@ -15,6 +15,15 @@ pub fn Bracket.new(design: Design, elements: Count, rounds: Int) -> Bracket {
     identical(result.design, design) and follows(design, result.shape)
   }
 
+  // The struts and the sag are those of the very shape that's cut.
+  claim if succeeds {
+    identical(result.thin_spots, thin_spots(result.shape, design.min_strut))
+  }
+
+  claim if succeeds {
+    identical(result.sag, estimate_sag(Layout(design, elements), result.shape))
+  }
+
   layout = Layout(design, elements)
   shape = optimized_shape(layout, rounds)
   Bracket {
