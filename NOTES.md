@@ -9,6 +9,8 @@
 - **Should a warning stop the run?** Here it doesn't: the files are written, and the exit code is 0.
 - **Must a faster version give the same bracket?** Here it must, to within rounding. So the solver
   keeps its method, its starting guess and its tolerance, since changing those moves the outlines.
+- **How firmly does a screw hold, for the sag?** Here it's a rigid disc that fills its hole, stays
+  put and turns freely. A screw in a loose hole or in soft wood gives more than that.
 
 ## Rules that must always hold
 1. The fast stiffness products give what a plain element-by-element sum gives, within rounding.
@@ -30,6 +32,8 @@
   bears nothing.
 - A screw that adds no stiffness may be left on a loose pad, which gets the warning about pieces.
 - Solid parts are rounded out to whole cells, so they may come out up to a cell larger than asked.
+- An obstacle may touch a pad or the strip, and the cut then follows the obstacle's edge. Elsewhere
+  the cut keeps about a third of a cell away from it.
 - A strut is too thin below 99% of `min_strut`. Corners, and stubs shorter than about 1.5 times
   `min_strut`, aren't struts. Narrow gaps get no warning.
 - A shape in pieces gets no estimate of sag.

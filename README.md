@@ -36,7 +36,7 @@ $ tmp/bracket samples/bookshelf.json --out out/bookshelf
 
 Space     220 x 170 mm, as 114 x 88 elements
 Material  26.0% kept, 79 g of 12 mm plywood
-Sag       about 0.102 mm under 25 kg, 220 mm from the wall
+Sag       about 0.097 mm under 25 kg, 220 mm from the wall
 Wrote     cut.svg, cut.dxf, preview.svg in out/bookshelf
 ```
 
@@ -45,11 +45,14 @@ shows the bracket on the wall, with its loads, and circles any thin struts. A wa
 error tells you if the shape would fall into pieces or has a strut that's too thin.
 
 **The sag is an estimate, and not a load rating.** It takes the sheet to be equally stiff in every
-direction and the screws to stay put, and knows nothing of breaking, buckling or creep.
+direction and the screws to stay put, and knows nothing of breaking, buckling or creep. Where thin
+parts bend, it's worked out on a finer grid, of up to a million elements, which can add a second or
+two. If that's still too coarse, the line ends with "but it may be more". On 700 random brackets,
+many of them flimsy, 98% came within 7% of a far finer grid's answer, and the worst was 15% low.
 
 `--elements` (10,000) sets how fine the grid is, and `--rounds` (60) how often the material moves.
-On four cores of a recent Xeon that takes 0.05 s and 6 MB, 250,000 elements take 0.7 s and 30 MB,
-and a million take 3 s and 110 MB. To use fewer cores, set `STET_CORES`. The files are the same on
+On four cores of a recent Xeon that takes 0.05 s and 6 MB, 250,000 elements take 0.7 s and 35 MB,
+and a million take 3 s and 120 MB. To use fewer cores, set `STET_CORES`. The files are the same on
 any number of them.
 
 The exit code is 0 if the files were written, even with warnings, 1 if the solver failed, 2 for a
@@ -87,15 +90,16 @@ This is samples/bookshelf.json. The other samples have a clothes rod, and a pipe
 | `shelf_strip` | The depth that stays solid under the shelf (6). |
 | `hole_margin` | The width that stays solid around each screw and rod (5). |
 
-If the shape is in pieces, keep more material, or take out a screw that it had no use for. If a strut
-is too thin, keep more material, or give it more room between obstacles.
+If the shape is in pieces, keep more material, or take out a screw that it had no use for. If a
+strut is too thin, keep more material, or give it more room between obstacles.
 
 ## How it works
 The sheet is a grid of plane-stress elements, solved by conjugate gradients with a multigrid
 preconditioner. Stiffness products (src/sheet.stet) and material updates (src/update.stet) run
 in vector instructions along the grid's rows. The optimizer judges stiffness on a thinned copy of
 the piece and cost on a fattened one, which discourages hairlines and pinholes. The result is
-blurred and traced, and the warnings and the sag are worked out from those final outlines.
+blurred and traced, and any obstacle that crowds a solid part is cut out of it exactly. The warnings
+and the sag are worked out from those final outlines.
 
 For speed, each core takes a band of rows, and does as many steps as it can on each row while that's
 in its cache. src/plain/ has the same method written plainly, for the tests to compare with. The two
@@ -104,21 +108,48 @@ sensitive to any rounding, such as a very slender one or one in pieces. `bench/s
 times two builds on a maker's working session, and compares what they write.
 
 ## What's proved and what's tested
-**Proved:**
-- The optimized grid stays within its budget. Cells that are marked solid are full, and those marked
-  empty are empty. Turning a design into that budget and those marks is only tested.
-- When tracing an outline ends, it has followed the edge without a jump and is back at its start.
-  Marking which samples are inside, and turning the steps into points and files, are only tested.
-- If several pieces or a thin strut were found, the list of warnings says so. Finding them and
-  printing the list are only tested.
+The numbers are those of the rules in NOTES.md. The proofs say nothing about a run that fails, so
+it's only tested that good designs are accepted.
 
-**Checked on every run:** the smoothed shape's area is within the budget.
+**Proved:**
+- (2) The optimized grid holds no more than `keep_percent` of a full grid.
+- (3) In that grid, a cell that overlaps the strip or a pad is full, unless it's wholly in a rod's
+  hole. Any other cell that overlaps an obstacle is empty. Every screw and rod has a pad with the
+  whole margin. The arithmetic that gives a cell its place, and says whether it overlaps a pad or an
+  obstacle or is in a hole, is only tested.
+- (4) Tracing always ends. Each outline follows the edge of the samples that are marked as inside,
+  without a jump, and is back at its start. Every place where that edge passes above a sample is on
+  some outline. Turning the steps into points, cutting out obstacles and writing the files are only
+  tested.
+- (5, 6) If several pieces or a thin strut were found, the list of warnings says so. Finding them
+  and printing the list are only tested.
+- (6, 7) The search for thin struts and the estimate of sag are given the final shape. Their answers
+  are only tested.
+
+**Checked on every run:**
+- (2, 3) The outlines' area is within the budget. They're inside the space, and no segment goes more
+  than 0.0002 mm into the strip, a pad or an obstacle. The strip and the pads are material, and the
+  obstacles aren't. It's proved that no bracket is made without passing these checks, and the checks
+  themselves are tested. They come before the files round each point to 0.001 mm.
+- (4) The bits that mark samples as inside agree with the values that place the edge, at both
+  samples beside each point that's placed between two. Tests compare them at every sample.
 
 **Only tested:**
-- Stiffness products agree with a textbook element-by-element version to 1e-13, on random sheets.
-- The solver's answers balance the forces, and the sag matches beam theory.
+- (1) Stiffness products agree with a textbook element-by-element version to 1e-13, on random
+  sheets.
+- (2, 3) The grid and the outlines are measured against generated designs, with pads and obstacles
+  that touch or nearly do, on grids of many sizes.
+- (2 to 5) test/cut_files.py and test/crowded.py measure the real files along every cut, and count
+  their pieces, for the samples and for over a hundred crowded designs.
+- (6) A gauge wears away the edges of finished brackets. Wherever that breaks one, the search has to
+  report a strut as thin, and its thinnest has to be real. The gauge is good to about 0.5 mm.
+- (7) The solver's answers balance the forces. Arms from half a cell deep sag as beam theory says,
+  under a tip load, a spread load and a rod, and finished brackets sag as a far finer model says.
+  That's to within 10%, or 15% for the tip load. The finer model makes the same assumptions about
+  the sheet and the screws, and nothing has been compared with a real bracket.
 - The fast solver, updates, smoothing and search for thin struts agree with src/plain/, on the
-  samples and on generated input. test/same_files.sh checks that the samples keep their files.
+  samples and on generated input. test/any_cores.sh compares the files on different numbers of
+  cores.
 - The result is stiffer than a heavier diagonal brace.
-- The cut shape is solid around the screws and under the shelf, inside the space and clear of
-  obstacles. test/cut_files.py measures that, and the time, on each sample's real files.
+
+test/same_files.sh only notices that the samples' files have changed. No rule rests on it.
