@@ -89,8 +89,8 @@ test "on any design, the grid keeps to the budget, the solid parts and the obsta
   design = any_design(edit rng, 6)
   layout = Layout(design, any_elements(edit rng, design, 1000)) catch e {
     // A coarse grid may round the solid parts out to more than the budget, or merge the screws.
-    expect e.reason.contains("has to be solid") or e.reason.contains("within one cell")
-    return
+    if e.reason.contains("has to be solid") or e.reason.contains("within one cell") { return }
+    fail e
   }
 
   Grid { columns, rows } = layout.mesh.grid
