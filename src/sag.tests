@@ -180,3 +180,13 @@ test "a thin span is found to be the lowest point, though a coarse grid hides it
   sag = estimate_sag(Layout(design, 10_000), shape, 170_000) else panic("it's one piece")
   expect sag.x.is_near(160.0, 2.0)
 }
+
+// The cells are 3 mm, so one row of them holds both the strip's edge and the whole slot.
+test "a strip that spans a narrow slot isn't held up by what's below the slot" {
+  set_time_limit(120s)
+  slot = Rectangle { x: 40.0, y: 5.0, width: 60.0, height: 1.0 }
+  check_against_fine_model(
+    Design { ..small_design(), keep_percent: 100.0, shelf_strip: 5.0, keep_clear: [:box(slot)] },
+    1200,
+  )
+}
