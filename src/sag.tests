@@ -1,8 +1,10 @@
+import random
 import ./bracket { Bracket }
 import ./design { Rectangle, RodLoad, ShelfLoad }
 import ./fine_model { fine_sag }
 import ./fixtures { busy_design, polygon, small_design }
 import ./textbook { are_near }
+import ./trim { without_obstacles }
 
 test "coverage is each cell's share inside the outlines" {
   triangle = polygon([(0.0, 0.0), (6.0, 0.0), (0.0, 6.0)])
@@ -189,4 +191,55 @@ test "a strip that spans a narrow slot isn't held up by what's below the slot" {
     Design { ..small_design(), keep_percent: 100.0, shelf_strip: 5.0, keep_clear: [:box(slot)] },
     1200,
   )
+}
+
+// Where a slot runs, with a solid part on one side of it or on both.
+type SlotPlace = under_strip | between_strip_and_pad | beside_screw | over_screw | under_rod
+
+fn slotted_design(place: SlotPlace, edit rng: random.Rng) -> Design {
+  (strip, gap, margin) = (3.0 + 2.0 * rng.float(), 0.6 + rng.float(), 3.0 + rng.float())
+  pad = 2.0 + margin
+  rod = RodLoad { kg: 5.0, x: 48.0, y: strip + gap + pad, diameter: 4.0 }
+  slot = match place {
+    :under_strip => Rectangle { x: 20.0, y: strip, width: 20.0, height: gap }
+    :between_strip_and_pad => Rectangle { x: 35.0, y: strip, width: 25.0, height: gap }
+    :beside_screw => Rectangle { x: 6.0 + pad, y: 22.0, width: gap, height: 18.0 }
+    :over_screw => Rectangle { x: 0.0, y: 33.0 - pad - gap, width: 45.0, height: gap }
+    :under_rod => Rectangle { x: 15.0, y: rod.y + pad, width: 45.0, height: gap }
+  }
+
+  Design {
+    ..small_design(),
+    width: 60.0,
+    height: 40.0,
+    keep_percent: 100.0,
+    shelf_strip: strip,
+    hole_margin: margin,
+    screws: [Circle { x: 6.0, y: 12.0, diameter: 4.0 }, Circle { x: 6.0, y: 33.0, diameter: 4.0 }],
+    shelf_loads: [
+      ShelfLoad { kg: 20.0, from: 0.0, to: if place is :under_strip { 40.0 } else { 60.0 } },
+    ],
+    rod_loads: [rod],
+    keep_clear: [:box(slot)],
+  }
+}
+
+// The cells start at 1.5 to 2 mm, and the slots are narrower.
+fn slotted_sag_ratio(place: SlotPlace, seed: Int) -> F64 {
+  var rng = random.new(u64(seed))
+  design = slotted_design(place, edit rng)
+  plate = polygon([(0.0, 0.0), (60.0, 0.0), (60.0, 40.0), (0.0, 40.0)])
+  shape = Shape {
+    outlines: without_obstacles([plate], design.clear_regions()),
+    holes: design.holes(),
+  }
+
+  sag = estimate_sag(Layout(design, 600 + rng.below(400)), shape) else panic("it's one piece")
+  expect not sag.is_rough
+  sag.drop / fine_sag(design, shape, 0.25)
+}
+
+test "wherever a slot runs, a plate sags as a far finer model says" {
+  set_time_limit(120s)
+  expect 0.9 < slotted_sag_ratio(each(SlotPlace.all), each(0..4)) < 1.1
 }
