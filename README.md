@@ -46,9 +46,10 @@ error tells you if the shape would fall into pieces or has a strut that's too th
 
 **The sag is an estimate, and not a load rating.** It takes the sheet to be equally stiff in every
 direction and the screws to stay put, and knows nothing of breaking, buckling or creep. Where thin
-parts bend, it's worked out on a finer grid, of up to a million elements, which can add a second or
-two. If that's still too coarse, the line ends with "but it may be more". On 700 random brackets,
-many of them flimsy, 98% came within 7% of a far finer grid's answer, and the worst was 15% low.
+parts bend, or cells could reach across a slot, it's worked out on a finer grid, of up to a million
+elements, which can add a few seconds. If that's still too coarse, the line ends with "but it may be
+more". On 700 random brackets, many of them flimsy, 98% came within 7% of a far finer grid's answer,
+and the worst was 15% low.
 
 `--elements` (10,000) sets how fine the grid is, and `--rounds` (60) how often the material moves.
 On four cores of a recent Xeon that takes 0.05 s and 6 MB, 250,000 elements take 0.7 s and 35 MB,
@@ -144,9 +145,9 @@ it's only tested that good designs are accepted.
 - (6) A gauge wears away the edges of finished brackets. Wherever that breaks one, the search has to
   report a strut as thin, and its thinnest has to be real. The gauge is good to about 0.5 mm.
 - (7) The solver's answers balance the forces. Arms from half a cell deep sag as beam theory says,
-  under a tip load, a spread load and a rod, and finished brackets sag as a far finer model says.
-  That's to within 10%, or 15% for the tip load. The finer model makes the same assumptions about
-  the sheet and the screws, and nothing has been compared with a real bracket.
+  under a tip load, a spread load and a rod, and finished brackets and slotted plates sag as a far
+  finer model says. That's to within 10%, or 15% for the tip load. The finer model makes the same
+  assumptions about the sheet and the screws, and nothing has been compared with a real bracket.
 - The fast solver, updates, smoothing and search for thin struts agree with src/plain/, on the
   samples and on generated input. test/any_cores.sh compares the files on different numbers of
   cores.

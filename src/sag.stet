@@ -1,17 +1,17 @@
 // Estimates how far the shelf sags, by loading the smoothed shape that will be cut.
 import ./design { Circle, Design }
-import ./geometry { places_near }
+import ./geometry { Region, places_near }
 import ./lanes { Pair, total }
 import ./layout { Layout, Mesh, void_modulus }
 import ./outline { Outline }
 import ./plane { Plane }
 import ./shape { Shape }
 import ./sheet { Sheet }
-import ./solver { Load, Solver, max_iterations }
+import ./solver { Load, NoConvergence, Solver, max_iterations }
 import ./stiffness { Count, Node }
 
 // The shelf's lowest point drops by `drop` millimeters, at `x` from the wall. If it's rough, some
-// part was too thin for the grid, and the real drop may be more.
+// part or slot was too thin for the grid, and the real drop may be more.
 pub data Sag { drop: F64, x: F64, is_rough: Bool }
 
 const newtons_per_kg = 9.80665
@@ -31,8 +31,15 @@ const finer_iterations = 300
 // A strip that's fewer cells deep is so stiff that a span could sag most, and hardly seem to bend.
 const least_strip_cells = 1.5
 
+// An obstacle that's fewer cells across is a slot. The cells on its two sides may share nodes,
+// which joins what the cut leaves apart.
+const slot_cells = 2.0
+
+// The sag may grow by this share when no cell can reach across an obstacle.
+const most_across_obstacles = 0.05
+
 // Returns none for a shape in several pieces, since nothing would hold some of them up. It makes
-// the grid finer until the thin parts bend as they should, but not beyond `max_cells`.
+// the grid finer until thin parts bend and slots open as they should, but not beyond `max_cells`.
 pub fn estimate_sag(layout: Layout, shape: Shape, max_cells: Count = 1 << 20) -> Sag? {
   claim if succeeds { (result is none) == (shape.pieces().size != 1) }
 
@@ -50,10 +57,10 @@ pub fn estimate_sag(layout: Layout, shape: Shape, max_cells: Count = 1 << 20) ->
 }
 
 fn sag_on(layout: Layout, shape: Shape, limit: Int) -> Sag {
-  (design, grid) = (layout.design, layout.mesh.grid)
+  design = layout.design
   (sheet, moved) = loaded(sheet_of(layout, shape), layout.loads, limit)
 
-  drops = List.filled_by(grid.columns + 1, column => drop_at(moved, Node { column, row: 0 }))
+  drops = shelf_drops(layout, moved)
   lowest = drops.find_max_by(drop => drop) else panic("the shelf has nodes")
   work = layout.loads.sum(load => load.y * drop_at(moved, load.node))
 
@@ -71,7 +78,36 @@ fn sag_on(layout: Layout, shape: Shape, limit: Int) -> Sag {
     drop: drops[lowest] * scale,
     x: F64(lowest) * layout.mesh.cell_width,
     is_rough: within_cells > most_within_cells
-      or design.shelf_strip < least_strip_cells * layout.mesh.cell_height,
+      or design.shelf_strip < least_strip_cells * layout.mesh.cell_height
+      or leans_across_obstacles(layout, take probe.sheet, drops[lowest]),
+  }
+}
+
+// Whether the shelf drops clearly further than `drop` once no cell can reach across an obstacle.
+// That takes away too much, so the real drop is between the two.
+fn leans_across_obstacles(layout: Layout, take sheet: Sheet, drop: F64) -> Bool {
+  if layout.design.keep_clear.is_empty() { return false }
+
+  var opened = sheet
+  for obstacle in layout.design.clear_regions() { open_around(layout, obstacle, edit opened) }
+  (_, moved) = loaded(opened, layout.loads, finer_iterations) catch NoConvergence(_) { return true }
+  shelf_drops(layout, moved).any(other => other - drop > most_across_obstacles * drop.abs())
+}
+
+// Empties the cells that touch an obstacle. A solid part may keep its own, unless that's a slot.
+fn open_around(layout: Layout, obstacle: Region, edit sheet: Sheet) {
+  mesh = layout.mesh
+  Region { low, high, radius } = obstacle
+  is_slot = min(high.x - low.x, high.y - low.y) + 2.0 * radius < slot_cells * mesh.cell_size()
+  (left, right) = places_near(low.x, high.x, radius, mesh.cell_width, mesh.grid.columns)
+  (top, bottom) = places_near(low.y, high.y, radius, mesh.cell_height, mesh.grid.rows)
+  for row in top..bottom {
+    for column in left..right {
+      is_spared = not is_slot and layout.roles[row * mesh.grid.columns + column] is :solid
+      if obstacle.overlaps(mesh.cell_at(column, row)) and not is_spared {
+        sheet.moduli.row(row)[column / 8][column % 8] = void_modulus
+      }
+    }
   }
 }
 
@@ -80,6 +116,13 @@ fn loaded(take sheet: Sheet, loads: [Load], limit: Int) -> (Sheet, Plane<Pair>) 
   var solver = Solver(sheet, loads)
   _ = solver.solve(tolerance, limit)
   (take solver.sheet, take solver.displacements)
+}
+
+fn shelf_drops(layout: Layout, displacements: Plane<Pair>) -> List<F64> {
+  List.filled_by(layout.mesh.grid.columns + 1, column => drop_at(displacements, Node {
+    column,
+    row: 0,
+  }))
 }
 
 fn drop_at(displacements: Plane<Pair>, node: Node) -> F64 {
@@ -106,8 +149,7 @@ inline fn twists(displacements: Plane<Pair>, row: Int, i: Int) -> Pair {
   rises.shifted_left(bottom[i + 1].minus(top[i + 1])).minus(rises)
 }
 
-// A cell is as stiff as the share of it that's material. One that touches an obstacle counts as
-// empty, or else it could bridge a narrow slot.
+// A cell is as stiff as the share of it that's material.
 fn sheet_of(layout: Layout, shape: Shape) -> Sheet {
   (design, mesh) = (layout.design, layout.mesh)
   without_rods = Shape { ..shape, holes: design.rod_loads.map(load => load.hole()) }
@@ -117,14 +159,9 @@ fn sheet_of(layout: Layout, shape: Shape) -> Sheet {
   var sheet = layout.blank_sheet()
   columns = mesh.grid.columns
   for row in 0..mesh.grid.rows {
-    roles = layout.roles.chunk(row, columns)
     edit line = sheet.moduli.row(row)
     for column, share in shares.chunk(row, columns) {
-      line[column / 8][column % 8] = if roles[column] is :empty {
-        void_modulus
-      } else {
-        max(share, void_modulus)
-      }
+      line[column / 8][column % 8] = max(share, void_modulus)
     }
   }
 

@@ -193,8 +193,14 @@ test "a strip that spans a narrow slot isn't held up by what's below the slot" {
   )
 }
 
-// Where a slot runs, with a solid part on one side of it or on both.
-type SlotPlace = under_strip | between_strip_and_pad | beside_screw | over_screw | under_rod
+// Where a slot runs. The last is where two thick obstacles overlap at their corners.
+type SlotPlace =
+  | under_strip
+  | between_strip_and_pad
+  | beside_screw
+  | over_screw
+  | under_rod
+  | through_corners
 
 fn slotted_design(place: SlotPlace, edit rng: random.Rng) -> Design {
   (strip, gap, margin) = (3.0 + 2.0 * rng.float(), 0.6 + rng.float(), 3.0 + rng.float())
@@ -206,8 +212,10 @@ fn slotted_design(place: SlotPlace, edit rng: random.Rng) -> Design {
     :beside_screw => Rectangle { x: 6.0 + pad, y: 22.0, width: gap, height: 18.0 }
     :over_screw => Rectangle { x: 0.0, y: 33.0 - pad - gap, width: 45.0, height: gap }
     :under_rod => Rectangle { x: 15.0, y: rod.y + pad, width: 45.0, height: gap }
+    :through_corners => Rectangle { x: 20.0, y: strip, width: 10.0 + gap, height: 12.0 + gap }
   }
 
+  below = Rectangle { x: 30.0, y: strip + 12.0, width: 10.0, height: 30.0 }
   Design {
     ..small_design(),
     width: 60.0,
@@ -220,7 +228,7 @@ fn slotted_design(place: SlotPlace, edit rng: random.Rng) -> Design {
       ShelfLoad { kg: 20.0, from: 0.0, to: if place is :under_strip { 40.0 } else { 60.0 } },
     ],
     rod_loads: [rod],
-    keep_clear: [:box(slot)],
+    keep_clear: if place is :through_corners { [:box(slot), :box(below)] } else { [:box(slot)] },
   }
 }
 
