@@ -1,7 +1,7 @@
 import math { tau }
 import random
 import ./bracket { Bracket }
-import ./design { Circle, Design, Refusal }
+import ./design { Circle, Design, Rectangle, Refusal }
 import ./drawn { any_design }
 import ./fixtures { polygon, small_design, winding }
 import ./gauge { thin_strut_bound }
@@ -164,4 +164,23 @@ test "so is one between crowded pads and obstacles" (seed: u64) {
 test "a line that passes through a gap isn't a strut" {
   var rng = random.new(5284616467239446821)
   check_against_gauge(Bracket(any_design(edit rng, 6), 1500, 8))
+}
+
+// The screw's pad is joined to the rest only by 3 mm between the two obstacles' corners.
+test "the neck that a screw in the wall hangs by is reported, though its pad is small" {
+  design = Design {
+    ..small_design(),
+    keep_percent: 100.0,
+    min_strut: 8.0,
+    shelf_strip: 12.0,
+    hole_margin: 2.0,
+    screws: [Circle { x: 0.0, y: 18.0, diameter: 3.0 }, Circle { x: 0.0, y: 86.5, diameter: 3.0 }],
+    keep_clear: [
+      :box(Rectangle { x: 0.0, y: 70.0, width: 2.0, height: 13.0 }),
+      :box(Rectangle { x: 3.5, y: 85.5, width: 40.0, height: 10.0 }),
+    ],
+  }
+
+  spot = Bracket(design, 10_000, 1).thin_spots.first() else panic("no warning")
+  expect spot.width < 3.0 and spot.center.distance_to(Point { x: 3.0, y: 84.0 }) < 2.0
 }
