@@ -1,7 +1,7 @@
 import math { tau }
 import random
 import ./bracket { Bracket }
-import ./design { Circle, Design, Rectangle, Refusal }
+import ./design { Circle, Design, Rectangle, Refusal, ShelfLoad }
 import ./drawn { any_design }
 import ./fixtures { polygon, small_design, winding }
 import ./gauge { thin_strut_bound }
@@ -183,4 +183,41 @@ test "the neck that a screw in the wall hangs by is reported, though its pad is 
 
   spot = Bracket(design, 10_000, 1).thin_spots.first() else panic("no warning")
   expect spot.width < 3.0 and spot.center.distance_to(Point { x: 3.0, y: 84.0 }) < 2.0
+}
+
+// Two obstacles shut the lower screw's pad into the corner, except for a neck of this width.
+fn necked_design(neck: F64, edit rng: random.Rng) -> Design {
+  hole_margin = 1.5 + 4.0 * rng.float()
+  (pad, angle) = (1.5 + hole_margin, 0.1 + 1.3 * rng.float())
+  (left, top) = (pad + neck * angle.cos() / 2.0, 50.0 - 2.0 * pad - neck * angle.sin() / 2.0)
+  Design {
+    ..small_design(),
+    width: 60.0,
+    height: 50.0,
+    keep_percent: 100.0,
+    min_strut: 1.1 * neck + 12.0 * rng.float(),
+    shelf_strip: 10.0,
+    hole_margin,
+    screws: [
+      Circle { x: 0.0, y: 10.0, diameter: 3.0 },
+      Circle { x: 0.0, y: 50.0 - pad, diameter: 3.0 },
+    ],
+    shelf_loads: [ShelfLoad { kg: 10.0, from: 0.0, to: 60.0 }],
+    keep_clear: [
+      :box(Rectangle {
+        x: -9.0,
+        y: top - 4.0,
+        width: 9.0 + left - neck * angle.cos(),
+        height: 4.0,
+      }),
+      :box(Rectangle { x: left, y: top + neck * angle.sin(), width: 4.0, height: 50.0 }),
+    ],
+  }
+}
+
+test "whatever its pad's size, a screw never hangs by a thin neck without a warning" (seed: u64) {
+  var rng = random.new(seed)
+  neck = 1.5 + 2.0 * rng.float()
+  bracket = Bracket(necked_design(neck, edit rng), 3000, 1)
+  expect bracket.shape.pieces().size > 1 or bracket.thin_spots.any(spot => spot.width <= neck)
 }
