@@ -17,7 +17,7 @@ pub fn Bracket.new(design: Design, elements: Count, rounds: Int) -> Bracket {
 
   // The struts and the sag are those of the very shape that's cut.
   claim if succeeds {
-    identical(result.thin_spots, thin_spots(result.shape, design.min_strut))
+    identical(result.thin_spots, thin_spots(result.shape, design.min_strut, design.screw_centers()))
   }
 
   claim if succeeds {
@@ -30,7 +30,7 @@ pub fn Bracket.new(design: Design, elements: Count, rounds: Int) -> Bracket {
     design,
     grid: layout.mesh.grid,
     shape,
-    thin_spots: thin_spots(shape, design.min_strut),
+    thin_spots: thin_spots(shape, design.min_strut, design.screw_centers()),
     sag: estimate_sag(layout, shape),
   }
 }

@@ -78,6 +78,8 @@ pub fn Design.total_kg(self) -> F64 {
   @shelf_loads.sum(load => load.kg) + @rod_loads.sum(load => load.kg)
 }
 
+pub fn Design.screw_centers(self) -> List<Point> { @screws.map(screw => screw.center()) }
+
 pub fn Design.holes(self) -> List<Circle> {
   @screws.filter(screw => not is_edgewise(screw)) + @rod_loads.map(load => load.hole())
 }

@@ -15,9 +15,11 @@ const corner_widths = 3.0
 // A strut that's designed to be just wide enough may measure this share of it.
 const wide_enough = 0.99
 
-// Returns one spot for each stretch that's thinner than `min_strut`, the thinnest first.
-pub fn thin_spots(shape: Shape, min_strut: F64) -> List<ThinSpot> {
-  edges = short_edges(shape.all_outlines(), min_strut)
+// Returns one spot for each stretch that's thinner than `min_strut`, the thinnest first. A corner
+// or a stub counts too if one of the `screws` goes into its edge, since the bracket hangs by it.
+pub fn thin_spots(shape: Shape, min_strut: F64, screws: [Point] = []) -> List<ThinSpot> {
+  outlines = shape.all_outlines().map(outline => with_points_at(screws, outline))
+  edges = short_edges(outlines, screws, min_strut)
 
   // No edge is longer than a strut is wide, so those that matter start in neighboring squares.
   square_size = 2.0 * min_strut
@@ -95,17 +97,32 @@ inline fn could_face(first: Edge, last: Edge, other: Edge, min_strut: F64) -> Bo
   (x * x + y * y < reach * reach) & (not is_corner)
 }
 
-// A short part of an outline, which starts `along` millimeters around it.
+// Adds those of the screws that are on the outline to its points.
+fn with_points_at(screws: [Point], outline: Outline) -> Outline {
+  var points = List<Point>()
+  for side in outline.segments() {
+    on_side = screws.filter(screw => side.nearest_to(screw).distance_to(screw) < 1e-9)
+    points.push(side.from)
+    points.append(on_side.sorted_by(screw => side.from.distance_to(screw)))
+  }
+
+  Outline { points }
+}
+
+// A short part of an outline, which starts `along` millimeters around it. Passing a screw adds so
+// much to that, that no way past one is a corner's.
 data Edge { line: Segment, length: F64, previous: Point, outline: Int, along: F64, perimeter: F64 }
 
-fn short_edges(outlines: [Outline], max_length: F64) -> List<Edge> {
+fn short_edges(outlines: [Outline], screws: [Point], min_strut: F64) -> List<Edge> {
+  past_screw = corner_widths * min_strut
   var edges = List<Edge>()
   for index, outline in outlines {
     segments = outline.segments()
     perimeter = segments.sum(segment => segment.length())
+      + past_screw * F64(outline.points.count(point => screws.has(point)))
     var along = 0.0, previous = outline.points[outline.points.size - 1]
     for segment in segments {
-      parts = 1 + (segment.length() / max_length).to_int_clamped()
+      parts = 1 + (segment.length() / min_strut).to_int_clamped()
       for part in 0..parts {
         line = Segment {
           from: segment.from.toward(segment.to, F64(part) / F64(parts)),
@@ -116,6 +133,8 @@ fn short_edges(outlines: [Outline], max_length: F64) -> List<Edge> {
         along += line.length()
         previous = line.from
       }
+
+      if screws.has(segment.to) { along += past_screw }
     }
   }
 

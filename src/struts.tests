@@ -75,6 +75,12 @@ test "a narrow slot, a pinhole and two pieces that nearly touch aren't struts" {
   expect widths([plate, rectangle(100.5, 0.0, 20.0, 20.0)]) == []
 }
 
+test "screws in a plate's edge make no strut" {
+  plate = Shape { outlines: [rectangle(0.0, 0.0, 100.0, 60.0)], holes: [] }
+  screws = [10.0, 57.0, 11.0].map(y => Point { x: 0.0, y })
+  expect thin_spots(plate, 3.0, screws) == []
+}
+
 test "the spot is in the middle of the neck" {
   hourglass =
     polygon([(0.0, 0.0), (40.0, 0.0), (21.0, 20.0), (40.0, 40.0), (0.0, 40.0), (19.0, 20.0)])
