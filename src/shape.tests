@@ -171,3 +171,16 @@ test "so it is on generated designs" (seed: u64) {
   densities = any_densities(edit rng, mesh.grid)
   expect smooth_shape(design, mesh, densities) == plain_shape.smooth_shape(design, mesh, densities)
 }
+
+test "a round obstacle may be centered on the space's edge" {
+  design = Design {
+    ..small_design(),
+    keep_percent: 100.0,
+    screws: [Circle { x: 0.0, y: 20.0, diameter: 4.0 }, small_design().screws[1]],
+    keep_clear: [:circle(Circle { x: 0.0, y: 33.0, diameter: 12.0 })],
+  }
+
+  shape = smooth_shape(design, Mesh(120.0, 90.0, 300), List.filled(300, 1.0))
+  check_solid(design, shape)
+  check_clear(design, shape)
+}
