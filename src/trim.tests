@@ -48,3 +48,12 @@ test "what's left is all that's in no obstacle, and nothing else" (seed: u64) {
     }
   }
 }
+
+test "a cut never leaves the plate, wherever on its edge a disc is centered" {
+  (x, y) = each((0.0, 15.0), (40.0, 15.0), (20.0, 0.0), (20.0, 30.0), (0.0, 0.0), (40.0, 30.0))
+  for step in 1..=40 {
+    left = without_obstacles([plate()], [disc(Point { x, y }, F64(step) / 4.0)])
+    points = left.flat_map(outline => outline.points)
+    expect points.filter(point => not (0.0 <= point.x <= 40.0 and 0.0 <= point.y <= 30.0)) == []
+  }
+}
