@@ -32,9 +32,11 @@ fn Window.new(obstacle: Region, room: F64) -> Window {
     half_width: (obstacle.high.x - obstacle.low.x) / 2.0 + radius,
     half_height: (obstacle.high.y - obstacle.low.y) / 2.0 + radius,
     is_round,
-    // A disc gets so many that the straight lines between them stay outside the obstacle.
+    // A disc gets so many that the straight lines between them stay outside the obstacle. With a
+    // multiple of four, none is level with its center or right below it, where rounding could put
+    // one beyond the space's edge.
     corners: if is_round {
-      (tau * (radius / (8.0 * room)).sqrt()).ceil().to_int_clamped()
+      (tau * (radius / (8.0 * room)).sqrt()).ceil().to_int_clamped().round_up(4)
     } else {
       4
     },
