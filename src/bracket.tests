@@ -1,5 +1,5 @@
 import random
-import ./design { Circle, ShelfLoad }
+import ./design { Circle, Rectangle, ShelfLoad }
 import ./fixtures { small_design }
 import ./plain/optimize as plain_optimize
 import ./plain/shape as plain_shape
@@ -68,4 +68,23 @@ test "the summary says if the sag is rough" {
   sag = Sag { drop: 1.5, x: 120.0, is_rough: true }
   expect Bracket { ..Bracket(small_design(), 300, 1), sag }.summary()[2]
     == "Sag       about 1.500 mm under 10 kg, 120 mm from the wall, but it may be more"
+}
+
+test "a solid plate with a slit beside a screw's pad is one piece, and has a sag" {
+  design = Design {
+    ..small_design(),
+    width: 60.0,
+    keep_percent: 100.0,
+    hole_margin: 3.0,
+    screws: [
+      Circle { x: 10.0, y: 11.0, diameter: 4.0 },
+      Circle { x: 55.0, y: 75.0, diameter: 4.0 },
+    ],
+    shelf_loads: [ShelfLoad { kg: 10.0, from: 0.0, to: 60.0 }],
+    keep_clear: [:box(Rectangle { x: 15.0, y: 6.0, width: 0.2, height: 15.0 })],
+  }
+
+  bracket = Bracket(design, 300, 3)
+  expect bracket.shape.pieces().size == 1
+  expect bracket.sag is not none
 }
