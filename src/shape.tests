@@ -184,3 +184,22 @@ test "a round obstacle may be centered on the space's edge" {
   check_solid(design, shape)
   check_clear(design, shape)
 }
+
+// The slit ends well inside the plate, so it can't cut anything off.
+test "no slit breaks a plate into pieces, wherever it touches a pad" {
+  mesh = Mesh(120.0, 90.0, each(150, 200, 300))
+  screw = Circle { x: each(59.0, 60.0, 61.0), y: 45.0, diameter: 2.0 }
+  (gap, length) = (each(0.1, 0.2, 1.0), each(4.0, 16.0))
+  slit = each(
+    Rectangle { x: screw.x + 6.0, y: 45.0 - length / 2.0, width: gap, height: length },
+    Rectangle { x: screw.x - length / 2.0, y: 51.0, width: length, height: gap },
+  )
+  design = Design {
+    ..small_design(),
+    keep_percent: 100.0,
+    screws: [small_design().screws[0], screw],
+    keep_clear: [:box(slit)],
+  }
+
+  expect smooth_shape(design, mesh, List.filled(mesh.grid.cells(), 1.0)).pieces().size == 1
+}
