@@ -36,6 +36,8 @@
   the cut keeps about a third of a cell away from it.
 - A strut is too thin below 99% of `min_strut`. Corners, and stubs shorter than about 1.5 times
   `min_strut`, aren't struts, unless a screw goes into their edge. Narrow gaps get no warning.
+- A loose speck that holds no screw, rod or strip is left out of the files, and isn't a piece. That's
+  one with less area than a square of `min_strut`, or than a cell.
 - A shape in pieces gets no estimate of sag.
 - The files in the output folder are replaced one at a time, but never if one is the design file.
 - In the cut files, holes and openings come before the outer edge.

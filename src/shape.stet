@@ -5,6 +5,7 @@
 import math { pi, tau }
 import parallel
 import ./design { Circle, Design, Refusal }
+import ./geometry { Point }
 import ./inspect { keeps_to }
 import ./layout { Mesh }
 import ./outline { Outline }
@@ -46,13 +47,31 @@ pub spec fn follows(design: Design, shape: Shape) -> Bool {
 pub fn smooth_shape(design: Design, mesh: Mesh, densities: [F64]) -> Shape {
   claim if succeeds { follows(design, result) }
 
-  shape = Shape { outlines: outlines_within_budget(design, mesh, densities), holes: design.holes() }
+  outlines = without_specks(design, mesh, outlines_within_budget(design, mesh, densities))
+  shape = Shape { outlines, holes: design.holes() }
   if not (shape.area() <= allowed_area(design)) {
     fail Refusal { reason: "keep_percent leaves too little for what has to be solid" }
   }
 
   if not keeps_to(design, shape.outlines) { panic("the outlines don't keep to the design") }
   shape
+}
+
+// Smoothing and trimming can leave specks in the scrap. They hold nothing and are too small to cut,
+// so they mustn't count as pieces of the bracket.
+pub fn without_specks(design: Design, mesh: Mesh, outlines: [Outline]) -> List<Outline> {
+  least_area = max(design.min_strut, mesh.cell_size()).powi(2)
+  fittings = design.screws + design.rod_loads.map(load => load.hole())
+  in_strip = Point { x: design.width / 2.0, y: design.shelf_strip / 2.0 }
+  needed = fittings.map(fitting => fitting.rim_at(0.0)) + [in_strip]
+  specks = outlines.filter(outline => {
+    0.0 < outline.area() < least_area and needed.all(point => outline.turns_around(point) == 0)
+  })
+
+  // An opening in a speck goes with it.
+  outlines.filter(outline => {
+    not specks.any(speck => speck == outline or speck.turns_around(outline.points[0]) != 0)
+  })
 }
 
 // If no level is within the budget, it returns the least that it can.

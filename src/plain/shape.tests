@@ -4,7 +4,7 @@ import ./contour { Field, least_share, position }
 import ../design { Circle, Design, Refusal }
 import ../geometry { Point, Region }
 import ../layout { Mesh }
-import ../shape { Shape, allowed_area }
+import ../shape { Shape, allowed_area, without_specks }
 import ../stiffness { Grid }
 import ../trim { without_obstacles }
 import ./update { least_fitting }
@@ -14,6 +14,11 @@ const samples_per_cell = 3
 const smoothing_cells = 3.0
 
 pub fn smooth_shape(design: Design, mesh: Mesh, densities: [F64]) -> Shape {
+  shape = shape_within_budget(design, mesh, densities)
+  Shape { ..shape, outlines: without_specks(design, mesh, shape.outlines) }
+}
+
+fn shape_within_budget(design: Design, mesh: Mesh, densities: [F64]) -> Shape {
   samples = Samples(design, mesh, densities)
   halfway = samples.shape_at(0.5)
   if halfway.area() <= allowed_area(design) { return halfway }
