@@ -57,7 +57,8 @@ and a million take 3 s and 120 MB. To use fewer cores, set `STET_CORES`. The fil
 any number of them.
 
 The exit code is 0 if the files were written, even with warnings, 1 if the solver failed, 2 for a
-design or an option that can't be used, and 3 if a file couldn't be written.
+design or an option that can't be used, and 3 if a file or the summary couldn't be written. A closed
+pipe gives 141, after the warnings.
 
 ## The design file
 Lengths are in millimeters. `x` is the distance from the wall, and `y` the distance below the shelf.

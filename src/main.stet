@@ -53,7 +53,7 @@ fn save_all(options: Options, files: [(Str, Text)]) {
   for (name, contents) in files { io.save("{folder}/{name}", contents) }
 }
 
-fn run(options: Options) {
+fn run(options: Options) -> u8 {
   bracket = make_bracket(options)
   files: List<(Str, Text)> = [
     ("cut.svg", cut_files.svg(bracket.design, bracket.shape)),
@@ -62,20 +62,32 @@ fn run(options: Options) {
   ]
   save_all(options, files) catch io.Error(e) { fail Failure { exit_code: 3, message: "{e}" } }
 
-  for line in preview.sketch(bracket.design, bracket.shape) { Console.print(line) }
-  Console.print("")
-  for line in bracket.summary() { Console.print(line) }
-  Console.print("Wrote     {files.map(((name, _)) => name).join(", ")} in {options.out.text()}")
+  var lines = preview.sketch(bracket.design, bracket.shape)
+  lines.push("")
+  lines.append(bracket.summary())
+  lines.push("Wrote     {files.map(((name, _)) => name).join(", ")} in {options.out.text()}")
+
+  // The files are there to be cut, so the warnings follow even if this can't be printed.
+  exit_code = print_lines(lines)
   for warning in bracket.warnings() {
     io.print_error("bracket: warning: {warning.message(bracket.design)}")
   }
+
+  exit_code
+}
+
+// Returns the exit code.
+fn print_lines(lines: [Text]) -> u8 {
+  io.write_stdout(lines.join("\n") + "\n") catch e {
+    return if e.reason is :closed { 141 } else { io.report(3, "bracket: output was lost: {e}") }
+  }
+
+  0
 }
 
 fn main() -> u8 {
   options = cli.read<Options>("bracket") catch e { return cli.report(e) }
   run(options) catch failure {
-    return io.report(failure.exit_code, "bracket: {system.unquoted_line(failure.message)}")
+    io.report(failure.exit_code, "bracket: {system.unquoted_line(failure.message)}")
   }
-
-  0
 }

@@ -21,3 +21,5 @@ def check(stdout, exit_code):
 reader, closed_pipe = os.pipe()
 os.close(reader)
 check(closed_pipe, 141)
+with open("/dev/full", "w") as full_disk:
+    check(full_disk, 3)
