@@ -11,6 +11,17 @@
   keeps its method, its starting guess and its tolerance, since changing those moves the outlines.
 - **How firmly does a screw hold, for the sag?** Here it's a rigid disc that fills its hole, stays
   put and turns freely. A screw in a loose hole or in soft wood gives more than that.
+- **Should the sag cover the rods?** Here it's the shelf's alone, even if only a rod is loaded. A rod
+  may drop several times as far, and nothing says so.
+- **What if a slot that's narrower than a cell touches the strip or a pad?** The cell has to be
+  solid, so the optimizer takes the two sides as joined, and may design a bracket that leans across
+  the slot. The cut and the sag respect the slot. Such a design could be refused instead.
+- **Is loose scrap a piece?** Here it is, unless it's a speck, and so is a strip that no load is on.
+  The maker then gets the warning and no sag. Leaving out all scrap would hide broken struts.
+- **Should a gap that's narrower than the cutter get a warning?** Here it doesn't, since the design
+  doesn't give the kerf.
+- **Should the three files change together?** Here they don't. If one can't be written, the exit code
+  is 3 and no warnings are printed, but a new cut.svg may be left beside an old cut.dxf.
 
 ## Rules that must always hold
 1. The fast stiffness products give what a plain element-by-element sum gives, within rounding.
@@ -35,7 +46,7 @@
 - An obstacle may touch a pad or the strip, and the cut then follows the obstacle's edge. Elsewhere
   the cut keeps about a third of a cell away from it.
 - A strut is too thin below 99% of `min_strut`. Corners, and stubs shorter than about 1.5 times
-  `min_strut`, aren't struts, unless a screw goes into their edge. Narrow gaps get no warning.
+  `min_strut`, aren't struts, unless a screw goes into their edge.
 - A loose speck that holds no screw, rod or strip is left out of the files, and isn't a piece. That's
   one with less area than a square of `min_strut`, or than a cell.
 - A shape in pieces gets no estimate of sag.

@@ -44,12 +44,14 @@ cut.svg and cut.dxf are at full size in millimeters, with no allowance for the k
 shows the bracket on the wall, with its loads, and circles any thin struts. A warning on standard
 error tells you if the shape would fall into pieces or has a strut that's too thin.
 
-**The sag is an estimate, and not a load rating.** It takes the sheet to be equally stiff in every
-direction and the screws to stay put, and knows nothing of breaking, buckling or creep. Where thin
-parts bend, or cells could reach across a slot, it's worked out on a finer grid, of up to a million
-elements, which can add a few seconds. If that's still too coarse, the line ends with "but it may be
-more". On 700 random brackets, many of them flimsy, 98% came within 7% of a far finer grid's answer,
-and the worst was 15% low.
+**The sag is an estimate, and not a load rating.** It's how far the shelf drops, and a rod may drop
+several times as far. It takes the sheet to be equally stiff in every direction and the screws to
+stay put, and knows nothing of breaking, buckling or creep. Where thin parts bend, or cells could
+reach across a slot, it's worked out on a finer grid, of up to a million elements, which can add a
+few seconds. If that's still too coarse, the line ends with "but it may be more".
+
+On random brackets, about 19 sags in 20 came within 12% of a far finer model's. Without that ending,
+a flimsy bracket's has been 27% low, and one with its screws 10 mm apart 29% high.
 
 `--elements` (10,000) sets how fine the grid is, and `--rounds` (60) how often the material moves.
 On four cores of a recent Xeon that takes 0.05 s and 6 MB, 250,000 elements take 0.7 s and 35 MB,
@@ -144,7 +146,8 @@ it's only tested that good designs are accepted.
 - (2 to 5) test/cut_files.py and test/crowded.py measure the real files along every cut, and count
   their pieces, for the samples and for over a hundred crowded designs.
 - (6) A gauge wears away the edges of finished brackets. Wherever that breaks one, the search has to
-  report a strut as thin, and its thinnest has to be real. The gauge is good to about 0.5 mm.
+  report a strut as thin, and its thinnest has to be real. The gauge is good to about 0.5 mm. It
+  ignores stubs, so necks of known width to a wall screw's pad are tested apart.
 - (7) The solver's answers balance the forces. Arms from half a cell deep sag as beam theory says,
   under a tip load, a spread load and a rod, and finished brackets and slotted plates sag as a far
   finer model says. That's to within 10%, or 15% for the tip load. The finer model makes the same
