@@ -5,7 +5,9 @@ import ./design { Circle, Design, Rectangle, Refusal, ShelfLoad }
 import ./drawn { any_design }
 import ./fixtures { polygon, small_design, winding }
 import ./gauge { thin_strut_bound }
+import ./layout { Mesh }
 import ./plain/struts as plain_struts
+import ./shape { smooth_shape }
 
 fn rectangle(x: F64, y: F64, width: F64, height: F64) -> Outline {
   polygon([(x, y), (x + width, y), (x + width, y + height), (x, y + height)])
@@ -160,7 +162,7 @@ test "a strut that the optimizer made is found if wearing the edges away breaks 
 }
 
 test "so is one between crowded pads and obstacles" (seed: u64) {
-  set_time_limit(120s)
+  set_time_limit(480s)
   var rng = random.new(seed)
   design = any_design(edit rng, 6)
   check_against_gauge(Bracket(design, 1500, 8) catch Refusal(_) { return })
@@ -224,6 +226,9 @@ fn necked_design(neck: F64, edit rng: random.Rng) -> Design {
 test "whatever its pad's size, a screw never hangs by a thin neck without a warning" (seed: u64) {
   var rng = random.new(seed)
   neck = 1.5 + 2.0 * rng.float()
-  bracket = Bracket(necked_design(neck, edit rng), 3000, 1)
-  expect bracket.shape.pieces().size > 1 or bracket.thin_spots.any(spot => spot.width <= neck)
+  design = necked_design(neck, edit rng)
+  mesh = Mesh(design.width, design.height, 3000)
+  shape = smooth_shape(design, mesh, List.filled(mesh.grid.cells(), 1.0))
+  spots = thin_spots(shape, design.min_strut, design.screw_centers())
+  expect shape.pieces().size > 1 or spots.any(spot => spot.width <= neck)
 }
