@@ -50,8 +50,8 @@ stay put, and knows nothing of breaking, buckling or creep. Where thin parts ben
 reach across a slot, it's worked out on a finer grid, of up to a million elements, which can add a
 few seconds. If that's still too coarse, the line ends with "but it may be more".
 
-On random brackets, about 19 sags in 20 came within 12% of a far finer model's. Without that ending,
-a flimsy bracket's has been 27% low, and one with its screws 10 mm apart 29% high.
+On random brackets, about 19 sags in 20 came within 12% of a far finer model's. Even where the line
+gave no such doubt, a flimsy bracket's was 27% low, and that of one with screws 10 mm apart 29% high.
 
 `--elements` (10,000) sets how fine the grid is, and `--rounds` (60) how often the material moves.
 On four cores of a recent Xeon that takes 0.05 s and 6 MB, 250,000 elements take 0.7 s and 35 MB,
