@@ -1,0 +1,42 @@
+#!/usr/bin/env python3
+"""Checks the built program's sag for awkward brackets, against far finer models of their cut files."""
+import json
+import os
+import pathlib
+import re
+import subprocess
+
+
+def screws(x, top, bottom, diameter):
+    return [{"x": x, "y": y, "diameter": diameter} for y in (top, bottom)]
+
+
+def box(x, y, width, height):
+    return {"shape": "box", "x": x, "y": y, "width": width, "height": height}
+
+
+def check(expected, design, rounds=60):
+    pathlib.Path("design.json").write_text(json.dumps(design))
+    command = [os.environ["PROGRAM"], "design.json", "--out", "made", "--rounds", str(rounds)]
+    printed = subprocess.run(command, capture_output=True, encoding="utf-8", check=True).stdout
+    sag = float(re.search(r"Sag +about ([\d.]+) mm", printed).group(1))
+    assert abs(sag / expected - 1) < 0.12, f"the sag is {sag} mm, and should be about {expected}"
+    assert "may be more" not in printed, printed
+
+
+# The struts under the strip don't meet, so it's a long, bare arm.
+check(14.7, {
+    "width": 210, "height": 180, "material": "steel", "thickness": 3, "keep_percent": 12,
+    "screws": screws(0, 22, 168, 4),
+    "shelf_loads": [{"kg": 13, "from": 27, "to": 111}],
+    "rod_loads": [{"kg": 14, "x": 147, "y": 61, "diameter": 25}],
+    "keep_clear": [{"shape": "circle", "x": 74, "y": 162, "diameter": 41}],
+})
+
+# A long spur hangs from the strip's end, and rests on nothing.
+check(2.4, rounds=5, design={
+    "width": 300, "height": 435, "material": "aluminum", "thickness": 4, "keep_percent": 23, "shelf_strip": 3,
+    "screws": screws(14, 27, 415, 6),
+    "shelf_loads": [{"kg": 46, "from": 0, "to": 300}],
+    "keep_clear": [box(91, 250, 72, 51), box(124, 267, 45, 21)],
+})
