@@ -54,7 +54,7 @@ fn Model.moduli(self, shape: Shape) -> List<F64> {
     ) {
       100.0
     } else {
-      max(F64(filled) / F64(pixels_per_cell * pixels_per_cell), 1e-7)
+      max(F64(filled) / F64(pixels_per_cell * pixels_per_cell), 1e-13)
     }
   })
 }

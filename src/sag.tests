@@ -110,6 +110,43 @@ test "so does a steel one with a rod at its end, and a load on part of the shelf
   })
 }
 
+// The arm runs the length of a slab, which stops short of it. The tip may have a spur that hangs
+// beside the slab's end.
+test "an arm gets no help from the empty space around it" {
+  set_time_limit(120s)
+  var rng = random.new(u64(each(0..6)))
+  (depth, gap) = (1.5 + 1.5 * rng.float(), 3.0 + 6.0 * rng.float())
+  spur = if rng.below(2) == 0 { depth + 1.0 } else { 40.0 }
+  design = Design {
+    ..arm_design(),
+    height: 40.0,
+    shelf_strip: depth,
+    screws: [
+      Circle { x: 30.0, y: 10.0, diameter: 4.0 },
+      Circle { x: 10.0, y: 30.0, diameter: 4.0 },
+    ],
+    shelf_loads: [ShelfLoad { kg: 2.0, from: 200.0, to: 200.0 }],
+  }
+
+  arm = polygon([
+    (0.0, 0.0),
+    (200.0, 0.0),
+    (200.0, spur),
+    (196.0, spur),
+    (196.0, depth),
+    (40.0, depth),
+    (40.0, depth + gap),
+    (196.0 - gap, depth + gap),
+    (196.0 - gap, 40.0),
+    (0.0, 40.0),
+  ])
+  shape = Shape { outlines: [arm], holes: design.holes() }
+  sag = estimate_sag(Layout(design, 2000), shape) else panic("it's one piece")
+  theory = 2.0 * 9.81 * (160.0 + 0.7 * depth).powi(3) / (3.0 * 7000.0 * depth.powi(3))
+  expect 0.9 < sag.drop / theory < 1.05
+  expect not sag.is_rough
+}
+
 test "a sag is marked as rough if the grid can't be made fine enough" {
   design = Design { ..arm_design(), shelf_loads: [ShelfLoad { kg: 2.0, from: 0.0, to: 200.0 }] }
   arm = polygon([(0.0, 0.0), (200.0, 0.0), (200.0, 2.0), (40.0, 2.0), (40.0, 60.0), (0.0, 60.0)])
