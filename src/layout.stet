@@ -2,7 +2,7 @@
 import math { pi }
 import ./budget { Role, full, solid_fill }
 import ./design { Design, Refusal, ShelfLoad }
-import ./geometry { Point, Region, box }
+import ./geometry { Point, Region, box, places_near }
 import ./sheet { Sheet, Spring }
 import ./solver { Load }
 import ./stiffness { Count, Element, Grid, Node }
@@ -110,6 +110,18 @@ pub fn Mesh.cell_at(self, column: Int, row: Int) -> Region {
 // Cells are numbered row by row.
 pub fn Mesh.cell(self, index: Int) -> Region {
   @cell_at(index % @grid.columns, index / @grid.columns)
+}
+
+// `visit` is given the column and the row of each cell that overlaps the region.
+pub fn Mesh.each_cell_touching(self, region: Region, visit: fn(Int, Int)) {
+  Region { low, high, radius } = region
+  (left, right) = places_near(low.x, high.x, radius, @cell_width, @grid.columns)
+  (top, bottom) = places_near(low.y, high.y, radius, @cell_height, @grid.rows)
+  for row in top..bottom {
+    for column in left..right {
+      if region.overlaps(@cell_at(column, row)) { visit(column, row) }
+    }
+  }
 }
 
 fn Mesh.roles(self, design: Design) -> List<Role> {

@@ -2,7 +2,7 @@
 import ./design { Circle, Design }
 import ./geometry { Region, places_near }
 import ./lanes { Pair, total }
-import ./layout { Layout, Mesh, void_modulus }
+import ./layout { Layout, Mesh }
 import ./outline { Outline }
 import ./plane { Plane }
 import ./shape { Shape }
@@ -15,6 +15,10 @@ import ./stiffness { Count, Node }
 pub data Sag { drop: F64, x: F64, is_rough: Bool }
 
 const newtons_per_kg = 9.80665
+
+// Where there's no material, this much stiffness keeps the equations solvable. It has to be far
+// below that of the thinnest arm in bending, which is about the cube of its depth over its length.
+const void_modulus = 1e-12
 
 // The grid leaves far larger errors than these do.
 const tolerance = 1e-4
@@ -99,16 +103,10 @@ fn open_around(layout: Layout, obstacle: Region, edit sheet: Sheet) {
   mesh = layout.mesh
   Region { low, high, radius } = obstacle
   is_slot = min(high.x - low.x, high.y - low.y) + 2.0 * radius < slot_cells * mesh.cell_size()
-  (left, right) = places_near(low.x, high.x, radius, mesh.cell_width, mesh.grid.columns)
-  (top, bottom) = places_near(low.y, high.y, radius, mesh.cell_height, mesh.grid.rows)
-  for row in top..bottom {
-    for column in left..right {
-      is_spared = not is_slot and layout.roles[row * mesh.grid.columns + column] is :solid
-      if obstacle.overlaps(mesh.cell_at(column, row)) and not is_spared {
-        sheet.moduli.row(row)[column / 8][column % 8] = void_modulus
-      }
-    }
-  }
+  mesh.each_cell_touching(obstacle, (column, row) => {
+    is_spared = not is_slot and layout.roles[row * mesh.grid.columns + column] is :solid
+    if not is_spared { sheet.moduli.row(row)[column / 8][column % 8] = void_modulus }
+  })
 }
 
 // Returns the sheet and its displacements, and frees the rest of the solver.
@@ -155,6 +153,7 @@ fn sheet_of(layout: Layout, shape: Shape) -> Sheet {
   without_rods = Shape { ..shape, holes: design.rod_loads.map(load => load.hole()) }
   var shares = coverage(mesh, without_rods.all_outlines())
   for screw in design.screws { add_screw(mesh, screw, edit shares) }
+  for rod in design.rod_loads { add_rim(mesh, rod.hole().region(), edit shares) }
 
   var sheet = layout.blank_sheet()
   columns = mesh.grid.columns
@@ -187,6 +186,17 @@ fn add_screw(mesh: Mesh, screw: Circle, edit moduli: [F64]) {
       moduli[row * mesh.grid.columns + column] /= 1.0 - share + share / screw_modulus
     }
   }
+}
+
+// `coverage` can miss a sliver of this share of a cell.
+const least_rim_share = 0.5 / F64(lines_per_cell)
+
+// A rod presses on each cell that its hole's edge passes through, so none of those may be empty.
+fn add_rim(mesh: Mesh, hole: Region, edit moduli: [F64]) {
+  mesh.each_cell_touching(hole, (column, row) => {
+    edit modulus = moduli[row * mesh.grid.columns + column]
+    if not hole.covers(mesh.cell_at(column, row)) { modulus = max(modulus, least_rim_share) }
+  })
 }
 
 const lines_per_cell = 16
