@@ -40,3 +40,12 @@ check(2.4, rounds=5, design={
     "shelf_loads": [{"kg": 46, "from": 0, "to": 300}],
     "keep_clear": [box(91, 250, 72, 51), box(124, 267, 45, 21)],
 })
+
+# The strip passes just above the rod's pad, with no obstacle between them.
+check(0.570, rounds=3, design={
+    "width": 238, "height": 169, "material": "aluminum", "thickness": 3, "keep_percent": 68, "shelf_strip": 4,
+    "screws": screws(0, 28, 157, 6),
+    "shelf_loads": [{"kg": 43, "from": 0, "to": 181}],
+    "rod_loads": [{"kg": 280, "x": 166, "y": 28, "diameter": 19}, {"kg": 140, "x": 64, "y": 70, "diameter": 4}],
+    "keep_clear": [box(61, 85, 47, 53)],
+})
