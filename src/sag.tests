@@ -270,7 +270,7 @@ fn slotted_design(place: SlotPlace, edit rng: random.Rng) -> Design {
 }
 
 // The cells start at 1.5 to 2 mm, and the slots are narrower.
-fn slotted_sag_ratio(place: SlotPlace, seed: Int) -> F64 {
+fn slotted_sag_ratio(place: SlotPlace, seed: Int, is_obstacle: Bool) -> F64 {
   var rng = random.new(u64(seed))
   design = slotted_design(place, edit rng)
   plate = polygon([(0.0, 0.0), (60.0, 0.0), (60.0, 40.0), (0.0, 40.0)])
@@ -279,12 +279,18 @@ fn slotted_sag_ratio(place: SlotPlace, seed: Int) -> F64 {
     holes: design.holes(),
   }
 
-  sag = estimate_sag(Layout(design, 600 + rng.below(400)), shape) else panic("it's one piece")
+  known = if is_obstacle { design } else { Design { ..design, keep_clear: [] } }
+  sag = estimate_sag(Layout(known, 600 + rng.below(400)), shape) else panic("it's one piece")
   expect not sag.is_rough
   sag.drop / fine_sag(design, shape, 0.25)
 }
 
 test "wherever a slot runs, a plate sags as a far finer model says" {
   set_time_limit(120s)
-  expect 0.9 < slotted_sag_ratio(each(SlotPlace.all), each(0..4)) < 1.1
+  expect 0.9 < slotted_sag_ratio(each(SlotPlace.all), each(0..4), is_obstacle: true) < 1.1
+}
+
+test "so does one whose slot is only in the shape, and isn't an obstacle" {
+  set_time_limit(120s)
+  expect 0.9 < slotted_sag_ratio(each(SlotPlace.all), each(0..2), is_obstacle: false) < 1.1
 }
