@@ -1,6 +1,6 @@
 // Estimates how far the shelf sags, by loading the smoothed shape that will be cut.
 import ./design { Circle, Design }
-import ./geometry { Region, places_near }
+import ./geometry { Region, disc, places_near }
 import ./lanes { Pair, total }
 import ./layout { Layout, Mesh }
 import ./outline { Outline }
@@ -9,6 +9,7 @@ import ./shape { Shape }
 import ./sheet { Sheet }
 import ./solver { Load, NoConvergence, Solver, max_iterations }
 import ./stiffness { Count, Node }
+import ./struts { narrow_gaps }
 
 // The shelf's lowest point drops by `drop` millimeters, at `x` from the wall. If it's rough, some
 // part or slot was too thin for the grid, and the real drop may be more.
@@ -35,12 +36,12 @@ const finer_iterations = 300
 // A strip that's fewer cells deep is so stiff that a span could sag most, and hardly seem to bend.
 const least_strip_cells = 1.5
 
-// An obstacle that's fewer cells across is a slot. The cells on its two sides may share nodes,
-// which joins what the cut leaves apart.
+// An obstacle or a gap that's fewer cells across is a slot. The cells on its two sides may share
+// nodes, which joins what the cut leaves apart.
 const slot_cells = 2.0
 
-// The sag may grow by this share when no cell can reach across an obstacle.
-const most_across_obstacles = 0.05
+// The sag may grow by this share when no cell can reach across an obstacle or a gap.
+const most_across_gaps = 0.05
 
 // Returns none for a shape in several pieces, since nothing would hold some of them up. It makes
 // the grid finer until thin parts bend and slots open as they should, but not beyond `max_cells`.
@@ -83,19 +84,30 @@ fn sag_on(layout: Layout, shape: Shape, limit: Int) -> Sag {
     x: F64(lowest) * layout.mesh.cell_width,
     is_rough: within_cells > most_within_cells
       or design.shelf_strip < least_strip_cells * layout.mesh.cell_height
-      or leans_across_obstacles(layout, take probe.sheet, drops[lowest]),
+      or leans_across_gaps(layout, shape, take probe.sheet, drops[lowest]),
   }
 }
 
-// Whether the shelf drops clearly further than `drop` once no cell can reach across an obstacle.
-// That takes away too much, so the real drop is between the two.
-fn leans_across_obstacles(layout: Layout, take sheet: Sheet, drop: F64) -> Bool {
-  if layout.design.keep_clear.is_empty() { return false }
+// Whether the shelf drops clearly further than `drop` once no cell can reach across an obstacle or
+// a gap. That takes away too much, so the real drop is between the two.
+fn leans_across_gaps(layout: Layout, shape: Shape, take sheet: Sheet, drop: F64) -> Bool {
+  slot_width = slot_cells * layout.mesh.cell_size()
+  gaps = narrow_gaps(shape, slot_width)
+  if layout.design.keep_clear.is_empty() and gaps.is_empty() { return false }
 
   var opened = sheet
+  for gap in gaps { open_edges(layout.mesh, disc(gap, slot_width), edit opened) }
   for obstacle in layout.design.clear_regions() { open_around(layout, obstacle, edit opened) }
   (_, moved) = loaded(opened, layout.loads, finer_iterations) catch NoConvergence(_) { return true }
-  shelf_drops(layout, moved).any(other => other - drop > most_across_obstacles * drop.abs())
+  shelf_drops(layout, moved).any(other => other - drop > most_across_gaps * drop.abs())
+}
+
+// Empties the cells of a region that are only partly material.
+fn open_edges(mesh: Mesh, region: Region, edit sheet: Sheet) {
+  mesh.each_cell_touching(region, (column, row) => {
+    edit modulus = sheet.moduli.row(row)[column / 8][column % 8]
+    if modulus < 1.0 - 1e-9 { modulus = void_modulus }
+  })
 }
 
 // Empties the cells that touch an obstacle. A solid part may keep its own, unless that's a slot.

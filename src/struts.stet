@@ -19,6 +19,21 @@ const wide_enough = 0.99
 // or a stub counts too if one of the `screws` goes into its edge, since the bracket hangs by it.
 pub fn thin_spots(shape: Shape, min_strut: F64, screws: [Point] = []) -> List<ThinSpot> {
   outlines = shape.all_outlines().map(outline => with_points_at(screws, outline))
+  one_for_each_stretch(thinnest_by_square(outlines, min_strut, screws))
+}
+
+// Returns points along the gaps that are narrower than `width`, about that far apart. A gap is a
+// strut of the scrap, whose outlines run the other way.
+pub fn narrow_gaps(shape: Shape, width: F64) -> List<Point> {
+  scrap = shape.outlines.map(outline => Outline { points: outline.points.reversed() })
+  thinnest_by_square(scrap, width, []).map((_, spot) => spot.center)
+}
+
+fn thinnest_by_square(
+  outlines: [Outline],
+  min_strut: F64,
+  screws: [Point],
+) -> Map<Square, ThinSpot> {
   edges = short_edges(outlines, screws, min_strut)
 
   // No edge is longer than a strut is wide, so those that matter start in neighboring squares.
@@ -45,7 +60,7 @@ pub fn thin_spots(shape: Shape, min_strut: F64, screws: [Point] = []) -> List<Th
     for _, spot in spots { keep_if_thinnest(edit thinnest, spot, min_strut) }
   }
 
-  one_for_each_stretch(thinnest)
+  thinnest
 }
 
 fn keep_if_thinnest(edit thinnest: Map<Square, ThinSpot>, spot: ThinSpot, square_size: F64) {
