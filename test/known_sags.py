@@ -49,3 +49,12 @@ check(0.570, rounds=3, design={
     "rod_loads": [{"kg": 280, "x": 166, "y": 28, "diameter": 19}, {"kg": 140, "x": 64, "y": 70, "diameter": 4}],
     "keep_clear": [box(61, 85, 47, 53)],
 })
+
+# Two slender struts carry the rod, and the shelf tilts as the upper one turns on its screw.
+check(0.150, {
+    "width": 289, "height": 298, "material": "aluminum", "thickness": 3, "keep_percent": 16,
+    "hole_margin": 8, "min_strut": 1,
+    "screws": screws(14, 30, 276, 3),
+    "shelf_loads": [{"kg": 3.6, "from": 0, "to": 211}],
+    "rod_loads": [{"kg": 35, "x": 188, "y": 194, "diameter": 32}],
+})
