@@ -3,6 +3,9 @@ import ./bracket { Bracket }
 import ./design { Rectangle, RodLoad, ShelfLoad }
 import ./fine_model { fine_sag }
 import ./fixtures { busy_design, polygon, small_design }
+import ./geometry { Point }
+import ./outline { Segment }
+import ./shape { smooth_shape }
 import ./textbook { are_near }
 import ./trim { without_obstacles }
 
@@ -293,4 +296,43 @@ test "wherever a slot runs, a plate sags as a far finer model says" {
 test "so does one whose slot is only in the shape, and isn't an obstacle" {
   set_time_limit(120s)
   expect 0.9 < slotted_sag_ratio(each(SlotPlace.all), each(0..2), is_obstacle: false) < 1.1
+}
+
+// Two slender struts run from the screws to a rod. Only the upper screw's pad holds the strip.
+fn wishbone(edit rng: random.Rng) -> (Design, Shape) {
+  (top, bottom) = (Point { x: 8.0, y: 9.0 }, Point { x: 8.0, y: 62.0 })
+  apex = Point { x: 45.0 + 20.0 * rng.float(), y: 35.0 + 20.0 * rng.float() }
+  design = Design {
+    ..small_design(),
+    width: 90.0,
+    height: 70.0,
+    keep_percent: 100.0,
+    shelf_strip: 5.0,
+    hole_margin: 4.0,
+    screws: [top, bottom].map(at => Circle { x: at.x, y: at.y, diameter: 3.0 }),
+    shelf_loads: [ShelfLoad { kg: 1.0, from: 0.0, to: 90.0 }],
+    rod_loads: [RodLoad { kg: 40.0, x: apex.x, y: apex.y, diameter: 4.0 }],
+  }
+
+  mesh = Mesh(design.width, design.height, 6300)
+  struts = [Segment { from: top, to: apex }, Segment { from: bottom, to: apex }]
+  densities = List.filled_by(mesh.grid.cells(), i => {
+    middle = mesh.cell(i).low.toward(mesh.cell(i).high, 0.5)
+    if struts.any(strut => strut.nearest_to(middle).distance_to(middle) < 3.0) { 1.0 } else { 0.0 }
+  })
+
+  (design, smooth_shape(design, mesh, densities))
+}
+
+// The finer model has a node at each screw's center.
+test "wherever the screws fall on the grid, slender struts sag as a far finer model says" {
+  set_time_limit(120s)
+  var rng = random.new(u64(each(0..3)))
+  (design, shape) = wishbone(edit rng)
+  expected = fine_sag(design, shape, 0.5)
+  for _ in 0..5 {
+    sag = estimate_sag(Layout(design, 2000 + rng.below(4000)), shape) else panic("it's one piece")
+    expect 0.9 < sag.drop / expected < 1.1
+    expect not sag.is_rough
+  }
 }
