@@ -153,7 +153,7 @@ fn Mesh.roles(self, design: Design) -> List<Role> {
 }
 
 // A screw's stiffness, against 1 for an element. It gives way very little.
-const screw_stiffness = 20.0
+pub const screw_stiffness = 20.0
 
 // Each screw holds the one node nearest its center. Holding more would let it resist turning, which
 // a real screw can't be trusted to do, and the optimizer would hang a bracket on just one.

@@ -1,8 +1,8 @@
 // Estimates how far the shelf sags, by loading the smoothed shape that will be cut.
 import ./design { Circle, Design }
-import ./geometry { Region, disc, places_near }
+import ./geometry { Point, Region, disc, places_near }
 import ./lanes { Pair, total }
-import ./layout { Layout, Mesh }
+import ./layout { Layout, Mesh, screw_stiffness }
 import ./outline { Outline }
 import ./plane { Plane }
 import ./shape { Shape }
@@ -43,6 +43,12 @@ const slot_cells = 2.0
 // The sag may grow by this share when no cell can reach across an obstacle or a gap.
 const most_across_gaps = 0.05
 
+// A screw holds the node nearest its center, which bends a slender strut as the real one wouldn't.
+// What that adds to a drop is taken off if it's over the first share, and so stands out from the
+// grid's other errors. Over the second, it's too much to allow for.
+const least_off_center = 0.03
+const most_off_center = 0.5
+
 // Returns none for a shape in several pieces, since nothing would hold some of them up. It makes
 // the grid finer until thin parts bend and slots open as they should, but not beyond `max_cells`.
 pub fn estimate_sag(layout: Layout, shape: Shape, max_cells: Count = 1 << 20) -> Sag? {
@@ -78,11 +84,15 @@ fn sag_on(layout: Layout, shape: Shape, limit: Int) -> Sag {
     bending_work(probe.sheet, moved, moved) / work,
   )
 
+  added = off_center_work(layout, moved, probe.displacements)
+  drop = drops[lowest] - if added.abs() > least_off_center * drops[lowest] { added } else { 0.0 }
+
   scale = design.total_kg() * newtons_per_kg / (design.material.modulus * design.thickness)
   Sag {
-    drop: drops[lowest] * scale,
+    drop: drop * scale,
     x: F64(lowest) * layout.mesh.cell_width,
     is_rough: within_cells > most_within_cells
+      or added.abs() > most_off_center * drop
       or design.shelf_strip < least_strip_cells * layout.mesh.cell_height
       or leans_across_gaps(layout, shape, take probe.sheet, drops[lowest]),
   }
@@ -135,8 +145,34 @@ fn shelf_drops(layout: Layout, displacements: Plane<Pair>) -> List<F64> {
   }))
 }
 
-fn drop_at(displacements: Plane<Pair>, node: Node) -> F64 {
-  displacements.row(node.row)[node.column / 8].y[node.column % 8]
+fn drop_at(displacements: Plane<Pair>, node: Node) -> F64 { move_at(displacements, node).y }
+
+fn move_at(displacements: Plane<Pair>, node: Node) -> Point {
+  eight = displacements.row(node.row)[node.column / 8]
+  Point { x: eight.x[node.column % 8], y: eight.y[node.column % 8] }
+}
+
+// A screw's force is off its center, and so has a moment. This is the work that those moments under
+// each set of displacements do through the other.
+fn off_center_work(layout: Layout, first: Plane<Pair>, second: Plane<Pair>) -> F64 {
+  mesh = layout.mesh
+  layout.design.screws.sum(screw => {
+    node = mesh.nearest_node(screw.center())
+    held = mesh.cell_at(node.column, node.row).low
+    (x, y) = (screw.x - held.x, screw.y - held.y)
+    (a, b) = (move_at(first, node), move_at(second, node))
+    screw_stiffness * (
+      (x * a.y - y * a.x) * turn_at(mesh, second, node)
+        + (x * b.y - y * b.x) * turn_at(mesh, first, node)
+    )
+  })
+}
+
+// The angle that a screw turns through. Its pad reaches the nodes above and below its own.
+fn turn_at(mesh: Mesh, displacements: Plane<Pair>, node: Node) -> F64 {
+  above = move_at(displacements, Node { ..node, row: node.row - 1 })
+  below = move_at(displacements, Node { ..node, row: node.row + 1 })
+  (above.x - below.x) / (2.0 * mesh.cell_height)
 }
 
 // The work that the cells' bending under one set of displacements does through another.
