@@ -1,5 +1,5 @@
 // These tests run the real main on a simulated machine, with small grids.
-import server/scenarios { CommandResult, read_file, run_command, write_file }
+import server/scenarios { CommandResult, main_host, read_file, run_command, write_file }
 import ./fixtures { small_source }
 import ./layout { Layout }
 
@@ -24,11 +24,16 @@ test "a design becomes files for cutting" with scenarios {
 
 fn small_source_with(field: Str) -> Text { small_source.replace(`"width"`, field + `, "width"`) }
 
+// An obstacle runs right across it.
+fn split_source() -> Text {
+  wall = `{"shape": "box", "x": 0, "y": 45, "width": 120, "height": 10}`
+  split = small_source_with(`"keep_clear": [` + wall + "]")
+  split.replace(`"keep_percent": 40`, `"keep_percent": 100`)
+}
+
 test "a shape that would fall apart is written, with a warning" with scenarios {
   with_tool(() => {
-    wall = `{"shape": "box", "x": 0, "y": 45, "width": 120, "height": 10}`
-    split = small_source_with(`"keep_clear": [` + wall + "]")
-    write_file("split.json", split.replace(`"keep_percent": 40`, `"keep_percent": 100`))
+    write_file("split.json", split_source())
     result = run_command("split.json -o out {quick}")
     expect result.exit_code == 0 and read_file("out/cut.svg") is not none
     expect result.stderr
@@ -86,6 +91,30 @@ test "a folder that can't be made exits with 3" with scenarios {
   with_tool(() => {
     result = run_command("in.json -o in.json/out {quick}")
     expect (result.exit_code, result.stdout) == (3, "")
+  })
+}
+
+const names: List<Text> = ["cut.dxf", "cut.svg", "preview.svg"]
+
+fn files_in_out() -> List<(Text, Text)> {
+  all = main_host()
+    .edit_disk(disk => disk.files.map((path, bytes) => (copy path, bytes.utf8_lossy())))
+  all.filter(((path, _)) => path.starts_with("out/")).sorted()
+}
+
+test "if a folder is in the way of one file, none is made or changed" with scenarios {
+  with_tool(() => {
+    (blocked, has_old_files) = (names[each(0..3)], each(false, true))
+    write_file("split.json", split_source())
+    write_file("out/{blocked}/note.txt", "It's in the way.")
+    for name in names {
+      if has_old_files and name != blocked { write_file("out/{name}", "old") }
+    }
+
+    before = files_in_out()
+    expect run_command("split.json -o out {quick}")
+      == CommandResult { exit_code: 3, stderr: "bracket: \"out/{blocked}\": it's a folder\n" }
+    expect files_in_out() == before
   })
 }
 
