@@ -1,4 +1,5 @@
 // These tests run the real main on a simulated machine, with small grids.
+import file_details
 import server/scenarios { CommandResult, main_host, read_file, run_command, write_file }
 import ./fixtures { small_source }
 import ./layout { Layout }
@@ -115,6 +116,104 @@ test "if a folder is in the way of one file, none is made or changed" with scena
     expect run_command("split.json -o out {quick}")
       == CommandResult { exit_code: 3, stderr: "bracket: \"out/{blocked}\": it's a folder\n" }
     expect files_in_out() == before
+  })
+}
+
+const split_command = "split.json -o out --elements 150 --rounds 1"
+const split_warning = "the cut shape would fall into 2 pieces"
+
+// Returns the files that are in the output folder before the run.
+fn set_up_split(has_old_files: Bool) -> List<(Text, Text)> {
+  write_file("split.json", split_source())
+  write_file("out/mine.txt", "It's the maker's own.")
+  for name in names {
+    if has_old_files { write_file("out/{name}", "old") }
+  }
+
+  files_in_out()
+}
+
+// A run makes fewer calls than this.
+const most_disk_calls = 150
+
+test "whichever call to the disk fails, all the files change or none does" with scenarios {
+  set_time_limit(120s)
+  with_tool(() => {
+    before = set_up_split(each(false, true))
+    passed = each(0..=most_disk_calls)
+    main_host().edit_disk(disk => { disk.failing_calls = [passed] })
+    result = run_command(split_command)
+    if result.exit_code == 0 {
+      expect files_in_out().size == 4 and result.stderr.contains(split_warning)
+      expect names.all(name => read_file("out/{name}") is some(text) and text != "old")
+    } else {
+      is_unread = result.exit_code == 2 and result.stderr.contains("split.json")
+      expect result.exit_code == 3 or is_unread
+      expect files_in_out() == before and result.stdout == ""
+    }
+
+    if passed == most_disk_calls {
+      expect main_host().edit_disk(disk => disk.failing_calls.size) == 1
+    }
+  })
+}
+
+test "if the disk goes on failing, each file that's left is named, with the warnings"
+    with scenarios {
+  set_time_limit(120s)
+  with_tool(() => {
+    before = set_up_split(each(false, true))
+    failures: List<Int> = [each(0..30)] + List.filled(each(1, 3, 99), 0)
+    main_host().edit_disk(disk => { disk.failing_changes = failures })
+    result = run_command(split_command)
+    for file in files_in_out() {
+      if before.has(file) { continue }
+      expect result.stderr.contains(split_warning)
+      expect result.exit_code == 0 or result.stderr.contains("left {file.0} ")
+    }
+  })
+}
+
+// Such a run can't print them.
+test "if a run is killed or loses power, a new cut file's warnings are in the preview"
+    with scenarios {
+  set_time_limit(120s)
+  with_tool(() => {
+    _ = set_up_split(has_old_files: true)
+    simulate(() => { _ = run_command(split_command) })
+    if read_file("out/cut.svg") != "old" or read_file("out/cut.dxf") != "old" {
+      expect read_file("out/preview.svg") is some(picture) and picture.contains(split_warning)
+    }
+
+    // The next run clears away what that one left.
+    expect run_command(split_command).exit_code == 0
+    expect files_in_out().size == 4
+  })
+}
+
+test "a disk that has no locks is still written to" with scenarios {
+  with_tool(() => {
+    main_host().edit_disk(disk => { disk.has_flock = false })
+    expect run_command("in.json -o out {quick}").exit_code == 0
+    expect files_in_out().size == 3
+  })
+}
+
+test "a file that's read-only is kept, and so are the others" with scenarios {
+  with_tool(() => {
+    before = set_up_split(has_old_files: true)
+    name = names[each(0..3)]
+    main_host().run_function(() => file_details.chmod("out/{name}", 0o444) catch e { panic("{e}") })
+    expect run_command(split_command).exit_code == 3
+    expect files_in_out() == before
+  })
+}
+
+test "two runs at once leave the files of one bracket" with scenarios {
+  set_time_limit(120s)
+  with_tool(() => {
+    _ = set_up_split(has_old_files: true)
+    scenarios.check_concurrent(split_command, "in.json -o out --elements 150 --rounds 1")
   })
 }
 
