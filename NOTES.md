@@ -20,8 +20,6 @@
   The maker then gets the warning and no sag. Leaving out all scrap would hide broken struts.
 - **Should a gap that's narrower than the cutter get a warning?** Here it doesn't, since the design
   doesn't give the kerf.
-- **Should the three files change together?** Here they don't. If one can't be written, the exit code
-  is 3 and no warnings are printed, but a new cut.svg may be left beside an old cut.dxf.
 
 ## Rules that must always hold
 1. The fast stiffness products give what a plain element-by-element sum gives, within rounding.
@@ -31,6 +29,7 @@
 5. I'm warned if the cut shape would fall into pieces.
 6. I'm warned if it has a strut that's too thin to cut.
 7. The sag that I'm told is that of the shape that I'll cut.
+8. No run leaves me a new cut file without that bracket's warnings.
 
 ## Other rules that a user would notice
 - Lengths are from 0.1 mm to 100 m, and weights from a gram to 1,000 tonnes. An unknown field is
@@ -50,5 +49,8 @@
 - A loose speck that holds no screw, rod or strip is left out of the files, and isn't a piece. That's
   one with less area than a square of `min_strut`, or than a cell.
 - A shape in pieces gets no estimate of sag.
-- The files in the output folder are replaced one at a time, but never if one is the design file.
+- If any of the three files can't be written, none is made or changed, no stray file stays, and the
+  exit code is 3. A new file that can't be taken back is named, and the warnings are printed.
+- A run that's killed can't print its warnings, so preview.svg, which has them, is replaced first.
+- Runs into one folder take turns, if its disk has locks. The design file is never overwritten.
 - In the cut files, holes and openings come before the outer edge.
