@@ -1,25 +1,7 @@
 # Notes
 
 ## Open questions about the spec
-- **Which way do the screws go?** The spec doesn't say. A screw goes through the sheet's face, into
-  an upright or a cleat, and gets a hole. One at `x` = 0 goes edgewise into the wall, and gets none.
-- **What is the budget a share of?** Here it's the whole width × height rectangle, and the parts
-  that have to be solid count against it.
-- **Do the loads act together?** Here they do. The bracket isn't also optimized for each one alone.
-- **Should a warning stop the run?** Here it doesn't: the files are written, and the exit code is 0.
-- **Must a faster version give the same bracket?** Here it must, to within rounding. So the solver
-  keeps its method, its starting guess and its tolerance, since changing those moves the outlines.
-- **How firmly does a screw hold, for the sag?** Here it's a rigid disc that fills its hole, stays
-  put and turns freely. A screw in a loose hole or in soft wood gives more than that.
-- **Should the sag cover the rods?** Here it's the shelf's alone, even if only a rod is loaded. A rod
-  may drop several times as far, and nothing says so.
-- **What if a slot that's narrower than a cell touches the strip or a pad?** The cell has to be
-  solid, so the optimizer takes the two sides as joined, and may design a bracket that leans across
-  the slot. The cut and the sag respect the slot. Such a design could be refused instead.
-- **Is loose scrap a piece?** Here it is, unless it's a speck, and so is a strip that no load is on.
-  The maker then gets the warning and no sag. Leaving out all scrap would hide broken struts.
-- **Should a gap that's narrower than the cutter get a warning?** Here it doesn't, since the design
-  doesn't give the kerf.
+None.
 
 ## Rules that must always hold
 1. The fast stiffness products give what a plain element-by-element sum gives, within rounding.
@@ -28,7 +10,7 @@
 4. Every outline that I send to the cutter is closed.
 5. I'm warned if the cut shape would fall into pieces.
 6. I'm warned if it has a strut that's too thin to cut.
-7. The sag that I'm told is that of the shape that I'll cut.
+7. The sag and each rod's drop are those of the shape that I'll cut, under the loads that I gave.
 8. No run leaves me a new cut file without that bracket's warnings.
 
 ## Other rules that a user would notice
@@ -38,8 +20,16 @@
   hole's margin leaves the space, or if the solid parts alone are over budget.
 - A grid is refused if its cells are over twice `hole_margin` or `shelf_strip`, or if all the screws
   fall on one of its nodes.
+- The budget is a share of the whole width × height, and the solid parts count against it.
+- A screw goes through the sheet's face, into an upright or a cleat, and gets a hole. One at `x` = 0
+  goes edgewise into the wall, and gets none.
 - The shelf runs the whole width. Screws are pins that don't resist turning, and the wall itself
-  bears nothing.
+  bears nothing. For the sag, a screw is a rigid disc that fills its hole and stays put.
+- The loads act together. The bracket isn't also optimized for each one alone.
+- If the shelf loads weigh less than a tenth of the rod loads, the bracket is shaped as though the
+  shortfall lay evenly along the whole shelf. All that's printed or drawn is for the loads given.
+- A slot that's narrower than a cell is accepted. The cut and the sag respect it, but the optimizer
+  may take its two sides as joined.
 - A screw that adds no stiffness may be left on a loose pad, which gets the warning about pieces.
 - Solid parts are rounded out to whole cells, so they may come out up to a cell larger than asked.
 - An obstacle may touch a pad or the strip, and the cut then follows the obstacle's edge. Elsewhere
@@ -48,9 +38,16 @@
   `min_strut`, aren't struts, unless a screw goes into their edge.
 - A loose speck that holds no screw, rod or strip is left out of the files, and isn't a piece. That's
   one with less area than a square of `min_strut`, or than a cell.
-- A shape in pieces gets no estimate of sag.
+- Any larger loose scrap is a piece, and so is a loose strip that no load is on.
+- A gap that's narrower than the cutter gets no warning.
+- A warning doesn't stop the run: the files are written, and the exit code is 0.
+- A shape in pieces gets no estimate of sag, and no rod's drop.
+- A rod's drop is the average downward movement of the lower half of its hole's edge. It's as
+  accurate as the sag, measured against the larger of the two, and is never printed as -0.000.
 - If any of the three files can't be written, none is made or changed, no stray file stays, and the
   exit code is 3. A new file that can't be taken back is named, and the warnings are printed.
 - A run that's killed can't print its warnings, so preview.svg, which has them, is replaced first.
 - Runs into one folder take turns, if its disk has locks. The design file is never overwritten.
 - In the cut files, holes and openings come before the outer edge.
+- A faster version has to give the same bracket, to within rounding. So the solver keeps its method,
+  its starting guess and its tolerance.

@@ -95,7 +95,9 @@ This is samples/bookshelf.json. The other samples have a clothes rod, and a pipe
 | `hole_margin` | The width that stays solid around each screw and rod (5). |
 
 If the shape is in pieces, keep more material, or take out a screw that it had no use for. If a
-strut is too thin, keep more material, or give it more room between obstacles.
+strut is too thin, keep more material, or give it more room between obstacles. An obstacle that's
+narrower than a cell may give a poor bracket, since the optimizer can take its two sides as joined.
+The cut and the sag respect it. Raise `--elements`, or make it wider.
 
 ## How it works
 The sheet is a grid of plane-stress elements, solved by conjugate gradients with a multigrid
