@@ -94,6 +94,10 @@ This is samples/bookshelf.json. The other samples have a clothes rod, and a pipe
 | `shelf_strip` | The depth that stays solid under the shelf (6). |
 | `hole_margin` | The width that stays solid around each screw and rod (5). |
 
+If the shelf loads weigh less than a tenth of the rod loads, the bracket is shaped as though the
+shortfall lay evenly along the shelf, which usually keeps the strip joined to the rest. All that's
+printed or drawn is for the loads that you gave.
+
 If the shape is in pieces, keep more material, or take out a screw that it had no use for. If a
 strut is too thin, keep more material, or give it more room between obstacles. An obstacle that's
 narrower than a cell may give a poor bracket, since the optimizer can take its two sides as joined.

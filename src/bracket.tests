@@ -1,5 +1,5 @@
 import random
-import ./design { Circle, Rectangle, ShelfLoad }
+import ./design { Circle, Rectangle, RodLoad, ShelfLoad }
 import ./fixtures { small_design }
 import ./plain/optimize as plain_optimize
 import ./plain/shape as plain_shape
@@ -24,10 +24,10 @@ test "a narrow bracket uses both of its screws, since one alone would let it tur
 
 // Runs the whole plain version, and compares the outlines to well under the files' last digit.
 fn check_against_plain(design: Design, elements: Count, rounds: Int) {
-  layout = Layout(design, elements)
+  layout = Layout(plain_optimize.with_shortfall(design), elements)
   densities = plain_optimize.optimize(layout, design.min_strut, rounds).densities()
   expected = plain_shape.smooth_shape(design, layout.mesh, densities)
-  found = optimized_shape(layout, rounds)
+  found = optimized_shape(Layout(design, elements), rounds)
   expect found.outlines.map(outline => outline.points.size)
     == expected.outlines.map(outline => outline.points.size)
   for i, outline in found.outlines {
@@ -62,6 +62,81 @@ test "so do generated designs" {
   }
 
   check_against_plain(generated, 300 + rng.below(1400), 1 + rng.below(6))
+}
+
+// The rods weigh 10 kg in all.
+fn two_rod_design(shelf_loads: [ShelfLoad]) -> Design {
+  Design {
+    ..small_design(),
+    shelf_loads,
+    rod_loads: [
+      RodLoad { kg: 7.0, x: 95.0, y: 50.0, diameter: 10.0 },
+      RodLoad { kg: 3.0, x: 55.0, y: 35.0, diameter: 6.0 },
+    ],
+  }
+}
+
+test "so does a bracket for rods, as though the maker had added any shortfall to the shelf" {
+  load = ShelfLoad { kg: each(0.05, 0.3, 0.45, 0.6), from: 10.0, to: 40.0 }
+  check_against_plain(two_rod_design(List.filled(each(0..3), load)), 900, 6)
+}
+
+test "a shortfall counts even if it's too light or too heavy to be a load" {
+  kg = each(0.001, 1_000_000.0)
+  rods =
+    List.filled_by(11, i => RodLoad { kg: 1.0, x: 30.0 + 8.0 * F64(i), y: 50.0, diameter: 2.0 })
+  design = Design {
+    ..small_design(),
+    shelf_loads: [],
+    rod_loads: rods[..if kg < 1.0 { 1 } else { 11 }],
+  }
+
+  scaled = Design { ..design, rod_loads: design.rod_loads.map(rod => RodLoad { ..rod, kg }) }
+  expected = Layout(plain_optimize.with_shortfall(design), 500).loads
+  found = Layout(scaled, 500).shaping_loads()
+  expect found.size == expected.size
+  for i, load in found {
+    expect load.node == expected[i].node and load.y.is_near(expected[i].y, 1e-12)
+  }
+}
+
+type Grams = Int where 1 <= it <= 100_000
+
+test "shelf loads of just a tenth are left exactly as they are" (first: Grams, second: Grams) {
+  layout = Layout(
+    Design {
+      ..small_design(),
+      shelf_loads: [first, second].map(grams => ShelfLoad {
+        kg: F64(grams) / 1000.0,
+        from: 10.0,
+        to: 40.0,
+      }),
+      rod_loads: [RodLoad { kg: F64(first + second) / 100.0, x: 95.0, y: 50.0, diameter: 10.0 }],
+    },
+    300,
+  )
+  expect layout.shaping_loads() == layout.loads
+}
+
+test "on the default grid, the strip of a bracket for a rod alone is joined to the rest" {
+  set_time_limit(120s)
+  var rng = random.new(u64(each(0..8)))
+  rod = RodLoad {
+    kg: 7.5,
+    x: 60.0 + 45.0 * rng.float(),
+    y: 35.0 + 30.0 * rng.float(),
+    diameter: 8.0,
+  }
+
+  design = Design {
+    ..small_design(),
+    keep_percent: 34.0,
+    screws: [Circle { x: 0.0, y: 26.0, diameter: 4.0 }, Circle { x: 0.0, y: 78.0, diameter: 4.0 }],
+    shelf_loads: [],
+    rod_loads: [rod],
+  }
+
+  expect optimized_shape(Layout(design, 10_000), 60).pieces().size == 1
 }
 
 test "the summary says if the sag is rough" {

@@ -78,6 +78,16 @@ pub fn Design.total_kg(self) -> F64 {
   @shelf_loads.sum(load => load.kg) + @rod_loads.sum(load => load.kg)
 }
 
+// With too little on the shelf, nothing would join the strip to the rest. This is how far the shelf
+// loads fall short of a tenth of the rod loads.
+pub fn Design.shortfall_kg(self) -> F64 {
+  tenth = @rod_loads.sum(load => load.kg) / 10.0
+  shortfall = tenth - @shelf_loads.sum(load => load.kg)
+
+  // Loads that add up to just a tenth may seem to fall short by a rounding error.
+  if shortfall > 1e-12 * tenth { shortfall } else { 0.0 }
+}
+
 pub fn Design.screw_centers(self) -> List<Point> { @screws.map(screw => screw.center()) }
 
 pub fn Design.holes(self) -> List<Circle> {

@@ -18,7 +18,8 @@ pub type Layout {
   // The material that may be used, in the units of budget.Fill.
   pub readonly budget: Size,
   pub readonly springs: List<Spring>,
-  // These add up to 1, so displacements are for a unit load, modulus and thickness.
+  // The maker's loads. They add up to 1, so displacements are for a unit load, modulus and
+  // thickness.
   pub readonly loads: List<Load>,
 }
   claim @roles.size == @mesh.grid.cells()
@@ -90,6 +91,9 @@ pub const void_modulus = 1e-6
 
 // Its moduli have yet to be set.
 pub fn Layout.blank_sheet(self) -> Sheet { Sheet(@mesh.grid, @element, @springs) }
+
+// The loads that the bracket is shaped for. They too add up to 1.
+pub fn Layout.shaping_loads(self) -> List<Load> { @mesh.loads(@design, @design.shortfall_kg()) }
 
 pub fn Mesh.new(width: F64, height: F64, elements: Count) -> Mesh {
   side = (width * height / F64(elements)).sqrt()
@@ -173,27 +177,32 @@ pub fn Mesh.nearest_node(self, point: Point) -> Node {
   }
 }
 
-// A rod presses on the lower half of its hole.
-fn Mesh.loads(self, design: Design) -> List<Load> {
+// The design's loads, and `added_kg` along the whole shelf. A rod presses on its hole's lower half.
+fn Mesh.loads(self, design: Design, added_kg: F64 = 0.0) -> List<Load> {
+  total_kg = design.total_kg() + added_kg
   var downward = Map<Node, F64>()
   for load in design.shelf_loads {
-    span = load.to - load.from
-    @spread(edit downward, load.kg / design.total_kg(), span, along => Point {
-      x: load.from + along * span,
-      y: 0.0,
-    })
+    @spread_on_shelf(edit downward, load.kg / total_kg, load.from, load.to)
+  }
+
+  if added_kg > 0.0 {
+    @spread_on_shelf(edit downward, added_kg / total_kg, 0.0, design.width)
   }
 
   for load in design.rod_loads {
     @spread(
       edit downward,
-      load.kg / design.total_kg(),
+      load.kg / total_kg,
       pi * load.diameter,
       along => load.hole().rim_at(pi * along),
     )
   }
 
   downward.map((node, y) => Load { node, x: 0.0, y })
+}
+
+fn Mesh.spread_on_shelf(self, edit nodes: Map<Node, F64>, total: F64, from: F64, to: F64) {
+  @spread(edit nodes, total, to - from, along => Point { x: from + along * (to - from), y: 0.0 })
 }
 
 // Spreads `total` evenly over the nodes along a path of at most `length`. `path` goes from 0 to 1.

@@ -7,6 +7,7 @@
 import math
 import ./blur { Blur }
 import ../budget { Allocation, Fill, allocate, full }
+import ../design { Design, ShelfLoad }
 import ../flat
 import ../layout { Layout, void_modulus }
 import ./solver
@@ -32,6 +33,16 @@ pub fn optimize(layout: Layout, min_strut: F64, rounds: Int) -> Allocation {
   }
 
   allocate(layout.roles, layout.budget, optimizer.piece().map(density => fill_of(density)))
+}
+
+// Adds what the shelf loads lack of a tenth of the rod loads, as a maker would by hand.
+pub fn with_shortfall(design: Design) -> Design {
+  kg = design.rod_loads.sum(load => load.kg) / 10.0 - design.shelf_loads.sum(load => load.kg)
+  if kg <= 0.0 { return design }
+  Design {
+    ..design,
+    shelf_loads: design.shelf_loads + [ShelfLoad { kg, from: 0.0, to: design.width }],
+  }
 }
 
 // The main struts form while the step is gentle, and the last rounds settle their edges.
