@@ -44,11 +44,18 @@ cut.svg and cut.dxf are at full size in millimeters, with no allowance for the k
 shows the bracket on the wall, with its loads, and circles any thin struts. A warning on standard
 error tells you if the shape would fall into pieces or has a strut that's too thin.
 
-**The sag is an estimate, and not a load rating.** It's how far the shelf drops, and a rod may drop
-several times as far. It takes the sheet to be equally stiff in every direction and the screws to
-stay put, and knows nothing of breaking, buckling or creep. Where thin parts bend, or cells could
-reach across a slot, it's worked out on a finer grid, of up to a million elements, which can add a
-few seconds. If that's still too coarse, the line ends with "but it may be more".
+The sag is how far the shelf's lowest point drops. A rod may drop several times as far, so each gets
+a line of its own, with the average for the lower half of its hole. A minus sign means that it rises.
+
+```
+Rod       drops about 0.093 mm, at x = 255, y = 75
+```
+
+**These are estimates, and not a load rating.** They take the sheet to be equally stiff in every
+direction and the screws to stay put, and know nothing of breaking, buckling or creep. Where thin
+parts bend, or cells could reach across a gap, they're worked out on a finer grid, of up to a million
+elements, which can add a few seconds. If that's still too coarse, the line ends with "but it may be
+more".
 
 On random brackets, about 19 sags in 20 came within 12% of a far finer model's. Even where the line
 gave no such doubt, a flimsy bracket's was 27% low, and that of one with screws 10 mm apart 29% high.

@@ -3,7 +3,7 @@ import ./design { Design }
 import ./geometry { Point }
 import ./layout { Layout }
 import ./optimize { optimize }
-import ./sag { Sag, estimate_sag }
+import ./sag { Drop, Sag, estimate_sag }
 import ./shape { Shape, follows, smooth_shape }
 import ./stiffness { Count, Grid }
 import ./struts { ThinSpot, thin_spots }
@@ -15,7 +15,7 @@ pub fn Bracket.new(design: Design, elements: Count, rounds: Int) -> Bracket {
     identical(result.design, design) and follows(design, result.shape)
   }
 
-  // The struts and the sag are those of the very shape that's cut.
+  // The struts, the sag and the drops are those of the very shape that's cut, and the loads given.
   claim if succeeds {
     identical(result.thin_spots, thin_spots(result.shape, design.min_strut, design.screw_centers()))
   }
@@ -47,18 +47,31 @@ pub fn Bracket.summary(self) -> List<Text> {
   percent = 100.0 * @shape.area() / (@design.width * @design.height)
   grams = @shape.area() * @design.thickness * @design.material.density / 1000.0
   sag = match @sag {
-    some(Sag { drop, x, is_rough }) => {
-      doubt = if is_rough { ", but it may be more" } else { "" }
-      "about {drop.to_fixed(3)} mm under {@design.total_kg().round_to(3)} kg, {x.to_fixed(0)} mm from the wall{doubt}"
-    }
+    some(Sag { drop, x, is_rough, .. }) => "about {drop.to_fixed(3)} mm under {@design.total_kg().round_to(3)} kg, {x.to_fixed(0)} mm from the wall{doubt(is_rough)}"
     none => "unknown, since the shape is in pieces"
   }
 
-  [
+  var lines: List<Text> = [
     "Space     {@design.width} x {@design.height} mm, as {@grid.columns} x {@grid.rows} elements",
     "Material  {percent.to_fixed(1)}% kept, {grams.to_fixed(0)} g of {@design.thickness} mm {@design.material.name}",
     "Sag       {sag}",
   ]
+  if @sag is some(known) {
+    for i, rod in known.rods {
+      lines.push(rod_line(rod, @design.rod_loads[i].hole().center()))
+    }
+  }
+
+  lines
+}
+
+fn rod_line(rod: Drop, center: Point) -> Text {
+  digits = rod.drop.to_fixed(3).replace("-0.000", "0.000")
+  "Rod       drops about {digits} mm, at {place(center)}{doubt(rod.is_rough)}"
+}
+
+fn doubt(is_rough: Bool) -> Str {
+  if is_rough { ", but it may be more" } else { "" }
 }
 
 pub type Warning = pieces(count: Int, smallest_at: Point) | thin_strut(ThinSpot)

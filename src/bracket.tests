@@ -140,9 +140,24 @@ test "on the default grid, the strip of a bracket for a rod alone is joined to t
 }
 
 test "the summary says if the sag is rough" {
-  sag = Sag { drop: 1.5, x: 120.0, is_rough: true }
+  sag = Sag { drop: 1.5, x: 120.0, is_rough: true, rods: [] }
   expect Bracket { ..Bracket(small_design(), 300, 1), sag }.summary()[2]
     == "Sag       about 1.500 mm under 10 kg, 120 mm from the wall, but it may be more"
+}
+
+test "each rod gets a line after the sag's, unless the shape is in pieces" {
+  bracket = Bracket(two_rod_design([]), 300, 1)
+  rods: List<Drop> = [
+    Drop { drop: -0.0004, is_rough: false },
+    Drop { drop: -0.0926, is_rough: true },
+  ]
+  sag = Sag { drop: 1.5, x: 120.0, is_rough: false, rods }
+  expect Bracket { ..bracket, sag }.summary()[2..] == [
+    "Sag       about 1.500 mm under 10 kg, 120 mm from the wall",
+    "Rod       drops about 0.000 mm, at x = 95, y = 50",
+    "Rod       drops about -0.093 mm, at x = 55, y = 35, but it may be more",
+  ]
+  expect Bracket { ..bracket, sag: none }.summary().size == 3
 }
 
 test "a solid plate with a slit beside a screw's pad is one piece, and has a sag" {

@@ -1,7 +1,7 @@
 // Works out a shape's sag on a far finer grid than the program's. It lays out the material, the
 // screws and the loads by itself, and uses the plain solver.
 import math { pi }
-import ./design { Design }
+import ./design { Design, RodLoad }
 import ./pixels { Pixels }
 import ./plain/solver as plain_solver
 import ./plain/stiffness as plain_stiffness
@@ -13,8 +13,11 @@ const pixels_per_cell = 4
 
 type Model { design: Design, grid: Grid, cell: F64 }
 
+// How far the shelf's lowest point and each rod drop, in millimeters.
+pub data FineDrops { shelf: F64, rods: List<F64> }
+
 // The space's sides have to be whole numbers of cells.
-pub fn fine_sag(design: Design, shape: Shape, cell: F64) -> F64 {
+pub fn fine_drops(design: Design, shape: Shape, cell: F64) -> FineDrops {
   grid = Grid {
     columns: (design.width / cell).round().to_int_clamped(1, 10_000),
     rows: (design.height / cell).round().to_int_clamped(1, 10_000),
@@ -29,8 +32,21 @@ pub fn fine_sag(design: Design, shape: Shape, cell: F64) -> F64 {
   var displacements = List.filled(grid.unknowns(), 0.0)
   _ = plain_solver.solve(sheet, model.newtons(), edit displacements, 1e-4)
 
-  lowest = displacements[grid.nodes()..][..grid.columns + 1].max() else panic("the shelf has nodes")
-  lowest / (design.material.modulus * design.thickness)
+  drops =
+    displacements[grid.nodes()..].map(drop => drop / (design.material.modulus * design.thickness))
+  FineDrops {
+    shelf: drops[..grid.columns + 1].max() else panic("the shelf has nodes"),
+    rods: design.rod_loads.map(rod => {
+      List.filled_by(1000, i => drops[model.node_under(rod, (F64(i) + 0.5) / 1000.0)]).sum()
+        / 1000.0
+    }),
+  }
+}
+
+// It's just outside the lower half of the hole, which `along` follows from 0 to 1.
+fn Model.node_under(self, rod: RodLoad, along: F64) -> Int {
+  (radius, angle) = (rod.diameter / 2.0 + @cell, pi * along)
+  @node_at(rod.x + radius * angle.cos(), rod.y + radius * angle.sin())
 }
 
 fn Model.node_at(self, x: F64, y: F64) -> Int {
@@ -69,11 +85,7 @@ fn Model.newtons(self) -> List<F64> {
       downward[@node_at(load.from + along * (load.to - load.from), 0.0)] += 9.81 * load.kg / 1000.0
     }
 
-    for rod in @design.rod_loads {
-      (radius, angle) = (rod.diameter / 2.0 + @cell, pi * along)
-      downward[@node_at(rod.x + radius * angle.cos(), rod.y + radius * angle.sin())] += 9.81
-        * rod.kg / 1000.0
-    }
+    for rod in @design.rod_loads { downward[@node_under(rod, along)] += 9.81 * rod.kg / 1000.0 }
   }
 
   forces

@@ -1,7 +1,7 @@
 // Lays a grid of elements over a design, and turns its screws and loads into springs and forces.
 import math { pi }
 import ./budget { Role, full, solid_fill }
-import ./design { Design, Refusal, ShelfLoad }
+import ./design { Design, Refusal, RodLoad, ShelfLoad }
 import ./geometry { Point, Region, box, places_near }
 import ./sheet { Sheet, Spring }
 import ./solver { Load }
@@ -94,6 +94,11 @@ pub fn Layout.blank_sheet(self) -> Sheet { Sheet(@mesh.grid, @element, @springs)
 
 // The loads that the bracket is shaped for. They too add up to 1.
 pub fn Layout.shaping_loads(self) -> List<Load> { @mesh.loads(@design, @design.shortfall_kg()) }
+
+// A weight of 1 where the rod presses, which is evenly around the lower half of its hole.
+pub fn Layout.unit_load_on(self, rod: RodLoad) -> List<Load> {
+  @mesh.loads(Design { ..@design, shelf_loads: [], rod_loads: [rod] })
+}
 
 pub fn Mesh.new(width: F64, height: F64, elements: Count) -> Mesh {
   side = (width * height / F64(elements)).sqrt()

@@ -1,4 +1,4 @@
-// Estimates how far the shelf sags, by loading the smoothed shape that will be cut.
+// Estimates how far the shelf and the rods drop, by loading the smoothed shape that will be cut.
 import ./design { Circle, Design }
 import ./geometry { Point, Region, disc, places_near }
 import ./lanes { Pair, total }
@@ -11,9 +11,12 @@ import ./solver { Load, NoConvergence, Solver, max_iterations }
 import ./stiffness { Count, Node }
 import ./struts { narrow_gaps }
 
-// The shelf's lowest point drops by `drop` millimeters, at `x` from the wall. If it's rough, some
-// part or slot was too thin for the grid, and the real drop may be more.
-pub data Sag { drop: F64, x: F64, is_rough: Bool }
+// In millimeters, downward. If it's rough, the grid was too coarse, and the real drop may be more.
+pub data Drop { drop: F64, is_rough: Bool }
+
+// The shelf's lowest point is at `x` from the wall, and drops as in a Drop. The rods are in the
+// design's order.
+pub data Sag { drop: F64, x: F64, is_rough: Bool, rods: List<Drop> }
 
 const newtons_per_kg = 9.80665
 
@@ -40,7 +43,7 @@ const least_strip_cells = 1.5
 // nodes, which joins what the cut leaves apart.
 const slot_cells = 2.0
 
-// The sag may grow by this share when no cell can reach across an obstacle or a gap.
+// A drop may change by this share when no cell can reach across an obstacle or a gap.
 const most_across_gaps = 0.05
 
 // A screw holds the node nearest its center, which bends a slender strut as the real one wouldn't.
@@ -59,7 +62,7 @@ pub fn estimate_sag(layout: Layout, shape: Shape, max_cells: Count = 1 << 20) ->
   // Nothing is optimized on the finer grids, so the budget mustn't rule one out.
   design = Design { ..layout.design, keep_percent: 100.0 }
   var sag = sag_on(layout, shape, max_iterations), cells = layout.mesh.grid.cells()
-  while sag.is_rough and 4 * cells <= max_cells {
+  while (sag.is_rough or sag.rods.any(rod => rod.is_rough)) and 4 * cells <= max_cells {
     cells *= 4
     sag = sag_on(Layout(design, cells), shape, finer_iterations) catch _ { break }
   }
@@ -69,47 +72,99 @@ pub fn estimate_sag(layout: Layout, shape: Shape, max_cells: Count = 1 << 20) ->
 
 fn sag_on(layout: Layout, shape: Shape, limit: Int) -> Sag {
   design = layout.design
-  (sheet, moved) = loaded(sheet_of(layout, shape), layout.loads, limit)
+  (sheet, moved) = loaded(sheet_of(layout, shape), layout.loads, tolerance, limit)
 
-  drops = shelf_drops(layout, moved)
-  lowest = drops.find_max_by(drop => drop) else panic("the shelf has nodes")
-  work = layout.loads.sum(load => load.y * drop_at(moved, load.node))
+  lowest = lowest_node(layout, moved)
+  shelf = drop_of([Load { node: lowest, x: 0.0, y: 1.0 }], layout, sheet, moved, 0.0, limit)
+  var sag = Sag {
+    drop: shelf.drop,
+    x: F64(lowest.column) * layout.mesh.cell_width,
 
-  // A unit load at the lowest point shows which cells its drop is due to. Another part may be too
-  // stiff to be the lowest, so the work of all the loads is judged too.
-  var probe = Solver(sheet, [Load { node: Node { column: lowest, row: 0 }, x: 0.0, y: 1.0 }])
-  _ = probe.solve(probe_tolerance, limit)
-  within_cells = max(
-    bending_work(probe.sheet, moved, probe.displacements) / drops[lowest],
-    bending_work(probe.sheet, moved, moved) / work,
-  )
+    // Another part may be too stiff to be the lowest, so the work of all the loads is judged too.
+    is_rough: shelf.is_rough
+      or bending_work(sheet, moved, moved) > most_within_cells * work_of(layout.loads, moved)
+      or design.shelf_strip < least_strip_cells * layout.mesh.cell_height,
+    rods: design.rod_loads.map(rod => {
+      drop_of(layout.unit_load_on(rod), layout, sheet, moved, shelf.drop, limit)
+    }),
+  }
 
-  added = off_center_work(layout, moved, probe.displacements)
-  drop = drops[lowest] - if added.abs() > least_off_center * drops[lowest] { added } else { 0.0 }
+  sag.doubt_what_leans(layout, shape, sheet, moved)
+  sag
+}
 
-  scale = design.total_kg() * newtons_per_kg / (design.material.modulus * design.thickness)
-  Sag {
-    drop: drop * scale,
-    x: F64(lowest) * layout.mesh.cell_width,
-    is_rough: within_cells > most_within_cells
-      or added.abs() > most_off_center * drop
-      or design.shelf_strip < least_strip_cells * layout.mesh.cell_height
-      or leans_across_gaps(layout, shape, take probe.sheet, drops[lowest]),
+// The average drop of the place that a unit load is spread over. Its errors are judged against
+// itself, or against `least_size` millimeters if that's more.
+fn drop_of(
+  place: [Load],
+  layout: Layout,
+  sheet: Sheet,
+  moved: Plane<Pair>,
+  least_size: F64,
+  limit: Int,
+) -> Drop {
+  scale = millimeters_per_unit(layout.design)
+  found = scale * work_of(place, moved)
+
+  // How the unit load moves the sheet shows which cells and screws the drop is due to.
+  (_, probe) = loaded(sheet, place, probe_tolerance, limit)
+  within_cells = scale * bending_work(sheet, moved, probe)
+  off_center = scale * off_center_work(layout, moved, probe)
+
+  stands_out = off_center.abs() > least_off_center * max(found.abs(), least_size)
+  drop = if stands_out { found - off_center } else { found }
+  size = max(drop.abs(), least_size)
+  Drop {
+    drop,
+    is_rough: within_cells.abs() > most_within_cells * size
+      or off_center.abs() > most_off_center * size,
   }
 }
 
-// Whether the shelf drops clearly further than `drop` once no cell can reach across an obstacle or
-// a gap. That takes away too much, so the real drop is between the two.
-fn leans_across_gaps(layout: Layout, shape: Shape, take sheet: Sheet, drop: F64) -> Bool {
+// The solver works with a unit load, modulus and thickness.
+fn millimeters_per_unit(design: Design) -> F64 {
+  design.total_kg() * newtons_per_kg / (design.material.modulus * design.thickness)
+}
+
+// A drop is rough if it's clearly different once no cell can reach across an obstacle or a gap.
+// That takes away too much, so the real drop is between the two.
+fn Sag.doubt_what_leans(
+  edit self,
+  layout: Layout,
+  shape: Shape,
+  take sheet: Sheet,
+  moved: Plane<Pair>,
+) {
+  if @is_rough and @rods.all(rod => rod.is_rough) { return }
+
+  design = layout.design
+  opened = opened_sheet(layout, shape, sheet) else return
+  (_, freed) = loaded(opened, layout.loads, tolerance, finer_iterations) catch NoConvergence(_) {
+    @is_rough = true
+    for edit rod in @rods { rod.is_rough = true }
+    return
+  }
+
+  scale = millimeters_per_unit(design)
+  growth = drop_at(freed, lowest_node(layout, freed)) - drop_at(moved, lowest_node(layout, moved))
+  if scale * growth > most_across_gaps * @drop.abs() { @is_rough = true }
+  for i, edit rod in @rods {
+    place = layout.unit_load_on(design.rod_loads[i])
+    change = scale * (work_of(place, freed) - work_of(place, moved))
+    if change.abs() > most_across_gaps * max(rod.drop.abs(), @drop) { rod.is_rough = true }
+  }
+}
+
+// Returns none if there's no obstacle or gap to open.
+fn opened_sheet(layout: Layout, shape: Shape, take sheet: Sheet) -> Sheet? {
   slot_width = slot_cells * layout.mesh.cell_size()
   gaps = narrow_gaps(shape, slot_width)
-  if layout.design.keep_clear.is_empty() and gaps.is_empty() { return false }
+  if layout.design.keep_clear.is_empty() and gaps.is_empty() { return none }
 
   var opened = sheet
   for gap in gaps { open_edges(layout.mesh, disc(gap, slot_width), edit opened) }
   for obstacle in layout.design.clear_regions() { open_around(layout, obstacle, edit opened) }
-  (_, moved) = loaded(opened, layout.loads, finer_iterations) catch NoConvergence(_) { return true }
-  shelf_drops(layout, moved).any(other => other - drop > most_across_gaps * drop.abs())
+  opened
 }
 
 // Empties the cells of a region that are only partly material.
@@ -132,17 +187,19 @@ fn open_around(layout: Layout, obstacle: Region, edit sheet: Sheet) {
 }
 
 // Returns the sheet and its displacements, and frees the rest of the solver.
-fn loaded(take sheet: Sheet, loads: [Load], limit: Int) -> (Sheet, Plane<Pair>) {
+fn loaded(take sheet: Sheet, loads: [Load], accuracy: F64, limit: Int) -> (Sheet, Plane<Pair>) {
   var solver = Solver(sheet, loads)
-  _ = solver.solve(tolerance, limit)
+  _ = solver.solve(accuracy, limit)
   (take solver.sheet, take solver.displacements)
 }
 
-fn shelf_drops(layout: Layout, displacements: Plane<Pair>) -> List<F64> {
-  List.filled_by(layout.mesh.grid.columns + 1, column => drop_at(displacements, Node {
-    column,
-    row: 0,
-  }))
+fn lowest_node(layout: Layout, displacements: Plane<Pair>) -> Node {
+  shelf = List.filled_by(layout.mesh.grid.columns + 1, column => Node { column, row: 0 })
+  shelf.max_by(node => drop_at(displacements, node)) else panic("the shelf has nodes")
+}
+
+fn work_of(loads: [Load], displacements: Plane<Pair>) -> F64 {
+  loads.sum(load => load.y * drop_at(displacements, load.node))
 }
 
 fn drop_at(displacements: Plane<Pair>, node: Node) -> F64 { move_at(displacements, node).y }

@@ -1,7 +1,7 @@
 import random
 import ./bracket { Bracket }
 import ./design { Rectangle, RodLoad, ShelfLoad }
-import ./fine_model { fine_sag }
+import ./fine_model { FineDrops, fine_drops }
 import ./fixtures { busy_design, polygon, small_design }
 import ./geometry { Point }
 import ./outline { Segment }
@@ -174,11 +174,20 @@ test "a shape in pieces has no sag" {
   expect estimate_sag(Layout(design, 300), Shape { outlines: [top, bottom], holes: [] }) is none
 }
 
+fn check_drops(found: Sag?, expected: FineDrops) {
+  sag = found else panic("it's one piece")
+  expect not sag.is_rough
+  expect 0.9 < sag.drop / expected.shelf < 1.1
+  expect sag.rods.size == expected.rods.size
+  for i, rod in sag.rods {
+    expect not rod.is_rough
+    expect rod.drop.is_near(expected.rods[i], 0.1 * max(expected.rods[i].abs(), expected.shelf))
+  }
+}
+
 fn check_against_fine_model(design: Design, elements: Int) {
   bracket = Bracket(design, elements, 20)
-  sag = bracket.sag else panic("it's one piece")
-  expect not sag.is_rough
-  expect 0.9 < sag.drop / fine_sag(design, bracket.shape, 0.5) < 1.1
+  check_drops(bracket.sag, fine_drops(design, bracket.shape, 0.5))
 }
 
 test "a finished bracket sags as a far finer model says, under a spread load or a rod" {
@@ -273,7 +282,7 @@ fn slotted_design(place: SlotPlace, edit rng: random.Rng) -> Design {
 }
 
 // The cells start at 1.5 to 2 mm, and the slots are narrower.
-fn slotted_sag_ratio(place: SlotPlace, seed: Int, is_obstacle: Bool) -> F64 {
+fn check_slotted(place: SlotPlace, seed: Int, is_obstacle: Bool) {
   var rng = random.new(u64(seed))
   design = slotted_design(place, edit rng)
   plate = polygon([(0.0, 0.0), (60.0, 0.0), (60.0, 40.0), (0.0, 40.0)])
@@ -283,19 +292,20 @@ fn slotted_sag_ratio(place: SlotPlace, seed: Int, is_obstacle: Bool) -> F64 {
   }
 
   known = if is_obstacle { design } else { Design { ..design, keep_clear: [] } }
-  sag = estimate_sag(Layout(known, 600 + rng.below(400)), shape) else panic("it's one piece")
-  expect not sag.is_rough
-  sag.drop / fine_sag(design, shape, 0.25)
+  check_drops(
+    estimate_sag(Layout(known, 600 + rng.below(400)), shape),
+    fine_drops(design, shape, 0.25),
+  )
 }
 
 test "wherever a slot runs, a plate sags as a far finer model says" {
   set_time_limit(120s)
-  expect 0.9 < slotted_sag_ratio(each(SlotPlace.all), each(0..4), is_obstacle: true) < 1.1
+  check_slotted(each(SlotPlace.all), each(0..4), is_obstacle: true)
 }
 
 test "so does one whose slot is only in the shape, and isn't an obstacle" {
   set_time_limit(120s)
-  expect 0.9 < slotted_sag_ratio(each(SlotPlace.all), each(0..2), is_obstacle: false) < 1.1
+  check_slotted(each(SlotPlace.all), each(0..2), is_obstacle: false)
 }
 
 // Two slender struts run from the screws to a rod. Only the upper screw's pad holds the strip.
@@ -329,10 +339,94 @@ test "wherever the screws fall on the grid, slender struts sag as a far finer mo
   set_time_limit(120s)
   var rng = random.new(u64(each(0..3)))
   (design, shape) = wishbone(edit rng)
-  expected = fine_sag(design, shape, 0.5)
+  expected = fine_drops(design, shape, 0.5)
   for _ in 0..5 {
-    sag = estimate_sag(Layout(design, 2000 + rng.below(4000)), shape) else panic("it's one piece")
-    expect 0.9 < sag.drop / expected < 1.1
-    expect not sag.is_rough
+    check_drops(estimate_sag(Layout(design, 2000 + rng.below(4000)), shape), expected)
   }
+}
+
+// An arm 2 mm deep runs under the plate, and its lug is `gap` short of it. Each has a rod.
+fn low_arm(gap: F64, arm_kg: F64) -> (Design, Shape) {
+  design = Design {
+    ..small_design(),
+    width: 60.0,
+    height: 40.0,
+    keep_percent: 100.0,
+    hole_margin: 2.0,
+    screws: [Circle { x: 6.0, y: 12.0, diameter: 4.0 }, Circle { x: 6.0, y: 33.0, diameter: 4.0 }],
+    shelf_loads: [ShelfLoad { kg: 100.0, from: 0.0, to: 60.0 }],
+    rod_loads: [
+      RodLoad { kg: arm_kg, x: 56.0, y: 36.0, diameter: 3.0 },
+      RodLoad { kg: 1.0, x: 30.0, y: 15.0, diameter: 8.0 },
+    ],
+  }
+
+  ceiling = 32.0 - gap
+  plate = polygon([
+    (0.0, 0.0),
+    (60.0, 0.0),
+    (60.0, ceiling),
+    (15.0, ceiling),
+    (15.0, 38.0),
+    (52.0, 38.0),
+    (52.0, 32.0),
+    (60.0, 32.0),
+    (60.0, 40.0),
+    (0.0, 40.0),
+  ])
+  (design, Shape { outlines: [plate], holes: design.holes() })
+}
+
+// The arm makes no difference to the shelf, and the lighter rod takes little of the loads' work.
+test "a light rod on a thin arm drops as a far finer model says, even close under the plate" {
+  set_time_limit(120s)
+  (design, shape) = low_arm(each(1.0, 6.0), arm_kg: each(0.1, 0.5))
+  expected = fine_drops(design, shape, 0.25)
+  expect expected.rods[0] > expected.shelf
+  check_drops(estimate_sag(Layout(design, 2400), shape), expected)
+}
+
+test "a rod's drop is marked as rough by itself, if the grid can't be made fine enough" {
+  (design, shape) = low_arm(each(1.0, 6.0), arm_kg: 0.1)
+  sag = estimate_sag(Layout(design, 2400), shape, 2400) else panic("it's one piece")
+  expect not sag.is_rough and sag.rods.map(rod => rod.is_rough) == [true, false]
+}
+
+// The edge of a hole cuts slivers of every size from the cells.
+test "a rod of any size, anywhere in a plate, drops as a far finer model says" {
+  set_time_limit(120s)
+  var rng = random.new(u64(each(0..6)))
+  rod = RodLoad {
+    kg: 20.0,
+    x: 30.0 + 15.0 * rng.float(),
+    y: 20.0 + 4.0 * rng.float(),
+    diameter: 2.0 + 22.0 * rng.float(),
+  }
+
+  design = Design { ..low_arm(6.0, 1.0).0, shelf_loads: [], rod_loads: [rod] }
+  plate = polygon([(0.0, 0.0), (60.0, 0.0), (60.0, 40.0), (0.0, 40.0)])
+  shape = Shape { outlines: [plate], holes: design.holes() }
+  expected = fine_drops(design, shape, 0.25)
+  for _ in 0..5 {
+    check_drops(estimate_sag(Layout(design, 1500 + rng.below(1500)), shape), expected)
+  }
+}
+
+// The screws are side by side, so the shelf's load lifts what's behind them.
+test "a rod that rises has a drop below 0" {
+  design = Design {
+    ..low_arm(6.0, 1.0).0,
+    screws: [
+      Circle { x: 22.0, y: 20.0, diameter: 4.0 },
+      Circle { x: 38.0, y: 20.0, diameter: 4.0 },
+    ],
+    shelf_loads: [ShelfLoad { kg: 100.0, from: 55.0, to: 60.0 }],
+    rod_loads: [RodLoad { kg: 1.0, x: 6.0, y: 20.0, diameter: 6.0 }],
+  }
+
+  plate = polygon([(0.0, 0.0), (60.0, 0.0), (60.0, 40.0), (0.0, 40.0)])
+  shape = Shape { outlines: [plate], holes: design.holes() }
+  expected = fine_drops(design, shape, 0.25)
+  expect expected.rods[0] < -0.2 * expected.shelf
+  check_drops(estimate_sag(Layout(design, 2400), shape), expected)
 }

@@ -12,10 +12,10 @@ expect_sum() {
 
 expect_sum around-a-pipe 700 '2598198170 29817'
 expect_sum bookshelf 700 '3229634256 31158'
-expect_sum closet-rod 700 '2900910879 33489'
+expect_sum closet-rod 700 '2834173575 33622'
 expect_sum around-a-pipe 10000 '2918457729 137512'
 expect_sum bookshelf 10000 '2820679707 132790'
-expect_sum closet-rod 10000 '1880339003 162844'
+expect_sum closet-rod 10000 '1962748752 162977'
 expect_sum around-a-pipe 40000 '1722675113 280286'
 expect_sum bookshelf 40000 '399303456 272571'
-expect_sum closet-rod 40000 '926075147 317465'
+expect_sum closet-rod 40000 '4085503992 317598'
