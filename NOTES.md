@@ -43,7 +43,8 @@ None.
 - A warning doesn't stop the run: the files are written, and the exit code is 0.
 - A shape in pieces gets no estimate of sag, and no rod's drop.
 - A rod's drop is the average downward movement of the lower half of its hole's edge. It's as
-  accurate as the sag, measured against the larger of the two, and is never printed as -0.000.
+  accurate as the sag, measured against the larger of the two. Neither is ever printed as -0.000.
+- A sag that's under a twentieth of the loads' average drop is only accurate against that twentieth.
 - If any of the three files can't be written, none is made or changed, no stray file stays, and the
   exit code is 3. A new file that can't be taken back is named, and the warnings are printed.
 - A run that's killed can't print its warnings, so preview.svg, which has them, is replaced first.

@@ -47,7 +47,7 @@ pub fn Bracket.summary(self) -> List<Text> {
   percent = 100.0 * @shape.area() / (@design.width * @design.height)
   grams = @shape.area() * @design.thickness * @design.material.density / 1000.0
   sag = match @sag {
-    some(Sag { drop, x, is_rough, .. }) => "about {drop.to_fixed(3)} mm under {@design.total_kg().round_to(3)} kg, {x.to_fixed(0)} mm from the wall{doubt(is_rough)}"
+    some(Sag { drop, x, is_rough, .. }) => "about {digits(drop)} mm under {@design.total_kg().round_to(3)} kg, {x.to_fixed(0)} mm from the wall{doubt(is_rough)}"
     none => "unknown, since the shape is in pieces"
   }
 
@@ -66,9 +66,10 @@ pub fn Bracket.summary(self) -> List<Text> {
 }
 
 fn rod_line(rod: Drop, center: Point) -> Text {
-  digits = rod.drop.to_fixed(3).replace("-0.000", "0.000")
-  "Rod       drops about {digits} mm, at {place(center)}{doubt(rod.is_rough)}"
+  "Rod       drops about {digits(rod.drop)} mm, at {place(center)}{doubt(rod.is_rough)}"
 }
+
+fn digits(drop: F64) -> Text { drop.to_fixed(3).replace("-0.000", "0.000") }
 
 fn doubt(is_rough: Bool) -> Str {
   if is_rough { ", but it may be more" } else { "" }

@@ -52,6 +52,10 @@ const most_across_gaps = 0.05
 const least_off_center = 0.03
 const most_off_center = 0.5
 
+// Under rods, a shelf may hardly move, and no grid gets a share of nothing right. So a sag's errors
+// are judged against at least this share of the loads' average drop.
+const least_sag_share = 0.05
+
 // Returns none for a shape in several pieces, since nothing would hold some of them up. It makes
 // the grid finer until thin parts bend and slots open as they should, but not beyond `max_cells`.
 pub fn estimate_sag(layout: Layout, shape: Shape, max_cells: Count = 1 << 20) -> Sag? {
@@ -74,22 +78,24 @@ fn sag_on(layout: Layout, shape: Shape, limit: Int) -> Sag {
   design = layout.design
   (sheet, moved) = loaded(sheet_of(layout, shape), layout.loads, tolerance, limit)
 
+  work = work_of(layout.loads, moved)
+  least_size = least_sag_share * work * millimeters_per_unit(design)
   lowest = lowest_node(layout, moved)
-  shelf = drop_of([Load { node: lowest, x: 0.0, y: 1.0 }], layout, sheet, moved, 0.0, limit)
+  shelf = drop_of([Load { node: lowest, x: 0.0, y: 1.0 }], layout, sheet, moved, least_size, limit)
   var sag = Sag {
     drop: shelf.drop,
     x: F64(lowest.column) * layout.mesh.cell_width,
 
     // Another part may be too stiff to be the lowest, so the work of all the loads is judged too.
     is_rough: shelf.is_rough
-      or bending_work(sheet, moved, moved) > most_within_cells * work_of(layout.loads, moved)
+      or bending_work(sheet, moved, moved) > most_within_cells * work
       or design.shelf_strip < least_strip_cells * layout.mesh.cell_height,
     rods: design.rod_loads.map(rod => {
       drop_of(layout.unit_load_on(rod), layout, sheet, moved, shelf.drop, limit)
     }),
   }
 
-  sag.doubt_what_leans(layout, shape, sheet, moved)
+  sag.doubt_what_leans(layout, shape, sheet, moved, least_size)
   sag
 }
 
@@ -134,6 +140,7 @@ fn Sag.doubt_what_leans(
   shape: Shape,
   take sheet: Sheet,
   moved: Plane<Pair>,
+  least_size: F64,
 ) {
   if @is_rough and @rods.all(rod => rod.is_rough) { return }
 
@@ -147,7 +154,7 @@ fn Sag.doubt_what_leans(
 
   scale = millimeters_per_unit(design)
   growth = drop_at(freed, lowest_node(layout, freed)) - drop_at(moved, lowest_node(layout, moved))
-  if scale * growth > most_across_gaps * @drop.abs() { @is_rough = true }
+  if scale * growth > most_across_gaps * max(@drop.abs(), least_size) { @is_rough = true }
   for i, edit rod in @rods {
     place = layout.unit_load_on(design.rod_loads[i])
     change = scale * (work_of(place, freed) - work_of(place, moved))

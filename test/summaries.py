@@ -117,3 +117,20 @@ check(
     options=["--elements", "500", "--rounds", "15"],
     warning="pieces",
 )
+
+# The rod's pull lifts the shelf, whose lowest point then hardly moves.
+check(
+    """{
+        "width": 225, "height": 194, "material": "aluminum", "thickness": 3, "keep_percent": 14,
+        "hole_margin": 8,
+        "screws": [{"x": 0, "y": 26, "diameter": 6}, {"x": 0, "y": 182, "diameter": 6}],
+        "rod_loads": [{"kg": 12, "x": 77, "y": 143, "diameter": 19}],
+        "keep_clear": [{"shape": "circle", "x": 143, "y": 151, "diameter": 18}]
+    }""",
+    [
+        "Space     225 x 194 mm, as 108 x 93 elements",
+        "Material  14.0% kept, 49 g of 3 mm aluminum",
+        "Sag       about 0.000 mm under 12 kg, 0 mm from the wall",
+        "Rod       drops about 0.009 mm, at x = 77, y = 143",
+    ],
+)
