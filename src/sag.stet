@@ -91,7 +91,10 @@ fn sag_on(layout: Layout, shape: Shape, limit: Int) -> Sag {
       or bending_work(sheet, moved, moved) > most_within_cells * work
       or design.shelf_strip < least_strip_cells * layout.mesh.cell_height,
     rods: design.rod_loads.map(rod => {
-      drop_of(layout.unit_load_on(rod), layout, sheet, moved, shelf.drop, limit)
+      found = drop_of(layout.unit_load_on(rod), layout, sheet, moved, shelf.drop, limit)
+
+      // A rod that's thinner than a cell sinks into the sheet further than the grid can show.
+      Drop { ..found, is_rough: found.is_rough or rod.diameter < layout.mesh.cell_size() }
     }),
   }
 

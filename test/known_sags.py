@@ -1,5 +1,5 @@
 #!/usr/bin/env python3
-"""Checks the built program's sag for awkward brackets, against far finer models of their cut files."""
+"""Checks the built program's drops for awkward brackets, against far finer models of their cut files."""
 import json
 import os
 import pathlib
@@ -15,12 +15,12 @@ def box(x, y, width, height):
     return {"shape": "box", "x": x, "y": y, "width": width, "height": height}
 
 
-def check(expected, design, rounds=60):
+def check(expected, design, rounds=60, line="Sag"):
     pathlib.Path("design.json").write_text(json.dumps(design))
     command = [os.environ["PROGRAM"], "design.json", "--out", "made", "--rounds", str(rounds)]
     printed = subprocess.run(command, capture_output=True, encoding="utf-8", check=True).stdout
-    sag = float(re.search(r"Sag +about ([\d.]+) mm", printed).group(1))
-    assert abs(sag / expected - 1) < 0.12, f"the sag is {sag} mm, and should be about {expected}"
+    drop = float(re.search(line + r" .*about ([\d.]+) mm", printed).group(1))
+    assert abs(drop / expected - 1) < 0.12, f"the {line} line has {drop} mm, and should be about {expected}"
     assert "may be more" not in printed, printed
 
 
@@ -57,4 +57,13 @@ check(0.150, {
     "screws": screws(14, 30, 276, 3),
     "shelf_loads": [{"kg": 3.6, "from": 0, "to": 211}],
     "rod_loads": [{"kg": 35, "x": 188, "y": 194, "diameter": 32}],
+})
+
+# A wire that's thinner than a cell digs into a stout bracket.
+check(0.473, line="Rod", design={
+    "width": 196, "height": 238, "material": "aluminum", "thickness": 3, "keep_percent": 54, "min_strut": 5,
+    "screws": screws(14, 18, 218, 6),
+    "shelf_loads": [{"kg": 330, "from": 0, "to": 196}],
+    "rod_loads": [{"kg": 3200, "x": 72, "y": 178, "diameter": 1}],
+    "keep_clear": [box(123, 69, 4, 22)],
 })
