@@ -57,8 +57,9 @@ parts bend, or cells could reach across a gap, they're worked out on a finer gri
 elements, which can add a few seconds. If that's still too coarse, the line ends with "but it may be
 more".
 
-On random brackets, about 19 sags in 20 came within 12% of a far finer model's. Even where the line
-gave no such doubt, a flimsy bracket's was 27% low, and that of one with screws 10 mm apart 29% high.
+On about 1,300 random brackets, over 99 sags and drops in 100 came within 12% of the same method's on
+700,000 elements. The sags that didn't were of shelves that hardly moved, at under 0.002 mm. A rod's
+drop was measured against the sag where that was larger.
 
 `--elements` (10,000) sets how fine the grid is, and `--rounds` (60) how often the material moves.
 On four cores of a recent Xeon that takes 0.05 s and 6 MB, 250,000 elements take 0.7 s and 35 MB,
@@ -68,6 +69,10 @@ any number of them.
 The exit code is 0 if the files were written, even with warnings, 1 if the solver failed, 2 for a
 design or an option that can't be used, and 3 if a file or the summary couldn't be written. A closed
 pipe gives 141, after the warnings.
+
+If one of the three files can't be written, none is made or changed. Should the disk fail so badly
+that a new file can't be taken back, it's named, and the warnings are printed. A run that's killed may
+leave some files new and some old, but a new cut always has its own preview.svg, with its warnings.
 
 ## The design file
 Lengths are in millimeters. `x` is the distance from the wall, and `y` the distance below the shelf.
@@ -116,7 +121,7 @@ preconditioner. Stiffness products (src/sheet.stet) and material updates (src/up
 in vector instructions along the grid's rows. The optimizer judges stiffness on a thinned copy of
 the piece and cost on a fattened one, which discourages hairlines and pinholes. The result is
 blurred and traced, and any obstacle that crowds a solid part is cut out of it exactly. The warnings
-and the sag are worked out from those final outlines.
+and the drops are worked out from those final outlines.
 
 For speed, each core takes a band of rows, and does as many steps as it can on each row while that's
 in its cache. src/plain/ has the same method written plainly, for the tests to compare with. The two
@@ -140,8 +145,11 @@ it's only tested that good designs are accepted.
   tested.
 - (5, 6) If several pieces or a thin strut were found, the list of warnings says so. Finding them
   and printing the list are only tested.
-- (6, 7) The search for thin struts and the estimate of sag are given the final shape. Their answers
-  are only tested.
+- (6, 7) The search for thin struts is given the final shape. So is the estimate of the sag and the
+  drops, with the maker's own design. Their answers are only tested, and so is that the weight that's
+  added for shaping stays out of them.
+- (8) Once the files are saved, the step that prints the warnings is always reached, unless the run
+  panics or is stopped. What it prints, and what happens when a save fails, are only tested.
 
 **Checked on every run:**
 - (2, 3) The outlines' area is within the budget. They're inside the space, and no segment goes more
@@ -163,8 +171,13 @@ it's only tested that good designs are accepted.
   ignores stubs, so necks of known width to a wall screw's pad are tested apart.
 - (7) The solver's answers balance the forces. Arms from half a cell deep sag as beam theory says,
   under a tip load, a spread load and a rod, and finished brackets and slotted plates sag as a far
-  finer model says. That's to within 10%, or 15% for the tip load. The finer model makes the same
-  assumptions about the sheet and the screws, and nothing has been compared with a real bracket.
+  finer model says, and so do slender struts. That's to within 10%, or 15% for the tip load. Rods'
+  drops are held to that model too, and test/known_sags.py has brackets whose figures were once far
+  off. The finer model makes the same assumptions about the sheet and the screws, and nothing has been
+  compared with a real bracket.
+- (8) On a simulated disk, each call fails in turn, the disk goes on failing, the run is killed or
+  loses power, and a second run starts meanwhile.
+- A bracket for rods has the cut that the plain version makes with the shortfall added by hand.
 - The fast solver, updates, smoothing and search for thin struts agree with src/plain/, on the
   samples and on generated input. test/any_cores.sh compares the files on different numbers of
   cores.
