@@ -36,8 +36,8 @@ None.
   the cut keeps about a third of a cell away from it.
 - A strut is too thin below 99% of `min_strut`. Corners, and stubs shorter than about 1.5 times
   `min_strut`, aren't struts, unless a screw goes into their edge.
-- A loose speck that holds no screw, rod or strip is left out of the files, and isn't a piece. That's
-  one with less area than a square of `min_strut`, or than a cell.
+- A loose speck that holds no screw, rod or strip is left out of the files, and isn't a piece.
+  That's one with less area than a square of `min_strut`, or than a cell.
 - Any larger loose scrap is a piece, and so is a loose strip that no load is on.
 - A gap that's narrower than the cutter gets no warning.
 - A warning doesn't stop the run: the files are written, and the exit code is 0.

@@ -45,7 +45,8 @@ shows the bracket on the wall, with its loads, and circles any thin struts. A wa
 error tells you if the shape would fall into pieces or has a strut that's too thin.
 
 The sag is how far the shelf's lowest point drops. A rod may drop several times as far, so each gets
-a line of its own, with the average for the lower half of its hole. A minus sign means that it rises.
+a line of its own, with the average for the lower half of its hole. A minus sign means that it
+rises.
 
 ```
 Rod       drops about 0.093 mm, at x = 255, y = 75
@@ -53,13 +54,13 @@ Rod       drops about 0.093 mm, at x = 255, y = 75
 
 **These are estimates, and not a load rating.** They take the sheet to be equally stiff in every
 direction and the screws to stay put, and know nothing of breaking, buckling or creep. Where thin
-parts bend, or cells could reach across a gap, they're worked out on a finer grid, of up to a million
-elements, which can add a few seconds. If that's still too coarse, the line ends with "but it may be
-more".
+parts bend, or cells could reach across a gap, they're worked out on a finer grid, of up to a
+million elements, which can add a few seconds. If that's still too coarse, the line ends with "but
+it may be more".
 
-On about 1,300 random brackets, over 99 sags and drops in 100 came within 12% of the same method's on
-700,000 elements. The sags that didn't were of shelves that hardly moved, at under 0.002 mm. A rod's
-drop was measured against the sag where that was larger.
+On about 1,300 random brackets, over 99 sags and drops in 100 came within 12% of the same method's
+on 700,000 elements. The sags that didn't were of shelves that hardly moved, at under 0.002 mm. A
+rod's drop was measured against the sag where that was larger.
 
 `--elements` (10,000) sets how fine the grid is, and `--rounds` (60) how often the material moves.
 On four cores of a recent Xeon that takes 0.05 s and 6 MB, 250,000 elements take 0.7 s and 35 MB,
@@ -71,8 +72,9 @@ design or an option that can't be used, and 3 if a file or the summary couldn't 
 pipe gives 141, after the warnings.
 
 If one of the three files can't be written, none is made or changed. Should the disk fail so badly
-that a new file can't be taken back, it's named, and the warnings are printed. A run that's killed may
-leave some files new and some old, but a new cut always has its own preview.svg, with its warnings.
+that a new file can't be taken back, it's named, and the warnings are printed. A run that's killed
+may leave some files new and some old, but a new cut always has its own preview.svg, with its
+warnings.
 
 ## The design file
 Lengths are in millimeters. `x` is the distance from the wall, and `y` the distance below the shelf.
@@ -146,8 +148,8 @@ it's only tested that good designs are accepted.
 - (5, 6) If several pieces or a thin strut were found, the list of warnings says so. Finding them
   and printing the list are only tested.
 - (6, 7) The search for thin struts is given the final shape. So is the estimate of the sag and the
-  drops, with the maker's own design. Their answers are only tested, and so is that the weight that's
-  added for shaping stays out of them.
+  drops, with the maker's own design. Their answers are only tested, and so is that the weight
+  that's added for shaping stays out of them.
 - (8) Once the files are saved, the step that prints the warnings is always reached, unless the run
   panics or is stopped. What it prints, and what happens when a save fails, are only tested.
 
@@ -173,8 +175,8 @@ it's only tested that good designs are accepted.
   under a tip load, a spread load and a rod, and finished brackets and slotted plates sag as a far
   finer model says, and so do slender struts. That's to within 10%, or 15% for the tip load. Rods'
   drops are held to that model too, and test/known_sags.py has brackets whose figures were once far
-  off. The finer model makes the same assumptions about the sheet and the screws, and nothing has been
-  compared with a real bracket.
+  off. The finer model makes the same assumptions about the sheet and the screws, and nothing has
+  been compared with a real bracket.
 - (8) On a simulated disk, each call fails in turn, the disk goes on failing, the run is killed or
   loses power, and a second run starts meanwhile.
 - A bracket for rods has the cut that the plain version makes with the shortfall added by hand.
