@@ -11,7 +11,10 @@ None.
 5. I'm warned if the cut shape would fall into pieces.
 6. I'm warned if it has a strut that's too thin to cut.
 7. The sag and each rod's drop are those of the shape that I'll cut, under the loads that I gave.
+   Each case's are under that case's weights and no others.
 8. No run leaves me a new cut file without that bracket's warnings.
+9. If I give `max_sag`, my bracket serves, or I'm warned that none does.
+10. When it's called the lightest, no smaller candidate serves.
 
 ## Other rules that a user would notice
 - Lengths are from 0.1 mm to 100 m, and weights from a gram to 1,000 tonnes. An unknown field is
@@ -25,9 +28,18 @@ None.
   goes edgewise into the wall, and gets none.
 - The shelf runs the whole width. Screws are pins that don't resist turning, and the wall itself
   bears nothing. For the sag, a screw is a rigid disc that fills its hole and stays put.
-- The loads act together. The bracket isn't also optimized for each one alone.
-- If the shelf loads weigh less than a tenth of the rod loads, the bracket is shaped as though the
-  shortfall lay evenly along the whole shelf. All that's printed or drawn is for the loads given.
+- A case's loads and the design's own act together, and each case acts alone. The shape aims for the
+  least total, over the cases, of each weight times its drop, so a light case counts for little.
+- A design with no cases needs a load of its own.
+- A rod's own weight and a case's `rod_kg` each have a weight's limits. Their sum may be more.
+- A name's characters are Unicode code points, and control characters are U+0000 to U+001F and
+  U+007F to U+009F. Names are compared exactly, so `Books` and `books` are two.
+- If a case's shelf loads weigh less than a tenth of its rod loads, the bracket is shaped as though
+  the shortfall lay evenly along the whole shelf. All that's printed or drawn is for the loads given.
+- Under a case's name, the preview shows all that's on the bracket, with the design's own loads,
+  even if the shape is in pieces.
+- A rod that rises has a drop below 0, so it's within any `max_sag`, unless it's doubted.
+- A smaller candidate may serve even if `keep_percent` itself is refused or can't be solved.
 - A slot that's narrower than a cell is accepted. The cut and the sag respect it, but the optimizer
   may take its two sides as joined.
 - A screw that adds no stiffness may be left on a loose pad, which gets the warning about pieces.
