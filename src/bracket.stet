@@ -1,14 +1,21 @@
 // Designs a bracket from start to finish, and says what came of it.
-import ./design { Design }
+import ./design { Design, Loading }
 import ./geometry { Point }
 import ./layout { Layout }
 import ./optimize { optimize }
-import ./sag { Drop, Sag, estimate_sag }
+import ./sag { Drop, Sag, estimate_sags }
 import ./shape { Shape, follows, smooth_shape }
 import ./stiffness { Count, Grid }
 import ./struts { ThinSpot, thin_spots }
 
-pub data Bracket { design: Design, grid: Grid, shape: Shape, thin_spots: List<ThinSpot>, sag: Sag? }
+// It has a sag for each of the design's loadings, unless it's in pieces.
+pub data Bracket {
+  design: Design,
+  grid: Grid,
+  shape: Shape,
+  thin_spots: List<ThinSpot>,
+  sags: List<Sag>,
+}
 
 pub fn Bracket.new(design: Design, elements: Count, rounds: Int) -> Bracket {
   claim if succeeds {
@@ -21,7 +28,7 @@ pub fn Bracket.new(design: Design, elements: Count, rounds: Int) -> Bracket {
   }
 
   claim if succeeds {
-    identical(result.sag, estimate_sag(Layout(design, elements), result.shape))
+    identical(result.sags, estimate_sags(Layout(design, elements), result.shape))
   }
 
   layout = Layout(design, elements)
@@ -31,7 +38,7 @@ pub fn Bracket.new(design: Design, elements: Count, rounds: Int) -> Bracket {
     grid: layout.mesh.grid,
     shape,
     thin_spots: thin_spots(shape, design.min_strut, design.screw_centers()),
-    sag: estimate_sag(layout, shape),
+    sags: estimate_sags(layout, shape),
   }
 }
 
@@ -46,23 +53,27 @@ fn optimized_shape(layout: Layout, rounds: Int) -> Shape {
 pub fn Bracket.summary(self) -> List<Text> {
   percent = 100.0 * @shape.area() / (@design.width * @design.height)
   grams = @shape.area() * @design.thickness * @design.material.density / 1000.0
-  sag = match @sag {
-    some(Sag { drop, x, is_rough, .. }) => "about {digits(drop)} mm under {@design.total_kg().round_to(3)} kg, {x.to_fixed(0)} mm from the wall{doubt(is_rough)}"
-    none => "unknown, since the shape is in pieces"
-  }
-
   var lines: List<Text> = [
     "Space     {@design.width} x {@design.height} mm, as {@grid.columns} x {@grid.rows} elements",
     "Material  {percent.to_fixed(1)}% kept, {grams.to_fixed(0)} g of {@design.thickness} mm {@design.material.name}",
-    "Sag       {sag}",
   ]
-  if @sag is some(known) {
-    for i, rod in known.rods {
-      lines.push(rod_line(rod, @design.rod_loads[i].hole().center()))
+  if @sags.is_empty() {
+    lines.push("Sag       unknown, since the shape is in pieces")
+  }
+
+  loadings = @design.loadings()
+  for i, sag in @sags {
+    lines.push(sag_line(sag, loadings[i]))
+    for j, rod in sag.rods {
+      lines.push(rod_line(rod, @design.rod_loads[j].hole().center()))
     }
   }
 
   lines
+}
+
+fn sag_line(sag: Sag, loading: Loading) -> Text {
+  "Sag       about {digits(sag.drop)} mm under {loading.total_kg().round_to(3)} kg, {sag.x.to_fixed(0)} mm from the wall{doubt(sag.is_rough)}"
 }
 
 fn rod_line(rod: Drop, center: Point) -> Text {

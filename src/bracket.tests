@@ -92,8 +92,9 @@ test "a shortfall counts even if it's too light or too heavy to be a load" {
   }
 
   scaled = Design { ..design, rod_loads: design.rod_loads.map(rod => RodLoad { ..rod, kg }) }
-  expected = Layout(plain_optimize.with_shortfall(design), 500).loads
-  found = Layout(scaled, 500).shaping_loads()
+  by_hand = plain_optimize.with_shortfall(design)
+  expected = Layout(by_hand, 500).loads(by_hand.loadings()[0])
+  found = Layout(scaled, 500).shaping_loads(scaled.loadings()[0])
   expect found.size == expected.size
   for i, load in found {
     expect load.node == expected[i].node and load.y.is_near(expected[i].y, 1e-12)
@@ -115,7 +116,8 @@ test "shelf loads of just a tenth are left exactly as they are" (first: Grams, s
     },
     300,
   )
-  expect layout.shaping_loads() == layout.loads
+  loading = layout.design.loadings()[0]
+  expect layout.shaping_loads(loading) == layout.loads(loading)
 }
 
 test "on the default grid, the strip of a bracket for a rod alone is joined to the rest" {
@@ -141,7 +143,7 @@ test "on the default grid, the strip of a bracket for a rod alone is joined to t
 
 test "the summary says if the sag is rough" {
   sag = Sag { drop: 1.5, x: 120.0, is_rough: true, rods: [] }
-  expect Bracket { ..Bracket(small_design(), 300, 1), sag }.summary()[2]
+  expect Bracket { ..Bracket(small_design(), 300, 1), sags: [sag] }.summary()[2]
     == "Sag       about 1.500 mm under 10 kg, 120 mm from the wall, but it may be more"
 }
 
@@ -152,12 +154,12 @@ test "each rod gets a line after the sag's, unless the shape is in pieces" {
     Drop { drop: -0.0926, is_rough: true },
   ]
   sag = Sag { drop: 1.5, x: 120.0, is_rough: false, rods }
-  expect Bracket { ..bracket, sag }.summary()[2..] == [
+  expect Bracket { ..bracket, sags: [sag] }.summary()[2..] == [
     "Sag       about 1.500 mm under 10 kg, 120 mm from the wall",
     "Rod       drops about 0.000 mm, at x = 95, y = 50",
     "Rod       drops about -0.093 mm, at x = 55, y = 35, but it may be more",
   ]
-  expect Bracket { ..bracket, sag: none }.summary().size == 3
+  expect Bracket { ..bracket, sags: [] }.summary().size == 3
 }
 
 test "a solid plate with a slit beside a screw's pad is one piece, and has a sag" {
@@ -176,5 +178,5 @@ test "a solid plate with a slit beside a screw's pad is one piece, and has a sag
 
   bracket = Bracket(design, 300, 3)
   expect bracket.shape.pieces().size == 1
-  expect bracket.sag is not none
+  expect bracket.sags.size == 1
 }

@@ -74,14 +74,20 @@ pub fn Design.pad(self, hole: Circle) -> Region {
   disc(hole.center(), hole.radius() + @hole_margin)
 }
 
-pub fn Design.total_kg(self) -> F64 {
-  @shelf_loads.sum(load => load.kg) + @rod_loads.sum(load => load.kg)
+// All that's on the bracket at one time. It has a weight for each of the design's rods.
+pub data Loading { shelf_loads: List<ShelfLoad>, rod_kg: List<F64> }
+
+// The ways that the bracket may be loaded, one at a time.
+pub fn Design.loadings(self) -> List<Loading> {
+  [Loading { shelf_loads: @shelf_loads, rod_kg: @rod_loads.map(load => load.kg) }]
 }
+
+pub fn Loading.total_kg(self) -> F64 { @shelf_loads.sum(load => load.kg) + @rod_kg.sum() }
 
 // With too little on the shelf, nothing would join the strip to the rest. This is how far the shelf
 // loads fall short of a tenth of the rod loads.
-pub fn Design.shortfall_kg(self) -> F64 {
-  tenth = @rod_loads.sum(load => load.kg) / 10.0
+pub fn Loading.shortfall_kg(self) -> F64 {
+  tenth = @rod_kg.sum() / 10.0
   shortfall = tenth - @shelf_loads.sum(load => load.kg)
 
   // Loads that add up to just a tenth may seem to fall short by a rounding error.

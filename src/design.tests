@@ -4,7 +4,7 @@ test "a design is read, with defaults for what it leaves out" {
   design = parse(small_source)
   expect (design.width, design.height, design.material) == (120.0, 90.0, :plywood)
   expect (design.min_strut, design.shelf_strip, design.hole_margin) == (3.0, 6.0, 5.0)
-  expect design.total_kg() == 10.0
+  expect design.loadings().map(loading => loading.total_kg()) == [10.0]
   expect design.holes().size == 2
 }
 

@@ -90,7 +90,7 @@ pub fn flat_springs(layout: Layout) -> List<F64> {
 pub fn flat_forces(layout: Layout) -> List<F64> {
   grid = layout.mesh.grid
   var forces = List.filled(grid.unknowns(), 0.0)
-  for load in layout.loads {
+  for load in layout.loads(layout.design.loadings()[0]) {
     forces[grid.node(load.node.column, load.node.row)] += load.x
     forces[grid.nodes() + grid.node(load.node.column, load.node.row)] += load.y
   }

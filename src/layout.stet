@@ -1,7 +1,7 @@
 // Lays a grid of elements over a design, and turns its screws and loads into springs and forces.
 import math { pi }
 import ./budget { Role, full, solid_fill }
-import ./design { Design, Refusal, RodLoad, ShelfLoad }
+import ./design { Design, Loading, Refusal, RodLoad, ShelfLoad }
 import ./geometry { Point, Region, box, places_near }
 import ./sheet { Sheet, Spring }
 import ./solver { Load }
@@ -18,9 +18,6 @@ pub type Layout {
   // The material that may be used, in the units of budget.Fill.
   pub readonly budget: Size,
   pub readonly springs: List<Spring>,
-  // The maker's loads. They add up to 1, so displacements are for a unit load, modulus and
-  // thickness.
-  pub readonly loads: List<Load>,
 }
   claim @roles.size == @mesh.grid.cells()
   claim is_within_share(@design, @mesh, @budget)
@@ -75,7 +72,6 @@ pub fn Layout.new(design: Design, elements: Count) -> Layout {
     roles,
     budget,
     springs,
-    loads: mesh.loads(design),
   }
 }
 
@@ -92,12 +88,17 @@ pub const void_modulus = 1e-6
 // Its moduli have yet to be set.
 pub fn Layout.blank_sheet(self) -> Sheet { Sheet(@mesh.grid, @element, @springs) }
 
+// The maker's loads. They add up to 1, so displacements are for a unit load, modulus and thickness.
+pub fn Layout.loads(self, loading: Loading) -> List<Load> { @mesh.loads(@design, loading) }
+
 // The loads that the bracket is shaped for. They too add up to 1.
-pub fn Layout.shaping_loads(self) -> List<Load> { @mesh.loads(@design, @design.shortfall_kg()) }
+pub fn Layout.shaping_loads(self, loading: Loading) -> List<Load> {
+  @mesh.loads(@design, loading, loading.shortfall_kg())
+}
 
 // A weight of 1 where the rod presses, which is evenly around the lower half of its hole.
 pub fn Layout.unit_load_on(self, rod: RodLoad) -> List<Load> {
-  @mesh.loads(Design { ..@design, shelf_loads: [], rod_loads: [rod] })
+  @mesh.loads(Design { ..@design, rod_loads: [rod] }, Loading { shelf_loads: [], rod_kg: [1.0] })
 }
 
 pub fn Mesh.new(width: F64, height: F64, elements: Count) -> Mesh {
@@ -182,11 +183,11 @@ pub fn Mesh.nearest_node(self, point: Point) -> Node {
   }
 }
 
-// The design's loads, and `added_kg` along the whole shelf. A rod presses on its hole's lower half.
-fn Mesh.loads(self, design: Design, added_kg: F64 = 0.0) -> List<Load> {
-  total_kg = design.total_kg() + added_kg
+// The loading, and `added_kg` along the whole shelf. A rod presses on its hole's lower half.
+fn Mesh.loads(self, design: Design, loading: Loading, added_kg: F64 = 0.0) -> List<Load> {
+  total_kg = loading.total_kg() + added_kg
   var downward = Map<Node, F64>()
-  for load in design.shelf_loads {
+  for load in loading.shelf_loads {
     @spread_on_shelf(edit downward, load.kg / total_kg, load.from, load.to)
   }
 
@@ -194,10 +195,10 @@ fn Mesh.loads(self, design: Design, added_kg: F64 = 0.0) -> List<Load> {
     @spread_on_shelf(edit downward, added_kg / total_kg, 0.0, design.width)
   }
 
-  for load in design.rod_loads {
+  for i, load in design.rod_loads {
     @spread(
       edit downward,
-      load.kg / total_kg,
+      loading.rod_kg[i] / total_kg,
       pi * load.diameter,
       along => load.hole().rim_at(pi * along),
     )

@@ -127,7 +127,7 @@ fn Optimizer.new(layout: Layout, min_strut: F64) -> Optimizer {
   Optimizer {
     blur,
     volume,
-    solver: Solver(half_blurred, layout.shaping_loads()),
+    solver: Solver(half_blurred, layout.shaping_loads(layout.design.loadings()[0])),
     bands,
     parts: List.filled_by(bands.count, i => Part {
       band: bands.get(i),

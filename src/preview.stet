@@ -2,7 +2,7 @@
 import markup
 import ./bracket { Bracket }
 import ./cut_files { mm, path_data }
-import ./design { Circle, Design, is_edgewise }
+import ./design { Circle, Design, Loading, is_edgewise }
 import ./layout { Mesh }
 import ./sag { coverage }
 import ./shape { Shape }
@@ -47,7 +47,7 @@ pub fn svg(bracket: Bracket) -> Text {
   cuts = bracket.shape.all_outlines().map(outline => path_data(outline)).join(" ")
   parts.push("<path d='{cuts}' fill='#ead9b5' stroke='#6b5330'/>\n")
   for screw in design.screws { parts.push(screw_mark(screw, unit)) }
-  parts.append(load_marks(design, unit))
+  parts.append(load_marks(design, design.loadings()[0], unit))
   for spot in bracket.thin_spots {
     parts.push(
       "<circle cx='{mm(spot.center.x)}' cy='{mm(spot.center.y)}' r='{mm(design.min_strut + unit)}' fill='none' stroke='red'/>\n"
@@ -107,10 +107,10 @@ fn screw_mark(screw: Circle, unit: F64) -> Html {
 }
 
 // The shelf's loads are drawn as blocks on it, whose heights show their shares of the weight.
-fn load_marks(design: Design, unit: F64) -> List<Html> {
+fn load_marks(design: Design, loading: Loading, unit: F64) -> List<Html> {
   var parts = List<Html>()
-  for load in design.shelf_loads {
-    height = (4.0 + 8.0 * load.kg / design.total_kg()) * unit
+  for load in loading.shelf_loads {
+    height = (4.0 + 8.0 * load.kg / loading.total_kg()) * unit
     width = max(load.to - load.from, unit)
     middle = (load.from + load.to) / 2.0
     parts.push(
@@ -119,9 +119,9 @@ fn load_marks(design: Design, unit: F64) -> List<Html> {
     parts.push(weight_label(middle, -height, load.kg))
   }
 
-  for load in design.rod_loads {
+  for i, load in design.rod_loads {
     parts.push(faint(circle(load.hole(), "#3b78b5")))
-    parts.push(weight_label(load.x, load.y + unit, load.kg))
+    parts.push(weight_label(load.x, load.y + unit, loading.rod_kg[i]))
   }
 
   parts

@@ -18,7 +18,7 @@ test "the picture shows the loads, the obstacles and the warnings" {
       holes: design.holes(),
     },
     thin_spots: [ThinSpot { center: Point { x: 30.0, y: 40.0 }, width: 1.5 }],
-    sag: none,
+    sags: [],
   })
 
   expect picture.contains("M0.000,0.000 L120.000,0.000 L0.000,90.000 Z")

@@ -1,5 +1,5 @@
 // Estimates how far the shelf and the rods drop, by loading the smoothed shape that will be cut.
-import ./design { Circle, Design }
+import ./design { Circle, Design, Loading }
 import ./geometry { Point, Region, disc, places_near }
 import ./lanes { Pair, total }
 import ./layout { Layout, Mesh, screw_stiffness }
@@ -56,32 +56,39 @@ const most_off_center = 0.5
 // are judged against at least this share of the loads' average drop.
 const least_sag_share = 0.05
 
-// Returns none for a shape in several pieces, since nothing would hold some of them up. It makes
-// the grid finer until thin parts bend and slots open as they should, but not beyond `max_cells`.
-pub fn estimate_sag(layout: Layout, shape: Shape, max_cells: Count = 1 << 20) -> Sag? {
-  claim if succeeds { (result is none) == (shape.pieces().size != 1) }
+// Returns a sag for each of the design's loadings. A shape in several pieces gets none at all,
+// since nothing would hold some of them up.
+pub fn estimate_sags(layout: Layout, shape: Shape, max_cells: Count = 1 << 20) -> List<Sag> {
+  claim if succeeds { result.is_empty() == (shape.pieces().size != 1) }
 
-  if shape.pieces().size != 1 { return none }
+  if shape.pieces().size != 1 { return [] }
+  layout.design.loadings().map(loading => sag_under(loading, layout, shape, max_cells))
+}
 
+// It makes the grid finer until thin parts bend and slots open as they should, but not beyond
+// `max_cells`.
+fn sag_under(loading: Loading, layout: Layout, shape: Shape, max_cells: Count) -> Sag {
   // Nothing is optimized on the finer grids, so the budget mustn't rule one out.
   design = Design { ..layout.design, keep_percent: 100.0 }
-  var sag = sag_on(layout, shape, max_iterations), cells = layout.mesh.grid.cells()
+  var sag = sag_on(layout, shape, loading, max_iterations), cells = layout.mesh.grid.cells()
   while (sag.is_rough or sag.rods.any(rod => rod.is_rough)) and 4 * cells <= max_cells {
     cells *= 4
-    sag = sag_on(Layout(design, cells), shape, finer_iterations) catch _ { break }
+    sag = sag_on(Layout(design, cells), shape, loading, finer_iterations) catch _ { break }
   }
 
   sag
 }
 
-fn sag_on(layout: Layout, shape: Shape, limit: Int) -> Sag {
+fn sag_on(layout: Layout, shape: Shape, loading: Loading, limit: Int) -> Sag {
   design = layout.design
-  (sheet, moved) = loaded(sheet_of(layout, shape), layout.loads, tolerance, limit)
+  (loads, scale) = (layout.loads(loading), millimeters_per_unit(design, loading))
+  (sheet, moved) = loaded(sheet_of(layout, shape), loads, tolerance, limit)
 
-  work = work_of(layout.loads, moved)
-  least_size = least_sag_share * work * millimeters_per_unit(design)
+  work = work_of(loads, moved)
+  least_size = least_sag_share * work * scale
   lowest = lowest_node(layout, moved)
-  shelf = drop_of([Load { node: lowest, x: 0.0, y: 1.0 }], layout, sheet, moved, least_size, limit)
+  shelf =
+    drop_of([Load { node: lowest, x: 0.0, y: 1.0 }], layout, sheet, moved, scale, least_size, limit)
   var sag = Sag {
     drop: shelf.drop,
     x: F64(lowest.column) * layout.mesh.cell_width,
@@ -91,28 +98,28 @@ fn sag_on(layout: Layout, shape: Shape, limit: Int) -> Sag {
       or bending_work(sheet, moved, moved) > most_within_cells * work
       or design.shelf_strip < least_strip_cells * layout.mesh.cell_height,
     rods: design.rod_loads.map(rod => {
-      found = drop_of(layout.unit_load_on(rod), layout, sheet, moved, shelf.drop, limit)
+      found = drop_of(layout.unit_load_on(rod), layout, sheet, moved, scale, shelf.drop, limit)
 
       // A rod that's thinner than a cell sinks into the sheet further than the grid can show.
       Drop { ..found, is_rough: found.is_rough or rod.diameter < layout.mesh.cell_size() }
     }),
   }
 
-  sag.doubt_what_leans(layout, shape, sheet, moved, least_size)
+  sag.doubt_what_leans(layout, shape, loading, sheet, moved, least_size)
   sag
 }
 
 // The average drop of the place that a unit load is spread over. Its errors are judged against
-// itself, or against `least_size` millimeters if that's more.
+// itself, or against `least_size` millimeters if that's more. `scale` turns `moved` into those.
 fn drop_of(
   place: [Load],
   layout: Layout,
   sheet: Sheet,
   moved: Plane<Pair>,
+  scale: F64,
   least_size: F64,
   limit: Int,
 ) -> Drop {
-  scale = millimeters_per_unit(layout.design)
   found = scale * work_of(place, moved)
 
   // How the unit load moves the sheet shows which cells and screws the drop is due to.
@@ -131,8 +138,8 @@ fn drop_of(
 }
 
 // The solver works with a unit load, modulus and thickness.
-fn millimeters_per_unit(design: Design) -> F64 {
-  design.total_kg() * newtons_per_kg / (design.material.modulus * design.thickness)
+fn millimeters_per_unit(design: Design, loading: Loading) -> F64 {
+  loading.total_kg() * newtons_per_kg / (design.material.modulus * design.thickness)
 }
 
 // A drop is rough if it's clearly different once no cell can reach across an obstacle or a gap.
@@ -141,6 +148,7 @@ fn Sag.doubt_what_leans(
   edit self,
   layout: Layout,
   shape: Shape,
+  loading: Loading,
   take sheet: Sheet,
   moved: Plane<Pair>,
   least_size: F64,
@@ -149,13 +157,14 @@ fn Sag.doubt_what_leans(
 
   design = layout.design
   opened = opened_sheet(layout, shape, sheet) else return
-  (_, freed) = loaded(opened, layout.loads, tolerance, finer_iterations) catch NoConvergence(_) {
+  loads = layout.loads(loading)
+  (_, freed) = loaded(opened, loads, tolerance, finer_iterations) catch NoConvergence(_) {
     @is_rough = true
     for edit rod in @rods { rod.is_rough = true }
     return
   }
 
-  scale = millimeters_per_unit(design)
+  scale = millimeters_per_unit(design, loading)
   growth = drop_at(freed, lowest_node(layout, freed)) - drop_at(moved, lowest_node(layout, moved))
   if scale * growth > most_across_gaps * max(@drop.abs(), least_size) { @is_rough = true }
   for i, edit rod in @rods {

@@ -19,6 +19,11 @@ test "coverage is each cell's share inside the outlines" {
   )
 }
 
+// These designs are each loaded in one way.
+fn estimate_sag(layout: Layout, shape: Shape, max_cells: Count = 1 << 20) -> Sag? {
+  estimate_sags(layout, shape, max_cells).first()
+}
+
 fn arm_design() -> Design {
   Design {
     ..small_design(),
@@ -187,7 +192,7 @@ fn check_drops(found: Sag?, expected: FineDrops) {
 
 fn check_against_fine_model(design: Design, elements: Int) {
   bracket = Bracket(design, elements, 20)
-  check_drops(bracket.sag, fine_drops(design, bracket.shape, 0.5))
+  check_drops(bracket.sags.first(), fine_drops(design, bracket.shape, 0.5))
 }
 
 test "a finished bracket sags as a far finer model says, under a spread load or a rod" {
