@@ -62,19 +62,22 @@ pub fn fast_sheet(plain: plain_stiffness.Sheet) -> Sheet {
   sheet
 }
 
+pub fn fast_loads(grid: Grid, forces: [F64]) -> List<Load> {
+  var loads = List<Load>()
+  for i in 0..grid.nodes() {
+    (x, y) = (forces[i], forces[grid.nodes() + i])
+    if x != 0.0 or y != 0.0 { loads.push(Load { node: node_at(grid, i), x, y }) }
+  }
+
+  loads
+}
+
 pub fn fast_solver(
   plain: plain_stiffness.Sheet,
   forces: [F64],
   max_direct_nodes: Int = 1000,
 ) -> Solver {
-  nodes = plain.grid.nodes()
-  var loads = List<Load>()
-  for i in 0..nodes {
-    (x, y) = (forces[i], forces[nodes + i])
-    if x != 0.0 or y != 0.0 { loads.push(Load { node: node_at(plain.grid, i), x, y }) }
-  }
-
-  Solver(fast_sheet(plain), loads, max_direct_nodes)
+  Solver(fast_sheet(plain), [fast_loads(plain.grid, forces)], max_direct_nodes)
 }
 
 pub fn flat_springs(layout: Layout) -> List<F64> {

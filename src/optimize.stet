@@ -127,7 +127,7 @@ fn Optimizer.new(layout: Layout, min_strut: F64) -> Optimizer {
   Optimizer {
     blur,
     volume,
-    solver: Solver(half_blurred, layout.shaping_loads(layout.design.loadings()[0])),
+    solver: Solver(half_blurred, [layout.shaping_loads(layout.design.loadings()[0])]),
     bands,
     parts: List.filled_by(bands.count, i => Part {
       band: bands.get(i),
@@ -196,7 +196,7 @@ fn Optimizer.weigh_cells(edit self, thinning: Step, real: Step, fattening: Step)
   blur = @blur
   kinds = @kinds
   amounts = @amounts
-  displacements = @solver.displacements
+  displacements = @solver.displacements[0]
   element = @solver.sheet.element
   edit parts = @parts[..]
   edit all_gains = @blurred.rows(0, bands.end)

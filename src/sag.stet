@@ -207,9 +207,9 @@ fn open_around(layout: Layout, obstacle: Region, edit sheet: Sheet) {
 
 // Returns the sheet and its displacements, and frees the rest of the solver.
 fn loaded(take sheet: Sheet, loads: [Load], accuracy: F64, limit: Int) -> (Sheet, Plane<Pair>) {
-  var solver = Solver(sheet, loads)
+  var solver = Solver(sheet, [copy loads])
   _ = solver.solve(accuracy, limit)
-  (take solver.sheet, take solver.displacements)
+  (take solver.sheet, solver.displacements.remove(0))
 }
 
 fn lowest_node(layout: Layout, displacements: Plane<Pair>) -> Node {

@@ -16,13 +16,15 @@ pub data NoConvergence {}
 // The force on one node. A node has at most one.
 pub data Load { node: Node, x: F64, y: F64 }
 
+// Loads that act together, and the sum of their squares.
+type LoadSet { loads: ByRow<Load>, squared: F64 }
+
 pub type Solver {
   // Its moduli may be changed between solves.
   pub sheet: Sheet,
-  // Each solve starts from the last one's answer.
-  pub displacements: Plane<Pair>,
-  loads: ByRow<Load>,
-  load_squared: F64,
+  // How the sheet moves under each set of loads alone. A solve starts from the last one's answer.
+  pub displacements: List<Plane<Pair>>,
+  sets: List<LoadSet>,
   // Between solves, its rows are free to hold any finite numbers.
   pub directions: Plane<Pair>,
   relaxation: Relaxation,
@@ -49,7 +51,7 @@ type Part {
 
 pub fn Solver.new(
   take sheet: Sheet,
-  loads: [Load],
+  load_sets: [List<Load>],
   max_direct_nodes: Int = multigrid.direct_nodes,
 ) -> Solver {
   grid = sheet.grid
@@ -76,9 +78,11 @@ pub fn Solver.new(
   })
 
   Solver {
-    displacements: Plane.over(grid, Pair {}),
-    loads: ByRow(grid, loads, load => load.node.row),
-    load_squared: loads.sum(load => load.x * load.x + load.y * load.y),
+    displacements: load_sets.map(_ => Plane.over(grid, Pair {})),
+    sets: load_sets.map(loads => LoadSet {
+      loads: ByRow(grid, loads, load => load.node.row),
+      squared: loads.sum(load => load.x * load.x + load.y * load.y),
+    }),
     directions: Plane.over(grid, Pair {}),
     relaxation,
     multigrid: coarser,
@@ -92,7 +96,7 @@ pub fn Solver.new(
 pub const max_iterations = 5000
 
 // Improves the displacements until the unbalanced forces are at most `tolerance` times the applied
-// ones, and returns how many iterations that took.
+// ones, and returns how many iterations that took in all. Each set of loads may take `limit`.
 pub fn Solver.solve(edit self, tolerance: F64, limit: Int = max_iterations) -> Int {
   edit coarse = @multigrid.finest().sheet
   if @is_exact {
@@ -103,8 +107,14 @@ pub fn Solver.solve(edit self, tolerance: F64, limit: Int = max_iterations) -> I
 
   @multigrid.refresh()
 
-  goal = tolerance * tolerance * @load_squared
-  @advance(:start)
+  var iterations = 0
+  for set in 0..@sets.size { iterations += @balance(set, tolerance, limit) }
+  iterations
+}
+
+fn Solver.balance(edit self, set: Int, tolerance: F64, limit: Int) -> Int {
+  goal = tolerance * tolerance * @sets[set].squared
+  @advance(set, :start)
   var last_error = 0.0
   for iteration in 0..limit {
     if @parts.sum(part => part.sum) <= goal { return iteration }
@@ -114,7 +124,7 @@ pub fn Solver.solve(edit self, tolerance: F64, limit: Int = max_iterations) -> I
 
     step = error / @parts.sum(part => part.sum)
     if not step.is_finite() { break }
-    @advance(:along(step))
+    @advance(set, :along(step))
   }
 
   fail NoConvergence {}
@@ -123,14 +133,14 @@ pub fn Solver.solve(edit self, tolerance: F64, limit: Int = max_iterations) -> I
 type Move = start | along(F64)
 
 // Works out the unbalanced forces after a move, and leaves the sum of their squares in the parts.
-fn Solver.advance(edit self, move: Move) {
+fn Solver.advance(edit self, set: Int, move: Move) {
   sheet = @sheet
   relaxation = @relaxation
-  loads = @loads
+  loads = @sets[set].loads
   (bands, width, is_exact) = (relaxation.bands, sheet.moduli.width, @is_exact)
 
   // The start is a move along the displacements. What that adds to the directions is never used.
-  if move is :start { swap(edit @directions, edit @displacements) }
+  if move is :start { swap(edit @directions, edit @displacements[set]) }
   directions = @directions
   step = if move is :along(length) { length } else { 1.0 }
 
@@ -138,7 +148,7 @@ fn Solver.advance(edit self, move: Move) {
   shrink = if is_exact { 1 } else { 2 }
   coarse_size = bands.height / shrink * coarse.width
   edit all_coarse = coarse.rows(0, bands.end / shrink)
-  edit all_moved = @displacements.rows(0, bands.end)
+  edit all_moved = @displacements[set].rows(0, bands.end)
   edit parts = @parts[..]
   parallel.each_index(bands.count, index => {
     edit part = parts[index]
@@ -174,7 +184,7 @@ fn Solver.advance(edit self, move: Move) {
     part.sum = squares
   })
 
-  if move is :start { swap(edit @directions, edit @displacements) }
+  if move is :start { swap(edit @directions, edit @displacements[set]) }
 }
 
 simd fn Part.apply(edit self, loads: ByRow<Load>) {

@@ -1,6 +1,6 @@
 import math
 import random
-import ./flat { fast_solver, flat_nodes, node_plane }
+import ./flat { fast_loads, fast_sheet, fast_solver, flat_nodes, node_plane }
 import ./plain/solver as plain_solver
 import ./textbook { are_near, random_list, random_sample }
 import ./stiffness { Element, Grid }
@@ -16,9 +16,9 @@ fn solve(
   max_direct_nodes: Int = multigrid.direct_nodes,
 ) -> Int {
   var solver = fast_solver(sheet, forces, max_direct_nodes)
-  solver.displacements = node_plane(sheet.grid, displacements)
+  solver.displacements[0] = node_plane(sheet.grid, displacements)
   iterations = solver.solve(tolerance)
-  displacements.copy_from(flat_nodes(sheet.grid, solver.displacements))
+  displacements.copy_from(flat_nodes(sheet.grid, solver.displacements[0]))
   iterations
 }
 
@@ -29,11 +29,11 @@ test "it takes the plain version's first steps" (columns: Side, rows: Side, seed
   sheet = random_sample(grid, edit rng).sheet
   forces = random_list(grid.unknowns(), edit rng)
   var expected = random_list(grid.unknowns(), edit rng), solver = fast_solver(sheet, forces, 12)
-  solver.displacements = node_plane(grid, expected)
+  solver.displacements[0] = node_plane(grid, expected)
   iterations = solver.solve(1e-6, limit: 3) catch NoConvergence(_) { 3 }
   expect iterations
     == (plain_solver.solve(sheet, forces, edit expected, 1e-6, 12, limit: 3) catch _ { 3 })
-  found = flat_nodes(grid, solver.displacements)
+  found = flat_nodes(grid, solver.displacements[0])
   expect are_near(found, expected, 1e-5 * math.dot(expected, expected).sqrt())
 }
 
@@ -84,4 +84,25 @@ test "a solve that can't succeed fails" {
   sheet = random_sample(Grid { columns: 2, rows: 2 }, edit rng).sheet
   var displacements = List.filled(18, 0.0)
   expect solve(sheet, List.filled(18, F64.nan()), edit displacements, 1e-6) fails NoConvergence {}
+}
+
+test "each set of loads gets just the answer that it would alone, from one solve to the next" {
+  (columns, rows) = each((5, 4), (47, 33))
+  grid = Grid { columns, rows }
+  var rng = random.new(1)
+  sheet = fast_sheet(random_sample(grid, edit rng).sheet)
+  sets = [1.0, 1e-9, 1e3].map(size => {
+    fast_loads(grid, random_list(grid.unknowns(), edit rng).map(force => size * force))
+  })
+
+  var together = Solver(sheet, sets), apart = sets.map(loads => Solver(sheet, [loads]))
+  for tolerance in [0.5, 0.1] {
+    var iterations = together.solve(tolerance)
+    for i, edit alone in apart {
+      iterations -= alone.solve(tolerance)
+      expect flat_nodes(grid, together.displacements[i]) == flat_nodes(grid, alone.displacements[0])
+    }
+
+    expect iterations == 0
+  }
 }
