@@ -6,6 +6,10 @@ import ./geometry { Point, Region, box, disc }
 pub type Length = F64 where 0.1 <= it <= 100_000.0, "must be from 0.1 to 100000 mm"
 pub type Position = F64 where -100_000.0 <= it <= 100_000.0, "must be from -100000 to 100000 mm"
 pub type Mass = F64 where 0.001 <= it <= 1_000_000.0, "must be from 0.001 to 1000000 kg"
+
+pub type MassOrZero = F64
+  where it == 0.0 or 0.001 <= it <= 1_000_000.0, "must be 0, or from 0.001 to 1000000 kg"
+
 pub type Percent = F64 where 0.0 < it <= 100.0, "must be above 0 and at most 100"
 
 // Typical values. The modulus is in N/mm², and the density in g/cm³.
@@ -27,6 +31,16 @@ pub data ShelfLoad { kg: Mass, from: Position, to: Position }
 // A weight that hangs from a rod or a hook, in a hole through the bracket.
 pub data RodLoad { kg: Mass, x: Position, y: Position, diameter: Length }
 
+// One way that the bracket may be loaded, on top of the design's own loads.
+pub data LoadCase {
+  name: Text,
+  shelf_loads: List<ShelfLoad> = [],
+  rod_kg: List<MassOrZero>? = none,
+}
+
+const max_cases = 8
+const max_name_chars = 40
+
 pub data Design {
   width: Length,
   height: Length,
@@ -36,6 +50,7 @@ pub data Design {
   screws: List<Circle>,
   shelf_loads: List<ShelfLoad> = [],
   rod_loads: List<RodLoad> = [],
+  load_cases: List<LoadCase> = [],
   keep_clear: List<Obstacle> = [],
   min_strut: Length = 3.0,
   shelf_strip: Length = 6.0,
@@ -74,12 +89,29 @@ pub fn Design.pad(self, hole: Circle) -> Region {
   disc(hole.center(), hole.radius() + @hole_margin)
 }
 
-// All that's on the bracket at one time. It has a weight for each of the design's rods.
-pub data Loading { shelf_loads: List<ShelfLoad>, rod_kg: List<F64> }
+// All that's on the bracket at one time. It has a weight for each of the design's rods, and a name
+// if it's for a case.
+pub data Loading { name: Text? = none, shelf_loads: List<ShelfLoad>, rod_kg: List<F64> }
 
 // The ways that the bracket may be loaded, one at a time.
 pub fn Design.loadings(self) -> List<Loading> {
-  [Loading { shelf_loads: @shelf_loads, rod_kg: @rod_loads.map(load => load.kg) }]
+  if @load_cases.is_empty() { [@own_loading()] } else { @load_cases.map(case => @loading_in(case)) }
+}
+
+fn Design.own_loading(self) -> Loading {
+  Loading { shelf_loads: @shelf_loads, rod_kg: @rod_loads.map(load => load.kg) }
+}
+
+fn Design.loading_in(self, case: LoadCase) -> Loading {
+  own = @own_loading()
+  Loading {
+    name: case.name,
+    shelf_loads: own.shelf_loads + case.shelf_loads,
+    rod_kg: match case.rod_kg {
+      some(added) => List.filled_by(own.rod_kg.size, i => own.rod_kg[i] + added[i])
+      none => own.rod_kg
+    },
+  }
 }
 
 pub fn Loading.total_kg(self) -> F64 { @shelf_loads.sum(load => load.kg) + @rod_kg.sum() }
@@ -163,17 +195,12 @@ fn refuse_if(is_wrong: Bool, reason: Str) {
 fn Design.check(self) {
   refuse_if(@screws.size < 2, "it takes at least two screws to keep a bracket from turning")
   refuse_if(
-    @shelf_loads.is_empty() and @rod_loads.is_empty(),
+    @shelf_loads.is_empty() and @rod_loads.is_empty() and @load_cases.is_empty(),
     "there are no shelf_loads or rod_loads",
   )
   refuse_if(@shelf_strip > @height, "shelf_strip is more than the height")
-  for i, load in @shelf_loads {
-    refuse_if(
-      not (0.0 <= load.from <= load.to <= @width),
-      "shelf_loads[{i}] needs 0 <= from <= to <= width",
-    )
-  }
-
+  @check_shelf_loads(@shelf_loads, "shelf_loads")
+  for i in 0..@load_cases.size { @check_case(i) }
   for i, region in @clear_regions() {
     refuse_if(region.overlaps(@strip()), "keep_clear[{i}] cuts into the strip under the shelf")
   }
@@ -188,6 +215,40 @@ fn Design.check(self) {
       )
     }
   }
+}
+
+fn Design.check_shelf_loads(self, loads: [ShelfLoad], field: Str) {
+  for i, load in loads {
+    refuse_if(
+      not (0.0 <= load.from <= load.to <= @width),
+      "{field}[{i}] needs 0 <= from <= to <= width",
+    )
+  }
+}
+
+fn Design.check_case(self, index: Int) {
+  case = @load_cases[index]
+  field = "load_cases[{index}]"
+  refuse_if(index >= max_cases, "{field} is one too many, since there can be {max_cases} cases")
+  refuse_if(case.name.is_blank(), "{field} has a blank name")
+  refuse_if(
+    case.name.char_count() > max_name_chars,
+    "{field} has a name of over {max_name_chars} characters",
+  )
+  refuse_if(
+    case.name.char_list().any(c => Int(c) is 0x00..=0x1f | 0x7f..=0x9f),
+    "{field} has a control character in its name",
+  )
+  refuse_if(
+    @load_cases[..index].any(earlier => earlier.name == case.name),
+    "{field} has the name of an earlier case",
+  )
+  refuse_if(
+    case.rod_kg is some(weights) and weights.size != @rod_loads.size,
+    "{field}.rod_kg needs one weight for each of the rod_loads, which is {@rod_loads.size} in all",
+  )
+  @check_shelf_loads(case.shelf_loads, "{field}.shelf_loads")
+  refuse_if(@loading_in(case).total_kg() == 0.0, "{field} leaves no weight on the bracket")
 }
 
 fn Design.check_place(self, fitting: Fitting) {

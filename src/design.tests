@@ -55,3 +55,88 @@ test "an obstacle can't cut into what has to be solid" {
   expect refusal_with(`"keep_clear": [{"shape": "box", "x": 16, "y": 70, "width": 9, "height": 9}]`)
     == "screws[1] is within 5 mm of keep_clear[0]"
 }
+
+// Its own loads are 10 kg on the shelf, and 1 and 2 kg on its rods.
+fn source_with_cases(cases: Str) -> Text {
+  rods = `[{"kg": 1, "x": 60, "y": 40, "diameter": 8}, {"kg": 2, "x": 90, "y": 40, "diameter": 8}]`
+  small_source.replace(
+    `"width"`,
+    `"rod_loads": ` + rods + `, "load_cases": [` + cases + `], "width"`,
+  )
+}
+
+test "each case adds its loads to the design's own" {
+  design = parse(source_with_cases(`
+    {"name": "books", "shelf_loads": [{"kg": 25, "from": 5, "to": 50}]},
+    {"name": "coats", "rod_kg": [0, 20]},
+    {"name": "empty"}
+    `))
+  (own, books) =
+    (ShelfLoad { kg: 10.0, from: 0.0, to: 120.0 }, ShelfLoad { kg: 25.0, from: 5.0, to: 50.0 })
+  expect design.loadings() == [
+    Loading { name: "books", shelf_loads: [own, books], rod_kg: [1.0, 2.0] },
+    Loading { name: "coats", shelf_loads: [own], rod_kg: [1.0, 22.0] },
+    Loading { name: "empty", shelf_loads: [own], rod_kg: [1.0, 2.0] },
+  ]
+}
+
+test "an empty list of cases is the same as none" {
+  expect parse(small_source.replace(`"width"`, `"load_cases": [], "width"`)) == parse(small_source)
+}
+
+fn case_refusal(second: Str) -> Text {
+  _ = parse(source_with_cases(`{"name": "first"}, ` + second)) catch e { return e.reason }
+  "accepted"
+}
+
+fn named(name: Str) -> Text { `{"name": "` + name + `"}` }
+
+test "a case needs a name of its own, which can be printed on one line" {
+  expect case_refusal(named(each("First", "é".repeat(40), "a ~ \u{a0}"))) == "accepted"
+  expect case_refusal(named(each("", "  ", "\u{a0}\u{3000}"))) == "load_cases[1] has a blank name"
+  expect case_refusal(named("a".repeat(41))) == "load_cases[1] has a name of over 40 characters"
+  for control in [`\u0000`, `\n`, `\u001f`, `\u007f`, `\u009f`] {
+    expect case_refusal(named("a{control}")) == "load_cases[1] has a control character in its name"
+  }
+
+  expect case_refusal(named("first")) == "load_cases[1] has the name of an earlier case"
+}
+
+test "a case's loads keep to the rules for any load" {
+  expect case_refusal(`{"name": "a", "rod_kg": [0.001, 1000000]}`) == "accepted"
+  for weights in ["[]", "[1]", "[1, 0, 0]"] {
+    expect case_refusal(`{"name": "a", "rod_kg": ` + weights + "}")
+      == "load_cases[1].rod_kg needs one weight for each of the rod_loads, which is 2 in all"
+  }
+
+  for kg in ["-1", "0.0009", "1000001"] {
+    expect case_refusal(`{"name": "a", "rod_kg": [1, ` + kg + "]}")
+      == `"load_cases[1].rod_kg[1]": must be 0, or from 0.001 to 1000000 kg`
+  }
+
+  expect case_refusal(`{"name": "a", "shelf_loads": [{"kg": 1, "from": 0, "to": 121}]}`)
+    == "load_cases[1].shelf_loads[0] needs 0 <= from <= to <= width"
+  for case in [
+    `{"name": "a", "shelf_loads": [{"kg": 0, "from": 0, "to": 9}]}`,
+    `{"name": "a", "rod_loads": []}`,
+    `{}`,
+  ] {
+    expect case_refusal(case).contains("load_cases[1]")
+  }
+}
+
+test "there can be eight cases" {
+  others = List.filled_by(8, i => named("{i}"))
+  expect case_refusal(others[..7].join(", ")) == "accepted"
+  expect case_refusal(others.join(", "))
+    == "load_cases[8] is one too many, since there can be 8 cases"
+}
+
+test "a design needs no loads of its own, so long as each case has some" {
+  own = `"shelf_loads": [{"kg": 10, "from": 0, "to": 120}]`
+  books = `"load_cases": [{"name": "books", ` + own + "}"
+  expect refusal(own, books + "]") == "accepted"
+  expect refusal(own, books + `, {"name": "empty", "rod_kg": []}]`)
+    == "load_cases[1] leaves no weight on the bracket"
+  expect refusal(own, `"load_cases": []`) == "there are no shelf_loads or rod_loads"
+}
