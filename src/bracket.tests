@@ -1,6 +1,6 @@
 import random
 import ./design { Circle, Rectangle, RodLoad, ShelfLoad }
-import ./fixtures { small_design }
+import ./fixtures { design_with_cases, small_design, written_plainly }
 import ./plain/optimize as plain_optimize
 import ./plain/shape as plain_shape
 
@@ -24,7 +24,7 @@ test "a narrow bracket uses both of its screws, since one alone would let it tur
 
 // Runs the whole plain version, and compares the outlines to well under the files' last digit.
 fn check_against_plain(design: Design, elements: Count, rounds: Int) {
-  layout = Layout(plain_optimize.with_shortfall(design), elements)
+  layout = Layout(design, elements)
   densities = plain_optimize.optimize(layout, design.min_strut, rounds).densities()
   expected = plain_shape.smooth_shape(design, layout.mesh, densities)
   found = optimized_shape(Layout(design, elements), rounds)
@@ -79,6 +79,24 @@ fn two_rod_design(shelf_loads: [ShelfLoad]) -> Design {
 test "so does a bracket for rods, as though the maker had added any shortfall to the shelf" {
   load = ShelfLoad { kg: each(0.05, 0.3, 0.45, 0.6), from: 10.0, to: 40.0 }
   check_against_plain(two_rod_design(List.filled(each(0..3), load)), 900, 6)
+}
+
+test "so does a bracket for several cases, each with its own shortfall" {
+  check_against_plain(design_with_cases(), each(600, 1700), 6)
+}
+
+test "a single case gives the cut of its loads written plainly" {
+  all = design_with_cases()
+  design = Design { ..all, load_cases: [all.load_cases[each(0..3)]] }
+  expect optimized_shape(Layout(design, 1200), 20)
+    == optimized_shape(Layout(written_plainly(design)[0], 1200), 20)
+}
+
+test "the order of the cases doesn't change the cut" {
+  design = design_with_cases()
+  var reordered = copy design
+  reordered.load_cases.swap(0, each(1, 2))
+  expect optimized_shape(Layout(reordered, 1200), 20) == optimized_shape(Layout(design, 1200), 20)
 }
 
 test "a shortfall counts even if it's too light or too heavy to be a load" {

@@ -1,5 +1,5 @@
 // Small designs for the tests to start from.
-import ./design { Circle, Design, Rectangle, RodLoad, parse }
+import ./design { Circle, Design, LoadCase, Rectangle, RodLoad, ShelfLoad, parse }
 import ./geometry { Point }
 import ./outline { Outline }
 
@@ -25,6 +25,33 @@ pub fn busy_design() -> Design {
       :box(Rectangle { x: 50.0, y: 60.0, width: 80.0, height: 40.0 }),
     ],
   }
+}
+
+// It has no shelf loads of its own, so two of its cases have a shortfall.
+pub fn design_with_cases() -> Design {
+  Design {
+    ..busy_design(),
+    shelf_loads: [],
+    load_cases: [
+      LoadCase { name: "vase", shelf_loads: [ShelfLoad { kg: 20.0, from: 55.0, to: 65.0 }] },
+      LoadCase { name: "coats", rod_kg: [9.0] },
+      LoadCase { name: "empty" },
+    ],
+  }
+}
+
+// A design for each case, with that case's loads written as its own.
+pub fn written_plainly(design: Design) -> List<Design> {
+  if design.load_cases.is_empty() { return [design] }
+  design.load_cases.map(case => {
+    var plain = Design { ..design, load_cases: [] }
+    plain.shelf_loads.extend(case.shelf_loads)
+    if case.rod_kg is some(weights) {
+      for i, kg in weights { plain.rod_loads[i].kg += kg }
+    }
+
+    plain
+  })
 }
 
 // How many times the outlines wind around a point, which is 1 in the material and 0 outside it.

@@ -1,5 +1,6 @@
 // Converts between planes and the flat lists of the plain versions. A flat list of displacements or
 // forces has the x part of every node, and then the y part of every node.
+import ./design { Design }
 import ./lanes { Lanes, Pair, zeros }
 import ./layout { Layout }
 import ./plane { Plane }
@@ -90,10 +91,11 @@ pub fn flat_springs(layout: Layout) -> List<F64> {
   springs
 }
 
-pub fn flat_forces(layout: Layout) -> List<F64> {
+// The design has no cases.
+pub fn flat_forces(layout: Layout, design: Design) -> List<F64> {
   grid = layout.mesh.grid
   var forces = List.filled(grid.unknowns(), 0.0)
-  for load in layout.loads(layout.design.loadings()[0]) {
+  for load in layout.loads(design.loadings()[0]) {
     forces[grid.node(load.node.column, load.node.row)] += load.x
     forces[grid.nodes() + grid.node(load.node.column, load.node.row)] += load.y
   }

@@ -43,8 +43,8 @@ fn resultant(mesh: Mesh, values: [F64]) -> (F64, Point) {
 test "loads and screws act where the design puts them" (elements: Elements) {
   layout = Layout(busy_design(), elements)
   nodes = layout.mesh.grid.nodes()
-  expect flat_forces(layout)[..nodes].all(force => force == 0.0)
-  (load, center) = resultant(layout.mesh, flat_forces(layout)[nodes..])
+  expect flat_forces(layout, layout.design)[..nodes].all(force => force == 0.0)
+  (load, center) = resultant(layout.mesh, flat_forces(layout, layout.design)[nodes..])
   expect load.is_near(1.0, 1e-9) and center.x.is_near((10.0 * 60.0 + 5.0 * 95.0) / 15.0, 1e-9)
 
   (held, middle) = resultant(layout.mesh, flat_springs(layout))
@@ -59,7 +59,8 @@ test "a load may sit on the shelf's very tip" {
     Design { ..small_design(), shelf_loads: [ShelfLoad { kg: 1.0, from: 120.0, to: 120.0 }] },
     300,
   )
-  expect flat_forces(layout)[layout.mesh.grid.nodes() + layout.mesh.grid.columns] == 1.0
+  expect flat_forces(layout, layout.design)[layout.mesh.grid.nodes() + layout.mesh.grid.columns]
+    == 1.0
 }
 
 test "the budget is the share that's kept" {

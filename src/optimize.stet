@@ -1,5 +1,5 @@
-// Topology optimization. Each round works out how the piece bends, and moves material to where it
-// adds the most stiffness.
+// Topology optimization. Each round works out how the piece bends under each loading alone, and
+// moves material to where it adds the most stiffness over them all.
 //
 // The amounts that are moved aren't the piece itself. They're blurred, which rules out
 // checkerboards, and then sharpened, more so with each round. Stiffness is judged on a slightly
@@ -12,7 +12,7 @@ import ./layout { Layout, is_within_share, role_of, void_modulus }
 import ./plane { Band, Bands, Plane }
 import ./search { least_fitting, least_without_excess }
 import ./sheet
-import ./solver { Solver }
+import ./solver { Load, Solver }
 import ./stiffness { Grid }
 import ./update { Cells, Kinds, Step }
 
@@ -127,7 +127,7 @@ fn Optimizer.new(layout: Layout, min_strut: F64) -> Optimizer {
   Optimizer {
     blur,
     volume,
-    solver: Solver(half_blurred, [layout.shaping_loads(layout.design.loadings()[0])]),
+    solver: Solver(half_blurred, load_sets(layout)),
     bands,
     parts: List.filled_by(bands.count, i => Part {
       band: bands.get(i),
@@ -139,6 +139,17 @@ fn Optimizer.new(layout: Layout, min_strut: F64) -> Optimizer {
     amounts,
     blurred: Plane.over(grid, zeros),
   }
+}
+
+// The sets keep their weights' proportions, so their energies add up as weight times drop does.
+// They're in the order of their names, so that the file's order can't even change the rounding.
+fn load_sets(layout: Layout) -> List<List<Load>> {
+  loadings = layout.design.loadings().sorted_by(loading => loading.name else "")
+  weights = loadings.map(loading => loading.total_kg() + loading.shortfall_kg())
+  unit = weights.sum(kg => kg * kg).sqrt()
+  List.filled_by(loadings.size, i => {
+    layout.shaping_loads(loadings[i]).map(load => Load { ..load, y: load.y * (weights[i] / unit) })
+  })
 }
 
 inline fn cells_in(kinds: Plane<Kinds>, amounts: Plane<Lanes>, from: Int, to: Int) -> Cells {
@@ -196,7 +207,7 @@ fn Optimizer.weigh_cells(edit self, thinning: Step, real: Step, fattening: Step)
   blur = @blur
   kinds = @kinds
   amounts = @amounts
-  displacements = @solver.displacements[0]
+  displacements = @solver.displacements
   element = @solver.sheet.element
   edit parts = @parts[..]
   edit all_gains = @blurred.rows(0, bands.end)
@@ -213,7 +224,12 @@ fn Optimizer.weigh_cells(edit self, thinning: Step, real: Step, fattening: Step)
     )
     for row in band.from..min(band.to, rows) {
       edit row_gains = gains.chunk(row - band.from, width)
-      sheet.weigh_by_energy(element, displacements, row, edit row_gains)
+      part.gains.fill(zeros)
+      for moved in displacements {
+        sheet.add_energies(element, moved, row, row_gains, edit part.gains)
+      }
+
+      row_gains.copy_from(part.gains)
       blur.along(edit row_gains, edit part.line)
       blur.along(edit costs.chunk(row - band.from, width), edit part.line)
     }

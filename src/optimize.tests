@@ -1,6 +1,6 @@
 import math
 import random
-import ./design { Circle, Design, Rectangle }
+import ./design { Circle, Design, LoadCase, Rectangle, ShelfLoad }
 import ./drawn { any_design, any_elements }
 import ./fixtures { busy_design, small_design }
 import ./flat
@@ -11,8 +11,9 @@ import ./plain/solver as plain_solver
 fn compliance(layout: Layout, densities: [F64]) -> F64 {
   var displacements = List.filled(layout.mesh.grid.unknowns(), 0.0)
   sheet = flat.plain_sheet(layout, densities.map(density => max(density.powi(3), 1e-6)))
-  _ = plain_solver.solve(sheet, flat.flat_forces(layout), edit displacements, 1e-6)
-  math.dot(flat.flat_forces(layout), displacements)
+  forces = flat.flat_forces(layout, layout.design)
+  _ = plain_solver.solve(sheet, forces, edit displacements, 1e-6)
+  math.dot(forces, displacements)
 }
 
 test "the result is nearly black and white, and far stiffer than the material spread evenly" {
@@ -35,6 +36,39 @@ test "it beats a plain diagonal brace that weighs more" {
   densities = optimize(layout, 3.0, 30).densities()
   expect densities.sum() < brace.sum()
   expect compliance(layout, densities) < compliance(layout, brace)
+}
+
+fn loaded_in_turn(loads: [ShelfLoad]) -> Design {
+  load_cases = List.filled_by(loads.size, i => LoadCase { name: "{i}", shelf_loads: [loads[i]] })
+  Design { ..small_design(), keep_percent: 30.0, shelf_loads: [], load_cases }
+}
+
+// Each load's weight times its drop, added up, on the grid that's optimized for `design`.
+fn total_work(loads: [ShelfLoad], design: Design) -> F64 {
+  densities = optimize(Layout(design, 1200), 3.0, 30).densities()
+  var total = 0.0
+  for load in loads {
+    alone = Layout(Design { ..small_design(), shelf_loads: [load] }, 1200)
+    total += load.kg * load.kg * compliance(alone, densities)
+  }
+
+  total
+}
+
+// The search is local, so two much alike shapes may differ by 3% either way. These loads call for
+// clearly different ones.
+test "for cases, it beats a shape for one of them, for all at once, or for equal weights" {
+  loads: List<ShelfLoad> = [
+    ShelfLoad { kg: 30.0, from: 55.0, to: 65.0 },
+    ShelfLoad { kg: 5.0, from: 110.0, to: 120.0 },
+  ]
+  rival = each(
+    loaded_in_turn(loads[..1]),
+    loaded_in_turn(loads[1..]),
+    Design { ..loaded_in_turn([]), shelf_loads: loads },
+    loaded_in_turn(loads.map(load => ShelfLoad { ..load, kg: 1.0 })),
+  )
+  expect total_work(loads, loaded_in_turn(loads)) < total_work(loads, rival)
 }
 
 test "the budget is used but never passed, however tight or loose, and in any number of rounds" {

@@ -189,21 +189,25 @@ inline fn plus_square(sums: Lanes, a: Lanes, scale: F64) -> Lanes {
   plus_product(sums, scaled(a, scale), a)
 }
 
-// Multiplies `weights` by twice the energy that each element of a row would hold at unit modulus.
-// That's how much less the loads would sink for a little more stiffness there.
-pub simd fn weigh_by_energy(
+// Adds `weights` times twice the energy that each element of a row would hold at unit modulus.
+// That energy is how much less the loads would sink for a little more stiffness there.
+pub simd fn add_energies(
   element: Element,
   displacements: Plane<Pair>,
   row: Int,
-  edit weights: [Lanes],
+  weights: [Lanes],
+  edit sums: [Lanes],
 ) {
+  require sums.size == weights.size
+
   ratios = Ratios(element)
   top = displacements.from(row)[..weights.size + 1]
   bottom = displacements.from(row + 1)[..weights.size + 1]
   var sides = Sides(top[0], bottom[0])
   for i in 0..weights.size {
     next = Sides(top[i + 1], bottom[i + 1])
-    weights[i] = multiply(weights[i], energies_of(element, ratios, sides.modes_before(next)))
+    sums[i] =
+      plus_product(sums[i], weights[i], energies_of(element, ratios, sides.modes_before(next)))
     sides = next
   }
 }

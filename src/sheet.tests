@@ -25,9 +25,10 @@ fn check_against_plain(grid: Grid, seed: u64) {
   expect are_near(product(sheet, displacements), forces, 1e-13)
 
   plane = node_plane(grid, displacements)
-  var energies = Plane.over(grid, [1.0; 8]), energy = 0.0
+  ones = List.filled(grid.width(), [1.0; 8])
+  var energies = Plane.over(grid, zeros), energy = 0.0
   for row in -1..grid.rows {
-    weigh_by_energy(sheet.element, plane, row, edit energies.row(row))
+    add_energies(sheet.element, plane, row, ones, edit energies.row(row))
     energy += sheet.row_energy(row, plane.row(row), plane.row(row + 1))
   }
 

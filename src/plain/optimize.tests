@@ -8,6 +8,7 @@ import math
 import ./blur { Blur }
 import ../budget { Allocation, Fill, allocate, full }
 import ../design { Design, ShelfLoad }
+import ../fixtures { written_plainly }
 import ../flat
 import ../layout { Layout, void_modulus }
 import ./solver
@@ -61,8 +62,19 @@ type Optimizer {
   // The budget, in cells.
   volume: F64,
   amounts: List<F64>,
-  // Each solve starts from the last one's answer.
-  displacements: List<F64>,
+  cases: List<Case>,
+}
+
+// Each solve starts from the last one's answer.
+data Case { forces: List<F64>, kg: F64, displacements: List<F64> }
+
+// Its forces add up to 1.
+fn Case.new(layout: Layout, design: Design) -> Case {
+  Case {
+    forces: flat.flat_forces(layout, design),
+    kg: design.shelf_loads.sum(load => load.kg) + design.rod_loads.sum(load => load.kg),
+    displacements: List.filled(layout.mesh.grid.unknowns(), 0.0),
+  }
 }
 
 // Starts with the material spread evenly over the free cells.
@@ -83,7 +95,7 @@ fn Optimizer.new(layout: Layout, min_strut: F64) -> Optimizer {
       :free => share
       :empty => 0.0
     }),
-    displacements: List.filled(layout.mesh.grid.unknowns(), 0.0),
+    cases: written_plainly(layout.design).map(design => Case(layout, with_shortfall(design))),
   }
 }
 
@@ -93,9 +105,16 @@ fn Optimizer.improve(edit self, layout: Layout, steepness: F64) {
   thinning = Step(steepness, 0.5 + erosion)
   thinned = update.densities(thinning, blurred, @bounds)
   sheet = flat.plain_sheet(layout, update.moduli(thinned, void_modulus))
-  _ = solver.solve(sheet, flat.flat_forces(layout), edit @displacements, tolerance)
-  var gains = List.filled(@amounts.size, 0.0)
-  sheet.unit_energies(@displacements, edit gains)
+
+  // Twice the weight drops twice as far, so a case counts as the square of its weight.
+  var gains = List.filled(@amounts.size, 0.0), energies = List.filled(@amounts.size, 0.0)
+  all_squares = @cases.sum(case => case.kg * case.kg)
+  for edit case in @cases {
+    _ = solver.solve(sheet, case.forces, edit case.displacements, tolerance)
+    sheet.unit_energies(case.displacements, edit energies)
+    for i, energy in energies { gains[i] += case.kg * case.kg / all_squares * energy }
+  }
+
   update.weigh_energies(edit gains, thinned, update.slopes(thinning, blurred, @bounds))
 
   // The fattened piece may grow or has to shrink in the same proportion as the real one.
