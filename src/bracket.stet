@@ -63,6 +63,7 @@ pub fn Bracket.summary(self) -> List<Text> {
 
   loadings = @design.loadings()
   for i, sag in @sags {
+    if loadings[i].name is some(name) { lines.push("Case      {name}") }
     lines.push(sag_line(sag, loadings[i]))
     for j, rod in sag.rods {
       lines.push(rod_line(rod, @design.rod_loads[j].hole().center()))

@@ -180,6 +180,30 @@ test "each rod gets a line after the sag's, unless the shape is in pieces" {
   expect Bracket { ..bracket, sags: [] }.summary().size == 3
 }
 
+test "each case is named before its own lines, unless the shape is in pieces" {
+  bracket = Bracket(design_with_cases(), 300, 1)
+  sags = [1.0, 2.0, 3.0].map(drop => Sag {
+    drop,
+    x: 20.0 * drop,
+    is_rough: drop == 2.0,
+    rods: [Drop { drop: drop / 10.0, is_rough: drop == 3.0 }],
+  })
+
+  expect Bracket { ..bracket, sags }.summary()[2..] == [
+    "Case      vase",
+    "Sag       about 1.000 mm under 25 kg, 20 mm from the wall",
+    "Rod       drops about 0.100 mm, at x = 95, y = 30",
+    "Case      coats",
+    "Sag       about 2.000 mm under 14 kg, 40 mm from the wall, but it may be more",
+    "Rod       drops about 0.200 mm, at x = 95, y = 30",
+    "Case      empty",
+    "Sag       about 3.000 mm under 5 kg, 60 mm from the wall",
+    "Rod       drops about 0.300 mm, at x = 95, y = 30, but it may be more",
+  ]
+  expect Bracket { ..bracket, sags: [] }.summary()[2..]
+    == ["Sag       unknown, since the shape is in pieces"]
+}
+
 test "a solid plate with a slit beside a screw's pad is one piece, and has a sag" {
   design = Design {
     ..small_design(),

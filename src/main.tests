@@ -43,6 +43,17 @@ test "a shape that would fall apart is written, with a warning" with scenarios {
   })
 }
 
+test "a case that can't be used is named, and nothing is written" with scenarios {
+  with_tool(() => {
+    cases = `"load_cases": [{"name": "empty"}, {"name": "coats", "rod_kg": [20]}]`
+    write_file("cases.json", small_source_with(cases))
+    result = run_command("cases.json -o out {quick}")
+    expect (result.exit_code, result.stdout) == (2, "")
+    expect result.stderr.starts_with("bracket: cases.json: load_cases[1].rod_kg needs ")
+    expect read_file("out/cut.svg") is none
+  })
+}
+
 test "a strut that's squeezed between obstacles gets a warning" with scenarios {
   with_tool(() => {
     left = `{"shape": "box", "x": 0, "y": 40, "width": 30, "height": 10}`

@@ -2,7 +2,7 @@ import random
 import ./bracket { Bracket }
 import ./design { Rectangle, RodLoad, ShelfLoad }
 import ./fine_model { FineDrops, fine_drops }
-import ./fixtures { busy_design, polygon, small_design }
+import ./fixtures { busy_design, design_with_cases, polygon, small_design, written_plainly }
 import ./geometry { Point }
 import ./outline { Segment }
 import ./shape { smooth_shape }
@@ -199,6 +199,16 @@ test "a finished bracket sags as a far finer model says, under a spread load or 
   set_time_limit(120s)
   design = each(small_design(), busy_design(), Design { ..busy_design(), shelf_loads: [] })
   check_against_fine_model(design, 1200)
+}
+
+test "so does each case, just as it would if its loads were the design's only ones" {
+  set_time_limit(120s)
+  bracket = Bracket(design_with_cases(), 1200, 20)
+  expect bracket.sags.size == 3
+  for i, alone in written_plainly(bracket.design) {
+    expect bracket.sags[i] == estimate_sag(Layout(alone, 1200), bracket.shape)
+    check_drops(bracket.sags[i], fine_drops(alone, bracket.shape, 0.5))
+  }
 }
 
 // The cells are 3 mm, and so is the strip.
