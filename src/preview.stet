@@ -34,20 +34,17 @@ pub fn sketch(design: Design, shape: Shape) -> List<Text> {
   })
 }
 
+const letter_size = 2.2
+
 // Margins, lines and letters are sized in units of a hundredth of the space's longer side.
 pub fn svg(bracket: Bracket) -> Text {
   design = bracket.design
   unit = max(design.width, design.height) / 100.0
   captions =
     bracket.summary() + bracket.warnings().map(warning => "Warning: {warning.message(design)}")
-  (left, top) = (mm(-8.0 * unit), mm(-18.0 * unit))
-  (width, height) = (mm(116.0 * unit), mm(design.height + (26.0 + 4.0 * F64(captions.size)) * unit))
 
-  var parts = surroundings(design, unit)
-  cuts = bracket.shape.all_outlines().map(outline => path_data(outline)).join(" ")
-  parts.push("<path d='{cuts}' fill='#ead9b5' stroke='#6b5330'/>\n")
-  for screw in design.screws { parts.push(screw_mark(screw, unit)) }
-  parts.append(load_marks(design, design.loadings()[0], unit))
+  var parts = surroundings(design, unit) + piece_marks(bracket, unit)
+  if design.load_cases.is_empty() { parts.append(load_marks(design, unit)) }
   for spot in bracket.thin_spots {
     parts.push(
       "<circle cx='{mm(spot.center.x)}' cy='{mm(spot.center.y)}' r='{mm(design.min_strut + unit)}' fill='none' stroke='red'/>\n"
@@ -60,9 +57,15 @@ pub fn svg(bracket: Bracket) -> Text {
     )
   }
 
+  panels = case_panels(bracket, 108.0 * unit, -18.0 * unit, unit)
+  parts.append(panels.parts)
+
+  (left, top) = (mm(-8.0 * unit), mm(-18.0 * unit))
+  width = mm(116.0 * unit + panels.width)
+  height = mm(max(design.height + (26.0 + 4.0 * F64(captions.size)) * unit, panels.height))
   drawing: Html = """
     <svg xmlns="http://www.w3.org/2000/svg" viewBox="{left} {top} {width} {height}"
-      stroke-width="{mm(0.25 * unit)}" font-family="sans-serif" font-size="{mm(2.2 * unit)}">
+      stroke-width="{mm(0.25 * unit)}" font-family="sans-serif" font-size="{mm(letter_size * unit)}">
     <rect x="{left}" y="{top}" width="{width}" height="{height}" fill="white"/>
     {parts}</svg>
 
@@ -91,8 +94,18 @@ fn surroundings(design: Design, unit: F64) -> List<Html> {
   parts.push(
     rectangle(-4.0 * unit, -14.0 * unit, 4.0 * unit, design.height + 18.0 * unit, "#c8c8c8")
   )
-  parts.push(rectangle(0.0, -3.0 * unit, design.width, 3.0 * unit, "#8a6a43"))
+  parts.push(shelf_mark(design, unit))
   parts
+}
+
+fn shelf_mark(design: Design, unit: F64) -> Html {
+  rectangle(0.0, -3.0 * unit, design.width, 3.0 * unit, "#8a6a43")
+}
+
+fn piece_marks(bracket: Bracket, unit: F64) -> List<Html> {
+  cuts = bracket.shape.all_outlines().map(outline => path_data(outline)).join(" ")
+  piece: List<Html> = ["<path d='{cuts}' fill='#ead9b5' stroke='#6b5330'/>\n"]
+  piece + bracket.design.screws.map(screw => screw_mark(screw, unit))
 }
 
 fn screw_mark(screw: Circle, unit: F64) -> Html {
@@ -107,7 +120,8 @@ fn screw_mark(screw: Circle, unit: F64) -> Html {
 }
 
 // The shelf's loads are drawn as blocks on it, whose heights show their shares of the weight.
-fn load_marks(design: Design, loading: Loading, unit: F64) -> List<Html> {
+fn load_marks(design: Design, unit: F64) -> List<Html> {
+  loading = design.loadings()[0]
   var parts = List<Html>()
   for load in loading.shelf_loads {
     height = (4.0 + 8.0 * load.kg / loading.total_kg()) * unit
@@ -122,6 +136,78 @@ fn load_marks(design: Design, loading: Loading, unit: F64) -> List<Html> {
   for i, load in design.rod_loads {
     parts.push(faint(circle(load.hole(), "#3b78b5")))
     parts.push(weight_label(load.x, load.y + unit, loading.rod_kg[i]))
+  }
+
+  parts
+}
+
+// A case's panel shows the bracket at this scale, with letters of the usual size.
+const panel_scale = 0.5
+
+// These are in units. A panel has a margin on each side, and a row for its name and for each load.
+const panel_width = 68.0
+const panel_margin = 9.0
+const row_height = 3.5
+
+data Panels { parts: List<Html> = [], width: F64 = 0.0, height: F64 = 0.0 }
+
+// Lays out a panel for each case, two abreast. There are none if the design has no cases.
+fn case_panels(bracket: Bracket, left: F64, top: F64, unit: F64) -> Panels {
+  design = bracket.design
+  if design.load_cases.is_empty() { return Panels {} }
+
+  loadings = design.loadings()
+  most_on_shelf = loadings.map(loading => loading.shelf_loads.size).max() else panic("it has cases")
+  above = (10.0 + row_height * F64(most_on_shelf)) * unit
+  below = panel_scale * design.height + (3.0 + row_height * F64(design.rod_loads.size)) * unit
+  width = panel_width * F64(min(loadings.size, 2)) * unit
+  height = (above + below) * F64(loadings.size.ceil_div(2))
+
+  // The backing hides any obstacle that reaches this far out of the space.
+  var parts: List<Html> = [rectangle(left, top, width, height, "white")]
+  for i, loading in loadings {
+    x = left + (panel_margin + panel_width * F64(i % 2)) * unit
+    y = top + above + (above + below) * F64(i / 2)
+    name = name_label(design.load_cases[i].name, loading.shelf_loads.size, unit)
+    (piece, loads) = (miniature(bracket, unit), load_rows(design, loading, unit))
+    parts.push("<g transform='translate({mm(x)} {mm(y)})'>\n{name}{piece}{loads}</g>\n")
+  }
+
+  Panels { parts, width, height }
+}
+
+// It's above the shelf's rows of loads. A name that might not fit its panel gets smaller letters.
+fn name_label(name: Str, rows: Int, unit: F64) -> Html {
+  y = -(4.0 + row_height * F64(rows)) * unit
+  ems = name.char_list().sum(c => if c is ' ' | 'a'..='l' | 'n'..='v' { 0.65 } else { 1.1 })
+  size = min(1.2 * letter_size, (panel_width - panel_margin) / ems)
+  "<text x='0' y='{mm(y)}' font-size='{mm(size * unit)}'>{name}</text>\n"
+}
+
+fn miniature(bracket: Bracket, unit: F64) -> Html {
+  shelf = shelf_mark(bracket.design, unit)
+  "<g transform='scale({panel_scale})'>{shelf}{piece_marks(bracket, unit)}</g>\n"
+}
+
+// The shelf's loads are stacked above it, and the rods' hang below the bracket, so that no two
+// labels meet.
+fn load_rows(design: Design, loading: Loading, unit: F64) -> List<Html> {
+  var parts = List<Html>()
+  for i, load in loading.shelf_loads {
+    bottom = -(2.0 + row_height * F64(i)) * unit
+    width = max(panel_scale * (load.to - load.from), 0.5 * unit)
+    middle = panel_scale * (load.from + load.to) / 2.0
+    parts.push(
+      faint(rectangle(middle - width / 2.0, bottom - 3.0 * unit, width, 3.0 * unit, "#3b78b5"))
+    )
+    parts.push(weight_label(middle, bottom - 0.7 * unit, load.kg.round_to(3)))
+  }
+
+  for i, rod in design.rod_loads {
+    (x, y) = (panel_scale * rod.x, panel_scale * rod.y)
+    end = panel_scale * design.height + row_height * F64(i) * unit
+    parts.push(faint(rectangle(x - 0.25 * unit, y, 0.5 * unit, end - y, "#3b78b5")))
+    parts.push(weight_label(x, end + 2.5 * unit, loading.rod_kg[i].round_to(3)))
   }
 
   parts

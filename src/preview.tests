@@ -1,4 +1,5 @@
-import ./fixtures { busy_design, polygon, small_design }
+import ./design { LoadCase }
+import ./fixtures { busy_design, design_with_cases, polygon, small_design }
 import ./geometry { Point }
 import ./struts { ThinSpot }
 
@@ -26,4 +27,26 @@ test "the picture shows the loads, the obstacles and the warnings" {
   expect picture.count("#d5e0ea") == 2
   expect picture.contains("<circle cx='30.000' cy='40.000' r='4.200' fill='none' stroke='red'/>")
   expect picture.contains("Warning: a strut at x = 30, y = 40 is 1.50 mm wide, and min_strut is 3")
+}
+
+// The words in each of a picture's panels.
+fn panel_labels(bracket: Bracket) -> List<List<Text>> {
+  svg(bracket).split_text("translate(").list()[1..].map(panel => {
+    panel.lines().filter_map(line => copy (try line.strip_suffix("</text>")?.cut_last('>').1))
+  })
+}
+
+test "each case's panel has its name, and then all its loads and no others" {
+  var design = design_with_cases()
+  design.shelf_loads = small_design().shelf_loads
+  design.rod_loads[0].kg = 0.1
+  design.load_cases.push(LoadCase { name: "hats & <bags>", rod_kg: [0.2] })
+  bracket = Bracket(design, 300, 1)
+  expect panel_labels(each(bracket, Bracket { ..bracket, sags: [] })) == [
+    ["vase", "10 kg", "20 kg", "0.1 kg"],
+    ["coats", "10 kg", "9.1 kg"],
+    ["empty", "10 kg", "0.1 kg"],
+    ["hats &amp; &lt;bags&gt;", "10 kg", "0.3 kg"],
+  ]
+  expect svg(bracket).count(" kg<") == 9
 }

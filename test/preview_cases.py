@@ -1,0 +1,64 @@
+#!/usr/bin/env python3
+"""Checks that the built program's preview can be read with eight cases: no labels meet or are cut off."""
+import itertools
+import json
+import os
+import pathlib
+import re
+import subprocess
+from xml.etree import ElementTree
+
+NAMES = ["books", "W" * 40, "the quick brown fox jumps over a lazy do", "本" * 40, "a & <b>", "\uffff", "7", "last"]
+
+
+def ems(text):
+    """At least the text's width in a common sans-serif font."""
+    return sum(0.35 if c in " .,:" else 0.65 if re.match("[a-ln-vx-z0-9]", c) else 1.0 for c in text)
+
+
+def labels(element, size, left=0, top=0):
+    """Yields each text, its letters' size, and the left, top, right and bottom of its box."""
+    if move := re.fullmatch(r"translate\((\S+) (\S+)\)", element.get("transform", "")):
+        left, top = left + float(move[1]), top + float(move[2])
+    size = float(element.get("font-size", size))
+    if element.tag.endswith("}text"):
+        text = " ".join(element.text.split())
+        x, y, width = left + float(element.get("x")), top + float(element.get("y")), ems(text) * size
+        x -= width / 2 if element.get("text-anchor") == "middle" else 0
+        yield text, size, (x, y - size, x + width, y + size / 4)
+    for child in element:
+        yield from labels(child, size, left, top)
+
+
+def check(width, height):
+    design = {
+        "width": width, "height": height, "material": "steel", "thickness": 6, "keep_percent": 60,
+        "screws": [{"x": 10, "y": y, "diameter": 4} for y in (16, height - 10)],
+        "shelf_loads": [{"kg": 4, "from": 0, "to": width}],
+        "rod_loads": [{"kg": 1, "x": width - x, "y": 30, "diameter": 8} for x in (12, 26)],
+        "load_cases": [
+            {
+                "name": name,
+                "shelf_loads": [{"kg": 1234.125, "from": at, "to": at} for at in (0, width, width)[:i % 4]],
+                "rod_kg": [i, 100.5],
+            }
+            for i, name in enumerate(NAMES)
+        ],
+    }
+    pathlib.Path("design.json").write_text(json.dumps(design))
+    subprocess.run([os.environ["PROGRAM"], "design.json", "--out", f"made-{width}"], capture_output=True, check=True)
+
+    picture = ElementTree.parse(f"made-{width}/preview.svg").getroot()
+    x, y, across, down = map(float, picture.get("viewBox").split())
+    found = list(labels(picture, 0))
+    assert sum(text.endswith(" kg") for text, _, _ in found) == 8 * 3 + 12
+    for text, size, (left, top, right, bottom) in found:
+        assert x <= left and right <= x + across and y <= top and bottom <= y + down, f"{text} is cut off"
+        assert size > across / 200, f"{text} is too small"
+    for (first, _, a), (second, _, b) in itertools.combinations(found, 2):
+        assert a[2] <= b[0] or b[2] <= a[0] or a[3] <= b[1] or b[3] <= a[1], f"{first} meets {second}"
+
+
+check(220, 170)
+check(400, 60)
+check(70, 300)
