@@ -15,7 +15,11 @@ pub data Bracket {
   shape: Shape,
   thin_spots: List<ThinSpot>,
   sags: List<Sag>,
+  verdict: Verdict? = none,
 }
+
+// What came of the search for the lightest bracket, if the maker gave a max_sag.
+pub type Verdict = lightest | none_serves
 
 pub fn Bracket.new(design: Design, elements: Count, rounds: Int) -> Bracket {
   claim if succeeds {
@@ -43,7 +47,7 @@ pub fn Bracket.new(design: Design, elements: Count, rounds: Int) -> Bracket {
 }
 
 // The grids that it works on are freed before the sag needs its own.
-fn optimized_shape(layout: Layout, rounds: Int) -> Shape {
+pub fn optimized_shape(layout: Layout, rounds: Int) -> Shape {
   claim if succeeds { follows(layout.design, result) }
 
   densities = optimize(layout, layout.design.min_strut, rounds).densities()
@@ -70,24 +74,28 @@ pub fn Bracket.summary(self) -> List<Text> {
     }
   }
 
+  if @verdict == :lightest {
+    lines.push("Lightest  keep_percent {@design.keep_percent} meets max_sag")
+  }
+
   lines
 }
 
 fn sag_line(sag: Sag, loading: Loading) -> Text {
-  "Sag       about {digits(sag.drop)} mm under {loading.total_kg().round_to(3)} kg, {sag.x.to_fixed(0)} mm from the wall{doubt(sag.is_rough)}"
+  "Sag       about {printed_drop(sag.drop)} mm under {loading.total_kg().round_to(3)} kg, {sag.x.to_fixed(0)} mm from the wall{doubt(sag.is_rough)}"
 }
 
 fn rod_line(rod: Drop, center: Point) -> Text {
-  "Rod       drops about {digits(rod.drop)} mm, at {place(center)}{doubt(rod.is_rough)}"
+  "Rod       drops about {printed_drop(rod.drop)} mm, at {place(center)}{doubt(rod.is_rough)}"
 }
 
-fn digits(drop: F64) -> Text { drop.to_fixed(3).replace("-0.000", "0.000") }
+pub fn printed_drop(drop: F64) -> Text { drop.to_fixed(3).replace("-0.000", "0.000") }
 
 fn doubt(is_rough: Bool) -> Str {
   if is_rough { ", but it may be more" } else { "" }
 }
 
-pub type Warning = pieces(count: Int, smallest_at: Point) | thin_strut(ThinSpot)
+pub type Warning = pieces(count: Int, smallest_at: Point) | thin_strut(ThinSpot) | none_serves
 
 pub fn Bracket.warnings(self) -> List<Warning> {
   claim result.any(warning => warning is :pieces(_, _)) == (@shape.pieces().size > 1)
@@ -99,6 +107,7 @@ pub fn Bracket.warnings(self) -> List<Warning> {
     warnings.insert(0, :pieces(pieces.size, pieces[0].points[0]))
   }
 
+  if @verdict == :none_serves { warnings.push(:none_serves) }
   warnings
 }
 
@@ -107,6 +116,7 @@ pub fn Warning.message(self, design: Design) -> Text {
     :pieces(count, smallest_at) =>
       "the cut shape would fall into {count} pieces, the smallest at {place(smallest_at)}"
     :thin_strut(ThinSpot { center, width }) => "a strut at {place(center)} is {width.to_fixed(2)} mm wide, and min_strut is {design.min_strut}"
+    :none_serves => "no bracket up to keep_percent is both sound and within max_sag"
   }
 }
 

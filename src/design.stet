@@ -11,6 +11,7 @@ pub type MassOrZero = F64
   where it == 0.0 or 0.001 <= it <= 1_000_000.0, "must be 0, or from 0.001 to 1000000 kg"
 
 pub type Percent = F64 where 0.0 < it <= 100.0, "must be above 0 and at most 100"
+pub type SagLimit = F64 where 0.001 <= it <= 100_000.0, "must be from 0.001 to 100000 mm"
 
 // Typical values. The modulus is in N/mm², and the density in g/cm³.
 pub table Material | modulus: F64 | poisson_ratio: F64 | density: F64 {
@@ -47,6 +48,7 @@ pub data Design {
   material: Material,
   thickness: Length,
   keep_percent: Percent,
+  max_sag: SagLimit? = none,
   screws: List<Circle>,
   shelf_loads: List<ShelfLoad> = [],
   rod_loads: List<RodLoad> = [],

@@ -25,6 +25,8 @@ test "a mistake in a field is named" {
   expect refusal(`"width": 120`, `"width": -1`) == `"width": must be from 0.1 to 100000 mm`
   expect refusal(`"kg": 10`, `"kg": 0`).contains("shelf_loads[0].kg")
   expect refusal(`"keep_percent": 40`, `"keep_percent": 101`).contains("keep_percent")
+  expect refusal_with(each(`"max_sag": 0.0009`, `"max_sag": 100001`))
+    == `"max_sag": must be from 0.001 to 100000 mm`
   expect refusal("plywood", "cheese").contains("material")
   expect refusal_with(`"min_struts": 2`).contains("min_struts")
 }

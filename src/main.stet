@@ -9,6 +9,7 @@ import system
 import ./bracket { Bracket }
 import ./cut_files
 import ./design { Refusal }
+import ./lightest { choose_bracket }
 import ./preview
 import ./solver { NoConvergence }
 import ./stiffness { Count }
@@ -29,7 +30,7 @@ data Failure { exit_code: u8, message: Text }
 
 fn make_bracket(options: Options) -> Bracket {
   source = io.read(options.design.path()) catch e { fail Failure { exit_code: 2, message: "{e}" } }
-  Bracket(design.parse(source), options.elements, options.rounds) catch e {
+  choose_bracket(design.parse(source), options.elements, options.rounds) catch e {
     fail match e {
       Refusal(refusal) => Failure {
         exit_code: 2,

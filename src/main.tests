@@ -54,6 +54,46 @@ test "a case that can't be used is named, and nothing is written" with scenarios
   })
 }
 
+test "the lightest bracket is named before Wrote, and in the preview" with scenarios {
+  set_time_limit(120s)
+  with_tool(() => {
+    write_file("limit.json", small_source_with(`"max_sag": 1`))
+    result = run_command("limit.json -o out {quick}")
+    line = "Lightest  keep_percent 25 meets max_sag"
+    expect (result.exit_code, result.stderr) == (0, "")
+    expect result.stdout.contains("wall\n{line}\nWrote ")
+    expect read_file("out/preview.svg") is some(picture) and picture.contains(line)
+  })
+}
+
+test "if no candidate serves, that's the last warning, and all else is as without max_sag"
+    with scenarios {
+  with_tool(() => {
+    write_file("split.json", split_source())
+    plain = run_command(split_command)
+    cut = read_file("out/cut.svg")
+    write_file("split.json", split_source().replace(`"material"`, `"max_sag": 1, "material"`))
+    warning = "no bracket up to keep_percent is both sound and within max_sag"
+    expect run_command(split_command)
+      == CommandResult { ..plain, stderr: "{plain.stderr}bracket: warning: {warning}\n" }
+    expect read_file("out/cut.svg") == cut
+    expect read_file("out/preview.svg") is some(picture) and picture.contains(warning)
+  })
+}
+
+test "a design that's refused at every candidate is refused as without max_sag" with scenarios {
+  with_tool(() => {
+    write_file(
+      "tight.json",
+      small_source.replace(`"keep_percent": 40`, `"keep_percent": 5, "max_sag": 1`),
+    )
+    expect run_command("tight.json -o out --elements 300") == CommandResult {
+      exit_code: 2,
+      stderr: "bracket: tight.json: keep_percent is below the 12.7% that has to be solid\n",
+    }
+  })
+}
+
 test "a strut that's squeezed between obstacles gets a warning" with scenarios {
   with_tool(() => {
     left = `{"shape": "box", "x": 0, "y": 40, "width": 30, "height": 10}`

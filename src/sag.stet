@@ -56,9 +56,11 @@ const most_off_center = 0.5
 // are judged against at least this share of the loads' average drop.
 const least_sag_share = 0.05
 
+const finest_cells = 1 << 20
+
 // Returns a sag for each of the design's loadings. A shape in several pieces gets none at all,
 // since nothing would hold some of them up.
-pub fn estimate_sags(layout: Layout, shape: Shape, max_cells: Count = 1 << 20) -> List<Sag> {
+pub fn estimate_sags(layout: Layout, shape: Shape, max_cells: Count = finest_cells) -> List<Sag> {
   claim if succeeds { result.is_empty() == (shape.pieces().size != 1) }
 
   if shape.pieces().size != 1 { return [] }
@@ -66,8 +68,13 @@ pub fn estimate_sags(layout: Layout, shape: Shape, max_cells: Count = 1 << 20) -
 }
 
 // It makes the grid finer until thin parts bend and slots open as they should, but not beyond
-// `max_cells`.
-fn sag_under(loading: Loading, layout: Layout, shape: Shape, max_cells: Count) -> Sag {
+// `max_cells`. The shape has to be in one piece.
+pub fn sag_under(
+  loading: Loading,
+  layout: Layout,
+  shape: Shape,
+  max_cells: Count = finest_cells,
+) -> Sag {
   // Nothing is optimized on the finer grids, so the budget mustn't rule one out.
   design = Design { ..layout.design, keep_percent: 100.0 }
   var sag = sag_on(layout, shape, loading, max_iterations), cells = layout.mesh.grid.cells()
