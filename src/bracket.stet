@@ -26,6 +26,12 @@ pub fn Bracket.new(design: Design, elements: Count, rounds: Int) -> Bracket {
     identical(result.design, design) and follows(design, result.shape)
   }
 
+  claim if succeeds {
+    identical(result.shape, optimized_shape(Layout(design, elements), rounds))
+      and result.grid == Layout(design, elements).mesh.grid
+      and result.verdict is none
+  }
+
   // The struts, the sag and the drops are those of the very shape that's cut, and the loads given.
   claim if succeeds {
     identical(result.thin_spots, thin_spots(result.shape, design.min_strut, design.screw_centers()))
@@ -100,6 +106,7 @@ pub type Warning = pieces(count: Int, smallest_at: Point) | thin_strut(ThinSpot)
 pub fn Bracket.warnings(self) -> List<Warning> {
   claim result.any(warning => warning is :pieces(_, _)) == (@shape.pieces().size > 1)
   claim result.any(warning => warning is :thin_strut(_)) == (@thin_spots.size > 0)
+  claim (result.last() == :none_serves) == (@verdict == :none_serves)
 
   var warnings = @thin_spots.map(spot => Warning.thin_strut(spot))
   pieces = @shape.pieces().sorted_by(piece => piece.area())

@@ -97,6 +97,24 @@ pub data Loading { name: Text? = none, shelf_loads: List<ShelfLoad>, rod_kg: Lis
 
 // The ways that the bracket may be loaded, one at a time.
 pub fn Design.loadings(self) -> List<Loading> {
+  claim result.size == max(@load_cases.size, 1)
+
+  // A case has the design's loads and its own, and no others.
+  claim every i, case in @load_cases {
+    result[i].name == case.name
+      and identical(result[i].shelf_loads, @shelf_loads + case.shelf_loads)
+      and result[i].rod_kg.size == @rod_loads.size
+  }
+
+  claim every i, case in @load_cases {
+    every j, rod in @rod_loads {
+      match case.rod_kg {
+        some(added) => identical(result[i].rod_kg[j], rod.kg + added[j])
+        none => identical(result[i].rod_kg[j], rod.kg)
+      }
+    }
+  }
+
   if @load_cases.is_empty() { [@own_loading()] } else { @load_cases.map(case => @loading_in(case)) }
 }
 

@@ -63,6 +63,14 @@ const finest_cells = 1 << 20
 pub fn estimate_sags(layout: Layout, shape: Shape, max_cells: Count = finest_cells) -> List<Sag> {
   claim if succeeds { result.is_empty() == (shape.pieces().size != 1) }
 
+  // Each sag is worked out from its own loading, and from no other.
+  claim if succeeds and not result.is_empty() { result.size == layout.design.loadings().size }
+  claim if succeeds {
+    every i, sag in result {
+      identical(sag, sag_under(layout.design.loadings()[i], layout, shape, max_cells))
+    }
+  }
+
   if shape.pieces().size != 1 { return [] }
   layout.design.loadings().map(loading => sag_under(loading, layout, shape, max_cells))
 }
