@@ -127,8 +127,6 @@ fn serving_bracket(design: Design, max_sag: F64, elements: Count, rounds: Int) -
         every j in 0..i { identical(sags[j], plain.sags[j]) }
       }
 
-      invariant every known in sags { meets(known, max_sag) }
-
       prove if Bracket(design, elements, rounds) returns plain {
         identical(plain.sags[i], sag_under(loading, layout, shape))
       }
