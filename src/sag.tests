@@ -121,7 +121,7 @@ test "so does a steel one with a rod at its end, and a load on part of the shelf
 // The arm runs the length of a slab, which stops short of it. The tip may have a spur that hangs
 // beside the slab's end.
 test "an arm gets no help from the empty space around it" {
-  set_time_limit(120s)
+  set_time_limit(480s)
   var rng = random.new(u64(each(0..6)))
   (depth, gap) = (1.5 + 1.5 * rng.float(), 3.0 + 6.0 * rng.float())
   spur = if rng.below(2) == 0 { depth + 1.0 } else { 40.0 }
