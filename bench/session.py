@@ -3,7 +3,8 @@
 
 usage: bench/session.py PROGRAM [OTHER_PROGRAM...]
 
-The session is forty varied designs at the default size, and then each sample at 250,000 elements.
+The session is forty varied designs at the default size, and then each sample that has no max_sag at
+250,000 elements.
 """
 import json
 import pathlib
@@ -81,7 +82,8 @@ def main():
         for design in designs:
             design.write_text(json.dumps(random_design(rng)))
         compare(programs, designs, 10_000)
-    compare(programs, sorted(SAMPLES.glob("*.json")), 250_000)
+    samples = [sample for sample in sorted(SAMPLES.glob("*.json")) if "max_sag" not in sample.read_text()]
+    compare(programs, samples, 250_000)
 
 
 main()

@@ -40,7 +40,7 @@ fn check_against_plain(design: Design, elements: Count, rounds: Int) {
 const samples = embed "../samples/"
 
 test "the samples come out as the plain version makes them" {
-  check_against_plain(design.parse(samples[each(0..3)].1), 1100, 5)
+  check_against_plain(design.parse(samples[each(0..samples.size)].1), 1100, 5)
 }
 
 test "so do generated designs" {
