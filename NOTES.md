@@ -33,9 +33,11 @@ None.
 - A design with no cases needs a load of its own.
 - A rod's own weight and a case's `rod_kg` each have a weight's limits. Their sum may be more.
 - A name's characters are Unicode code points, and control characters are U+0000 to U+001F and
-  U+007F to U+009F. Names are compared exactly, so `Books` and `books` are two.
+  U+007F to U+009F. Names are compared exactly, so `Books` and `books` are two. A name of only
+  Unicode spaces or zero-width characters is blank.
+- A ninth case is refused as `load_cases[8]`. If there's a rod, an empty `rod_kg` is refused too.
 - If a case's shelf loads weigh less than a tenth of its rod loads, the bracket is shaped as though
-  the shortfall lay evenly along the whole shelf. All that's printed or drawn is for the loads given.
+  the shortfall lay evenly along the shelf. All that's printed or drawn is for the loads given.
 - Under a case's name, the preview shows all that's on the bracket, with the design's own loads,
   even if the shape is in pieces.
 - A rod that rises has a drop below 0, so it's within any `max_sag`, unless it's doubted.

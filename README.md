@@ -78,7 +78,8 @@ warnings.
 
 ## The design file
 Lengths are in millimeters. `x` is the distance from the wall, and `y` the distance below the shelf.
-This is samples/bookshelf.json. The other samples have a clothes rod, and a pipe to get around.
+This is samples/bookshelf.json. The other samples have a clothes rod, a pipe to get around, and
+books that move.
 
 ```json
 {
@@ -102,7 +103,9 @@ This is samples/bookshelf.json. The other samples have a clothes rod, and a pipe
 | `keep_percent` | The most material to keep, as a share of width × height. |
 | `screws` | Two or more, each with `x`, `y` and `diameter`. One at `x` = 0 goes edgewise into the wall, and gets no hole. |
 | `shelf_loads` | Weights on this one bracket, each with `kg`, spread along the shelf between `from` and `to`. |
-| `rod_loads` | Weights that hang in a hole, each with `kg`, `x`, `y` and `diameter`. There has to be a load of one kind or the other. |
+| `rod_loads` | Weights that hang in a hole, each with `kg`, `x`, `y` and `diameter`. There has to be a load of one kind or the other, here or in every case. |
+| `load_cases` | Optional. Up to eight ways that the bracket may be loaded, one at a time. See below. |
+| `max_sag` | Optional, from 0.001 to 100,000. It asks for the lightest bracket that drops no further. See below. |
 | `keep_clear` | Optional obstacles. `"shape": "circle"` has `x`, `y` and `diameter`. `"shape": "box"` has `x` and `y` for its top corner nearest the wall, `width` and `height`. |
 | `min_strut` | The thinnest strut that you can cut (3). Raising it gives fewer, thicker struts. |
 | `shelf_strip` | The depth that stays solid under the shelf (6). |
@@ -116,6 +119,54 @@ If the shape is in pieces, keep more material, or take out a screw that it had n
 strut is too thin, keep more material, or give it more room between obstacles. An obstacle that's
 narrower than a cell may give a poor bracket, since the optimizer can take its two sides as joined.
 The cut and the sag respect it. Raise `--elements`, or make it wider.
+
+### Loads that move
+A bracket that's shaped for one placing of its loads can be flimsy under another. With `load_cases`,
+one bracket is shaped for them all, each acting alone.
+
+```json
+"load_cases": [
+  {"name": "books", "shelf_loads": [{"kg": 25, "from": 0, "to": 150}]},
+  {"name": "coats", "rod_kg": [20]},
+  {"name": "empty"}
+]
+```
+
+The design's own `shelf_loads` and `rod_loads` are there in every case, and a case adds to them.
+`rod_kg` has a weight or 0 for each rod, in order. Each case needs some weight on the bracket, and a
+name of its own, of up to 40 characters and with no control character.
+
+The shape aims for the least total, over the cases, of each weight times its drop. So a heavy case
+counts for much more than a light one. The shelf's shortfall is made up in each case separately, and
+their order makes no difference to the cut. Each case adds about as much time as a run without any.
+
+The summary gives each case's name and then its own Sag and Rod lines, with all the kilograms that
+are on the bracket in that case. The preview has a panel for each, with its loads.
+
+### The lightest bracket
+With `max_sag`, `keep_percent` is a ceiling. Each whole percent below it is tried, from the least
+up, and then `keep_percent` itself. You get the first bracket that *serves*: it has no warning, and
+every sag and rod's drop in every case, as printed, is at most `max_sag` and isn't doubted. It's the
+very bracket that you'd get with that `keep_percent`, the same options and no `max_sag`.
+
+samples/moving-books.json is the bookshelf with three cases and a `max_sag` of 0.5:
+
+```
+Material  15.0% kept, 46 g of 12 mm plywood
+Case      in the middle
+Sag       about 0.143 mm under 25 kg, 82 mm from the wall
+Case      spread out
+Sag       about 0.336 mm under 25 kg, 167 mm from the wall
+Case      at the tip
+Sag       about 0.440 mm under 25 kg, 195 mm from the wall
+Lightest  keep_percent 15 meets max_sag
+```
+
+If none serves, the run is as it would be without `max_sag`, and any bracket gets the last warning
+`no bracket up to keep_percent is both sound and within max_sag`.
+
+More material doesn't always do better, so no percent is skipped. That sample takes about 7 s on
+four cores, and trying all hundred with eight cases takes about 40 s. A finer grid takes longer.
 
 ## How it works
 The sheet is a grid of plane-stress elements, solved by conjugate gradients with a multigrid
@@ -150,8 +201,15 @@ it's only tested that good designs are accepted.
 - (6, 7) The search for thin struts is given the final shape. So is the estimate of the sag and the
   drops, with the maker's own design. Their answers are only tested, and so is that the weight
   that's added for shaping stays out of them.
+- (7) Each case's loads are the design's and its own, and no others, and its figures are worked out
+  from those. Printing them under the right name is only tested.
 - (8) Once the files are saved, the step that prints the warnings is always reached, unless the run
   panics or is stopped. What it prints, and what happens when a save fails, are only tested.
+- (9) With `max_sag`, a bracket is marked as the lightest just if it serves. Otherwise its list of
+  warnings ends by saying that none does, and no candidate's bracket does. Rounding a figure as
+  it's printed, and printing the Lightest line, are only tested.
+- (10) No smaller candidate gives a bracket that serves. Nor does the bracket differ from any that
+  you'd get with its `keep_percent` and no `max_sag`.
 
 **Checked on every run:**
 - (2, 3) The outlines' area is within the budget. They're inside the space, and no segment goes more
@@ -180,9 +238,15 @@ it's only tested that good designs are accepted.
 - (8) On a simulated disk, each call fails in turn, the disk goes on failing, the run is killed or
   loses power, and a second run starts meanwhile.
 - A bracket for rods has the cut that the plain version makes with the shortfall added by hand.
+- A bracket for cases has the cut that the plain version makes from each case's loads written
+  plainly. One case gives the same cut as those, and the cases' order changes nothing.
+- (7) Each case's figures are those that its loads give when they're written plainly, on the same
+  shape, and are held to the finer model.
+- (9, 10) The choice is that of a maker who tries each `keep_percent` and reads what's printed.
+- With eight cases, no two of the preview's labels meet, going by an estimate of their widths.
 - The fast solver, updates, smoothing and search for thin struts agree with src/plain/, on the
   samples and on generated input. test/any_cores.sh compares the files on different numbers of
   cores.
 - The result is stiffer than a heavier diagonal brace.
 
-test/same_files.sh only notices that the samples' files have changed. No rule rests on it.
+test/same_files.sh only notices that three samples' files have changed. No rule rests on it.
