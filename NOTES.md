@@ -15,6 +15,8 @@ None.
 8. No run leaves me a new cut file without that bracket's warnings.
 9. If I give `max_sag`, my bracket serves, or I'm warned that none does.
 10. When it's called the lightest, no smaller candidate serves.
+11. A cutter as wide as `kerf`, following the lines, leaves my bracket at its true size.
+12. With no `kerf`, or a kerf of 0, the output and the files make no allowance and no mention of it.
 
 ## Other rules that a user would notice
 - Lengths are from 0.1 mm to 100 m, and weights from a gram to 1,000 tonnes. An unknown field is
@@ -53,7 +55,9 @@ None.
 - A loose speck that holds no screw, rod or strip is left out of the files, and isn't a piece.
   That's one with less area than a square of `min_strut`, or than a cell.
 - Any larger loose scrap is a piece, and so is a loose strip that no load is on.
-- A gap that's narrower than the cutter gets no warning.
+- A gap that's narrower than the cutter gets no warning. With a `kerf`, the lines stay out of it,
+  since cutting it would take some of the bracket.
+- A `kerf` is refused unless every hole is over 0.001 mm wider. A screw at `x` = 0 has no hole.
 - A warning doesn't stop the run: the files are written, and the exit code is 0.
 - A shape in pieces gets no estimate of sag, and no rod's drop.
 - A rod's drop is the average downward movement of the lower half of its hole's edge. It's as
