@@ -1,5 +1,5 @@
 // A closed line for the cutter to follow.
-import ./geometry { Point }
+import ./geometry { Point, Region }
 
 // The last point joins the first, so an outline can't be left open. With y pointing down, material
 // is on the right as you follow it: clockwise around a piece, and the other way around an opening.
@@ -26,9 +26,13 @@ pub fn Outline.area(self) -> F64 {
 
 // It's 1 for a point within a piece's outline, -1 within an opening's, and 0 outside either.
 pub fn Outline.turns_around(self, point: Point) -> Int {
-  sides = @segments()
-  sides.count(side => side.from.y <= point.y < side.to.y and side.has_on_right(point))
-    - sides.count(side => side.to.y <= point.y < side.from.y and not side.has_on_right(point))
+  @segments().sum(side => side.turns_around(point))
+}
+
+// What one side adds to that, if a ray from the point away from the wall passes through it.
+pub fn Segment.turns_around(self, point: Point) -> Int {
+  if @from.y <= point.y < @to.y and @has_on_right(point) { return 1 }
+  if @to.y <= point.y < @from.y and not @has_on_right(point) { -1 } else { 0 }
 }
 
 pub fn Segment.length(self) -> F64 { @from.distance_to(@to) }
@@ -37,6 +41,18 @@ pub fn Segment.nearest_to(self, point: Point) -> Point {
   (x, y) = (@to.x - @from.x, @to.y - @from.y)
   share = (x * (point.x - @from.x) + y * (point.y - @from.y)) / (x * x + y * y)
   @from.toward(@to, share.clamp(0.0, 1.0))
+}
+
+pub fn Segment.distance_to(self, point: Point) -> F64 {
+  point.distance_to(if @from == @to { @from } else { @nearest_to(point) })
+}
+
+pub fn Segment.bounds(self) -> Region {
+  Region {
+    low: Point { x: min(@from.x, @to.x), y: min(@from.y, @to.y) },
+    high: Point { x: max(@from.x, @to.x), y: max(@from.y, @to.y) },
+    radius: 0.0,
+  }
 }
 
 // Whether `point` is on the material's side of the line through this segment.
