@@ -84,6 +84,10 @@ pub fn Bracket.summary(self) -> List<Text> {
     lines.push("Lightest  keep_percent {@design.keep_percent} meets max_sag")
   }
 
+  if @design.kerf > 0.0 {
+    lines.push("Kerf      {@design.kerf} mm allowed for in the cut files")
+  }
+
   lines
 }
 

@@ -12,6 +12,7 @@ pub type MassOrZero = F64
 
 pub type Percent = F64 where 0.0 < it <= 100.0, "must be above 0 and at most 100"
 pub type SagLimit = F64 where 0.001 <= it <= 100_000.0, "must be from 0.001 to 100000 mm"
+pub type Kerf = F64 where 0.0 <= it <= 2.0, "must be from 0 to 2 mm"
 
 // Typical values. The modulus is in N/mm², and the density in g/cm³.
 pub table Material | modulus: F64 | poisson_ratio: F64 | density: F64 {
@@ -42,6 +43,9 @@ pub data LoadCase {
 const max_cases = 8
 const max_name_chars = 40
 
+// The cut files would give a circle this small a radius of 0.
+const vanishing_diameter = 0.001
+
 pub data Design {
   width: Length,
   height: Length,
@@ -57,6 +61,7 @@ pub data Design {
   min_strut: Length = 3.0,
   shelf_strip: Length = 6.0,
   hole_margin: Length = 5.0,
+  kerf: Kerf = 0.0,
 }
 
 pub Design is Json
@@ -228,6 +233,10 @@ fn Design.check(self) {
   fittings = @fittings()
   for i, fitting in fittings {
     @check_place(fitting)
+    refuse_if(
+      fitting.has_hole and fitting.circle.diameter - @kerf <= vanishing_diameter,
+      "kerf is too wide to cut the hole for {fitting.name}",
+    )
     for other in fittings[..i] {
       refuse_if(
         @pad(fitting.circle).overlaps(other.circle.region()),

@@ -39,6 +39,26 @@ test "a design that contradicts itself is refused" {
   expect refusal_with(`"shelf_strip": 91`) == "shelf_strip is more than the height"
 }
 
+test "a kerf is from 0 to 2 mm, and is 0 if it's left out" {
+  expect parse(small_source).kerf == 0.0
+  expect refusal_with(each(`"kerf": 0`, `"kerf": 1e-9`, `"kerf": 2`)) == "accepted"
+  expect refusal_with(each(`"kerf": -0.1`, `"kerf": 2.01`)) == `"kerf": must be from 0 to 2 mm`
+  expect refusal_with(each(`"kerf": "wide"`, `"kerf": null`, `"kerf": 1e999`)).contains("kerf")
+}
+
+fn refusal_with_screw(screw: Str) -> Text {
+  refusal(`{"x": 10, "y": 75, "diameter": 4}],`, screw + `], "kerf": 2,`)
+}
+
+test "a kerf has to be narrower than every hole" {
+  expect refusal_with_screw(`{"x": 10, "y": 75, "diameter": 2.002}`) == "accepted"
+  expect refusal_with_screw(`{"x": 0, "y": 75, "diameter": 1}`) == "accepted"
+  expect refusal_with_screw(`{"x": 10, "y": 75, "diameter": ` + each("2.0009", "2", "1") + "}")
+    == "kerf is too wide to cut the hole for screws[1]"
+  expect refusal_with(`"kerf": 1, "rod_loads": [{"kg": 1, "x": 60, "y": 40, "diameter": 1}]`)
+    == "kerf is too wide to cut the hole for rod_loads[0]"
+}
+
 test "screws and rods need room" {
   expect refusal(`"x": 10, "y": 75`, `"x": 7, "y": 83`) == "accepted"
   for place in [`"x": 6.9, "y": 75`, `"x": 10, "y": 83.1`, `"x": 0, "y": 84`, `"x": -9, "y": 75`] {

@@ -9,6 +9,7 @@ import system
 import ./bracket { Bracket }
 import ./cut_files
 import ./design { Refusal }
+import ./kerf { Cuts }
 import ./lightest { choose_bracket }
 import ./preview
 import ./solver { NoConvergence }
@@ -138,11 +139,12 @@ fn run(options: Options) -> u8 {
   claim after save_all(_, _) returned _ { print_warnings called }
 
   bracket = make_bracket(options)
+  cuts = Cuts(bracket.design, bracket.shape)
 
   // The preview has the warnings. It comes last, so that not even a kill leaves a cut without them.
   files: List<Output> = [
-    ("cut.svg", cut_files.svg(bracket.design, bracket.shape)),
-    ("cut.dxf", cut_files.dxf(bracket.design, bracket.shape)),
+    ("cut.svg", cut_files.svg(bracket.design, cuts)),
+    ("cut.dxf", cut_files.dxf(bracket.design, cuts)),
     ("preview.svg", preview.svg(bracket)),
   ]
   save_all(options, files) catch e {

@@ -1,4 +1,5 @@
 // These tests run the real main on a simulated machine, with small grids.
+import arrays
 import file_details
 import server/scenarios { CommandResult, main_host, read_file, run_command, write_file }
 import ./fixtures { small_source }
@@ -91,6 +92,38 @@ test "a design that's refused at every candidate is refused as without max_sag" 
       exit_code: 2,
       stderr: "bracket: tight.json: keep_percent is below the 12.7% that has to be solid\n",
     }
+  })
+}
+
+// Returns what's printed, the two cut files and the preview.
+fn run_with(fields: Str) -> (CommandResult, [Text; 3]) {
+  write_file("in.json", small_source_with(fields))
+  result = run_command("in.json -o out {quick}")
+  files = arrays.map(["cut.svg", "cut.dxf", "preview.svg"], name => read_file("out/{name}") else "")
+  (result, files)
+}
+
+test "a kerf moves the cuts and adds a last line, and all else describes the bracket"
+    with scenarios {
+  set_time_limit(120s)
+  with_tool(() => {
+    fields = each(`"min_strut": 3`, `"max_sag": 1, "load_cases": [{"name": "empty"}]`)
+    (plain, [plain_svg, plain_dxf, plain_preview]) = run_with(fields)
+    (result, [svg, dxf, picture]) = run_with(fields + `, "kerf": 1`)
+    line = "Kerf      1 mm allowed for in the cut files"
+    expect result
+      == CommandResult { ..plain, stdout: plain.stdout.replace("Wrote", "{line}\nWrote") }
+    expect svg != plain_svg and dxf != plain_dxf and picture.contains(line)
+
+    // The preview's page is a caption taller.
+    expect picture.lines()[3..].filter(part => not part.contains(line))
+      == plain_preview.lines()[3..]
+  })
+}
+
+test "a kerf of 0 is the same as none" with scenarios {
+  with_tool(() => {
+    expect run_with(each(`"kerf": 0`, `"kerf": -0.0`)) == run_with(`"min_strut": 3`)
   })
 }
 
