@@ -63,3 +63,30 @@ fn enters_box(side: Segment, low: Point, high: Point) -> Bool {
   corners = [low, high, Point { x: low.x, y: high.y }, Point { x: high.x, y: low.y }]
   0 < corners.count(corner => side.has_on_right(corner)) < 4
 }
+
+// A cut may be 0.01 mm off, and the files' rounding takes the rest of that.
+pub const cut_slack = 0.009
+
+// Whether no part of a line is nearer than `distance` to the outlines, and the ends and the middle
+// of each of its segments are no further than that.
+pub fn stands_off(lines: [Outline], outlines: [Outline], distance: F64) -> Bool {
+  edges = outlines.flat_map(outline => outline.segments())
+  lines.all(line => line.segments().all(cut => cut_stands_off(cut, edges, distance)))
+}
+
+fn cut_stands_off(cut: Segment, edges: [Segment], distance: F64) -> Bool {
+  (least, most) = (distance - cut_slack, distance + cut_slack)
+  bounds = cut.bounds()
+  near = edges.filter(edge => edge.bounds().gap_to(bounds) <= most)
+  points = [cut.from, cut.from.toward(cut.to, 0.5), cut.to]
+  near.all(edge => gap_between(cut, edge) >= least)
+    and points.all(point => near.any(edge => edge.distance_to(point) <= most))
+}
+
+fn gap_between(a: Segment, b: Segment) -> F64 {
+  if a.is_crossed_by(b) { return 0.0 }
+  min(
+    min(a.distance_to(b.from), a.distance_to(b.to)),
+    min(b.distance_to(a.from), b.distance_to(a.to)),
+  )
+}

@@ -50,3 +50,33 @@ test "a part that's missing or covered altogether is noticed" {
   expect not passes_with(opening(80.0, 15.0, 110.0, 45.0))
   expect not passes_with(opening(0.0, 10.0, 10.0, 26.0))
 }
+
+// It's around a 10 mm square, and cuts straight across each corner.
+fn octagon(away: F64, past_corner: F64) -> Outline {
+  (low, high, start, end) = (-away, 10.0 + away, -past_corner, 10.0 + past_corner)
+  polygon([
+    (start, low),
+    (end, low),
+    (high, start),
+    (high, end),
+    (end, high),
+    (start, high),
+    (low, end),
+    (low, start),
+  ])
+}
+
+test "a line has to be neither too near nor too far, all along it" {
+  square = polygon([(0.0, 0.0), (10.0, 0.0), (10.0, 10.0), (0.0, 10.0)])
+  expect stands_off([octagon(each(0.095, 0.1, 0.1005), 0.04)], [square], 0.1)
+  expect not stands_off([octagon(each(0.089, 0.111), 0.04)], [square], 0.1)
+
+  // The first cuts into the corners between its points, and the second doesn't round them.
+  expect not stands_off([octagon(0.1, each(0.0, 0.09))], [square], 0.1)
+}
+
+test "a line can't cross the bracket, or span a bay" {
+  bars = [0.0, 0.2, 10.0].map(x => polygon([(x, 0.0), (x + 0.001, 0.0), (x, 10.0)]))
+  expect not stands_off([polygon([(-0.1, 4.0), (0.3, 4.0), (-0.1, 6.0)])], bars, 0.1)
+  expect not stands_off([polygon([(0.3, 4.0), (9.9, 4.0), (0.3, 6.0)])], bars, 0.1)
+}
