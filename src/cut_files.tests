@@ -45,7 +45,7 @@ test "the DXF has the same cuts, closed and the right way up" {
 }
 
 test "with a kerf the page grows, and the bracket keeps its coordinates in both files" {
-  design = Design { ..small_design(), kerf: 0.2 }
+  design = Design { ..small_design(), keep_percent: 50.0, kerf: 0.2 }
   page = svg(design, triangle_with_opening(design))
   expect page.contains(`width="120.200mm" height="90.200mm"`)
   expect page.contains(`viewBox="-0.100 -0.100 120.200 90.200"`)

@@ -1,6 +1,6 @@
 // Inspects the finished outlines against the design. It goes by the design's own numbers, and not
 // by the regions or the samples that the outlines were made from.
-import ./design { Circle, Design, Rectangle, is_edgewise }
+import ./design { Circle, Design, Obstacle, Rectangle, is_edgewise }
 import ./geometry { Point }
 import ./outline { Outline, Segment }
 
@@ -14,10 +14,14 @@ pub fn keeps_to(design: Design, outlines: [Outline]) -> Bool {
     and layers_in_box(outlines, strip) == 1
     and design.screws.all(screw => has_pad(design, outlines, screw))
     and design.rod_loads.all(load => has_pad(design, outlines, load.hole()))
-    and design.keep_clear.all(obstacle => match obstacle {
-      :circle(circle) => layers_in_disc(outlines, circle.center(), circle.radius()) == 0
-      :box(sides) => layers_in_box(outlines, sides) == 0
-    })
+    and design.keep_clear.all(obstacle => keeps_out_of(obstacle, outlines))
+}
+
+pub fn keeps_out_of(obstacle: Obstacle, outlines: [Outline]) -> Bool {
+  match obstacle {
+    :circle(circle) => layers_in_disc(outlines, circle.center(), circle.radius()) == 0
+    :box(sides) => layers_in_box(outlines, sides) == 0
+  }
 }
 
 fn is_in_space(design: Design, point: Point) -> Bool {

@@ -29,9 +29,13 @@ Options is cli.Cli { design as "DESIGN", out as "-o --out FOLDER" }
 
 data Failure { exit_code: u8, message: Text }
 
-fn make_bracket(options: Options) -> Bracket {
+fn make_bracket(options: Options) -> (Bracket, Cuts) {
   source = io.read(options.design.path()) catch e { fail Failure { exit_code: 2, message: "{e}" } }
-  choose_bracket(design.parse(source), options.elements, options.rounds) catch e {
+  {
+    bracket = choose_bracket(design.parse(source), options.elements, options.rounds)
+    cuts = Cuts(bracket.design, bracket.shape)
+    (bracket, cuts)
+  } catch e {
     fail match e {
       Refusal(refusal) => Failure {
         exit_code: 2,
@@ -138,8 +142,7 @@ fn clear_temporary_files(folder: Path) -> List<Text> {
 fn run(options: Options) -> u8 {
   claim after save_all(_, _) returned _ { print_warnings called }
 
-  bracket = make_bracket(options)
-  cuts = Cuts(bracket.design, bracket.shape)
+  (bracket, cuts) = make_bracket(options)
 
   // The preview has the warnings. It comes last, so that not even a kill leaves a cut without them.
   files: List<Output> = [

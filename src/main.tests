@@ -121,6 +121,15 @@ test "a kerf moves the cuts and adds a last line, and all else describes the bra
   })
 }
 
+test "a kerf that can't be used exits with 2, and writes nothing" with scenarios {
+  with_tool(() => {
+    slit = `{"shape": "box", "x": 17, "y": 6, "width": 0.1, "height": 1}`
+    (result, files) = run_with(each(`"kerf": -0.1`, `"kerf": 2, "keep_clear": [` + slit + "]"))
+    expect (result.exit_code, result.stdout) == (2, "") and result.stderr.contains("kerf")
+    expect files.all(text => text.is_empty())
+  })
+}
+
 test "a kerf of 0 is the same as none" with scenarios {
   with_tool(() => {
     expect run_with(each(`"kerf": 0`, `"kerf": -0.0`)) == run_with(`"min_strut": 3`)

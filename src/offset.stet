@@ -14,12 +14,26 @@ const stray = 0.002
 
 // Pieces may merge, and openings may split or close. The rest keep their order.
 pub fn grown(outlines: [Outline], distance: F64) -> List<Outline> {
+  edge_after_moving(outlines, distance, outside: 0)
+}
+
+// It grows the scrap, whose outlines run the other way.
+pub fn shrunk(outlines: [Outline], distance: F64) -> List<Outline> {
+  reversed(edge_after_moving(reversed(outlines), distance, outside: -1))
+}
+
+fn reversed(outlines: [Outline]) -> List<Outline> {
+  outlines.map(outline => Outline { points: outline.points.reversed() })
+}
+
+// `outside` is how many times the outlines wind around the places on their left.
+fn edge_after_moving(outlines: [Outline], distance: F64, outside: Int) -> List<Outline> {
   require distance >= 0.0
 
   tangle = Tangle(outlines.map(outline => moved_left(thinned(outline), distance)))
   tangle.loops().filter_map(parts => {
     outline = try tangle.outline_of(parts)
-    if tangle.layers_left_of(parts) == 0 { outline } else { none }
+    if tangle.layers_left_of(parts) == outside { outline } else { none }
   })
 }
 

@@ -51,8 +51,9 @@ fn clearance(outlines: [Outline], point: Point) -> F64 {
 // The files' rounding needs 0.001 of the 0.01 mm that a line may be off.
 const slack = 0.009
 
-fn check_grown(outlines: [Outline], distance: F64, edit rng: random.Rng) {
-  found = grown(outlines, distance)
+// A distance below 0 shrinks them.
+fn check_moved(outlines: [Outline], distance: F64, edit rng: random.Rng) {
+  found = if distance < 0.0 { shrunk(outlines, -distance) } else { grown(outlines, distance) }
   for side in found.flat_map(outline => outline.segments()) {
     for share in [0.0, rng.float()] {
       expect (clearance(outlines, side.from.toward(side.to, share)) - distance).abs() < slack
@@ -80,13 +81,14 @@ fn any_obstacle(edit rng: random.Rng) -> Region {
   box(x, y, F64(1 + rng.below(6)) - spare, F64(1 + rng.below(6)) - spare)
 }
 
-test "a grown plate is all that's within the distance of it, and no more" (seed: u64) {
+test "a plate gains or loses all that's within the distance of its edge, and no more" (seed: u64) {
   var rng = random.new(seed)
   outlines = plate_without(List.filled_by(rng.below(12), _ => any_obstacle(edit rng)))
-  check_grown(outlines, any_distance(edit rng), edit rng)
+  distance = any_distance(edit rng)
+  for way in [1.0, -1.0] { check_moved(outlines, way * distance, edit rng) }
 }
 
-test "so is a grown star, however sharp its points" (seed: u64) {
+test "so does a star, however sharp its points" (seed: u64) {
   var rng = random.new(seed)
   (count, size) = (4 + rng.below(40), [0.01, 1.0, 6.0][rng.below(3)])
   points = List.filled_by(count, i => {
@@ -101,7 +103,8 @@ test "so is a grown star, however sharp its points" (seed: u64) {
     [Outline { points }]
   }
 
-  check_grown(outlines, any_distance(edit rng), edit rng)
+  distance = any_distance(edit rng)
+  for way in [1.0, -1.0] { check_moved(outlines, way * distance, edit rng) }
 }
 
 test "sides that are moved right onto each other need no special case" {
@@ -113,5 +116,5 @@ test "sides that are moved right onto each other need no special case" {
     (x + 4.0, y + 4.0),
     (x, y + 4.0),
   ]))
-  check_grown(squares, 1.0, edit rng)
+  check_moved(squares, 1.0, edit rng)
 }
