@@ -1,7 +1,10 @@
 # Notes
 
 ## Open questions about the spec
-None.
+- Do rules 2, 3 and 11 have to hold where a round cutter can't reach? It leaves a fillet in any
+  sharp inside corner, and can't enter a narrower gap or pinhole. For now that material stays, with
+  no warning, even in the corner of a box that's wider than the cutter. The `kerf` is refused only
+  if it would put the bracket over budget, or leave some of a narrower obstacle uncut.
 
 ## Rules that must always hold
 1. The fast stiffness products give what a plain element-by-element sum gives, within rounding.
@@ -58,6 +61,9 @@ None.
 - A gap that's narrower than the cutter gets no warning. With a `kerf`, the lines stay out of it,
   since cutting it would take some of the bracket.
 - A `kerf` is refused unless every hole is over 0.001 mm wider. A screw at `x` = 0 has no hole.
+- What the cutter leaves is judged against the budget and the obstacles with 0.01 mm taken off every
+  edge. An obstacle counts as narrower than the cutter unless it's at least 0.01 mm wider.
+- The `kerf` has no say in which candidate is the lightest. If it can't cut that one, it's refused.
 - A warning doesn't stop the run: the files are written, and the exit code is 0.
 - A shape in pieces gets no estimate of sag, and no rod's drop.
 - A rod's drop is the average downward movement of the lower half of its hole's edge. It's as
@@ -67,6 +73,7 @@ None.
   exit code is 3. A new file that can't be taken back is named, and the warnings are printed.
 - A run that's killed can't print its warnings, so preview.svg, which has them, is replaced first.
 - Runs into one folder take turns, if its disk has locks. The design file is never overwritten.
-- In the cut files, holes and openings come before the outer edge.
+- In the cut files, holes and openings come before the outer edge. So does the line around a space
+  whose way out is too narrow for the cutter. Pieces that it can't part share one line.
 - A faster version has to give the same bracket, to within rounding. So the solver keeps its method,
   its starting guess and its tolerance.

@@ -40,9 +40,10 @@ Sag       about 0.097 mm under 25 kg, 220 mm from the wall
 Wrote     cut.svg, cut.dxf, preview.svg in out/bookshelf
 ```
 
-cut.svg and cut.dxf are at full size in millimeters, with no allowance for the kerf. preview.svg
-shows the bracket on the wall, with its loads, and circles any thin struts. A warning on standard
-error tells you if the shape would fall into pieces or has a strut that's too thin.
+cut.svg and cut.dxf are at full size in millimeters, and allow for the cutter's `kerf` if you give
+one. preview.svg shows the bracket on the wall, with its loads, and circles any thin struts. A
+warning on standard error tells you if the shape would fall into pieces or has a strut that's too
+thin.
 
 The sag is how far the shelf's lowest point drops. A rod may drop several times as far, so each gets
 a line of its own, with the average for the lower half of its hole. A minus sign means that it
@@ -110,6 +111,7 @@ books that move.
 | `min_strut` | The thinnest strut that you can cut (3). Raising it gives fewer, thicker struts. |
 | `shelf_strip` | The depth that stays solid under the shelf (6). |
 | `hole_margin` | The width that stays solid around each screw and rod (5). |
+| `kerf` | The width of the cut, from 0 to 2 (0). See below. |
 
 If the shelf loads weigh less than a tenth of the rod loads, the bracket is shaped as though the
 shortfall lay evenly along the shelf, which usually keeps the strip joined to the rest. All that's
@@ -168,13 +170,33 @@ If none serves, the run is as it would be without `max_sag`, and any bracket get
 More material doesn't always do better, so no percent is skipped. That sample takes about 7 s on
 four cores, and trying all hundred with eight cases takes about 40 s. A finer grid takes longer.
 
+### The cutter's kerf
+A cutter follows the middle of each line, and takes a strip of the sheet with it. Give that strip's
+width as `kerf`, and every line in cut.svg and cut.dxf moves half of it into the scrap, to within
+0.01 mm. The outer edge grows and rounds its corners, the openings shrink, and each hole's diameter
+is less by the kerf. Turn off any kerf allowance in the cutter's own software, or it counts twice.
+
+The bracket keeps its coordinates and its order of cutting, and the page of cut.svg grows by half a
+kerf on each side. The sketch, the preview, the figures and the warnings still describe the bracket
+itself. The summary and the preview get one more line:
+
+```
+Kerf      0.2 mm allowed for in the cut files
+```
+
+The lines stay out of any place where the cutter doesn't fit. So a sharp inside corner keeps a small
+fillet, and a pinhole or a gap that's narrower than the cutter stays solid. The kerf is refused if
+that would leave more than `keep_percent`, or some of an obstacle that's narrower than the cutter.
+It's also refused if it's as wide as a screw's or a rod's hole.
+
 ## How it works
 The sheet is a grid of plane-stress elements, solved by conjugate gradients with a multigrid
 preconditioner. Stiffness products (src/sheet.stet) and material updates (src/update.stet) run
 in vector instructions along the grid's rows. The optimizer judges stiffness on a thinned copy of
 the piece and cost on a fattened one, which discourages hairlines and pinholes. The result is
 blurred and traced, and any obstacle that crowds a solid part is cut out of it exactly. The warnings
-and the drops are worked out from those final outlines.
+and the drops are worked out from those final outlines. Only then does src/offset.stet move them by
+half a kerf, for the cut files.
 
 For speed, each core takes a band of rows, and does as many steps as it can on each row while that's
 in its cache. src/plain/ has the same method written plainly, for the tests to compare with. The two
@@ -210,6 +232,10 @@ it's only tested that good designs are accepted.
   it's printed, and printing the Lightest line, are only tested.
 - (10) No smaller candidate gives a bracket that serves. Nor does the bracket differ from any that
   you'd get with its `keep_percent` and no `max_sag`.
+- (11) Each hole's cut has the hole's center, and its diameter less the kerf. Writing it in the
+  files is only tested.
+- (12) With a kerf of 0, the lines to cut are the bracket's own outlines, unmoved. That the files
+  and the summary are unchanged is only tested.
 
 **Checked on every run:**
 - (2, 3) The outlines' area is within the budget. They're inside the space, and no segment goes more
@@ -218,6 +244,10 @@ it's only tested that good designs are accepted.
   themselves are tested. They come before the files round each point to 0.001 mm.
 - (4) The bits that mark samples as inside agree with the values that place the edge, at both
   samples beside each point that's placed between two. Tests compare them at every sample.
+- (11) With a kerf, no part of a line is nearer to the bracket's outlines than half of it, and the
+  ends and the middle of each segment are no further, both to within 0.009 mm. It's proved that no
+  cuts are made without passing this check. That the lines are on the scrap's side, and that none is
+  missing, is only tested.
 
 **Only tested:**
 - (1) Stiffness products agree with a textbook element-by-element version to 1e-13, on random
@@ -243,6 +273,9 @@ it's only tested that good designs are accepted.
 - (7) Each case's figures are those that its loads give when they're written plainly, on the same
   shape, and are held to the finer model.
 - (9, 10) The choice is that of a maker who tries each `keep_percent` and reads what's printed.
+- (11) Grown and shrunk outlines are measured against plain distances, on generated plates and
+  stars. test/kerf.py measures the real files, with a kerf and without, against each other.
+- (2, 3) A kerf is refused if it would leave too much material, or a narrow obstacle uncut.
 - With eight cases, no two of the preview's labels meet, going by an estimate of their widths.
 - The fast solver, updates, smoothing and search for thin struts agree with src/plain/, on the
   samples and on generated input. test/any_cores.sh compares the files on different numbers of

@@ -37,7 +37,7 @@ pub fn allowed_area(design: Design) -> F64 {
   design.width * design.height * design.keep_percent / 100.0
 }
 
-// Rules 2 and 3, for the very lines that are cut.
+// Rules 2 and 3, for the bracket's very edges.
 pub spec fn follows(design: Design, shape: Shape) -> Bool {
   shape.area() <= allowed_area(design)
     and keeps_to(design, shape.outlines)

@@ -1,5 +1,5 @@
 // Finds the struts that are too thin to cut, by measuring across the material between the very
-// lines that the cutter will follow.
+// edges that the cutter will leave.
 import parallel
 import ./geometry { Point }
 import ./outline { Outline, Segment }
