@@ -216,8 +216,8 @@ it's only tested that good designs are accepted.
   obstacle or is in a hole, is only tested.
 - (4) Tracing always ends. Each outline follows the edge of the samples that are marked as inside,
   without a jump, and is back at its start. Every place where that edge passes above a sample is on
-  some outline. Turning the steps into points, cutting out obstacles and writing the files are only
-  tested.
+  some outline. Turning the steps into points, cutting out obstacles, moving the lines for a kerf
+  and writing the files are only tested.
 - (5, 6) If several pieces or a thin strut were found, the list of warnings says so. Finding them
   and printing the list are only tested.
 - (6, 7) The search for thin struts is given the final shape. So is the estimate of the sag and the

@@ -1,5 +1,4 @@
 // These tests run the real main on a simulated machine, with small grids.
-import arrays
 import file_details
 import server/scenarios { CommandResult, main_host, read_file, run_command, write_file }
 import ./fixtures { small_source }
@@ -96,10 +95,10 @@ test "a design that's refused at every candidate is refused as without max_sag" 
 }
 
 // Returns what's printed, the two cut files and the preview.
-fn run_with(fields: Str) -> (CommandResult, [Text; 3]) {
+fn run_with(fields: Str) -> (CommandResult, List<Text>) {
   write_file("in.json", small_source_with(fields))
   result = run_command("in.json -o out {quick}")
-  files = arrays.map(["cut.svg", "cut.dxf", "preview.svg"], name => read_file("out/{name}") else "")
+  files = ["cut.svg", "cut.dxf", "preview.svg"].map(name => read_file("out/{name}") else "")
   (result, files)
 }
 
@@ -108,8 +107,8 @@ test "a kerf moves the cuts and adds a last line, and all else describes the bra
   set_time_limit(120s)
   with_tool(() => {
     fields = each(`"min_strut": 3`, `"max_sag": 1, "load_cases": [{"name": "empty"}]`)
-    (plain, [plain_svg, plain_dxf, plain_preview]) = run_with(fields)
-    (result, [svg, dxf, picture]) = run_with(fields + `, "kerf": 1`)
+    (plain, [plain_svg, plain_dxf, plain_preview]) = run_with(fields) else panic("three files")
+    (result, [svg, dxf, picture]) = run_with(fields + `, "kerf": 1`) else panic("three files")
     line = "Kerf      1 mm allowed for in the cut files"
     expect result
       == CommandResult { ..plain, stdout: plain.stdout.replace("Wrote", "{line}\nWrote") }
