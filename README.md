@@ -205,45 +205,43 @@ sensitive to any rounding, such as a very slender one or one in pieces. `bench/s
 times two builds on a maker's working session, and compares what they write.
 
 ## What's proved and what's tested
-The numbers are those of the rules in NOTES.md. The proofs say nothing about a run that fails, so
-it's only tested that good designs are accepted.
+The numbers are those of the rules in NOTES.md. The proofs cover single steps of a run that
+succeeds. So it's only tested that good designs are accepted, that your design is read rightly and
+passed from step to step, and that the results are printed and written as they were worked out.
 
 **Proved:**
 - (2) The optimized grid holds no more than `keep_percent` of a full grid.
-- (3) In that grid, a cell that overlaps the strip or a pad is full, unless it's wholly in a rod's
-  hole. Any other cell that overlaps an obstacle is empty. Every screw and rod has a pad with the
-  whole margin. The arithmetic that gives a cell its place, and says whether it overlaps a pad or an
-  obstacle or is in a hole, is only tested.
-- (4) Tracing always ends. Each outline follows the edge of the samples that are marked as inside,
-  without a jump, and is back at its start. Every place where that edge passes above a sample is on
-  some outline. Turning the steps into points, cutting out obstacles, moving the lines for a kerf
-  and writing the files are only tested.
-- (5, 6) If several pieces or a thin strut were found, the list of warnings says so. Finding them
-  and printing the list are only tested.
-- (6, 7) The search for thin struts is given the final shape. So is the estimate of the sag and the
-  drops, with the maker's own design. Their answers are only tested, and so is that the weight
-  that's added for shaping stays out of them.
-- (7) Each case's loads are the design's and its own, and no others, and its figures are worked out
-  from those. Printing them under the right name is only tested.
+- (3) Every screw and rod has a pad with the whole margin. In the grid, a cell that overlaps the
+  strip or a pad is full, unless it's wholly in a rod's hole. Any other cell that overlaps an
+  obstacle is empty. Working out which cells overlap a pad, an obstacle or a hole is only tested.
+- (4) Tracing the smoothed shape always ends. It misses no edge, and each outline comes back to its
+  start without a jump. Placing the outlines' points, cutting out obstacles and moving the lines for
+  a kerf are only tested.
+- (5, 6) If several pieces or a thin strut were found, the list of warnings says so. Finding them is
+  only tested.
+- (6, 7) The search for thin struts and the estimate of the sag and the drops are given the final
+  shape. A case's estimate is given the design's loads plus that case's. The answers are only
+  tested, and so is that no other case's weight, and none that's added for shaping, gets into them.
 - (8) Once the files are saved, the step that prints the warnings is always reached, unless the run
-  panics or is stopped. What it prints, and what happens when a save fails, are only tested.
-- (9) With `max_sag`, a bracket is marked as the lightest just if it serves. Otherwise its list of
-  warnings ends by saying that none does, and no candidate's bracket does. Rounding a figure as
-  it's printed, and printing the Lightest line, are only tested.
-- (10) No smaller candidate gives a bracket that serves. Nor does the bracket differ from any that
-  you'd get with its `keep_percent` and no `max_sag`.
-- (11) Each hole's cut has the hole's center, and its diameter less the kerf. Writing it in the
-  files is only tested.
-- (12) With a kerf of 0, the lines to cut are the bracket's own outlines, unmoved. That the files
-  and the summary are unchanged is only tested.
+  panics or is stopped. What happens when a save fails is only tested.
+- (9) With `max_sag`, a bracket that's called the lightest serves, going by the pieces, struts and
+  figures that were found. Otherwise no candidate serves, and the last warning says so. Rounding a
+  figure as it's printed is only tested.
+- (10) No candidate that's smaller than the lightest serves, and the search gives a candidate the
+  same bracket as making it alone would. It's only tested that a candidate is your design with
+  nothing changed but `keep_percent` and `max_sag`.
+- (11) Each hole's cut has the hole's center, and its diameter less the kerf. Which screws and rods
+  get a hole is only tested.
+- (12) With a kerf of 0, the step that moves the lines is skipped. It's only tested that sorting
+  them into their order of cutting keeps them all, and that the files and the summary are unchanged.
 
 **Checked on every run:**
-- (2, 3) The outlines' area is within the budget. They're inside the space, and no segment goes more
-  than 0.0002 mm into the strip, a pad or an obstacle. The strip and the pads are material, and the
-  obstacles aren't. It's proved that no bracket is made without passing these checks, and the checks
-  themselves are tested. They come before the files round each point to 0.001 mm.
-- (4) The bits that mark samples as inside agree with the values that place the edge, at both
-  samples beside each point that's placed between two. Tests compare them at every sample.
+- (2, 3) The bracket's area is within the budget, and it's inside the space. The strip and the pads
+  are material and the obstacles aren't, to within 0.0002 mm. It's proved that no bracket is made
+  without passing these checks, and the checks themselves are tested. They're of the bracket itself,
+  before the files round each point to 0.001 mm. A cutter leaves more where it doesn't fit.
+- (4) Each traced point that lies between two samples of the smoothed shape has one inside and one
+  outside. Tests check every sample.
 - (11) With a kerf, no part of a line is nearer to the bracket's outlines than half of it, and the
   ends and the middle of each segment are no further, both to within 0.009 mm. It's proved that no
   cuts are made without passing this check. That the lines are on the scrap's side, and that none is
