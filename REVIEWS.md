@@ -61,3 +61,63 @@ lightest bracket is refused. If the owner means that to cover this case, the mes
 5. **Should a linked design file work inside the output folder?** If it's a link to a file elsewhere,
    and `--out` is the folder that holds the link, the run stops with "access is denied". The same
    kind of link works with another `--out`.
+
+## 2027-01-07, a second look at the same code
+One more bug was found: `max_sag` can take minutes. No run gave a wrong cut, a wrong figure, a panic
+or lost data. The bug above is still there.
+
+### What was tried
+- 5,000 designs in round numbers, with rods, cases, wall screws, and parts that just touch, at 500
+  to 40,000 elements and 1 to 100 rounds. About 1,000 were accepted, and those with no kerf had
+  their files measured. The solver never failed. One, cut in two by a slot, was stopped after a
+  minute on one core, and took 5 s with the usual options.
+- 1,678 figures from 707 of them, including each case's and 741 rods' drops, against a separately
+  written solver on 70,000 elements. None without a doubt was over 12% too low or 30% too high.
+  Errors were measured against at least the sag, or 0.01 mm.
+- 100 of them on 1, 3, 4 and 16 cores, which gave the same bytes. In 504 ordinary brackets, more
+  material never sagged more. The least `keep_percent` that a refusal names was accepted 400 times
+  in 400.
+- `--elements` and `min_strut` at both their limits, 1,000 rounds, a byte order mark, repeated and
+  null fields, and paths with `..`, links or odd bytes.
+- The time that `max_sag` takes with hooks, slots, recesses and point loads.
+- The preview was only read as text, since this machine can't draw an SVG.
+
+### Bug: `max_sag` takes seven minutes on a bookshelf with a recess under its strip
+```json
+{"width": 220, "height": 170, "material": "plywood", "thickness": 12, "keep_percent": 100,
+ "max_sag": 2, "shelf_strip": 3,
+ "screws": [{"x": 12, "y": 18, "diameter": 4.5}, {"x": 12, "y": 156, "diameter": 4.5}],
+ "keep_clear": [{"shape": "box", "x": 30, "y": 3, "width": 100, "height": 20}],
+ "load_cases": [
+  {"name": "1", "shelf_loads": [{"kg": 1, "from": 60, "to": 100}]},
+  {"name": "2", "shelf_loads": [{"kg": 2, "from": 60, "to": 100}]},
+  {"name": "3", "shelf_loads": [{"kg": 3, "from": 60, "to": 100}]},
+  {"name": "4", "shelf_loads": [{"kg": 4, "from": 60, "to": 100}]},
+  {"name": "5", "shelf_loads": [{"kg": 5, "from": 60, "to": 100}]},
+  {"name": "6", "shelf_loads": [{"kg": 6, "from": 60, "to": 100}]},
+  {"name": "7", "shelf_loads": [{"kg": 7, "from": 60, "to": 100}]},
+  {"name": "8", "shelf_loads": [{"kg": 8, "from": 60, "to": 100}]}]}
+```
+
+**The right answer** should come in about the 40 s that README.md gives for "trying all hundred with
+eight cases". The options are the usual ones, and SPEC.md says that a grid of this size takes
+seconds. Without the recess, and with a `max_sag` of 0.001, all hundred took 43 s here.
+
+**The program** prints nothing for 414 s on four cores, and then warns that none serves. With the
+cases in the opposite order it takes 112 s, and with no `max_sag` 4 s. All three give the same cut.
+
+That's near the limits, but a smaller job is slow too. With a `keep_percent` of 60 and just three
+cases of 25 kg, from 200 to 220, 0 to 220 and 80 to 100, it takes 74 s.
+
+### For the owner to decide
+6. **Should a doubt about a tiny sag rule out every bracket?** Add a case of 5 kg from 12 to 12,
+   right above the screws, to samples/moving-books.json. Its sag is "about 0.002 mm ..., but it may
+   be more", against a `max_sag` of 0.5. So none serves, as README.md says, and the maker gets the
+   26% bracket and a warning. With that load at 0, 30 or 60, they get the 15% one.
+7. **Should a light hook be joined on?** Give the bookshelf an 8 mm rod of 0.2 kg at (200, 150). The
+   shape is in pieces with a `keep_percent` of 26, 40, 50 or 70, and has a thin strut at 60 or 80.
+   The maker is warned, but README.md's advice to keep more material didn't help. Calling the hook
+   1 kg did, from 50 up. Only the shelf gets weight added for shaping.
+8. **Should a preview with no cases keep its labels apart?** On the bookshelf, 25 kg from 0 to 220
+   and 24 kg from 100 to 120 get labels 0.3 mm apart, in letters 4.8 mm high. README.md says
+   that labels don't meet only of a preview with cases.
