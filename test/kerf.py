@@ -81,8 +81,8 @@ def check(design, kerf, summary="", options=()):
     assert all(math.dist(a, b) < 0.002 for a, b in zip(sum(dxf_lines, dxf_circles), sum(lines, circles)))
 
 
-def check_refused(design, kerf, words=""):
-    result = run({**design, "kerf": kerf})
+def check_refused(design, kerf, words="", options=()):
+    result = run({**design, "kerf": kerf}, options)
     assert (result.returncode, result.stdout) == (2, "") and "kerf" in result.stderr and words in result.stderr, result
 
 
@@ -153,3 +153,23 @@ check_refused(BOOKSHELF, 2.01)
 slotted = {**plate, "keep_clear": [{"shape": "box", "x": 80, "y": 40, "width": 0.5, "height": 30}]}
 check(slotted, 0.2)
 check_refused(slotted, 2, "keep_clear[0]")
+
+# The 45% bracket sags little enough, but its pinholes would put it over budget.
+small = {
+    "width": 60, "height": 50, "material": "aluminum", "thickness": 3, "keep_percent": 60,
+    "kerf": 2, "min_strut": 1.5, "shelf_strip": 3, "hole_margin": 3,
+    "screws": screws(6, 9, 44, 4),
+    "shelf_loads": [{"kg": 200, "from": 0, "to": 60}],
+}
+quick = ["--elements", "4000", "--rounds", "30"]
+lightest = run({**small, "max_sag": 0.113}, quick)
+assert (lightest.returncode, lightest.stderr) == (0, ""), lightest.stderr
+assert """
+Material  46.0% kept, 11 g of 3 mm aluminum
+Sag       about 0.108 mm under 200 kg, 60 mm from the wall
+Lightest  keep_percent 46 meets max_sag
+Kerf      2 mm allowed for in the cut files
+""" in lightest.stdout, lightest.stdout
+cuts = read_svg("out/cut.svg")
+assert run({**small, "keep_percent": 46}, quick).returncode == 0 and read_svg("out/cut.svg") == cuts
+check_refused({**small, "keep_percent": 45, "max_sag": 0.113}, 2, "more than keep_percent", quick)
