@@ -1,6 +1,7 @@
 // Finds the least material with which a bracket is sound, and keeps within the design's max_sag.
 import ./bracket { Bracket, optimized_shape, printed_drop }
 import ./design { Design, Percent, Refusal }
+import ./kerf { Cuts }
 import ./layout { Layout }
 import ./sag { Sag, estimate_sags, sag_under }
 import ./solver { NoConvergence }
@@ -29,6 +30,9 @@ pub fn choose_bracket(design: Design, elements: Count, rounds: Int) -> Bracket {
     serves(result, limit) == (result.verdict == :lightest)
   }
 
+  // The bracket that's called the lightest is one that the maker's cutter can cut.
+  claim if succeeds and result.verdict == :lightest { Cuts(result.design, result.shape) returns _ }
+
   // Rule 10. If the maker is warned that none serves, that's so of every candidate.
   claim if succeeds and design.max_sag is some(limit) {
     every percent in candidates(design.keep_percent) {
@@ -36,6 +40,15 @@ pub fn choose_bracket(design: Design, elements: Count, rounds: Int) -> Bracket {
         if Bracket(keeping(design, percent), elements, rounds) returns other {
           not serves(other, limit)
         }
+      }
+    }
+  }
+
+  // Nor is the maker refused while some candidate serves.
+  claim if fails and design.max_sag is some(limit) {
+    every percent in candidates(design.keep_percent) {
+      if Bracket(keeping(design, percent), elements, rounds) returns other {
+        not serves(other, limit)
       }
     }
   }

@@ -1,5 +1,5 @@
 import ./bracket { Verdict }
-import ./design { LoadCase, RodLoad }
+import ./design { Circle, LoadCase, RodLoad, ShelfLoad }
 import ./fixtures { small_design }
 import ./sag { Drop }
 
@@ -34,6 +34,7 @@ fn checked_choice(design: Design, max_sag: F64, elements: Count, rounds: Int) ->
   found = choose_bracket(Design { ..design, max_sag }, elements, rounds)
   for keep_percent in candidates(design.keep_percent) {
     tried = Bracket(Design { ..design, keep_percent }, elements, rounds) catch _ { continue }
+    _ = Cuts(tried.design, tried.shape) catch _ { continue }
     if reads_as_serving(tried, max_sag) {
       expect found == Bracket { ..tried, verdict: :lightest }
       return (keep_percent, :lightest)
@@ -64,4 +65,25 @@ test "every case has to be within max_sag, or else none serves" {
 
   expect checked_choice(design, 1.0, 500, 10) == (30.0, :lightest)
   expect checked_choice(design, 0.5, 500, 10) == (31.0, :none_serves)
+}
+
+// The 51% bracket is the first to sag little enough, and has a pinhole that would put it over
+// budget.
+test "a candidate that the kerf can't cut doesn't serve" {
+  set_time_limit(120s)
+  design = Design {
+    width: 60.0,
+    height: 50.0,
+    material: :aluminum,
+    thickness: 3.0,
+    keep_percent: 60.0,
+    screws: [9.0, 44.0].map(y => Circle { x: 6.0, y, diameter: 4.0 }),
+    shelf_loads: [ShelfLoad { kg: 200.0, from: 0.0, to: 60.0 }],
+    min_strut: 1.5,
+    shelf_strip: 3.0,
+    hole_margin: 3.0,
+  }
+
+  (kerf, chosen) = each((0.2, 51.0), (2.0, 52.0))
+  expect checked_choice(Design { ..design, kerf }, 0.103, 700, 8) == (chosen, :lightest)
 }
