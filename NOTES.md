@@ -16,7 +16,8 @@
 7. The sag and each rod's drop are those of the shape that I'll cut, under the loads that I gave.
    Each case's are under that case's weights and no others.
 8. No run leaves me a new cut file without that bracket's warnings.
-9. If I give `max_sag`, my bracket serves, or I'm warned that none does.
+9. With `max_sag`, I get the lightest bracket that serves and that my cutter can cut, if there is
+   one. If there's none, I'm warned or refused.
 10. When it's called the lightest, no smaller candidate serves.
 11. A cutter as wide as `kerf`, following the lines, leaves my bracket at its true size.
 12. With no `kerf`, or a kerf of 0, the output and the files make no allowance and no mention of it.
@@ -63,7 +64,7 @@
 - A `kerf` is refused unless every hole is over 0.001 mm wider. A screw at `x` = 0 has no hole.
 - What the cutter leaves is judged against the budget and the obstacles with 0.01 mm taken off every
   edge. An obstacle counts as narrower than the cutter unless it's at least 0.01 mm wider.
-- The `kerf` has no say in which candidate is the lightest. If it can't cut that one, it's refused.
+- With `max_sag`, what the cutter leaves is judged against each candidate's own percent.
 - A warning doesn't stop the run: the files are written, and the exit code is 0.
 - A shape in pieces gets no estimate of sag, and no rod's drop.
 - A rod's drop is the average downward movement of the lower half of its hole's edge. It's as

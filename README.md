@@ -147,9 +147,10 @@ are on the bracket in that case. The preview has a panel for each, with its load
 
 ### The lightest bracket
 With `max_sag`, `keep_percent` is a ceiling. Each whole percent below it is tried, from the least
-up, and then `keep_percent` itself. You get the first bracket that *serves*: it has no warning, and
-every sag and rod's drop in every case, as printed, is at most `max_sag` and isn't doubted. It's the
-very bracket that you'd get with that `keep_percent`, the same options and no `max_sag`.
+up, and then `keep_percent` itself. You get the first bracket that *serves*: its `kerf` isn't
+refused, it has no warning, and every sag and rod's drop in every case, as printed, is at most
+`max_sag` and isn't doubted. It's the very bracket that you'd get with that `keep_percent`, the same
+options and no `max_sag`.
 
 samples/moving-books.json is the bookshelf with three cases and a `max_sag` of 0.5:
 

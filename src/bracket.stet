@@ -1,6 +1,7 @@
 // Designs a bracket from start to finish, and says what came of it.
 import ./design { Design, Loading }
 import ./geometry { Point }
+import ./kerf { Cuts }
 import ./layout { Layout }
 import ./optimize { optimize }
 import ./sag { Drop, Sag, estimate_sags }
@@ -15,6 +16,7 @@ pub data Bracket {
   shape: Shape,
   thin_spots: List<ThinSpot>,
   sags: List<Sag>,
+  cuts: Cuts,
   verdict: Verdict? = none,
 }
 
@@ -41,6 +43,11 @@ pub fn Bracket.new(design: Design, elements: Count, rounds: Int) -> Bracket {
     identical(result.sags, estimate_sags(Layout(design, elements), result.shape))
   }
 
+  // There's no bracket that the cutter can't cut.
+  claim if succeeds {
+    Cuts(design, result.shape) returns cuts and identical(result.cuts, cuts)
+  }
+
   layout = Layout(design, elements)
   shape = optimized_shape(layout, rounds)
   Bracket {
@@ -49,6 +56,7 @@ pub fn Bracket.new(design: Design, elements: Count, rounds: Int) -> Bracket {
     shape,
     thin_spots: thin_spots(shape, design.min_strut, design.screw_centers()),
     sags: estimate_sags(layout, shape),
+    cuts: Cuts(design, shape),
   }
 }
 

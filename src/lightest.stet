@@ -107,8 +107,8 @@ fn keeping(design: Design, percent: Percent) -> Design {
   Design { ..design, keep_percent: percent, max_sag: none }
 }
 
-// Returns the design's bracket if it serves. A flimsy one's sags can take seconds each, so this
-// stops at the first fault.
+// Returns the design's bracket if it serves and can be cut. A flimsy one's sags can take seconds
+// each, so this stops at the first fault.
 fn serving_bracket(design: Design, max_sag: F64, elements: Count, rounds: Int) -> Bracket? {
   claim if result is none and Bracket(design, elements, rounds) returns plain {
     not serves(plain, max_sag)
@@ -149,7 +149,8 @@ fn serving_bracket(design: Design, max_sag: F64, elements: Count, rounds: Int) -
       sags.push(sag)
     }
 
-    some(Bracket { design, grid: layout.mesh.grid, shape, thin_spots: [], sags })
+    cuts = Cuts(design, shape)
+    some(Bracket { design, grid: layout.mesh.grid, shape, thin_spots: [], sags, cuts })
   } catch e {
     match e {
       Refusal(_) | NoConvergence(_) => none

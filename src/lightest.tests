@@ -34,7 +34,6 @@ fn checked_choice(design: Design, max_sag: F64, elements: Count, rounds: Int) ->
   found = choose_bracket(Design { ..design, max_sag }, elements, rounds)
   for keep_percent in candidates(design.keep_percent) {
     tried = Bracket(Design { ..design, keep_percent }, elements, rounds) catch _ { continue }
-    _ = Cuts(tried.design, tried.shape) catch _ { continue }
     if reads_as_serving(tried, max_sag) {
       expect found == Bracket { ..tried, verdict: :lightest }
       return (keep_percent, :lightest)

@@ -9,7 +9,6 @@ import system
 import ./bracket { Bracket }
 import ./cut_files
 import ./design { Refusal }
-import ./kerf { Cuts }
 import ./lightest { choose_bracket }
 import ./preview
 import ./solver { NoConvergence }
@@ -29,13 +28,9 @@ Options is cli.Cli { design as "DESIGN", out as "-o --out FOLDER" }
 
 data Failure { exit_code: u8, message: Text }
 
-fn make_bracket(options: Options) -> (Bracket, Cuts) {
+fn make_bracket(options: Options) -> Bracket {
   source = io.read(options.design.path()) catch e { fail Failure { exit_code: 2, message: "{e}" } }
-  {
-    bracket = choose_bracket(design.parse(source), options.elements, options.rounds)
-    cuts = Cuts(bracket.design, bracket.shape)
-    (bracket, cuts)
-  } catch e {
+  choose_bracket(design.parse(source), options.elements, options.rounds) catch e {
     fail match e {
       Refusal(refusal) => Failure {
         exit_code: 2,
@@ -142,12 +137,12 @@ fn clear_temporary_files(folder: Path) -> List<Text> {
 fn run(options: Options) -> u8 {
   claim after save_all(_, _) returned _ { print_warnings called }
 
-  (bracket, cuts) = make_bracket(options)
+  bracket = make_bracket(options)
 
   // The preview has the warnings. It comes last, so that not even a kill leaves a cut without them.
   files: List<Output> = [
-    ("cut.svg", cut_files.svg(bracket.design, cuts)),
-    ("cut.dxf", cut_files.dxf(bracket.design, cuts)),
+    ("cut.svg", cut_files.svg(bracket.design, bracket.cuts)),
+    ("cut.dxf", cut_files.dxf(bracket.design, bracket.cuts)),
     ("preview.svg", preview.svg(bracket)),
   ]
   save_all(options, files) catch e {

@@ -1,6 +1,7 @@
 import ./design { LoadCase }
 import ./fixtures { busy_design, design_with_cases, polygon, small_design }
 import ./geometry { Point }
+import ./kerf { Cuts }
 import ./struts { ThinSpot }
 
 test "the sketch shows the shape in half blocks" {
@@ -11,15 +12,18 @@ test "the sketch shows the shape in half blocks" {
 
 test "the picture shows the loads, the obstacles and the warnings" {
   design = busy_design()
+  shape = Shape {
+    outlines: [polygon([(0.0, 0.0), (120.0, 0.0), (0.0, 90.0)])],
+    holes: design.holes(),
+  }
+
   picture = svg(Bracket {
     design,
     grid: Grid { columns: 4, rows: 3 },
-    shape: Shape {
-      outlines: [polygon([(0.0, 0.0), (120.0, 0.0), (0.0, 90.0)])],
-      holes: design.holes(),
-    },
+    shape,
     thin_spots: [ThinSpot { center: Point { x: 30.0, y: 40.0 }, width: 1.5 }],
     sags: [],
+    cuts: Cuts(design, shape),
   })
 
   expect picture.contains("M0.000,0.000 L120.000,0.000 L0.000,90.000 Z")
