@@ -173,3 +173,26 @@ Kerf      2 mm allowed for in the cut files
 cuts = read_svg("out/cut.svg")
 assert run({**small, "keep_percent": 46}, quick).returncode == 0 and read_svg("out/cut.svg") == cuts
 check_refused({**small, "keep_percent": 45, "max_sag": 0.113}, 2, "more than keep_percent", quick)
+
+
+def check_leftover(design, summary, options):
+    """The box is right under the strip, so a fillet stays in one of its top corners."""
+    result, box = run(design, options), design["keep_clear"][0]
+    warnings = [f"the cutter leaves material in keep_clear[0], at x = {x}, y = {box['y']}" for x in (box["x"], box["x"] + box["width"])]
+    assert result.returncode == 0 and result.stderr in [f"bracket: warning: {warning}\n" for warning in warnings], result.stderr
+    assert result.stderr.removeprefix("bracket: warning: ").strip() in pathlib.Path("out/preview.svg").read_text()
+    assert "".join(each.strip() + "\n" for each in summary.strip().splitlines()) + "Kerf " in result.stdout, result.stdout
+
+
+rail = {"shape": "box", "x": 60, "y": 6, "width": 20, "height": 20}
+check_leftover({**BOOKSHELF, "keep_percent": 60, "kerf": 2, "keep_clear": [rail]}, """
+    Material  60.0% kept, 183 g of 12 mm plywood
+    Sag       about 0.028 mm under 25 kg, 220 mm from the wall
+""", ["--elements", "100000"])
+
+notch = {"shape": "box", "x": 20, "y": 3, "width": 8, "height": 8}
+check_leftover({**small, "max_sag": 0.2, "keep_clear": [notch]}, """
+    Material  33.6% kept, 8 g of 3 mm aluminum
+    Sag       about 0.195 mm under 200 kg, 60 mm from the wall
+    Lightest  keep_percent 34 meets max_sag
+""", quick)
