@@ -1,10 +1,13 @@
+import math { tau }
 import random
+import ./bracket { Bracket }
 import ./design { Circle, Rectangle }
 import ./drawn { any_densities, any_design, any_elements }
-import ./fixtures { polygon, small_design }
+import ./fixtures { polygon, small_design, winding }
 import ./geometry { Region, box }
 import ./layout { Mesh }
 import ./shape { smooth_shape }
+import ./stiffness { Grid }
 import ./trim { without_obstacles }
 
 fn plate_without(obstacles: [Region]) -> Shape {
@@ -85,4 +88,49 @@ test "a ragged and crowded shape passes the check on its cuts" (seed: u64) {
   }
 
   expect cuts.lines.sum(line => line.area()) > shape.area()
+  check_warned(design, shape, cuts)
+}
+
+// Whether a point is within the lines, and out of the cutter's reach from every one of them.
+fn is_left(point: Point, lines: [Outline], kerf: F64) -> Bool {
+  winding(lines, point) == 1
+    and lines.all(line => line.segments().all(cut => cut.distance_to(point) > kerf / 2.0))
+}
+
+// Points all around an obstacle, `depth` inside its edge.
+fn points_within(obstacle: Obstacle, depth: F64) -> List<Point> {
+  match obstacle {
+    :circle(circle) => List.filled_by(48, i => {
+      circle.rim_at(tau * F64(i) / 48.0).toward(circle.center(), depth / circle.radius())
+    })
+    :box(Rectangle { x, y, width, height }) => {
+      (left, top, right, bottom) = (x + depth, y + depth, x + width - depth, y + height - depth)
+      polygon([(left, top), (right, top), (right, bottom), (left, bottom)])
+        .segments()
+        .flat_map(side => List.filled_by(12, i => side.from.toward(side.to, F64(i) / 12.0)))
+    }
+  }
+}
+
+// It goes by the lines that the cutter follows, and the warnings that the maker reads.
+fn check_warned(design: Design, shape: Shape, cuts: Cuts) {
+  grid = Grid { columns: 1, rows: 1 }
+  warnings = Bracket { design, grid, shape, thin_spots: [], sags: [], cuts }.warnings()
+  for i, obstacle in design.keep_clear {
+    if points_within(obstacle, 0.011).any(point => is_left(point, cuts.lines, design.kerf)) {
+      expect warnings.count(warning => warning.message(design).contains("keep_clear[{i}]")) == 1
+    }
+  }
+}
+
+test "what the cutter leaves stays out of the obstacles, or the maker is warned or refused" (
+  seed: u64,
+) {
+  var rng = random.new(seed)
+  kerf = [2.0, 2.0 * rng.float(), 0.06 + 0.04 * rng.float()][rng.below(3)]
+  design = Design { ..any_design(edit rng, 4), keep_percent: 100.0, kerf }
+  (width, height) = (design.width, design.height)
+  plate = polygon([(0.0, 0.0), (width, 0.0), (width, height), (0.0, height)])
+  shape = Shape { outlines: without_obstacles([plate], design.clear_regions()), holes: [] }
+  check_warned(design, shape, Cuts(design, shape) catch Refusal(_) { return })
 }
