@@ -1,10 +1,7 @@
 # Notes
 
 ## Open questions about the spec
-- Do rules 2, 3 and 11 have to hold where a round cutter can't reach? It leaves a fillet in any
-  sharp inside corner, and can't enter a narrower gap or pinhole. For now that material stays, with
-  no warning, even in the corner of a box that's wider than the cutter. The `kerf` is refused only
-  if it would put the bracket over budget, or leave some of a narrower obstacle uncut.
+None.
 
 ## Rules that must always hold
 1. The fast stiffness products give what a plain element-by-element sum gives, within rounding.
@@ -19,8 +16,10 @@
 9. With `max_sag`, I get the lightest bracket that serves and that my cutter can cut, if there is
    one. If there's none, I'm warned or refused.
 10. When it's called the lightest, no smaller candidate serves.
-11. A cutter as wide as `kerf`, following the lines, leaves my bracket at its true size.
+11. A cutter as wide as `kerf`, following the lines, leaves my bracket at its true size, apart from
+    the fillets, gaps and pinholes that it can't reach.
 12. With no `kerf`, or a kerf of 0, the output and the files make no allowance and no mention of it.
+13. What the cutter leaves stays out of my obstacles, or I'm warned or refused.
 
 ## Other rules that a user would notice
 - Lengths are from 0.1 mm to 100 m, and weights from a gram to 1,000 tonnes. An unknown field is
@@ -62,8 +61,10 @@
 - A gap that's narrower than the cutter gets no warning. With a `kerf`, the lines stay out of it,
   since cutting it would take some of the bracket.
 - A `kerf` is refused unless every hole is over 0.001 mm wider. A screw at `x` = 0 has no hole.
-- What the cutter leaves is judged against the budget and the obstacles with 0.01 mm taken off every
-  edge. An obstacle counts as narrower than the cutter unless it's at least 0.01 mm wider.
+- To refuse a `kerf`, what the cutter leaves is judged with 0.01 mm taken off every edge. An
+  obstacle counts as narrower than the cutter unless it's at least 0.01 mm wider.
+- How far material reaches into an obstacle is measured from the obstacle's nearest edge, to about
+  0.001 mm. The warning gives the deepest place.
 - With `max_sag`, what the cutter leaves is judged against each candidate's own percent.
 - A warning doesn't stop the run: the files are written, and the exit code is 0.
 - A shape in pieces gets no estimate of sag, and no rod's drop.

@@ -42,8 +42,8 @@ Wrote     cut.svg, cut.dxf, preview.svg in out/bookshelf
 
 cut.svg and cut.dxf are at full size in millimeters, and allow for the cutter's `kerf` if you give
 one. preview.svg shows the bracket on the wall, with its loads, and circles any thin struts. A
-warning on standard error tells you if the shape would fall into pieces or has a strut that's too
-thin.
+warning on standard error tells you if the shape would fall into pieces, if it has a strut that's
+too thin, or if the cutter would leave material in an obstacle.
 
 The sag is how far the shelf's lowest point drops. A rod may drop several times as far, so each gets
 a line of its own, with the average for the lower half of its hole. A minus sign means that it
@@ -148,9 +148,9 @@ are on the bracket in that case. The preview has a panel for each, with its load
 ### The lightest bracket
 With `max_sag`, `keep_percent` is a ceiling. Each whole percent below it is tried, from the least
 up, and then `keep_percent` itself. You get the first bracket that *serves*: its `kerf` isn't
-refused, it has no warning, and every sag and rod's drop in every case, as printed, is at most
-`max_sag` and isn't doubted. It's the very bracket that you'd get with that `keep_percent`, the same
-options and no `max_sag`.
+refused, it's in one piece with no thin strut, and every sag and rod's drop in every case, as
+printed, is at most `max_sag` and isn't doubted. It's the very bracket that you'd get with that
+`keep_percent`, the same options and no `max_sag`.
 
 samples/moving-books.json is the bookshelf with three cases and a `max_sag` of 0.5:
 
@@ -178,8 +178,8 @@ width as `kerf`, and every line in cut.svg and cut.dxf moves half of it into the
 is less by the kerf. Turn off any kerf allowance in the cutter's own software, or it counts twice.
 
 The bracket keeps its coordinates and its order of cutting, and the page of cut.svg grows by half a
-kerf on each side. The sketch, the preview, the figures and the warnings still describe the bracket
-itself. The summary and the preview get one more line:
+kerf on each side. The sketch, the preview, the figures and the warnings about pieces and struts
+still describe the bracket itself. The summary and the preview get one more line:
 
 ```
 Kerf      0.2 mm allowed for in the cut files
@@ -189,6 +189,13 @@ The lines stay out of any place where the cutter doesn't fit. So a sharp inside 
 fillet, and a pinhole or a gap that's narrower than the cutter stays solid. The kerf is refused if
 that would leave more than `keep_percent`, or some of an obstacle that's narrower than the cutter.
 It's also refused if it's as wide as a screw's or a rod's hole.
+
+Otherwise, each obstacle that the material reaches over 0.01 mm into gets a warning, with a place to
+file. That doesn't keep a bracket from serving `max_sag`.
+
+```
+bracket: warning: the cutter leaves material in keep_clear[0], at x = 60, y = 6
+```
 
 ## How it works
 The sheet is a grid of plane-stress elements, solved by conjugate gradients with a multigrid
@@ -218,8 +225,8 @@ passed from step to step, and that the results are printed and written as they w
 - (4) Tracing the smoothed shape always ends. It misses no edge, and each outline comes back to its
   start without a jump. Placing the outlines' points, cutting out obstacles and moving the lines for
   a kerf are only tested.
-- (5, 6) If several pieces or a thin strut were found, the list of warnings says so. Finding them is
-  only tested.
+- (5, 6, 13) If several pieces, a thin strut or material left in an obstacle were found, the list of
+  warnings says so. Finding them is only tested.
 - (6, 7) The search for thin struts and the estimate of the sag and the drops are given the final
   shape. A case's estimate is given the design's loads plus that case's. The answers are only
   tested, and so is that no other case's weight, and none that's added for shaping, gets into them.
@@ -275,6 +282,8 @@ passed from step to step, and that the results are printed and written as they w
 - (11) Grown and shrunk outlines are measured against plain distances, on generated plates and
   stars. test/kerf.py measures the real files, with a kerf and without, against each other.
 - (2, 3) A kerf is refused if it would leave too much material, or a narrow obstacle uncut.
+- (13) Points just inside generated obstacles are measured against the cutter's lines. Any that's
+  left needs a warning, and each warning's place has to be left.
 - With eight cases, no two of the preview's labels meet, going by an estimate of their widths.
 - The fast solver, updates, smoothing and search for thin struts agree with src/plain/, on the
   samples and on generated input. test/any_cores.sh compares the files on different numbers of

@@ -1,7 +1,7 @@
 // Designs a bracket from start to finish, and says what came of it.
 import ./design { Design, Loading }
 import ./geometry { Point }
-import ./kerf { Cuts }
+import ./kerf { Cuts, Leftover }
 import ./layout { Layout }
 import ./optimize { optimize }
 import ./sag { Drop, Sag, estimate_sags }
@@ -113,14 +113,23 @@ fn doubt(is_rough: Bool) -> Str {
   if is_rough { ", but it may be more" } else { "" }
 }
 
-pub type Warning = pieces(count: Int, smallest_at: Point) | thin_strut(ThinSpot) | none_serves
+pub type Warning =
+  | pieces(count: Int, smallest_at: Point)
+  | thin_strut(ThinSpot)
+  | leftover(Leftover)
+  | none_serves
 
 pub fn Bracket.warnings(self) -> List<Warning> {
   claim result.any(warning => warning is :pieces(_, _)) == (@shape.pieces().size > 1)
   claim result.any(warning => warning is :thin_strut(_)) == (@thin_spots.size > 0)
+  claim every leftover in @cuts.leftovers {
+    result.any(warning => identical(warning, :leftover(leftover)))
+  }
+
   claim (result.last() == :none_serves) == (@verdict == :none_serves)
 
   var warnings = @thin_spots.map(spot => Warning.thin_strut(spot))
+    + @cuts.leftovers.map(leftover => Warning.leftover(leftover))
   pieces = @shape.pieces().sorted_by(piece => piece.area())
   if pieces.size > 1 {
     warnings.insert(0, :pieces(pieces.size, pieces[0].points[0]))
@@ -135,6 +144,8 @@ pub fn Warning.message(self, design: Design) -> Text {
     :pieces(count, smallest_at) =>
       "the cut shape would fall into {count} pieces, the smallest at {place(smallest_at)}"
     :thin_strut(ThinSpot { center, width }) => "a strut at {place(center)} is {width.to_fixed(2)} mm wide, and min_strut is {design.min_strut}"
+    :leftover(Leftover { obstacle, at }) =>
+      "the cutter leaves material in keep_clear[{obstacle}], at {place(at)}"
     :none_serves => "no bracket up to keep_percent is both sound and within max_sag"
   }
 }

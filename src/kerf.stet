@@ -1,13 +1,20 @@
 // Works out the cutter's path, which runs half a kerf into the scrap.
 import ./design { Design, Obstacle, Refusal }
-import ./geometry { Point }
+import ./geometry { Point, Region }
 import ./inspect { keeps_out_of, stands_off }
 import ./offset { grown, shrunk }
-import ./outline { Outline }
+import ./outline { Outline, Segment }
 import ./shape { Shape, allowed_area }
 
 // What the cutter follows, in order. The circles come first.
-pub type Cuts { pub readonly circles: List<RoundCut>, pub readonly lines: List<Outline> }
+pub type Cuts {
+  pub readonly circles: List<RoundCut>,
+  pub readonly lines: List<Outline>,
+  pub readonly leftovers: List<Leftover>,
+}
+
+// A place where the cutter leaves material in the obstacle with this index.
+pub data Leftover { obstacle: Int, at: Point }
 
 // It may be smaller than any Circle in a design.
 pub data RoundCut { center: Point, radius: F64 }
@@ -35,7 +42,7 @@ pub fn Cuts.new(design: Design, shape: Shape) -> Cuts {
   })
 
   edges = cutting_order(shape)
-  if design.kerf == 0.0 { return Cuts { circles, lines: edges } }
+  if design.kerf == 0.0 { return Cuts { circles, lines: edges, leftovers: [] } }
 
   // The lines keep their edges' order, but an outer one may close around a new opening.
   lines = grown(edges, design.kerf / 2.0).sorted_by(line => line.area() > 0.0)
@@ -44,7 +51,7 @@ pub fn Cuts.new(design: Design, shape: Shape) -> Cuts {
   }
 
   check_what_is_left(design, Shape { outlines: left_by(lines, design.kerf), holes: shape.holes })
-  Cuts { circles, lines }
+  Cuts { circles, lines, leftovers: leftovers(design, lines) }
 }
 
 // A line may be this many millimeters off.
@@ -56,7 +63,7 @@ fn left_by(lines: [Outline], kerf: F64) -> List<Outline> { shrunk(lines, kerf / 
 // A gap that the cutter can't enter stays solid, and that mustn't break rule 2 or 3.
 fn check_what_is_left(design: Design, left: Shape) {
   for i, obstacle in design.keep_clear {
-    // A wider one can only keep the fillets that any round cutter leaves in a box's corners.
+    // What's left in a wider one, such as the fillets in a box's corners, only gets a warning.
     if least_width(obstacle) < design.kerf + tolerance
         and not keeps_out_of(obstacle, left.outlines) {
       fail Refusal { reason: "kerf is too wide to cut out keep_clear[{i}]" }
@@ -75,6 +82,47 @@ fn least_width(obstacle: Obstacle) -> F64 {
     :circle(circle) => circle.diameter
     :box(sides) => min(sides.width, sides.height)
   }
+}
+
+// Material may reach this many millimeters into an obstacle without a warning.
+const most_reach = 0.01
+
+// What's left is traced this closely, which is well under the files' last digit.
+const reach_stray = 0.0002
+
+fn leftovers(design: Design, lines: [Outline]) -> List<Leftover> {
+  if design.keep_clear.is_empty() { return [] }
+
+  left = shrunk(lines, design.kerf / 2.0, reach_stray)
+  edges = left.flat_map(outline => outline.segments())
+  var found = List<Leftover>()
+  for i, region in design.clear_regions() {
+    at = deepest_material(region, edges) else continue
+    if -region.distance_to(at) > most_reach { found.push(Leftover { obstacle: i, at }) }
+  }
+
+  found
+}
+
+// No place is deeper than the region's center. If that's clear, the deepest is on an edge.
+fn deepest_material(region: Region, edges: [Segment]) -> Point? {
+  center = region.low.toward(region.high, 0.5)
+  if edges.sum(edge => edge.turns_around(center)) != 0 { return center }
+  edges
+    .filter(edge => edge.bounds().overlaps(region))
+    .map(edge => deepest_along(edge, region))
+    .min_by(point => region.distance_to(point))
+}
+
+// A region is convex, so the depth along an edge has one peak, and each step can drop a third.
+fn deepest_along(edge: Segment, region: Region) -> Point {
+  var from = edge.from, to = edge.to
+  while from.distance_to(to) > reach_stray {
+    (first, second) = (from.toward(to, 1.0 / 3.0), from.toward(to, 2.0 / 3.0))
+    if region.distance_to(first) <= region.distance_to(second) { to = second } else { from = first }
+  }
+
+  from
 }
 
 // Openings come first, since a piece can shift once its outer edge has been cut.

@@ -8,6 +8,7 @@ import ./geometry { Region, box }
 import ./layout { Mesh }
 import ./shape { smooth_shape }
 import ./stiffness { Grid }
+import ./struts { ThinSpot }
 import ./trim { without_obstacles }
 
 fn plate_without(obstacles: [Region]) -> Shape {
@@ -121,6 +122,12 @@ fn check_warned(design: Design, shape: Shape, cuts: Cuts) {
       expect warnings.count(warning => warning.message(design).contains("keep_clear[{i}]")) == 1
     }
   }
+
+  // No warning is a false alarm.
+  for Leftover { obstacle, at } in cuts.leftovers {
+    expect design.clear_regions()[obstacle].distance_to(at) < -0.01
+    expect is_left(at, cuts.lines, design.kerf - 0.002)
+  }
 }
 
 test "what the cutter leaves stays out of the obstacles, or the maker is warned or refused" (
@@ -133,4 +140,57 @@ test "what the cutter leaves stays out of the obstacles, or the maker is warned 
   plate = polygon([(0.0, 0.0), (width, 0.0), (width, height), (0.0, height)])
   shape = Shape { outlines: without_obstacles([plate], design.clear_regions()), holes: [] }
   check_warned(design, shape, Cuts(design, shape) catch Refusal(_) { return })
+}
+
+fn leftovers_in(keep_clear: [Obstacle], kerf: F64) -> List<Leftover> {
+  design = Design { ..small_design(), keep_percent: 100.0, kerf, keep_clear }
+  Cuts(design, plate_without(design.clear_regions())).leftovers
+}
+
+// A fillet reaches 0.146 kerfs into a square corner.
+test "material may reach 0.01 mm into an obstacle" {
+  (kerf, count) = each((0.0, 0), (0.065, 0), (0.072, 1), (2.0, 1))
+  expect leftovers_in([slot(20.0, 10.0)], kerf).size == count
+}
+
+test "a round obstacle that's wider than the cutter is cut clean" {
+  circle = Circle { x: 50.0, y: 40.0, diameter: each(2.0101, 2.05, 30.0) }
+  expect leftovers_in([:circle(circle)], 2.0) == []
+}
+
+test "an obstacle that no line comes near is still found to be full" {
+  design = Design { ..small_design(), kerf: 2.0, keep_clear: [slot(20.0, 10.0)] }
+  expect leftovers(design, grown(plate_without([]).outlines, 1.0))
+    == [Leftover { obstacle: 0, at: Point { x: 60.0, y: 45.0 } }]
+}
+
+test "each obstacle gets one warning, in order, after the struts' and before the search's" {
+  design = Design {
+    ..small_design(),
+    keep_percent: 100.0,
+    kerf: 2.0,
+    keep_clear: [
+      :box(Rectangle { x: 100.0, y: 70.0, width: 30.0, height: 30.0 }),
+      :circle(Circle { x: 50.0, y: 40.0, diameter: 10.0 }),
+      :box(Rectangle { x: -5.0, y: -5.0, width: 15.0, height: 25.0 }),
+    ],
+  }
+
+  shape = plate_without(design.clear_regions())
+  bracket = Bracket {
+    design,
+    grid: Grid { columns: 1, rows: 1 },
+    shape,
+    thin_spots: [ThinSpot { center: Point { x: 30.0, y: 40.0 }, width: 1.5 }],
+    sags: [],
+    cuts: Cuts(design, shape),
+    verdict: :none_serves,
+  }
+
+  expect bracket.warnings().map(warning => warning.message(design)) == [
+    "a strut at x = 30, y = 40 is 1.50 mm wide, and min_strut is 3",
+    "the cutter leaves material in keep_clear[0], at x = 100, y = 70",
+    "the cutter leaves material in keep_clear[2], at x = 10, y = 20",
+    "no bracket up to keep_percent is both sound and within max_sag",
+  ]
 }

@@ -21,7 +21,7 @@ test "a figure is judged as it's printed, and a doubted one is never within the 
 
 // It goes by what the maker would read.
 fn reads_as_serving(bracket: Bracket, max_sag: F64) -> Bool {
-  bracket.warnings().is_empty() and bracket.summary().all(line => {
+  bracket.warnings().all(warning => warning is :leftover(_)) and bracket.summary().all(line => {
     (_, some(rest)) = line.cut_text(" about ") else return true
     rest.cut(' ').0.to_float() is some(drop)
       and drop <= max_sag

@@ -9,17 +9,17 @@ import ./geometry { Point }
 import ./outline { Outline, Segment }
 
 // Thinning out the points, and drawing arcs as straight lines, may each stray this many
-// millimeters.
-const stray = 0.002
+// millimeters, unless the caller allows less.
+const usual_stray = 0.002
 
 // Pieces may merge, and openings may split or close. The rest keep their order.
 pub fn grown(outlines: [Outline], distance: F64) -> List<Outline> {
-  edge_after_moving(outlines, distance, outside: 0)
+  edge_after_moving(outlines, distance, usual_stray, outside: 0)
 }
 
 // It grows the scrap, whose outlines run the other way.
-pub fn shrunk(outlines: [Outline], distance: F64) -> List<Outline> {
-  reversed(edge_after_moving(reversed(outlines), distance, outside: -1))
+pub fn shrunk(outlines: [Outline], distance: F64, stray: F64 = usual_stray) -> List<Outline> {
+  reversed(edge_after_moving(reversed(outlines), distance, stray, outside: -1))
 }
 
 fn reversed(outlines: [Outline]) -> List<Outline> {
@@ -27,18 +27,23 @@ fn reversed(outlines: [Outline]) -> List<Outline> {
 }
 
 // `outside` is how many times the outlines wind around the places on their left.
-fn edge_after_moving(outlines: [Outline], distance: F64, outside: Int) -> List<Outline> {
+fn edge_after_moving(
+  outlines: [Outline],
+  distance: F64,
+  stray: F64,
+  outside: Int,
+) -> List<Outline> {
   require distance >= 0.0
 
-  tangle = Tangle(outlines.map(outline => moved_left(thinned(outline), distance)))
+  tangle = Tangle(outlines.map(outline => moved_left(thinned(outline, stray), distance, stray)))
   tangle.loops().filter_map(parts => {
-    outline = try tangle.outline_of(parts)
+    outline = try tangle.outline_of(parts, stray)
     if tangle.layers_left_of(parts) == outside { outline } else { none }
   })
 }
 
 // Returns at least two points. Without this, a fine grid would crowd the tangle with crossings.
-fn thinned(outline: Outline) -> List<Point> {
+fn thinned(outline: Outline, stray: F64) -> List<Point> {
   points = outline.points + [outline.points[0]]
   var kept = List<Point>(), ends: List<Int> = [points.size - 1], start = 0
   while ends.last() is some(end) {
@@ -57,7 +62,7 @@ fn thinned(outline: Outline) -> List<Point> {
   kept
 }
 
-fn moved_left(points: [Point], distance: F64) -> Outline {
+fn moved_left(points: [Point], distance: F64, stray: F64) -> Outline {
   widest_step = 2.0 * (distance / (distance + stray)).acos()
   var moved = List<Point>()
   for i, corner in points {
@@ -189,7 +194,7 @@ fn Tangle.stretch(self, sides: [Segment], part: Part) -> Segment {
 }
 
 // It's none for a hairline, such as two arcs' straight lines may leave between them.
-fn Tangle.outline_of(self, parts: [Part]) -> Outline? {
+fn Tangle.outline_of(self, parts: [Part], stray: F64) -> Outline? {
   var points = List<Point>()
   for part in parts {
     point = @stretch(@sides, part).from
