@@ -134,3 +134,37 @@ check(
         "Rod       drops about 0.009 mm, at x = 77, y = 143",
     ],
 )
+
+# A light hook, far below the shelf.
+check(
+    """{
+        "width": 220, "height": 170, "material": "steel", "thickness": 14, "keep_percent": 26,
+        "screws": [{"x": 12, "y": 18, "diameter": 4.5}, {"x": 12, "y": 156, "diameter": 4.5}],
+        "shelf_loads": [{"kg": 25, "from": 0, "to": 220}],
+        "rod_loads": [{"kg": 0.2, "x": 200, "y": 150, "diameter": 8}]
+    }""",
+    [
+        "Space     220 x 170 mm, as 114 x 88 elements",
+        "Material  25.9% kept, 1064 g of 14 mm steel",
+        "Sag       about 0.004 mm under 25.2 kg, 220 mm from the wall",
+        "Rod       drops about 0.002 mm, at x = 200, y = 150",
+    ],
+)
+
+# A light hook below a heavy rod.
+check(
+    """{
+        "width": 300, "height": 220, "material": "steel", "thickness": 15, "keep_percent": 30,
+        "min_strut": 5, "shelf_strip": 10, "hole_margin": 9,
+        "screws": [{"x": 0, "y": 24, "diameter": 5}, {"x": 0, "y": 204, "diameter": 5}],
+        "shelf_loads": [{"kg": 10, "from": 0, "to": 300}],
+        "rod_loads": [{"kg": 20, "x": 255, "y": 75, "diameter": 26}, {"kg": 0.1, "x": 280, "y": 160, "diameter": 8}]
+    }""",
+    [
+        "Space     300 x 220 mm, as 117 x 86 elements",
+        "Material  30.0% kept, 2331 g of 15 mm steel",
+        "Sag       about 0.006 mm under 30.1 kg, 300 mm from the wall",
+        "Rod       drops about 0.004 mm, at x = 255, y = 75",
+        "Rod       drops about 0.004 mm, at x = 280, y = 160",
+    ],
+)
