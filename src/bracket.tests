@@ -1,5 +1,5 @@
 import random
-import ./design { Circle, Rectangle, RodLoad, ShelfLoad }
+import ./design { Circle, LoadCase, Rectangle, RodLoad, ShelfLoad }
 import ./fixtures { design_with_cases, small_design, written_plainly }
 import ./plain/optimize as plain_optimize
 import ./plain/shape as plain_shape
@@ -85,6 +85,33 @@ test "so does a bracket for several cases, each with its own shortfall" {
   check_against_plain(design_with_cases(), each(600, 1700), 6)
 }
 
+// It's from 20 g to 100 kg, so any load may be far the lightest.
+fn any_kg(edit rng: random.Rng) -> F64 { 0.02 * F64(5000).pow(rng.float()) }
+
+fn any_shelf_load(edit rng: random.Rng) -> ShelfLoad {
+  ShelfLoad { kg: any_kg(edit rng), from: 100.0 * rng.float(), to: 110.0 }
+}
+
+fn any_loaded_design(edit rng: random.Rng) -> Design {
+  var design = two_rod_design([])
+  for edit rod in design.rod_loads { rod.kg = any_kg(edit rng) }
+  for _ in 0..rng.below(3) { design.shelf_loads.push(any_shelf_load(edit rng)) }
+  for i in 0..rng.below(3) {
+    design.load_cases.push(LoadCase {
+      name: "case {i}",
+      shelf_loads: List.filled(rng.below(2), any_shelf_load(edit rng)),
+      rod_kg: [any_kg(edit rng), 0.0],
+    })
+  }
+
+  design
+}
+
+test "so does one with light rods, as though the maker had added to their weights in each case" {
+  var rng = random.new(u64(each(0..12)))
+  check_against_plain(any_loaded_design(edit rng), 600, 4)
+}
+
 test "a single case gives the cut of its loads written plainly" {
   all = design_with_cases()
   design = Design { ..all, load_cases: [all.load_cases[each(0..3)]] }
@@ -110,7 +137,7 @@ test "a shortfall counts even if it's too light or too heavy to be a load" {
   }
 
   scaled = Design { ..design, rod_loads: design.rod_loads.map(rod => RodLoad { ..rod, kg }) }
-  by_hand = plain_optimize.with_shortfall(design)
+  by_hand = plain_optimize.with_added_weight(design)
   expected = Layout(by_hand, 500).loads(by_hand.loadings()[0])
   found = Layout(scaled, 500).shaping_loads(scaled.loadings()[0])
   expect found.size == expected.size

@@ -36,14 +36,22 @@ pub fn optimize(layout: Layout, min_strut: F64, rounds: Int) -> Allocation {
   allocate(layout.roles, layout.budget, optimizer.piece().map(density => fill_of(density)))
 }
 
-// Adds what the shelf loads lack of a tenth of the rod loads, as a maker would by hand.
-pub fn with_shortfall(design: Design) -> Design {
-  kg = design.rod_loads.sum(load => load.kg) / 10.0 - design.shelf_loads.sum(load => load.kg)
-  if kg <= 0.0 { return design }
-  Design {
-    ..design,
-    shelf_loads: design.shelf_loads + [ShelfLoad { kg, from: 0.0, to: design.width }],
+// Adds what the shelf loads lack of a tenth of the rod loads, and what each rod lacks of a tenth of
+// the shelf loads or of any other rod, as a maker would by hand.
+pub fn with_added_weight(design: Design) -> Design {
+  var heavier = copy design
+  on_shelf = design.shelf_loads.sum(load => load.kg)
+  kg = design.rod_loads.sum(load => load.kg) / 10.0 - on_shelf
+  if kg > 0.0 {
+    heavier.shelf_loads.push(ShelfLoad { kg, from: 0.0, to: design.width })
   }
+
+  for edit rod in heavier.rod_loads {
+    rod.kg = max(rod.kg, on_shelf / 10.0)
+    for other in design.rod_loads { rod.kg = max(rod.kg, other.kg / 10.0) }
+  }
+
+  heavier
 }
 
 // The main struts form while the step is gentle, and the last rounds settle their edges.
@@ -95,7 +103,7 @@ fn Optimizer.new(layout: Layout, min_strut: F64) -> Optimizer {
       :free => share
       :empty => 0.0
     }),
-    cases: written_plainly(layout.design).map(design => Case(layout, with_shortfall(design))),
+    cases: written_plainly(layout.design).map(design => Case(layout, with_added_weight(design))),
   }
 }
 
