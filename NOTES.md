@@ -11,7 +11,8 @@ None.
 5. I'm warned if the cut shape would fall into pieces.
 6. I'm warned if it has a strut that's too thin to cut.
 7. The sag and each rod's drop are those of the shape that I'll cut, under the loads that I gave.
-   Each case's are under that case's weights and no others.
+   Each case's are under that case's weights and no others. Weight that's added for shaping never
+   gets into a figure or a drawing.
 8. No run leaves me a new cut file without that bracket's warnings.
 9. With `max_sag`, I get the lightest bracket that serves and that my cutter can cut, if there is
    one. If there's none, I'm warned or refused.
@@ -41,8 +42,8 @@ None.
   U+007F to U+009F. Names are compared exactly, so `Books` and `books` are two. A name of only
   Unicode spaces or zero-width characters is blank.
 - A ninth case is refused as `load_cases[8]`. If there's a rod, an empty `rod_kg` is refused too.
-- If a case's shelf loads weigh less than a tenth of its rod loads, the bracket is shaped as though
-  the shortfall lay evenly along the shelf. All that's printed or drawn is for the loads given.
+- A rod's weight in a case, for shaping too, is its own plus the case's `rod_kg`. A case's weight for
+  shaping includes what's added to its shelf and its rods.
 - Under a case's name, the preview shows all that's on the bracket, with the design's own loads,
   even if the shape is in pieces.
 - A rod that rises has a drop below 0, so it's within any `max_sag`, unless it's doubted.

@@ -114,8 +114,10 @@ books that move.
 | `kerf` | The width of the cut, from 0 to 2 (0). See below. |
 
 If the shelf loads weigh less than a tenth of the rod loads, the bracket is shaped as though the
-shortfall lay evenly along the shelf, which usually keeps the strip joined to the rest. All that's
-printed or drawn is for the loads that you gave.
+shortfall lay evenly along the shelf, which usually keeps the strip joined to the rest. Likewise,
+it's shaped as though each rod weighed at least a tenth of the shelf loads together, and a tenth of
+the heaviest rod, which usually keeps a light hook joined on. Both are worked out from the loads
+that you gave, and all that's printed or drawn is for those.
 
 If the shape is in pieces, keep more material, or take out a screw that it had no use for. If a
 strut is too thin, keep more material, or give it more room between obstacles. An obstacle that's
@@ -139,7 +141,7 @@ The design's own `shelf_loads` and `rod_loads` are there in every case, and a ca
 name of its own, of up to 40 characters and with no control character.
 
 The shape aims for the least total, over the cases, of each weight times its drop. So a heavy case
-counts for much more than a light one. The shelf's shortfall is made up in each case separately, and
+counts for much more than a light one. Weight is added for shaping in each case separately, and
 their order makes no difference to the cut. Each case adds about as much time as a run without any.
 
 The summary gives each case's name and then its own Sag and Rod lines, with all the kilograms that
@@ -273,7 +275,8 @@ passed from step to step, and that the results are printed and written as they w
   been compared with a real bracket.
 - (8) On a simulated disk, each call fails in turn, the disk goes on failing, the run is killed or
   loses power, and a second run starts meanwhile.
-- A bracket for rods has the cut that the plain version makes with the shortfall added by hand.
+- A bracket for rods has the cut that the plain version makes with the weight for shaping added by
+  hand. Of 120 ordinary brackets with a light hook, at most 2 have a warning.
 - A bracket for cases has the cut that the plain version makes from each case's loads written
   plainly. One case gives the same cut as those, and the cases' order changes nothing.
 - (7) Each case's figures are those that its loads give when they're written plainly, on the same

@@ -165,6 +165,27 @@ test "shelf loads of just a tenth are left exactly as they are" (first: Grams, s
   expect layout.shaping_loads(loading) == layout.loads(loading)
 }
 
+test "so is a rod of just a tenth of the shelf loads" (first: Grams, second: Grams) {
+  design = Design {
+    ..small_design(),
+    shelf_loads: [first, second].map(grams => ShelfLoad {
+      kg: F64(grams) / 100.0,
+      from: 10.0,
+      to: 40.0,
+    }),
+    rod_loads: [RodLoad { kg: F64(first + second) / 1000.0, x: 95.0, y: 50.0, diameter: 10.0 }],
+  }
+
+  loading = design.loadings()[0]
+  expect loading.shaping_rod_kg() == loading.rod_kg and loading.shaping_kg() == loading.total_kg()
+}
+
+test "the rods' weights and the shortfall are each worked out from the loads that were given" {
+  loading = Loading { shelf_loads: [], rod_kg: [20.0, 0.5, 9.5] }
+  expect (loading.shaping_rod_kg(), loading.shortfall_kg()) == ([20.0, 2.0, 9.5], 3.0)
+  expect loading.shaping_kg() == 34.5
+}
+
 test "on the default grid, the strip of a bracket for a rod alone is joined to the rest" {
   set_time_limit(120s)
   var rng = random.new(u64(each(0..8)))

@@ -139,17 +139,28 @@ fn Design.loading_in(self, case: LoadCase) -> Loading {
   }
 }
 
-pub fn Loading.total_kg(self) -> F64 { @shelf_loads.sum(load => load.kg) + @rod_kg.sum() }
+fn Loading.shelf_kg(self) -> F64 { @shelf_loads.sum(load => load.kg) }
+pub fn Loading.total_kg(self) -> F64 { @shelf_kg() + @rod_kg.sum() }
 
 // With too little on the shelf, nothing would join the strip to the rest. This is how far the shelf
 // loads fall short of a tenth of the rod loads.
 pub fn Loading.shortfall_kg(self) -> F64 {
-  tenth = @rod_kg.sum() / 10.0
-  shortfall = tenth - @shelf_loads.sum(load => load.kg)
-
-  // Loads that add up to just a tenth may seem to fall short by a rounding error.
-  if shortfall > 1e-12 * tenth { shortfall } else { 0.0 }
+  (kg, tenth) = (@shelf_kg(), @rod_kg.sum() / 10.0)
+  if falls_short(kg, tenth) { tenth - kg } else { 0.0 }
 }
+
+// With too little on a rod, nothing would join it to the rest. So for shaping, each weighs at least
+// a tenth of the shelf loads, and a tenth of the heaviest rod.
+pub fn Loading.shaping_rod_kg(self) -> List<F64> {
+  heaviest = @rod_kg.max() else return []
+  tenth = max(@shelf_kg(), heaviest) / 10.0
+  @rod_kg.map(kg => if falls_short(kg, tenth) { tenth } else { kg })
+}
+
+// Loads that add up to just a tenth may seem to fall short by a rounding error.
+fn falls_short(kg: F64, tenth: F64) -> Bool { tenth - kg > 1e-12 * tenth }
+
+pub fn Loading.shaping_kg(self) -> F64 { @shelf_kg() + @shaping_rod_kg().sum() + @shortfall_kg() }
 
 pub fn Design.screw_centers(self) -> List<Point> { @screws.map(screw => screw.center()) }
 

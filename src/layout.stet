@@ -93,7 +93,8 @@ pub fn Layout.loads(self, loading: Loading) -> List<Load> { @mesh.loads(@design,
 
 // The loads that the bracket is shaped for. They too add up to 1.
 pub fn Layout.shaping_loads(self, loading: Loading) -> List<Load> {
-  @mesh.loads(@design, loading, loading.shortfall_kg())
+  heavier = Loading { ..loading, rod_kg: loading.shaping_rod_kg() }
+  @mesh.loads(@design, heavier, loading.shortfall_kg())
 }
 
 // A weight of 1 where the rod presses, which is evenly around the lower half of its hole.

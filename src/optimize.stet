@@ -145,7 +145,7 @@ fn Optimizer.new(layout: Layout, min_strut: F64) -> Optimizer {
 // They're in the order of their names, so that the file's order can't even change the rounding.
 fn load_sets(layout: Layout) -> List<List<Load>> {
   loadings = layout.design.loadings().sorted_by(loading => loading.name else "")
-  weights = loadings.map(loading => loading.total_kg() + loading.shortfall_kg())
+  weights = loadings.map(loading => loading.shaping_kg())
   unit = weights.sum(kg => kg * kg).sqrt()
   List.filled_by(loadings.size, i => {
     layout.shaping_loads(loadings[i]).map(load => Load { ..load, y: load.y * (weights[i] / unit) })

@@ -201,6 +201,15 @@ test "a finished bracket sags as a far finer model says, under a spread load or 
   check_against_fine_model(design, 1200)
 }
 
+// They're shaped for as 0.5 kg each. So far from the wall, that would more than double the drops.
+test "so does one with many light rods, whose weight for shaping is in no figure" {
+  set_time_limit(120s)
+  rods =
+    List.filled_by(5, i => RodLoad { kg: 0.01, x: 50.0 + 15.0 * F64(i), y: 25.0, diameter: 6.0 })
+  shelf_loads: List<ShelfLoad> = [ShelfLoad { kg: 5.0, from: 0.0, to: 50.0 }]
+  check_against_fine_model(Design { ..small_design(), shelf_loads, rod_loads: rods }, 1200)
+}
+
 test "so does each case, just as it would if its loads were the design's only ones" {
   set_time_limit(120s)
   bracket = Bracket(design_with_cases(), 1200, 20)
