@@ -120,7 +120,7 @@ fn sag_on(layout: Layout, shape: Shape, loading: Loading, limit: Int) -> Sag {
     }),
   }
 
-  sag.doubt_what_leans(layout, shape, loading, sheet, moved, least_size)
+  sag.doubt_what_leans(layout, shape, loading, sheet, moved, least_size, limit)
   sag
 }
 
@@ -167,11 +167,17 @@ fn Sag.doubt_what_leans(
   take sheet: Sheet,
   moved: Plane<Pair>,
   least_size: F64,
+  limit: Int,
 ) {
   if @is_rough and @rods.all(rod => rod.is_rough) { return }
 
   design = layout.design
+  were_void = void_cells(sheet)
   opened = opened_sheet(layout, shape, sheet) else return
+
+  // On a fine grid there's often nothing to open, and this would only repeat the solve that's done.
+  if void_cells(opened) == were_void and limit <= finer_iterations { return }
+
   loads = layout.loads(loading)
   (_, freed) = loaded(opened, loads, tolerance, finer_iterations) catch NoConvergence(_) {
     @is_rough = true
@@ -187,6 +193,11 @@ fn Sag.doubt_what_leans(
     change = scale * (work_of(place, freed) - work_of(place, moved))
     if change.abs() > most_across_gaps * max(rod.drop.abs(), @drop) { rod.is_rough = true }
   }
+}
+
+fn void_cells(sheet: Sheet) -> Int {
+  sheet.moduli.rows(0, sheet.grid.rows)
+    .sum(eight => eight.count(modulus => modulus == void_modulus))
 }
 
 // Returns none if there's no obstacle or gap to open.
