@@ -170,8 +170,20 @@ Lightest  keep_percent 15 meets max_sag
 If none serves, the run is as it would be without `max_sag`, and any bracket gets the last warning
 `no bracket up to keep_percent is both sound and within max_sag`.
 
-More material doesn't always do better, so no percent is skipped. That sample takes about 7 s on
-four cores, and trying all hundred with eight cases takes about 40 s. A finer grid takes longer.
+More material doesn't always do better, so no percent is skipped. Each candidate is shaped, and then
+tried under the one case that's likeliest to rule it out. Only one that passes gets every case's
+figures. These times are on four cores, and the cases' order hardly changes them:
+
+| Search | Time |
+|-|-|
+| That sample | 6 s |
+| All hundred, for the bookshelf with eight cases | 25 s |
+| The same with a 3 mm strip over a 100 mm recess | 55 s, of which 35 s is shaping |
+| That with three rods as well | 75 s |
+
+Thin parts and rods are what cost more, since their figures need the finest grid. At worst, a search
+takes about as long as running each candidate by itself. Under 100,000 `--elements`, four candidates
+are tried at once, which can take 330 MB. More elements or rounds take longer.
 
 ### The cutter's kerf
 A cutter follows the middle of each line, and takes a strip of the sheet with it. Give that strip's

@@ -1,17 +1,20 @@
 // Finds the least material with which a bracket is sound, and keeps within the design's max_sag.
+import parallel
 import ./bracket { Bracket, optimized_shape, printed_drop }
 import ./design { Design, Percent, Refusal }
 import ./kerf { Cuts }
 import ./layout { Layout }
-import ./sag { Sag, estimate_sags, sag_under }
+import ./sag { Sag, sag_under }
 import ./solver { NoConvergence }
 import ./stiffness { Count }
 import ./struts { thin_spots }
 
 spec fn serves(bracket: Bracket, max_sag: F64) -> Bool {
-  bracket.shape.pieces().size == 1
-    and bracket.thin_spots.is_empty()
-    and every sag in bracket.sags { meets(sag, max_sag) }
+  is_sound(bracket) and every sag in bracket.sags { meets(sag, max_sag) }
+}
+
+spec fn is_sound(bracket: Bracket) -> Bool {
+  bracket.shape.pieces().size == 1 and bracket.thin_spots.is_empty()
 }
 
 // Whether each of one loading's figures is printed as at most `max_sag`, and with no doubt.
@@ -64,18 +67,35 @@ pub fn choose_bracket(design: Design, elements: Count, rounds: Int) -> Bracket {
 
   max_sag = design.max_sag else return Bracket(design, elements, rounds)
 
-  // More material doesn't always do better, so no candidate can be skipped.
+  // More material doesn't always do better, so no candidate can be skipped. But a case's figures
+  // can take seconds, and the case that rules out one candidate usually rules out the next. So each
+  // is first tried under that one alone, starting with the heaviest.
   percents = candidates(design.keep_percent)
-  for i, percent in percents {
-    invariant every earlier in percents[..i] {
+  var tried = 0
+  var suspect =
+    design.loadings().find_max_by(loading => loading.total_kg()) else panic("there's a loading")
+  while tried < percents.size {
+    invariant 0 <= tried <= percents.size
+    invariant every earlier in percents[..tried] {
       if Bracket(keeping(design, earlier), elements, rounds) returns other {
         not serves(other, max_sag)
       }
     }
 
-    if serving_bracket(keeping(design, percent), max_sag, elements, rounds) is some(bracket) {
-      return Bracket { ..bracket, verdict: :lightest }
+    batch = percents[tried..].first_items(batch_size(elements))
+    are_hopeful = parallel.map(
+      batch,
+      percent => may_serve(keeping(design, percent), suspect, max_sag, elements, rounds),
+    )
+    hopeful = are_hopeful.find(true) else {
+      tried += batch.size
+      continue
     }
+
+    tried += hopeful + 1
+    bracket = Bracket(keeping(design, batch[hopeful]), elements, rounds) catch _ { continue }
+    suspect = worst_fault(bracket.sags, max_sag)
+      else return Bracket { ..bracket, verdict: :lightest }
   }
 
   Bracket {
@@ -107,55 +127,44 @@ fn keeping(design: Design, percent: Percent) -> Design {
   Design { ..design, keep_percent: percent, max_sag: none }
 }
 
-// Returns the design's bracket if it serves and can be cut. A flimsy one's sags can take seconds
-// each, so this stops at the first fault.
-fn serving_bracket(design: Design, max_sag: F64, elements: Count, rounds: Int) -> Bracket? {
-  claim if result is none and Bracket(design, elements, rounds) returns plain {
-    not serves(plain, max_sag)
-  }
+// How many candidates are tried side by side. A large grid keeps the cores busy by itself, and each
+// candidate would need its own memory.
+fn batch_size(elements: Count) -> Int {
+  if elements < 100_000 { 4 } else { 1 }
+}
 
-  claim if result is some(found) { identical(found.design, design) and serves(found, max_sag) }
-  claim if result is some(found) and Bracket(design, elements, rounds) returns plain {
-    identical(found, plain)
+// Whether the design's bracket is sound, meets `max_sag` under one of its loadings, and can be cut.
+fn may_serve(design: Design, loading: Int, max_sag: F64, elements: Count, rounds: Int) -> Bool {
+  claim if Bracket(design, elements, rounds) returns plain {
+    result == (is_sound(plain) and meets(plain.sags[loading], max_sag))
   }
 
   {
     layout = Layout(design, elements)
     shape = optimized_shape(layout, rounds)
-    if shape.pieces().size != 1 { return none }
-    if not thin_spots(shape, design.min_strut, design.screw_centers()).is_empty() { return none }
-
-    prove if Bracket(design, elements, rounds) returns plain {
-      identical(plain.sags, estimate_sags(layout, shape))
-    }
-
-    prove if Bracket(design, elements, rounds) returns plain {
-      plain.sags.size == design.loadings().size
-    }
-
-    var sags = List<Sag>()
-    for i, loading in design.loadings() {
-      invariant sags.size == i
-      invariant if Bracket(design, elements, rounds) returns plain {
-        every j in 0..i { identical(sags[j], plain.sags[j]) }
-      }
-
-      prove if Bracket(design, elements, rounds) returns plain {
-        identical(plain.sags[i], sag_under(loading, layout, shape))
-      }
-
-      sag = sag_under(loading, layout, shape)
-      if not is_within(sag, max_sag) { return none }
-      sags.push(sag)
-    }
-
-    cuts = Cuts(design, shape)
-    some(Bracket { design, grid: layout.mesh.grid, shape, thin_spots: [], sags, cuts })
+    if shape.pieces().size != 1 { return false }
+    if not thin_spots(shape, design.min_strut, design.screw_centers()).is_empty() { return false }
+    if not is_within(sag_under(design.loadings()[loading], layout, shape), max_sag) { return false }
+    _ = Cuts(design, shape)
+    true
   } catch e {
     match e {
-      Refusal(_) | NoConvergence(_) => none
+      Refusal(_) | NoConvergence(_) => false
     }
   }
+}
+
+// Of the loadings that aren't within `max_sag`, returns the one that's likeliest to stay so.
+fn worst_fault(sags: [Sag], max_sag: F64) -> Int? {
+  claim (result is none) == every sag in sags { meets(sag, max_sag) }
+  claim if result is some(i) { 0 <= i < sags.size }
+
+  if sags.all(sag => is_within(sag, max_sag)) { return none }
+  sags.find_max_by(sag => (not is_within(sag, max_sag), greatest_drop(sag)))
+}
+
+fn greatest_drop(sag: Sag) -> F64 {
+  max(sag.drop, sag.rods.map(rod => rod.drop).max() else sag.drop)
 }
 
 fn is_within(sag: Sag, max_sag: F64) -> Bool {

@@ -86,3 +86,23 @@ test "a candidate that the kerf can't cut doesn't serve" {
   (kerf, chosen) = each((0.2, 51.0), (2.0, 52.0))
   expect checked_choice(Design { ..design, kerf }, 0.103, 700, 8) == (chosen, :lightest)
 }
+
+test "the case to try first is one that isn't within the limit, and else the one that drops most" {
+  sags = [0.3, 0.9, 0.1].map(drop => Sag { drop, x: 0.0, is_rough: false, rods: [] })
+  expect worst_fault(sags, 1.0) is none and worst_fault(sags, 0.2) == 1
+  expect worst_fault(sags + [Sag { ..sags[2], is_rough: true }], 1.0) == 3
+  expect worst_fault(sags + [Sag { ..sags[2], rods: [Drop { drop: 2.0, is_rough: false }] }], 0.2)
+    == 3
+}
+
+// The heaviest case is by the wall, and hardly sags. The lightest is within the limit from 32% on.
+test "a candidate doesn't serve just because the case that's tried first is within the limit" {
+  set_time_limit(120s)
+  cases = [(30.0, 0.0), (4.0, 100.0), (12.0, 50.0)].map(((kg, from)) => LoadCase {
+    name: "{kg} kg",
+    shelf_loads: [ShelfLoad { kg, from, to: from + 20.0 }],
+  })
+
+  design = Design { ..small_design(), shelf_loads: [], load_cases: cases }
+  expect checked_choice(design, 0.21, 500, 6) == (32.0, :lightest)
+}
