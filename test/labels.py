@@ -1,5 +1,5 @@
 #!/usr/bin/env python3
-"""Checks that the built program's preview can be read with eight cases: no labels meet or are cut off."""
+"""Checks that the built program's preview can be read: no labels meet or are cut off."""
 import itertools
 import json
 import os
@@ -30,8 +30,8 @@ def labels(element, size, left=0, top=0):
         yield from labels(child, size, left, top)
 
 
-def check(width, height):
-    design = {
+def with_eight_cases(width, height):
+    return {
         "width": width, "height": height, "material": "steel", "thickness": 6, "keep_percent": 60,
         "screws": [{"x": 10, "y": y, "diameter": 4} for y in (16, height - 10)],
         "shelf_loads": [{"kg": 4, "from": 0, "to": width}],
@@ -45,13 +45,16 @@ def check(width, height):
             for i, name in enumerate(NAMES)
         ],
     }
-    pathlib.Path("design.json").write_text(json.dumps(design))
-    subprocess.run([os.environ["PROGRAM"], "design.json", "--out", f"made-{width}"], capture_output=True, check=True)
 
-    picture = ElementTree.parse(f"made-{width}/preview.svg").getroot()
+
+def check(design, weights):
+    pathlib.Path("design.json").write_text(json.dumps(design))
+    subprocess.run([os.environ["PROGRAM"], "design.json", "--out", "made"], capture_output=True, check=True)
+
+    picture = ElementTree.parse("made/preview.svg").getroot()
     x, y, across, down = map(float, picture.get("viewBox").split())
     found = list(labels(picture, 0))
-    assert sum(text.endswith(" kg") for text, _, _ in found) == 8 * 3 + 12
+    assert sum(text.endswith(" kg") for text, _, _ in found) == weights
     for text, size, (left, top, right, bottom) in found:
         assert x <= left and right <= x + across and y <= top and bottom <= y + down, f"{text} is cut off"
         assert size > across / 200, f"{text} is too small"
@@ -59,6 +62,11 @@ def check(width, height):
         assert a[2] <= b[0] or b[2] <= a[0] or a[3] <= b[1] or b[3] <= a[1], f"{first} meets {second}"
 
 
-check(220, 170)
-check(400, 60)
-check(70, 300)
+for width, height in ((220, 170), (400, 60), (70, 300)):
+    check(with_eight_cases(width, height), weights=8 * 3 + 12)
+
+check({
+    "width": 220, "height": 170, "material": "plywood", "thickness": 12, "keep_percent": 26,
+    "screws": [{"x": 12, "y": y, "diameter": 4.5} for y in (18, 156)],
+    "shelf_loads": [{"kg": 25, "from": 0, "to": 220}, {"kg": 24, "from": 100, "to": 120}],
+}, weights=2)
