@@ -4,6 +4,7 @@ import itertools
 import json
 import os
 import pathlib
+import random
 import re
 import subprocess
 from xml.etree import ElementTree
@@ -47,13 +48,36 @@ def with_eight_cases(width, height):
     }
 
 
-def check(design, weights):
+def any_design(rng):
+    """Its loads crowd each other, and may be so heavy for the sheet that the captions get long."""
+    scale = rng.choice([1, 1, 100])
+    width, height = (scale * side for side in rng.choice([(220, 170), (600, 60), (80, 400)]))
+    weights = rng.choice([[24, 25], [0.2, 5, 12.5], [0.001, 1234.125, 999999.999]])
+
+    def shelf_loads():
+        spans = [sorted(rng.choice([0, 0.45, 0.5, 0.55, 1]) * width for _ in range(2)) for _ in range(rng.choice([0, 1, 2, 3, 9]))]
+        return [{"kg": rng.choice(weights), "from": start, "to": end} for start, end in spans]
+
+    places = [(width - scale * x, scale * y) for x in (8, 18, 28) for y in (10, 20)]
+    return {
+        "width": width, "height": height, "material": "mdf", "thickness": rng.choice([0.1, 12]), "keep_percent": rng.choice([30, 100]),
+        "shelf_strip": 6 * scale, "hole_margin": 5 * scale,
+        "screws": [{"x": 10 * scale, "y": y, "diameter": 4 * scale} for y in (16 * scale, height - 10 * scale)],
+        "shelf_loads": shelf_loads(),
+        "rod_loads": [{"kg": rng.choice(weights), "x": x, "y": y, "diameter": 4 * scale} for x, y in rng.sample(places, rng.randint(1, 4))],
+        "load_cases": [{"name": name, "shelf_loads": shelf_loads()} for name in rng.sample(NAMES, rng.choice([0, 0, 0, 1, 3, 8]))],
+    }
+
+
+def check(design, options=()):
     pathlib.Path("design.json").write_text(json.dumps(design))
-    subprocess.run([os.environ["PROGRAM"], "design.json", "--out", "made"], capture_output=True, check=True)
+    subprocess.run([os.environ["PROGRAM"], "design.json", "--out", "made", *options], capture_output=True, check=True)
 
     picture = ElementTree.parse("made/preview.svg").getroot()
     x, y, across, down = map(float, picture.get("viewBox").split())
     found = list(labels(picture, 0))
+    own = len(design["shelf_loads"]) + len(design.get("rod_loads", []))
+    weights = sum(own + len(case["shelf_loads"]) for case in design.get("load_cases") or [{"shelf_loads": []}])
     assert sum(text.endswith(" kg") for text, _, _ in found) == weights
     for text, size, (left, top, right, bottom) in found:
         assert x <= left and right <= x + across and y <= top and bottom <= y + down, f"{text} is cut off"
@@ -61,12 +85,23 @@ def check(design, weights):
     for (first, _, a), (second, _, b) in itertools.combinations(found, 2):
         assert a[2] <= b[0] or b[2] <= a[0] or a[3] <= b[1] or b[3] <= a[1], f"{first} meets {second}"
 
+    # The cases' panels have a white backing, which is drawn over the captions.
+    for backing in picture.findall("{*}rect[@fill='white']")[1:]:
+        for text, _, box in (label for caption in picture.findall("{*}text") for label in labels(caption, float(picture.get("font-size")))):
+            assert box[2] <= float(backing.get("x")), f"{text} runs under the panels"
+
 
 for width, height in ((220, 170), (400, 60), (70, 300)):
-    check(with_eight_cases(width, height), weights=8 * 3 + 12)
+    check(with_eight_cases(width, height))
 
 check({
     "width": 220, "height": 170, "material": "plywood", "thickness": 12, "keep_percent": 26,
     "screws": [{"x": 12, "y": y, "diameter": 4.5} for y in (18, 156)],
     "shelf_loads": [{"kg": 25, "from": 0, "to": 220}, {"kg": 24, "from": 100, "to": 120}],
-}, weights=2)
+})
+
+for seed in range(150):
+    try:
+        check(any_design(random.Random(seed)), ["--elements", "1500", "--rounds", "5"])
+    except AssertionError as error:
+        raise AssertionError(f"seed {seed}: {error}") from None
