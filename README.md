@@ -41,7 +41,8 @@ Wrote     cut.svg, cut.dxf, preview.svg in out/bookshelf
 ```
 
 cut.svg and cut.dxf are at full size in millimeters, and allow for the cutter's `kerf` if you give
-one. preview.svg shows the bracket on the wall, with its loads, and circles any thin struts. A
+one. preview.svg shows the bracket on the wall, with its loads, and circles any thin struts. If two
+loads' labels would meet, the shelf's loads are stacked, and the rods' hang below the bracket. A
 warning on standard error tells you if the shape would fall into pieces, if it has a strut that's
 too thin, or if the cutter would leave material in an obstacle.
 
@@ -299,7 +300,7 @@ passed from step to step, and that the results are printed and written as they w
 - (2, 3) A kerf is refused if it would leave too much material, or a narrow obstacle uncut.
 - (13) Points just inside generated obstacles are measured against the cutter's lines. Any that's
   left needs a warning, and each warning's place has to be left.
-- With eight cases, no two of the preview's labels meet, going by an estimate of their widths.
+- With cases or without, no two of the preview's labels meet, going by an estimate of their widths.
 - The fast solver, updates, smoothing and search for thin struts agree with src/plain/, on the
   samples and on generated input. test/any_cores.sh compares the files on different numbers of
   cores.

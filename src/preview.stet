@@ -3,6 +3,7 @@ import markup
 import ./bracket { Bracket }
 import ./cut_files { mm, path_data }
 import ./design { Circle, Design, Loading, is_edgewise }
+import ./geometry { Point, Region, box }
 import ./layout { Mesh }
 import ./sag { coverage }
 import ./shape { Shape }
@@ -36,6 +37,9 @@ pub fn sketch(design: Design, shape: Shape) -> List<Text> {
 
 const letter_size = 2.2
 
+// Any cases' panels start here. Like the letters' size, it's in units.
+const page_right = 108.0
+
 // Margins, lines and letters are sized in units of a hundredth of the space's longer side.
 pub fn svg(bracket: Bracket) -> Text {
   design = bracket.design
@@ -43,26 +47,33 @@ pub fn svg(bracket: Bracket) -> Text {
   captions =
     bracket.summary() + bracket.warnings().map(warning => "Warning: {warning.message(design)}")
 
-  var parts = surroundings(design, unit) + piece_marks(bracket, unit)
-  if design.load_cases.is_empty() { parts.append(load_marks(design, unit)) }
+  loads = if design.load_cases.is_empty() { load_marks(design, unit) } else { LoadMarks {} }
+  var parts = surroundings(design, unit) + piece_marks(bracket, unit) + loads.parts()
   for spot in bracket.thin_spots {
     parts.push(
       "<circle cx='{mm(spot.center.x)}' cy='{mm(spot.center.y)}' r='{mm(design.min_strut + unit)}' fill='none' stroke='red'/>\n"
     )
   }
 
-  for i, caption in captions {
-    parts.push(
-      "<text x='0' y='{mm(design.height + (9.0 + 4.0 * F64(i)) * unit)}'>{caption}</text>\n"
-    )
+  // The page grows to hold the loads' labels, and the captions go below them.
+  var low = Point { x: -8.0 * unit, y: -18.0 * unit }
+  var high = Point { x: page_right * unit, y: design.height + 4.0 * unit }
+  for label in loads.labels {
+    room = label.room(unit)
+    low = Point { x: min(low.x, room.low.x), y: min(low.y, room.low.y - unit) }
+    high = Point { x: max(high.x, room.high.x), y: max(high.y, room.high.y) }
   }
 
-  panels = case_panels(bracket, 108.0 * unit, -18.0 * unit, unit)
+  for i, caption in captions {
+    parts.push(caption_mark(caption, high.y + (5.0 + 4.0 * F64(i)) * unit, unit))
+  }
+
+  panels = case_panels(bracket, high.x, low.y, unit)
   parts.append(panels.parts)
 
-  (left, top) = (mm(-8.0 * unit), mm(-18.0 * unit))
-  width = mm(116.0 * unit + panels.width)
-  height = mm(max(design.height + (26.0 + 4.0 * F64(captions.size)) * unit, panels.height))
+  (left, top) = (mm(low.x), mm(low.y))
+  width = mm(high.x - low.x + panels.width)
+  height = mm(max(high.y - low.y + (4.0 + 4.0 * F64(captions.size)) * unit, panels.height))
   drawing: Html = """
     <svg xmlns="http://www.w3.org/2000/svg" viewBox="{left} {top} {width} {height}"
       stroke-width="{mm(0.25 * unit)}" font-family="sans-serif" font-size="{mm(letter_size * unit)}">
@@ -71,6 +82,14 @@ pub fn svg(bracket: Bracket) -> Text {
 
     """
   drawing.xml()
+}
+
+// One that might run off the page, or into the cases' panels, gets smaller letters.
+fn caption_mark(caption: Str, y: F64, unit: F64) -> Html {
+  size = page_right / ems(caption)
+  if size >= letter_size { return "<text x='0' y='{mm(y)}'>{caption}</text>\n" }
+
+  "<text x='0' y='{mm(y)}' font-size='{mm(size * unit)}'>{caption}</text>\n"
 }
 
 fn rectangle(x: F64, y: F64, width: F64, height: F64, color: Str) -> Html {
@@ -119,26 +138,81 @@ fn screw_mark(screw: Circle, unit: F64) -> Html {
   )
 }
 
-// The shelf's loads are drawn as blocks on it, whose heights show their shares of the weight.
-fn load_marks(design: Design, unit: F64) -> List<Html> {
-  loading = design.loadings()[0]
+// At least the text's width in a common font, in letter sizes. An SVG shows a run of spaces as one.
+fn ems(text: Str) -> F64 {
+  text.words()
+    .list()
+    .join(" ")
+    .char_list()
+    .sum(c => if c is ' ' | '.' | ',' | '0'..='9' | 'a'..='l' | 'n'..='v' { 0.65 } else { 1.1 })
+}
+
+// A weight, written with the middle of its baseline at `x` and `y`.
+data Label { x: F64, y: F64, kg: F64 }
+
+fn Label.text(self) -> Text { "{@kg} kg" }
+
+fn Label.room(self, unit: F64) -> Region {
+  size = letter_size * unit
+  width = ems(@text()) * size
+  box(@x - width / 2.0, @y - size, width, 1.3 * size)
+}
+
+data LoadMarks { shapes: List<Html> = [], labels: List<Label> = [] }
+
+fn LoadMarks.add(edit self, shape: Html, label: Label) {
+  @shapes.push("<g fill-opacity='0.25'>{shape}</g>\n")
+  @labels.push(label)
+}
+
+fn LoadMarks.parts(self) -> List<Html> {
   var parts = List<Html>()
+  for i, label in @labels {
+    parts.push(@shapes[i])
+    parts.push(
+      "<text x='{mm(label.x)}' y='{mm(label.y)}' text-anchor='middle'>{label.text()}</text>\n"
+    )
+  }
+
+  parts
+}
+
+// If two labels would meet, the loads are drawn in rows, as a case's are.
+fn load_marks(design: Design, unit: F64) -> LoadMarks {
+  loading = design.loadings()[0]
+  marks = load_blocks(design, loading, unit)
+  rooms = marks.labels.map(label => label.room(unit))
+  for i, room in rooms {
+    if rooms[..i].any(other => other.overlaps(room)) {
+      return load_rows(design, loading, 1.0, unit)
+    }
+  }
+
+  marks
+}
+
+// The shelf's loads are drawn as blocks on it, whose heights show their shares of the weight.
+fn load_blocks(design: Design, loading: Loading, unit: F64) -> LoadMarks {
+  var marks = LoadMarks {}
   for load in loading.shelf_loads {
     height = (4.0 + 8.0 * load.kg / loading.total_kg()) * unit
     width = max(load.to - load.from, unit)
     middle = (load.from + load.to) / 2.0
-    parts.push(
-      faint(rectangle(middle - width / 2.0, -3.0 * unit - height, width, height, "#3b78b5"))
+    marks.add(
+      rectangle(middle - width / 2.0, -3.0 * unit - height, width, height, "#3b78b5"),
+      Label { x: middle, y: -height, kg: load.kg },
     )
-    parts.push(weight_label(middle, -height, load.kg))
   }
 
   for i, load in design.rod_loads {
-    parts.push(faint(circle(load.hole(), "#3b78b5")))
-    parts.push(weight_label(load.x, load.y + unit, loading.rod_kg[i]))
+    marks.add(circle(load.hole(), "#3b78b5"), Label {
+      x: load.x,
+      y: load.y + unit,
+      kg: loading.rod_kg[i],
+    })
   }
 
-  parts
+  marks
 }
 
 // A case's panel shows the bracket at this scale, with letters of the usual size.
@@ -169,7 +243,9 @@ fn case_panels(bracket: Bracket, left: F64, top: F64, unit: F64) -> Panels {
     x = left + (panel_margin + panel_width * F64(i % 2)) * unit
     y = top + above + (above + below) * F64(i / 2)
     name = name_label(design.load_cases[i].name, loading.shelf_loads.size, unit)
-    (piece, loads) = (miniature(bracket, unit), load_rows(design, loading, unit))
+    var rows = load_rows(design, loading, panel_scale, unit)
+    for edit label in rows.labels { label.kg = label.kg.round_to(3) }
+    (piece, loads) = (miniature(bracket, unit), rows.parts())
     parts.push("<g transform='translate({mm(x)} {mm(y)})'>\n{name}{piece}{loads}</g>\n")
   }
 
@@ -179,8 +255,7 @@ fn case_panels(bracket: Bracket, left: F64, top: F64, unit: F64) -> Panels {
 // It's above the shelf's rows of loads. A name that might not fit its panel gets smaller letters.
 fn name_label(name: Str, rows: Int, unit: F64) -> Html {
   y = -(4.0 + row_height * F64(rows)) * unit
-  ems = name.char_list().sum(c => if c is ' ' | 'a'..='l' | 'n'..='v' { 0.65 } else { 1.1 })
-  size = min(1.2 * letter_size, (panel_width - panel_margin) / ems)
+  size = min(1.2 * letter_size, (panel_width - panel_margin) / ems(name))
   "<text x='0' y='{mm(y)}' font-size='{mm(size * unit)}'>{name}</text>\n"
 }
 
@@ -191,30 +266,27 @@ fn miniature(bracket: Bracket, unit: F64) -> Html {
 
 // The shelf's loads are stacked above it, and the rods' hang below the bracket, so that no two
 // labels meet.
-fn load_rows(design: Design, loading: Loading, unit: F64) -> List<Html> {
-  var parts = List<Html>()
+fn load_rows(design: Design, loading: Loading, scale: F64, unit: F64) -> LoadMarks {
+  var marks = LoadMarks {}
   for i, load in loading.shelf_loads {
-    bottom = -(2.0 + row_height * F64(i)) * unit
-    width = max(panel_scale * (load.to - load.from), 0.5 * unit)
-    middle = panel_scale * (load.from + load.to) / 2.0
-    parts.push(
-      faint(rectangle(middle - width / 2.0, bottom - 3.0 * unit, width, 3.0 * unit, "#3b78b5"))
+    bottom = -(3.0 * scale + 0.5 + row_height * F64(i)) * unit
+    width = max(scale * (load.to - load.from), 0.5 * unit)
+    middle = scale * (load.from + load.to) / 2.0
+    marks.add(
+      rectangle(middle - width / 2.0, bottom - 3.0 * unit, width, 3.0 * unit, "#3b78b5"),
+      Label { x: middle, y: bottom - 0.7 * unit, kg: load.kg },
     )
-    parts.push(weight_label(middle, bottom - 0.7 * unit, load.kg.round_to(3)))
   }
 
   for i, rod in design.rod_loads {
-    (x, y) = (panel_scale * rod.x, panel_scale * rod.y)
-    end = panel_scale * design.height + row_height * F64(i) * unit
-    parts.push(faint(rectangle(x - 0.25 * unit, y, 0.5 * unit, end - y, "#3b78b5")))
-    parts.push(weight_label(x, end + 2.5 * unit, loading.rod_kg[i].round_to(3)))
+    (x, y) = (scale * rod.x, scale * rod.y)
+    end = scale * design.height + row_height * F64(i) * unit
+    marks.add(rectangle(x - 0.25 * unit, y, 0.5 * unit, end - y, "#3b78b5"), Label {
+      x,
+      y: end + 2.5 * unit,
+      kg: loading.rod_kg[i],
+    })
   }
 
-  parts
-}
-
-fn faint(part: Html) -> Html { "<g fill-opacity='0.25'>{part}</g>\n" }
-
-fn weight_label(x: F64, y: F64, kg: F64) -> Html {
-  "<text x='{mm(x)}' y='{mm(y)}' text-anchor='middle'>{kg} kg</text>\n"
+  marks
 }
