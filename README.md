@@ -182,9 +182,10 @@ figures. These times are on four cores, and the cases' order hardly changes them
 | The same with a 3 mm strip over a 100 mm recess | 55 s, of which 35 s is shaping |
 | That with three rods as well | 75 s |
 
-Thin parts and rods are what cost more, since their figures need the finest grid. At worst, a search
-takes about as long as running each candidate by itself. Under 100,000 `--elements`, four candidates
-are tried at once, which can take 330 MB. More elements or rounds take longer.
+Thin parts and rods are what cost more, since their figures need the finest grid. So the limit is a
+hundred shapings with one case's figures each, and a whole run more whenever another case takes over
+as the one at fault. More elements or rounds take longer. Under 100,000 `--elements`, four
+candidates are tried at once, which can take 330 MB.
 
 ### The cutter's kerf
 A cutter follows the middle of each line, and takes a strip of the sheet with it. Give that strip's
@@ -228,9 +229,10 @@ sensitive to any rounding, such as a very slender one or one in pieces. `bench/s
 times two builds on a maker's working session, and compares what they write.
 
 ## What's proved and what's tested
-The numbers are those of the rules in NOTES.md. The proofs cover single steps of a run that
-succeeds. So it's only tested that good designs are accepted, that your design is read rightly and
-passed from step to step, and that the results are printed and written as they were worked out.
+The numbers are those of the rules in NOTES.md. The proofs cover single steps of a run, and mostly
+of one that succeeds. So it's only tested that good designs are accepted, that your design is read
+rightly and passed from step to step, and that the results are printed and written as they were
+worked out.
 
 **Proved:**
 - (2) The optimized grid holds no more than `keep_percent` of a full grid.
@@ -248,8 +250,8 @@ passed from step to step, and that the results are printed and written as they w
 - (8) Once the files are saved, the step that prints the warnings is always reached, unless the run
   panics or is stopped. What happens when a save fails is only tested.
 - (9) With `max_sag`, a bracket that's called the lightest serves, going by the pieces, struts and
-  figures that were found. Otherwise no candidate serves, and the last warning says so. Rounding a
-  figure as it's printed is only tested.
+  figures that were found, and its kerf isn't refused. Otherwise no candidate serves, and either the
+  last warning says so, or no bracket is made. Rounding a figure as it's printed is only tested.
 - (10) No candidate that's smaller than the lightest serves, and the search gives a candidate the
   same bracket as making it alone would. It's only tested that a candidate is your design with
   nothing changed but `keep_percent` and `max_sag`.
@@ -295,6 +297,8 @@ passed from step to step, and that the results are printed and written as they w
 - (7) Each case's figures are those that its loads give when they're written plainly, on the same
   shape, and are held to the finer model.
 - (9, 10) The choice is that of a maker who tries each `keep_percent` and reads what's printed.
+  test/search_time.py checks that a search costs about one case's figures for each candidate.
+  slow/recess.py, which is run by hand, times the search with a recess.
 - (11) Grown and shrunk outlines are measured against plain distances, on generated plates and
   stars. test/kerf.py measures the real files, with a kerf and without, against each other.
 - (2, 3) A kerf is refused if it would leave too much material, or a narrow obstacle uncut.
