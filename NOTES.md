@@ -42,8 +42,8 @@ None.
   U+007F to U+009F. Names are compared exactly, so `Books` and `books` are two. A name of only
   Unicode spaces or zero-width characters is blank.
 - A ninth case is refused as `load_cases[8]`. If there's a rod, an empty `rod_kg` is refused too.
-- A rod's weight in a case, for shaping too, is its own plus the case's `rod_kg`. A case's weight for
-  shaping includes what's added to its shelf and its rods.
+- For shaping, a rod is light or not by its own weight plus the case's `rod_kg`. A case counts for
+  all its weight, with what's added to its shelf and its rods.
 - Under a case's name, the preview shows all that's on the bracket, with the design's own loads,
   even if the shape is in pieces.
 - A rod that rises has a drop below 0, so it's within any `max_sag`, unless it's doubted.
