@@ -103,7 +103,7 @@ books that move.
 | `width`, `height` | The space that the bracket may use. |
 | `material`, `thickness` | The sheet: `plywood`, `mdf`, `acrylic`, `aluminum` or `steel`. |
 | `keep_percent` | The most material to keep, as a share of width × height. |
-| `screws` | Two or more, each with `x`, `y` and `diameter`. One at `x` = 0 goes edgewise into the wall, and gets no hole. |
+| `screws` | Two or more, each with `x`, `y` and `diameter`. A screw goes through the sheet's face, into an upright or a cleat, and gets a hole. One at `x` = 0 goes edgewise into the wall, and gets no hole. |
 | `shelf_loads` | Weights on this one bracket, each with `kg`, spread along the shelf between `from` and `to`. |
 | `rod_loads` | Weights that hang in a hole, each with `kg`, `x`, `y` and `diameter`. There has to be a load of one kind or the other, here or in every case. |
 | `load_cases` | Optional. Up to eight ways that the bracket may be loaded, one at a time. See below. |
@@ -242,22 +242,22 @@ worked out.
 - (4) Tracing the smoothed shape always ends. It misses no edge, and each outline comes back to its
   start without a jump. Placing the outlines' points, cutting out obstacles and moving the lines for
   a kerf are only tested.
-- (5, 6, 13) If several pieces, a thin strut or material left in an obstacle were found, the list of
+- (5, 9) If several pieces, a thin strut or material left in an obstacle were found, the list of
   warnings says so. Finding them is only tested.
-- (6, 7) The search for thin struts and the estimate of the sag and the drops are given the final
+- (5, 6) The search for thin struts and the estimate of the sag and the drops are given the final
   shape. A case's estimate is given the design's loads plus that case's. The answers are only
   tested, and so is that no other case's weight, and none that's added for shaping, gets into them.
-- (8) Once the files are saved, the step that prints the warnings is always reached, unless the run
+- (5) Once the files are saved, the step that prints the warnings is always reached, unless the run
   panics or is stopped. What happens when a save fails is only tested.
-- (9) With `max_sag`, a bracket that's called the lightest serves, going by the pieces, struts and
+- (7) With `max_sag`, a bracket that's called the lightest serves, going by the pieces, struts and
   figures that were found, and its kerf isn't refused. Otherwise no candidate serves, and either the
   last warning says so, or no bracket is made. Rounding a figure as it's printed is only tested.
-- (10) No candidate that's smaller than the lightest serves, and the search gives a candidate the
+- (7) No candidate that's smaller than the lightest serves, and the search gives a candidate the
   same bracket as making it alone would. It's only tested that a candidate is your design with
   nothing changed but `keep_percent` and `max_sag`.
-- (11) Each hole's cut has the hole's center, and its diameter less the kerf. Which screws and rods
+- (8) Each hole's cut has the hole's center, and its diameter less the kerf. Which screws and rods
   get a hole is only tested.
-- (12) With a kerf of 0, the step that moves the lines is skipped. It's only tested that sorting
+- With a kerf of 0, the step that moves the lines is skipped. It's only tested that sorting
   them into their order of cutting keeps them all, and that the files and the summary are unchanged.
 
 **Checked on every run:**
@@ -267,7 +267,7 @@ worked out.
   before the files round each point to 0.001 mm. A cutter leaves more where it doesn't fit.
 - (4) Each traced point that lies between two samples of the smoothed shape has one inside and one
   outside. Tests check every sample.
-- (11) With a kerf, no part of a line is nearer to the bracket's outlines than half of it, and the
+- (8) With a kerf, no part of a line is nearer to the bracket's outlines than half of it, and the
   ends and the middle of each segment are no further, both to within 0.009 mm. It's proved that no
   cuts are made without passing this check. That the lines are on the scrap's side, and that none is
   missing, is only tested.
@@ -279,30 +279,30 @@ worked out.
   that touch or nearly do, on grids of many sizes.
 - (2 to 5) test/cut_files.py and test/crowded.py measure the real files along every cut, and count
   their pieces, for the samples and for over a hundred crowded designs.
-- (6) A gauge wears away the edges of finished brackets. Wherever that breaks one, the search has to
+- (5) A gauge wears away the edges of finished brackets. Wherever that breaks one, the search has to
   report a strut as thin, and its thinnest has to be real. The gauge is good to about 0.5 mm. It
   ignores stubs, so necks of known width to a wall screw's pad are tested apart.
-- (7) The solver's answers balance the forces. Arms from half a cell deep sag as beam theory says,
+- (6) The solver's answers balance the forces. Arms from half a cell deep sag as beam theory says,
   under a tip load, a spread load and a rod, and finished brackets and slotted plates sag as a far
   finer model says, and so do slender struts. That's to within 10%, or 15% for the tip load. Rods'
   drops are held to that model too, and test/known_sags.py has brackets whose figures were once far
   off. The finer model makes the same assumptions about the sheet and the screws, and nothing has
   been compared with a real bracket.
-- (8) On a simulated disk, each call fails in turn, the disk goes on failing, the run is killed or
+- (5) On a simulated disk, each call fails in turn, the disk goes on failing, the run is killed or
   loses power, and a second run starts meanwhile.
 - A bracket for rods has the cut that the plain version makes with the weight for shaping added by
   hand. Of 120 ordinary brackets with a light hook, at most 2 have a warning.
 - A bracket for cases has the cut that the plain version makes from each case's loads written
   plainly. One case gives the same cut as those, and the cases' order changes nothing.
-- (7) Each case's figures are those that its loads give when they're written plainly, on the same
+- (6) Each case's figures are those that its loads give when they're written plainly, on the same
   shape, and are held to the finer model.
-- (9, 10) The choice is that of a maker who tries each `keep_percent` and reads what's printed.
+- (7) The choice is that of a maker who tries each `keep_percent` and reads what's printed.
   test/search_time.py checks that a search costs about one case's figures for each candidate.
   slow/recess.py, which is run by hand, times the search with a recess.
-- (11) Grown and shrunk outlines are measured against plain distances, on generated plates and
+- (8) Grown and shrunk outlines are measured against plain distances, on generated plates and
   stars. test/kerf.py measures the real files, with a kerf and without, against each other.
 - (2, 3) A kerf is refused if it would leave too much material, or a narrow obstacle uncut.
-- (13) Points just inside generated obstacles are measured against the cutter's lines. Any that's
+- (9) Points just inside generated obstacles are measured against the cutter's lines. Any that's
   left needs a warning, and each warning's place has to be left.
 - With cases or without, no two of the preview's labels meet, going by an estimate of their widths.
 - The fast solver, updates, smoothing and search for thin struts agree with src/plain/, on the

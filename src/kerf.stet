@@ -20,7 +20,7 @@ pub data Leftover { obstacle: Int, at: Point }
 pub data RoundCut { center: Point, radius: F64 }
 
 pub fn Cuts.new(design: Design, shape: Shape) -> Cuts {
-  // Rule 11.
+  // Rule 8.
   claim if succeeds and design.kerf > 0.0 {
     stands_off(result.lines, shape.outlines, design.kerf / 2.0)
   }
@@ -33,7 +33,7 @@ pub fn Cuts.new(design: Design, shape: Shape) -> Cuts {
     }
   }
 
-  // Rule 12.
+  // With no kerf, the lines are the bracket's own edges.
   claim if design.kerf == 0.0 { succeeds and identical(result.lines, cutting_order(shape)) }
 
   circles = shape.holes.map(hole => RoundCut {

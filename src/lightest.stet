@@ -28,7 +28,7 @@ spec fn meets(sag: Sag, max_sag: F64) -> Bool {
 pub fn choose_bracket(design: Design, elements: Count, rounds: Int) -> Bracket {
   claim if succeeds { (result.verdict is none) == (design.max_sag is none) }
 
-  // Rule 9.
+  // Rule 7. The bracket is called the lightest if it serves, and only then.
   claim if succeeds and design.max_sag is some(limit) {
     serves(result, limit) == (result.verdict == :lightest)
   }
@@ -36,7 +36,7 @@ pub fn choose_bracket(design: Design, elements: Count, rounds: Int) -> Bracket {
   // The bracket that's called the lightest is one that the maker's cutter can cut.
   claim if succeeds and result.verdict == :lightest { Cuts(result.design, result.shape) returns _ }
 
-  // Rule 10. If the maker is warned that none serves, that's so of every candidate.
+  // No smaller candidate serves. If the maker is warned that none does, that's so of them all.
   claim if succeeds and design.max_sag is some(limit) {
     every percent in candidates(design.keep_percent) {
       if percent < result.design.keep_percent or result.verdict == :none_serves {

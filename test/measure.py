@@ -101,7 +101,7 @@ def check_regions(design, outlines):
 
 
 def check_files(design, folder, stderr):
-    """Checks rules 2 to 5, and returns the share of the budget that's used."""
+    """Checks rules 2 to 4 and the warning about pieces, and returns the share of the budget that's used."""
     outlines, holes = read_svg(folder / "cut.svg")
     pieces = sum(area(outline) > 0 for outline in outlines)
     assert re.findall(r"fall into (\d+) pieces", stderr) == ([str(pieces)] if pieces > 1 else []), (pieces, stderr)
