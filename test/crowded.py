@@ -5,13 +5,12 @@ usage: crowded.py [COUNT]
 """
 import json
 import math
-import os
-import pathlib
 import random
-import subprocess
 import sys
 
+from designs import box, circle, rod, screws, shelf
 from measure import check_files
+from program import attempt
 
 
 def any_obstacle(rng, design):
@@ -23,10 +22,10 @@ def any_obstacle(rng, design):
     x, top = rng.uniform(0, design["width"]), design["shelf_strip"] + gap
     turn, away = rng.uniform(0, math.pi), reach + width / 2
     return rng.choice([
-        {"shape": "box", "x": x, "y": top, "width": width, "height": height},
-        {"shape": "box", "x": hole["x"] + reach, "y": hole["y"] - 0.1, "width": width, "height": height},
-        {"shape": "circle", "x": x, "y": top + width / 2, "diameter": width},
-        {"shape": "circle", "x": hole["x"] + away * math.cos(turn), "y": hole["y"] + away * math.sin(turn), "diameter": width},
+        box(x, top, width, height),
+        box(hole["x"] + reach, hole["y"] - 0.1, width, height),
+        circle(x, top + width / 2, width),
+        circle(hole["x"] + away * math.cos(turn), hole["y"] + away * math.sin(turn), width),
     ])
 
 
@@ -43,9 +42,9 @@ def any_design(rng):
         "keep_percent": rng.randint(25, 70),
         "shelf_strip": strip,
         "hole_margin": margin,
-        "screws": [{"x": x, "y": y, "diameter": 4} for y in depths],
-        "shelf_loads": [{"kg": 10, "from": 0, "to": width}],
-        "rod_loads": [{"kg": 5, "x": width - 6 - margin, "y": rng.randint(14, 40), "diameter": 12}] * rng.randint(0, 1),
+        "screws": screws(x, *depths, 4),
+        "shelf_loads": [shelf(10, 0, width)],
+        "rod_loads": [rod(5, width - 6 - margin, rng.randint(14, 40), 12)] * rng.randint(0, 1),
     }
     design["keep_clear"] = [any_obstacle(rng, design) for _ in range(rng.randint(1, 4))]
     return design
@@ -54,18 +53,16 @@ def any_design(rng):
 def is_made(seed):
     rng = random.Random(seed)
     design, elements = any_design(rng), rng.choice([1000, 2500, 10_000, 30_000]) + rng.randrange(500)
-    pathlib.Path("design.json").write_text(json.dumps(design))
-    command = [os.environ["PROGRAM"], "design.json", "--out", "made", "--elements", str(elements), "--rounds", "25"]
-    result = subprocess.run(command, capture_output=True, encoding="utf-8")
+    result = attempt(design, elements=elements, rounds=25)
 
     # One obstacle may cut into another part, or the grid be too coarse or the budget too small.
     reasons = ["keep_clear[", "over twice hole_margin", "has to be solid"]
-    if result.returncode == 2 and any(reason in result.stderr for reason in reasons):
+    if result.exit_code == 2 and any(reason in result.stderr for reason in reasons):
         return False
 
     try:
-        assert result.returncode == 0, result.stderr
-        check_files(design, pathlib.Path("made"), result.stderr)
+        assert result.exit_code == 0, result.stderr
+        check_files(design, result)
     except AssertionError:
         print(f"seed {seed}, at {elements} elements: {json.dumps(design)}")
         raise

@@ -51,9 +51,9 @@ def distances(outlines, others, reach):
 def check(design, kerf, summary="", options=()):
     """The cutter has to fit every gap. The summary goes from Material up to Kerf."""
     plain = run(design, options)
-    edges, holes = read_svg("out/cut.svg")
+    edges, holes = read_svg(pathlib.Path("out/cut.svg").read_text())
     result = run({**design, "kerf": kerf}, options)
-    lines, circles = read_svg("out/cut.svg")
+    lines, circles = read_svg(pathlib.Path("out/cut.svg").read_text())
     half = kerf / 2
 
     line = f"Kerf      {kerf} mm allowed for in the cut files\n"
@@ -76,7 +76,7 @@ def check(design, kerf, summary="", options=()):
     assert page.get("viewBox") == f"{-half:.3f} {-half:.3f} {width} {height}"
     assert all(-half <= x <= design["width"] + half and -half <= y <= design["height"] + half for x, y in sum(lines, []))
 
-    dxf_lines, dxf_circles = read_dxf(pathlib.Path("out/cut.dxf"), design["height"])
+    dxf_lines, dxf_circles = read_dxf(pathlib.Path("out/cut.dxf").read_text(), design["height"])
     assert list(map(len, dxf_lines + [dxf_circles])) == list(map(len, lines + [circles]))
     assert all(math.dist(a, b) < 0.002 for a, b in zip(sum(dxf_lines, dxf_circles), sum(lines, circles)))
 
@@ -170,8 +170,8 @@ Sag       about 0.108 mm under 200 kg, 60 mm from the wall
 Lightest  keep_percent 46 meets max_sag
 Kerf      2 mm allowed for in the cut files
 """ in lightest.stdout, lightest.stdout
-cuts = read_svg("out/cut.svg")
-assert run({**small, "keep_percent": 46}, quick).returncode == 0 and read_svg("out/cut.svg") == cuts
+cuts = read_svg(pathlib.Path("out/cut.svg").read_text())
+assert run({**small, "keep_percent": 46}, quick).returncode == 0 and read_svg(pathlib.Path("out/cut.svg").read_text()) == cuts
 check_refused({**small, "keep_percent": 45, "max_sag": 0.113}, 2, "more than keep_percent", quick)
 
 

@@ -1,13 +1,12 @@
 #!/usr/bin/env python3
 """Checks that the built program's preview can be read: no labels meet or are cut off."""
 import itertools
-import json
-import os
-import pathlib
 import random
 import re
-import subprocess
 from xml.etree import ElementTree
+
+from designs import BOOKSHELF, rod, screws, shelf
+from program import run
 
 NAMES = ["books", "W" * 40, "the quick brown fox jumps over a lazy do", "本" * 40, "a & <b>", "\uffff", "7", "last"]
 
@@ -34,13 +33,13 @@ def labels(element, size, left=0, top=0):
 def with_eight_cases(width, height):
     return {
         "width": width, "height": height, "material": "steel", "thickness": 6, "keep_percent": 60,
-        "screws": [{"x": 10, "y": y, "diameter": 4} for y in (16, height - 10)],
-        "shelf_loads": [{"kg": 4, "from": 0, "to": width}],
-        "rod_loads": [{"kg": 1, "x": width - x, "y": 30, "diameter": 8} for x in (12, 26)],
+        "screws": screws(10, 16, height - 10, 4),
+        "shelf_loads": [shelf(4, 0, width)],
+        "rod_loads": [rod(1, width - x, 30, 8) for x in (12, 26)],
         "load_cases": [
             {
                 "name": name,
-                "shelf_loads": [{"kg": 1234.125, "from": at, "to": at} for at in (0, width, width)[:i % 4]],
+                "shelf_loads": [shelf(1234.125, at, at) for at in (0, width, width)[:i % 4]],
                 "rod_kg": [i, 100.5],
             }
             for i, name in enumerate(NAMES)
@@ -56,24 +55,21 @@ def any_design(rng):
 
     def shelf_loads():
         spans = [sorted(rng.choice([0, 0.45, 0.5, 0.55, 1]) * width for _ in range(2)) for _ in range(rng.choice([0, 1, 2, 3, 9]))]
-        return [{"kg": rng.choice(weights), "from": start, "to": end} for start, end in spans]
+        return [shelf(rng.choice(weights), start, end) for start, end in spans]
 
     places = [(width - scale * x, scale * y) for x in (8, 18, 28) for y in (10, 20)]
     return {
         "width": width, "height": height, "material": "mdf", "thickness": rng.choice([0.1, 12]), "keep_percent": rng.choice([30, 100]),
         "shelf_strip": 6 * scale, "hole_margin": 5 * scale,
-        "screws": [{"x": 10 * scale, "y": y, "diameter": 4 * scale} for y in (16 * scale, height - 10 * scale)],
+        "screws": screws(10 * scale, 16 * scale, height - 10 * scale, 4 * scale),
         "shelf_loads": shelf_loads(),
-        "rod_loads": [{"kg": rng.choice(weights), "x": x, "y": y, "diameter": 4 * scale} for x, y in rng.sample(places, rng.randint(1, 4))],
+        "rod_loads": [rod(rng.choice(weights), x, y, 4 * scale) for x, y in rng.sample(places, rng.randint(1, 4))],
         "load_cases": [{"name": name, "shelf_loads": shelf_loads()} for name in rng.sample(NAMES, rng.choice([0, 0, 0, 1, 3, 8]))],
     }
 
 
-def check(design, options=()):
-    pathlib.Path("design.json").write_text(json.dumps(design))
-    subprocess.run([os.environ["PROGRAM"], "design.json", "--out", "made", *options], capture_output=True, check=True)
-
-    picture = ElementTree.parse("made/preview.svg").getroot()
+def check(design, **options):
+    picture = ElementTree.fromstring(run(design, **options).files["preview.svg"])
     x, y, across, down = map(float, picture.get("viewBox").split())
     found = list(labels(picture, 0))
     own = len(design["shelf_loads"]) + len(design.get("rod_loads", []))
@@ -94,14 +90,10 @@ def check(design, options=()):
 for width, height in ((220, 170), (400, 60), (70, 300)):
     check(with_eight_cases(width, height))
 
-check({
-    "width": 220, "height": 170, "material": "plywood", "thickness": 12, "keep_percent": 26,
-    "screws": [{"x": 12, "y": y, "diameter": 4.5} for y in (18, 156)],
-    "shelf_loads": [{"kg": 25, "from": 0, "to": 220}, {"kg": 24, "from": 100, "to": 120}],
-})
+check({**BOOKSHELF, "shelf_loads": [shelf(25, 0, 220), shelf(24, 100, 120)]})
 
 for seed in range(150):
     try:
-        check(any_design(random.Random(seed)), ["--elements", "1500", "--rounds", "5"])
+        check(any_design(random.Random(seed)), elements=1500, rounds=5)
     except AssertionError as error:
         raise AssertionError(f"seed {seed}: {error}") from None

@@ -26,8 +26,8 @@ def is_material(outlines, x, y):
     return crossings % 2 == 1
 
 
-def read_svg(path):
-    root = xml.parse(path).getroot()
+def read_svg(text):
+    root = xml.fromstring(text)
     outlines = []
     for element in root.iter(SVG + "path"):
         assert element.get("d").endswith(" Z"), "an SVG path is open"
@@ -36,8 +36,8 @@ def read_svg(path):
     return outlines, holes
 
 
-def read_dxf(path, height):
-    lines = path.read_text().splitlines()
+def read_dxf(text, height):
+    lines = text.splitlines()
     entities = []
     for code, value in zip(lines[::2], lines[1::2]):
         if code == "0":
@@ -100,11 +100,19 @@ def check_regions(design, outlines):
         assert not is_hit and not is_material(outlines, x, y), "an obstacle is hit"
 
 
-def check_files(design, folder, stderr):
+def check_dxf(design, files):
+    """It has to have the same cuts as the SVG."""
+    outlines, holes = read_svg(files["cut.svg"])
+    dxf_outlines, dxf_holes = read_dxf(files["cut.dxf"], design["height"])
+    assert list(map(len, dxf_outlines + [dxf_holes])) == list(map(len, outlines + [holes]))
+    assert all(math.dist(a, b) < 0.002 for a, b in zip(sum(dxf_outlines, dxf_holes), sum(outlines, holes)))
+
+
+def check_files(design, result):
     """Checks rules 2 to 4 and the warning about pieces, and returns the share of the budget that's used."""
-    outlines, holes = read_svg(folder / "cut.svg")
+    outlines, holes = read_svg(result.files["cut.svg"])
     pieces = sum(area(outline) > 0 for outline in outlines)
-    assert re.findall(r"fall into (\d+) pieces", stderr) == ([str(pieces)] if pieces > 1 else []), (pieces, stderr)
+    assert re.findall(r"fall into (\d+) pieces", result.stderr) == ([str(pieces)] if pieces > 1 else []), (pieces, result.stderr)
     check_regions(design, outlines)
     drilled = [screw for screw in design["screws"] if screw["x"] != 0] + design.get("rod_loads", [])
     assert holes == [(hole["x"], hole["y"], hole["diameter"] / 2) for hole in drilled]
@@ -114,9 +122,6 @@ def check_files(design, folder, stderr):
     allowed = design["width"] * design["height"] * design["keep_percent"] / 100
     assert kept < allowed + 0.5, (kept, allowed)
 
-    dxf_outlines, dxf_holes = read_dxf(folder / "cut.dxf", design["height"])
-    assert list(map(len, dxf_outlines + [dxf_holes])) == list(map(len, outlines + [holes]))
-    assert all(math.dist(a, b) < 0.002 for a, b in zip(sum(dxf_outlines, dxf_holes), sum(outlines, holes)))
-
-    xml.parse(folder / "preview.svg")
+    check_dxf(design, result.files)
+    xml.fromstring(result.files["preview.svg"])
     return kept / allowed

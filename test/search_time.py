@@ -1,36 +1,28 @@
 #!/usr/bin/env python3
 """Checks that max_sag works out about one case's figures for each candidate, whichever case rules them out."""
-import json
-import os
-import pathlib
 import resource
-import subprocess
+
+from designs import SMALL, box, shelf
+from program import run
 
 CEILING = 60
 
 # The strip spans a recess, so each case's figures need a finer grid, and cost far more than shaping.
-DESIGN = {
-    "width": 120, "height": 90, "material": "plywood", "thickness": 12, "keep_percent": CEILING,
-    "screws": [{"x": 10, "y": y, "diameter": 4} for y in (20, 75)],
-    "shelf_strip": 4,
-    "keep_clear": [{"shape": "box", "x": 25, "y": 4, "width": 70, "height": 12}],
-}
+DESIGN = {**SMALL, "keep_percent": CEILING, "shelf_strip": 4, "shelf_loads": [], "keep_clear": [box(25, 4, 70, 12)]}
 
 
-def run(design):
+def timed(design):
     """Returns the warnings, and the CPU time on one core, which other work on the machine hardly changes."""
-    pathlib.Path("design.json").write_text(json.dumps(design))
-    command = [os.environ["PROGRAM"], "design.json", "--out", "out", "--elements", "1000", "--rounds", "8"]
     before = resource.getrusage(resource.RUSAGE_CHILDREN).ru_utime
-    result = subprocess.run(command, env={**os.environ, "STET_CORES": "1"}, capture_output=True, encoding="utf-8", check=True)
+    result = run(design, elements=1000, rounds=8, cores=1)
     return result.stderr, resource.getrusage(resource.RUSAGE_CHILDREN).ru_utime - before
 
 
 def check(loads, max_sag):
     """Only one of the loads sags too far, and it does at every candidate."""
-    cases = [{"name": str(i), "shelf_loads": [{"kg": kg, "from": at, "to": at + 10}]} for i, (kg, at) in enumerate(loads)]
-    _, alone = run({**DESIGN, "load_cases": cases})
-    warnings, search = run({**DESIGN, "load_cases": cases, "max_sag": max_sag})
+    cases = [{"name": str(i), "shelf_loads": [shelf(kg, at, at + 10)]} for i, (kg, at) in enumerate(loads)]
+    _, alone = timed({**DESIGN, "load_cases": cases})
+    warnings, search = timed({**DESIGN, "load_cases": cases, "max_sag": max_sag})
     print(f"the search took as long as {search / alone:.1f} runs of {alone:.2f} s")
     assert "no bracket up to keep_percent" in warnings, warnings
     assert search < CEILING / 3 * alone
