@@ -35,3 +35,15 @@ SMALL = {
     "screws": screws(10, 20, 75, 4),
     "shelf_loads": [shelf(10, 0, 120)],
 }
+
+# An obstacle runs right across it.
+SPLIT = {**SMALL, "keep_percent": 100, "keep_clear": [box(0, 45, 120, 10)]}
+
+# It has a rod and no shelf loads, and is meant for a max_sag.
+COAT_RAIL = {
+    "width": 170, "height": 160, "material": "aluminum", "thickness": 4, "keep_percent": 40,
+    "shelf_strip": 8,
+    "screws": screws(12, 24, 146, 4),
+    "rod_loads": [rod(2, 140, 60, 19)],
+    "load_cases": [{"name": "empty"}, {"name": "coats", "rod_kg": [8]}],
+}

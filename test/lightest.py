@@ -1,0 +1,38 @@
+#!/usr/bin/env python3
+"""Checks the bracket that the built program chooses for designs with a max_sag and no kerf."""
+from checks import check_same_cut, check_summary
+from designs import BOOKSHELF, CLOSET, COAT_RAIL
+from program import run
+
+# The lightest bracket is the one that its keep_percent gives.
+result = run({**CLOSET, "max_sag": 1, "load_cases": []})
+check_summary(result, """
+    Space     300 x 220 mm, as 117 x 86 elements
+    Material  16.9% kept, 136 g of 18 mm plywood
+    Sag       about 0.845 mm under 35 kg, 300 mm from the wall
+    Rod       drops about 0.305 mm, at x = 255, y = 75
+    Lightest  keep_percent 17 meets max_sag
+""")
+check_same_cut(result, {**CLOSET, "keep_percent": 17})
+
+# The rod's drop decides, and is printed as just max_sag.
+check_summary(run({**COAT_RAIL, "max_sag": 0.016}), """
+    Space     170 x 160 mm, as 103 x 97 elements
+    Material  18.8% kept, 55 g of 4 mm aluminum
+    Case      empty
+    Sag       about 0.002 mm under 2 kg, 76 mm from the wall
+    Rod       drops about 0.003 mm, at x = 140, y = 60
+    Case      coats
+    Sag       about 0.010 mm under 10 kg, 76 mm from the wall
+    Rod       drops about 0.016 mm, at x = 140, y = 60
+    Lightest  keep_percent 19 meets max_sag
+""")
+
+# If none serves, the maker is warned, and gets the bracket for keep_percent.
+result = run({**BOOKSHELF, "keep_percent": 12.5, "max_sag": 0.5})
+check_summary(result, """
+    Space     220 x 170 mm, as 114 x 88 elements
+    Material  12.5% kept, 38 g of 12 mm plywood
+    Sag       about 0.611 mm under 25 kg, 220 mm from the wall
+""", warning="no bracket up to keep_percent is both sound and within max_sag")
+check_same_cut(result, {**BOOKSHELF, "keep_percent": 12.5})
