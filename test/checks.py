@@ -5,7 +5,7 @@ from program import attempt, run
 
 
 def check_summary(result, summary, warning=None):
-    """The summary is every line between the sketch and Wrote. With no `warning`, there may be none."""
+    """The summary is every line between the sketch and Wrote. Unless a `warning` is given, there must be none."""
     found = result.stdout.split("\n\n")[-1].lstrip("\n")
     assert found == textwrap.dedent(summary).lstrip("\n") + "Wrote     cut.svg, cut.dxf, preview.svg in out\n", found
     assert warning in result.stderr if warning else result.stderr == "", result.stderr

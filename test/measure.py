@@ -1,4 +1,5 @@
 """Reads the cut files, and measures them against the design with no help from the program."""
+import collections
 import math
 import re
 import xml.etree.ElementTree as xml
@@ -24,6 +25,32 @@ def is_material(outlines, x, y):
         for (ax, ay), (bx, by) in sides(outline)
     )
     return crossings % 2 == 1
+
+
+def points_along(outlines):
+    """Yields every corner, and points at most 0.5 mm apart between them."""
+    for outline in outlines:
+        for a, b in sides(outline):
+            steps = 2 + int(math.dist(a, b) / 0.5)
+            for i in range(steps):
+                yield a[0] + (b[0] - a[0]) * i / steps, a[1] + (b[1] - a[1]) * i / steps
+
+
+def distance_to_side(x, y, a, b):
+    run, rise = b[0] - a[0], b[1] - a[1]
+    along = min(max(((x - a[0]) * run + (y - a[1]) * rise) / (run * run + rise * rise or 1), 0), 1)
+    return math.hypot(a[0] + along * run - x, a[1] + along * rise - y)
+
+
+def distances(outlines, others, reach):
+    """Yields how far each point along `outlines` is from `others`. Beyond `reach`, it may say more."""
+    near = collections.defaultdict(list)
+    for a, b in (side for other in others for side in sides(other)):
+        columns, rows = (range(math.floor(min(ends) - reach), math.floor(max(ends) + reach) + 1) for ends in zip(a, b))
+        for square in ((column, row) for column in columns for row in rows):
+            near[square].append((a, b))
+    for x, y in points_along(outlines):
+        yield min((distance_to_side(x, y, *side) for side in near[math.floor(x), math.floor(y)]), default=math.inf)
 
 
 def read_svg(text):
