@@ -195,6 +195,20 @@ fn files_in_out() -> List<(Text, Text)> {
   all.filter(((path, _)) => path.starts_with("out/")).sorted()
 }
 
+test "a design that has a cut file's name in the output folder is all that's left there"
+    with scenarios {
+  with_tool(() => {
+    write_file("out/cut.dxf", small_source)
+    before = files_in_out()
+    expect run_command("out/cut.dxf --out out {quick}") == CommandResult {
+      exit_code: 2,
+      stderr: "bracket: cut.dxf would overwrite the design file\n",
+    }
+
+    expect before.size == 1 and files_in_out() == before
+  })
+}
+
 test "if a folder is in the way of one file, none is made or changed" with scenarios {
   with_tool(() => {
     (blocked, has_old_files) = (names[each(0..3)], each(false, true))

@@ -3,7 +3,7 @@
 from xml.etree import ElementTree
 
 from checks import check_refused, check_same_cut, check_summary
-from designs import BOOKSHELF, CLOSET, COAT_RAIL, PIPE, SPLIT, box, rod, screws, shelf
+from designs import BOOKSHELF, CLOSET, COAT_RAIL, PIPE, SMALL, SPLIT, box, rod, screws, shelf
 from measure import area, check_dxf, distances, is_material, read_svg
 from program import run
 
@@ -152,6 +152,14 @@ check_same_cut(lightest, {**TINY, "keep_percent": 46}, **QUICK)
 check_refused({**BOOKSHELF, "kerf": -0.1}, "kerf")
 check_refused({**BOOKSHELF, "kerf": 2.01}, "kerf")
 check_refused({**SLOTTED, "kerf": 2}, "kerf is too wide to cut out keep_clear[0]")
+check_refused(
+    {**SMALL, "keep_percent": 100, "kerf": 2, "keep_clear": [box(60, 30, 0.5, 30)]},
+    "kerf is too wide to cut out keep_clear[0]",
+)
+check_refused(
+    {**SMALL, "kerf": 1, "rod_loads": [rod(1, 60, 40, 1)]},
+    "kerf is too wide to cut the hole for rod_loads[0]",
+)
 check_refused(
     {**TINY, "keep_percent": 45, "max_sag": 0.113},
     "kerf is too wide for this bracket's gaps, and would leave more than keep_percent",

@@ -1,7 +1,7 @@
 #!/usr/bin/env python3
 """Checks the bracket that the built program chooses for designs with a max_sag and no kerf."""
-from checks import check_same_cut, check_summary
-from designs import BOOKSHELF, CLOSET, COAT_RAIL
+from checks import check_refused, check_same_cut, check_summary
+from designs import BOOKSHELF, CLOSET, COAT_RAIL, SMALL, shelf
 from program import run
 
 # The lightest bracket is the one that its keep_percent gives.
@@ -28,6 +28,29 @@ check_summary(run({**COAT_RAIL, "max_sag": 0.016}), """
     Lightest  keep_percent 19 meets max_sag
 """)
 
+# The lightest case decides, though the heaviest is tried first.
+check_summary(run({
+    **SMALL,
+    "material": "acrylic",
+    "max_sag": 0.3,
+    "shelf_loads": [],
+    "load_cases": [
+        {"name": "near the wall", "shelf_loads": [shelf(30, 20, 40)]},
+        {"name": "at the tip", "shelf_loads": [shelf(4, 100, 120)]},
+        {"name": "in the middle", "shelf_loads": [shelf(12, 50, 70)]},
+    ],
+}, elements=3000, rounds=25), """
+    Space     120 x 90 mm, as 63 x 47 elements
+    Material  29.0% kept, 45 g of 12 mm acrylic
+    Case      near the wall
+    Sag       about 0.070 mm under 30 kg, 120 mm from the wall
+    Case      at the tip
+    Sag       about 0.265 mm under 4 kg, 120 mm from the wall
+    Case      in the middle
+    Sag       about 0.099 mm under 12 kg, 120 mm from the wall
+    Lightest  keep_percent 29 meets max_sag
+""")
+
 # If none serves, the maker is warned, and gets the bracket for keep_percent.
 result = run({**BOOKSHELF, "keep_percent": 12.5, "max_sag": 0.5})
 check_summary(result, """
@@ -36,3 +59,6 @@ check_summary(result, """
     Sag       about 0.611 mm under 25 kg, 220 mm from the wall
 """, warning="no bracket up to keep_percent is both sound and within max_sag")
 check_same_cut(result, {**BOOKSHELF, "keep_percent": 12.5})
+
+# If every candidate is refused, the reason is the one for keep_percent.
+check_refused({**SMALL, "keep_percent": 5, "max_sag": 1}, "keep_percent is below the 12.7% that has to be solid", elements=300)

@@ -58,6 +58,42 @@ check_summary(run({
     Rod       drops about 0.001 mm, at x = 170, y = 50
 """)
 
+# One case is light on the shelf, and in both the hook is light.
+check_summary(run({
+    "width": 300, "height": 220, "material": "mdf", "thickness": 18, "keep_percent": 35,
+    "screws": screws(15, 30, 205, 5),
+    "rod_loads": [rod(1, 240, 70, 25), rod(0.1, 270, 170, 8)],
+    "load_cases": [{"name": "coats", "rod_kg": [19, 0]}, {"name": "boxes", "shelf_loads": [shelf(15, 0, 300)]}],
+}), """
+    Space     300 x 220 mm, as 117 x 86 elements
+    Material  34.9% kept, 311 g of 18 mm mdf
+    Case      coats
+    Sag       about 0.109 mm under 20.1 kg, 300 mm from the wall
+    Rod       drops about 0.097 mm, at x = 240, y = 70
+    Rod       drops about 0.112 mm, at x = 270, y = 170
+    Case      boxes
+    Sag       about 0.089 mm under 16.1 kg, 300 mm from the wall
+    Rod       drops about 0.045 mm, at x = 240, y = 70
+    Rod       drops about 0.050 mm, at x = 270, y = 170
+""")
+
+# A load right above the screws has its sag doubted, and the other case doesn't.
+check_summary(run({
+    **BOOKSHELF,
+    "shelf_loads": [],
+    "load_cases": [
+        {"name": "books", "shelf_loads": [shelf(25, 0, 220)]},
+        {"name": "vase", "shelf_loads": [shelf(5, 12, 12)]},
+    ],
+}), """
+    Space     220 x 170 mm, as 114 x 88 elements
+    Material  26.0% kept, 79 g of 12 mm plywood
+    Case      books
+    Sag       about 0.098 mm under 25 kg, 220 mm from the wall
+    Case      vase
+    Sag       about 0.002 mm under 5 kg, 12 mm from the wall, but it may be more
+""")
+
 # A shape in pieces has no lines for its cases.
 check_summary(run({
     **SPLIT,

@@ -1,7 +1,7 @@
 #!/usr/bin/env python3
 """Checks the built program's summary for designs with no load_cases, max_sag or kerf, at full size."""
 from checks import check_summary
-from designs import SPLIT, box, circle, rod, screws, shelf
+from designs import BOOKSHELF, SPLIT, box, circle, rod, screws, shelf
 from program import run
 
 # A bare arm, with thin struts.
@@ -119,4 +119,18 @@ check_summary(run({
     Sag       about 0.006 mm under 30.1 kg, 300 mm from the wall
     Rod       drops about 0.004 mm, at x = 255, y = 75
     Rod       drops about 0.004 mm, at x = 280, y = 160
+""")
+
+# The load is between two screws that are side by side, so the rod beyond them rises.
+check_summary(run({
+    **BOOKSHELF,
+    "keep_percent": 40,
+    "screws": [{"x": x, "y": 18, "diameter": 4.5} for x in (12, 90)],
+    "shelf_loads": [shelf(25, 40, 60)],
+    "rod_loads": [rod(0.01, 205, 18, 10)],
+}), """
+    Space     220 x 170 mm, as 114 x 88 elements
+    Material  40.0% kept, 122 g of 12 mm plywood
+    Sag       about 0.006 mm under 25.01 kg, 50 mm from the wall
+    Rod       drops about -0.002 mm, at x = 205, y = 18
 """)
