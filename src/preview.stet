@@ -1,11 +1,11 @@
 // Pictures of a finished bracket: a sketch for the terminal, and an SVG of it on the wall.
 import markup
 import ./bracket { Bracket }
+import ./coverage { coverage }
 import ./cut_files { mm, path_data }
 import ./design { Circle, Design, Loading, is_edgewise }
 import ./geometry { Point, Region, box }
 import ./layout { Mesh }
-import ./sag { coverage }
 import ./shape { Shape }
 import ./stiffness { Grid }
 

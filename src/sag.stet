@@ -1,15 +1,14 @@
 // Estimates how far the shelf and the rods drop, by loading the smoothed shape that will be cut.
-import ./design { Circle, Design, Loading }
-import ./geometry { Point, Region, disc, places_near }
-import ./lanes { Pair, total }
-import ./layout { Layout, Mesh, screw_stiffness }
-import ./outline { Outline }
+import ./design { Design, Loading }
+import ./displacements { bending_work, drop_at, lowest_node, off_center_work, work_of }
+import ./lanes { Pair }
+import ./layout { Layout }
 import ./plane { Plane }
 import ./shape { Shape }
+import ./shape_sheet { air_cells, opened_sheet, sheet_of }
 import ./sheet { Sheet }
 import ./solver { Load, NoConvergence, Solver, max_iterations }
-import ./stiffness { Count, Node }
-import ./struts { narrow_gaps }
+import ./stiffness { Count }
 
 // In millimeters, downward. If it's rough, the grid was too coarse, and the real drop may be more.
 pub data Drop { drop: F64, is_rough: Bool }
@@ -19,10 +18,6 @@ pub data Drop { drop: F64, is_rough: Bool }
 pub data Sag { drop: F64, x: F64, is_rough: Bool, rods: List<Drop> }
 
 const newtons_per_kg = 9.80665
-
-// Where there's no material, this much stiffness keeps the equations solvable. It has to be far
-// below that of the thinnest arm in bending, which is about the cube of its depth over its length.
-const void_modulus = 1e-12
 
 // The grid leaves far larger errors than these do.
 const tolerance = 1e-4
@@ -38,10 +33,6 @@ const finer_iterations = 300
 
 // A strip that's fewer cells deep is so stiff that a span could sag most, and hardly seem to bend.
 const least_strip_cells = 1.5
-
-// An obstacle or a gap that's fewer cells across is a slot. The cells on its two sides may share
-// nodes, which joins what the cut leaves apart.
-const slot_cells = 2.0
 
 // A drop may change by this share when no cell can reach across an obstacle or a gap.
 const most_across_gaps = 0.05
@@ -172,11 +163,11 @@ fn Sag.doubt_what_leans(
   if @is_rough and @rods.all(rod => rod.is_rough) { return }
 
   design = layout.design
-  were_void = void_cells(sheet)
+  were_air = air_cells(sheet)
   opened = opened_sheet(layout, shape, sheet) else return
 
   // On a fine grid there's often nothing to open, and this would only repeat the solve that's done.
-  if void_cells(opened) == were_void and limit <= finer_iterations { return }
+  if air_cells(opened) == were_air and limit <= finer_iterations { return }
 
   loads = layout.loads(loading)
   (_, freed) = loaded(opened, loads, tolerance, finer_iterations) catch NoConvergence(_) {
@@ -195,192 +186,9 @@ fn Sag.doubt_what_leans(
   }
 }
 
-fn void_cells(sheet: Sheet) -> Int {
-  sheet.moduli.rows(0, sheet.grid.rows)
-    .sum(eight => eight.count(modulus => modulus == void_modulus))
-}
-
-// Returns none if there's no obstacle or gap to open.
-fn opened_sheet(layout: Layout, shape: Shape, take sheet: Sheet) -> Sheet? {
-  slot_width = slot_cells * layout.mesh.cell_size()
-  gaps = narrow_gaps(shape, slot_width)
-  if layout.design.keep_clear.is_empty() and gaps.is_empty() { return none }
-
-  var opened = sheet
-  for gap in gaps { open_edges(layout.mesh, disc(gap, slot_width), edit opened) }
-  for obstacle in layout.design.clear_regions() { open_around(layout, obstacle, edit opened) }
-  opened
-}
-
-// Empties the cells of a region that are only partly material.
-fn open_edges(mesh: Mesh, region: Region, edit sheet: Sheet) {
-  mesh.each_cell_touching(region, (column, row) => {
-    edit modulus = sheet.moduli.row(row)[column / 8][column % 8]
-    if modulus < 1.0 - 1e-9 { modulus = void_modulus }
-  })
-}
-
-// Empties the cells that touch an obstacle. A solid part may keep its own, unless that's a slot.
-fn open_around(layout: Layout, obstacle: Region, edit sheet: Sheet) {
-  mesh = layout.mesh
-  Region { low, high, radius } = obstacle
-  is_slot = min(high.x - low.x, high.y - low.y) + 2.0 * radius < slot_cells * mesh.cell_size()
-  mesh.each_cell_touching(obstacle, (column, row) => {
-    is_spared = not is_slot and layout.roles[row * mesh.grid.columns + column] is :solid
-    if not is_spared { sheet.moduli.row(row)[column / 8][column % 8] = void_modulus }
-  })
-}
-
 // Returns the sheet and its displacements, and frees the rest of the solver.
 fn loaded(take sheet: Sheet, loads: [Load], accuracy: F64, limit: Int) -> (Sheet, Plane<Pair>) {
   var solver = Solver(sheet, [copy loads])
   _ = solver.solve(accuracy, limit)
   (take solver.sheet, solver.displacements.remove(0))
-}
-
-fn lowest_node(layout: Layout, displacements: Plane<Pair>) -> Node {
-  shelf = List.filled_by(layout.mesh.grid.columns + 1, column => Node { column, row: 0 })
-  shelf.max_by(node => drop_at(displacements, node)) else panic("the shelf has nodes")
-}
-
-fn work_of(loads: [Load], displacements: Plane<Pair>) -> F64 {
-  loads.sum(load => load.y * drop_at(displacements, load.node))
-}
-
-fn drop_at(displacements: Plane<Pair>, node: Node) -> F64 { move_at(displacements, node).y }
-
-fn move_at(displacements: Plane<Pair>, node: Node) -> Point {
-  eight = displacements.row(node.row)[node.column / 8]
-  Point { x: eight.x[node.column % 8], y: eight.y[node.column % 8] }
-}
-
-// A screw's force is off its center, and so has a moment. This is the work that those moments under
-// each set of displacements do through the other.
-fn off_center_work(layout: Layout, first: Plane<Pair>, second: Plane<Pair>) -> F64 {
-  mesh = layout.mesh
-  layout.design.screws.sum(screw => {
-    node = mesh.nearest_node(screw.center())
-    held = mesh.cell_at(node.column, node.row).low
-    (x, y) = (screw.x - held.x, screw.y - held.y)
-    (a, b) = (move_at(first, node), move_at(second, node))
-    screw_stiffness * (
-      (x * a.y - y * a.x) * turn_at(mesh, second, node)
-        + (x * b.y - y * b.x) * turn_at(mesh, first, node)
-    )
-  })
-}
-
-// The angle that a screw turns through. Its pad reaches the nodes above and below its own.
-fn turn_at(mesh: Mesh, displacements: Plane<Pair>, node: Node) -> F64 {
-  above = move_at(displacements, Node { ..node, row: node.row - 1 })
-  below = move_at(displacements, Node { ..node, row: node.row + 1 })
-  (above.x - below.x) / (2.0 * mesh.cell_height)
-}
-
-// The work that the cells' bending under one set of displacements does through another.
-simd fn bending_work(sheet: Sheet, first: Plane<Pair>, second: Plane<Pair>) -> F64 {
-  var sums = Pair {}
-  for row in 0..sheet.grid.rows {
-    for i, moduli in sheet.moduli.row(row) {
-      products = twists(first, row, i).times(twists(second, row, i))
-      sums = sums.plus_product(products, Pair { x: moduli, y: moduli })
-    }
-  }
-
-  sheet.element.twist_x * total(sums.x) + sheet.element.twist_y * total(sums.y)
-}
-
-// How the displacements differ between the two diagonals of eight cells, which is how a cell bends.
-inline fn twists(displacements: Plane<Pair>, row: Int, i: Int) -> Pair {
-  (top, bottom) = (displacements.from(row), displacements.from(row + 1))
-  rises = bottom[i].minus(top[i])
-  rises.shifted_left(bottom[i + 1].minus(top[i + 1])).minus(rises)
-}
-
-// A cell is as stiff as the share of it that's material.
-fn sheet_of(layout: Layout, shape: Shape) -> Sheet {
-  (design, mesh) = (layout.design, layout.mesh)
-  without_rods = Shape { ..shape, holes: design.rod_loads.map(load => load.hole()) }
-  var shares = coverage(mesh, without_rods.all_outlines())
-  for screw in design.screws { add_screw(mesh, screw, edit shares) }
-  for rod in design.rod_loads { add_rim(mesh, rod.hole().region(), edit shares) }
-
-  var sheet = layout.blank_sheet()
-  columns = mesh.grid.columns
-  for row in 0..mesh.grid.rows {
-    edit line = sheet.moduli.row(row)
-    for column, share in shares.chunk(row, columns) {
-      line[column / 8][column % 8] = max(share, void_modulus)
-    }
-  }
-
-  sheet
-}
-
-// A screw is this many times as stiff as the sheet, which is as good as rigid.
-const screw_modulus = 50.0
-
-// A screw fills its hole, and turns freely around the node that it holds. Without it the sheet
-// would hang on a point, and sag further each time that the grid was made finer.
-fn add_screw(mesh: Mesh, screw: Circle, edit moduli: [F64]) {
-  node = mesh.nearest_node(screw.center())
-  center = mesh.cell_at(node.column, node.row).low
-  (left, right) =
-    places_near(center.x, center.x, screw.radius(), mesh.cell_width, mesh.grid.columns)
-  (top, bottom) = places_near(center.y, center.y, screw.radius(), mesh.cell_height, mesh.grid.rows)
-  for row in top..bottom {
-    for column in left..right {
-      cell = mesh.cell_at(column, row)
-      depth = screw.radius() - center.distance_to(cell.low.toward(cell.high, 0.5))
-      share = (0.5 + depth / mesh.cell_size()).clamp(0.0, 1.0)
-      moduli[row * mesh.grid.columns + column] /= 1.0 - share + share / screw_modulus
-    }
-  }
-}
-
-// `coverage` can miss a sliver of this share of a cell.
-const least_rim_share = 0.5 / F64(lines_per_cell)
-
-// A rod presses on each cell that its hole's edge passes through, so none of those may be empty.
-fn add_rim(mesh: Mesh, hole: Region, edit moduli: [F64]) {
-  mesh.each_cell_touching(hole, (column, row) => {
-    edit modulus = moduli[row * mesh.grid.columns + column]
-    if not hole.covers(mesh.cell_at(column, row)) { modulus = max(modulus, least_rim_share) }
-  })
-}
-
-const lines_per_cell = 16
-
-// The share of each cell that the outlines enclose, measured along level lines.
-pub fn coverage(mesh: Mesh, outlines: [Outline]) -> List<F64> {
-  columns = mesh.grid.columns
-  lines_per_mm = F64(lines_per_cell) / mesh.cell_height
-
-  // At first each cell holds its difference from the one on its left.
-  var shares = List.filled(mesh.grid.cells(), 0.0)
-  for outline in outlines {
-    for side in outline.segments() {
-      (from, to) = (side.from.y * lines_per_mm - 0.5, side.to.y * lines_per_mm - 0.5)
-
-      // Material begins where an outline goes up, and ends where it comes down.
-      change = (from - to).sign() / F64(lines_per_cell)
-      for line in min(from, to).ceil().to_int_clamped()..max(from, to).ceil().to_int_clamped() {
-        x = side.from.toward(side.to, (F64(line) - from) / (to - from)).x / mesh.cell_width
-        column = x.to_int_clamped()
-        edit row = shares[line / lines_per_cell * columns..][..columns]
-        if column < columns { row[column] += change * (F64(column + 1) - x) }
-        if column + 1 < columns { row[column + 1] += change * (x - F64(column)) }
-      }
-    }
-  }
-
-  for row in 0..mesh.grid.rows {
-    var sum = 0.0
-    for edit share in shares.chunk(row, columns) {
-      sum += share
-      share = sum
-    }
-  }
-
-  shares
 }

@@ -1,23 +1,13 @@
 import random
 import ./bracket { Bracket }
-import ./design { Rectangle, RodLoad, ShelfLoad }
+import ./design { Circle, Rectangle, RodLoad, ShelfLoad }
 import ./fine_model { FineDrops, fine_drops }
 import ./fixtures { busy_design, design_with_cases, polygon, small_design, written_plainly }
 import ./geometry { Point }
+import ./layout { Mesh }
 import ./outline { Segment }
 import ./shape { smooth_shape }
-import ./textbook { are_near }
 import ./trim { without_obstacles }
-
-test "coverage is each cell's share inside the outlines" {
-  triangle = polygon([(0.0, 0.0), (6.0, 0.0), (0.0, 6.0)])
-  opening = polygon([(0.5, 0.5), (0.5, 1.5), (1.5, 1.5), (1.5, 0.5)])
-  expect are_near(
-    coverage(Mesh(6.0, 6.0, 9), [triangle, opening]),
-    [0.75, 1.0, 0.5, 1.0, 0.5, 0.0, 0.5, 0.0, 0.0],
-    1e-12,
-  )
-}
 
 // These designs are each loaded in one way.
 fn estimate_sag(layout: Layout, shape: Shape, max_cells: Count = 1 << 20) -> Sag? {
