@@ -100,7 +100,7 @@ pub fn Bracket.summary(self) -> List<Text> {
 }
 
 fn sag_line(sag: Sag, loading: Loading) -> Text {
-  "Sag       about {printed_drop(sag.drop)} mm under {loading.total_kg().round_to(3)} kg, {sag.x.to_fixed(0)} mm from the wall{doubt(sag.is_rough)}"
+  "Sag       about {printed_drop(sag.shelf.drop)} mm under {loading.total_kg().round_to(3)} kg, {sag.x.to_fixed(0)} mm from the wall{doubt(sag.shelf.is_rough)}"
 }
 
 fn rod_line(rod: Drop, center: Point) -> Text {

@@ -208,7 +208,7 @@ test "on the default grid, the strip of a bracket for a rod alone is joined to t
 }
 
 test "the summary says if the sag is rough" {
-  sag = Sag { drop: 1.5, x: 120.0, is_rough: true, rods: [] }
+  sag = Sag { shelf: Drop { drop: 1.5, is_rough: true }, x: 120.0, rods: [] }
   expect Bracket { ..Bracket(small_design(), 300, 1), sags: [sag] }.summary()[2]
     == "Sag       about 1.500 mm under 10 kg, 120 mm from the wall, but it may be more"
 }
@@ -219,7 +219,7 @@ test "each rod gets a line after the sag's, unless the shape is in pieces" {
     Drop { drop: -0.0004, is_rough: false },
     Drop { drop: -0.0926, is_rough: true },
   ]
-  sag = Sag { drop: 1.5, x: 120.0, is_rough: false, rods }
+  sag = Sag { shelf: Drop { drop: 1.5, is_rough: false }, x: 120.0, rods }
   expect Bracket { ..bracket, sags: [sag] }.summary()[2..] == [
     "Sag       about 1.500 mm under 10 kg, 120 mm from the wall",
     "Rod       drops about 0.000 mm, at x = 95, y = 50",
@@ -231,9 +231,8 @@ test "each rod gets a line after the sag's, unless the shape is in pieces" {
 test "each case is named before its own lines, unless the shape is in pieces" {
   bracket = Bracket(design_with_cases(), 300, 1)
   sags = [1.0, 2.0, 3.0].map(drop => Sag {
-    drop,
+    shelf: Drop { drop, is_rough: drop == 2.0 },
     x: 20.0 * drop,
-    is_rough: drop == 2.0,
     rods: [Drop { drop: drop / 10.0, is_rough: drop == 3.0 }],
   })
 

@@ -20,8 +20,8 @@ spec fn is_sound(bracket: Bracket) -> Bool {
 // Whether each of one loading's figures is printed as at most `max_sag`, and with no doubt.
 spec fn meets(sag: Sag, max_sag: F64) -> Bool {
   opaque
-  not sag.is_rough
-    and as_printed(sag.drop) <= max_sag
+  not sag.shelf.is_rough
+    and as_printed(sag.shelf.drop) <= max_sag
     and every rod in sag.rods { not rod.is_rough and as_printed(rod.drop) <= max_sag }
 }
 
@@ -164,15 +164,13 @@ fn worst_fault(sags: [Sag], max_sag: F64) -> Int? {
 }
 
 fn greatest_drop(sag: Sag) -> F64 {
-  max(sag.drop, sag.rods.map(rod => rod.drop).max() else sag.drop)
+  sag.drops().map(each => each.drop).max() else panic("the shelf has a drop")
 }
 
 fn is_within(sag: Sag, max_sag: F64) -> Bool {
   claim result == meets(sag, max_sag)
 
-  not sag.is_rough
-    and as_printed(sag.drop) <= max_sag
-    and sag.rods.all(rod => not rod.is_rough and as_printed(rod.drop) <= max_sag)
+  sag.drops().all(each => not each.is_rough and as_printed(each.drop) <= max_sag)
 }
 
 fn as_printed(drop: F64) -> F64 { printed_drop(drop).to_float() else panic("a drop is finite") }

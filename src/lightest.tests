@@ -14,9 +14,10 @@ test "a figure is judged as it's printed, and a doubted one is never within the 
   (drop, is_rough, expected) =
     each((0.0164, false, true), (0.0166, false, false), (-5.0, false, true), (0.001, true, false))
   sound = Drop { drop: 0.0, is_rough: false }
-  expect is_within(Sag { drop, x: 0.0, is_rough, rods: [sound] }, 0.016) == expected
+  expect is_within(Sag { shelf: Drop { drop, is_rough }, x: 0.0, rods: [sound] }, 0.016) == expected
   rods: List<Drop> = [sound, Drop { drop, is_rough }]
-  expect is_within(Sag { drop: 0.0, x: 0.0, is_rough: false, rods }, 0.016) == expected
+  expect is_within(Sag { shelf: Drop { drop: 0.0, is_rough: false }, x: 0.0, rods }, 0.016)
+    == expected
 }
 
 // It goes by what the maker would read.
@@ -88,9 +89,11 @@ test "a candidate that the kerf can't cut doesn't serve" {
 }
 
 test "the case to try first is one that isn't within the limit, and else the one that drops most" {
-  sags = [0.3, 0.9, 0.1].map(drop => Sag { drop, x: 0.0, is_rough: false, rods: [] })
+  sags =
+    [0.3, 0.9, 0.1].map(drop => Sag { shelf: Drop { drop, is_rough: false }, x: 0.0, rods: [] })
   expect worst_fault(sags, 1.0) is none and worst_fault(sags, 0.2) == 1
-  expect worst_fault(sags + [Sag { ..sags[2], is_rough: true }], 1.0) == 3
+  expect worst_fault(sags + [Sag { ..sags[2], shelf: Drop { drop: 0.1, is_rough: true } }], 1.0)
+    == 3
   expect worst_fault(sags + [Sag { ..sags[2], rods: [Drop { drop: 2.0, is_rough: false }] }], 0.2)
     == 3
 }

@@ -13,9 +13,12 @@ import ./stiffness { Count }
 // In millimeters, downward. If it's rough, the grid was too coarse, and the real drop may be more.
 pub data Drop { drop: F64, is_rough: Bool }
 
-// The shelf's lowest point is at `x` from the wall, and drops as in a Drop. The rods are in the
+// The shelf's drop is that of its lowest point, which is at `x` from the wall. The rods are in the
 // design's order.
-pub data Sag { drop: F64, x: F64, is_rough: Bool, rods: List<Drop> }
+pub data Sag { shelf: Drop, x: F64, rods: List<Drop> }
+
+// The shelf's comes first.
+pub fn Sag.drops(self) -> List<Drop> { [@shelf] + @rods }
 
 const newtons_per_kg = 9.80665
 
@@ -77,7 +80,7 @@ pub fn sag_under(
   // Nothing is optimized on the finer grids, so the budget mustn't rule one out.
   design = Design { ..layout.design, keep_percent: 100.0 }
   var sag = sag_on(layout, shape, loading, max_iterations), cells = layout.mesh.grid.cells()
-  while (sag.is_rough or sag.rods.any(rod => rod.is_rough)) and 4 * cells <= max_cells {
+  while sag.drops().any(drop => drop.is_rough) and 4 * cells <= max_cells {
     cells *= 4
     sag = sag_on(Layout(design, cells), shape, loading, finer_iterations) catch _ { break }
   }
@@ -96,13 +99,14 @@ fn sag_on(layout: Layout, shape: Shape, loading: Loading, limit: Int) -> Sag {
   shelf =
     drop_of([Load { node: lowest, x: 0.0, y: 1.0 }], layout, sheet, moved, scale, least_size, limit)
   var sag = Sag {
-    drop: shelf.drop,
-    x: F64(lowest.column) * layout.mesh.cell_width,
-
     // Another part may be too stiff to be the lowest, so the work of all the loads is judged too.
-    is_rough: shelf.is_rough
-      or bending_work(sheet, moved, moved) > most_within_cells * work
-      or design.shelf_strip < least_strip_cells * layout.mesh.cell_height,
+    shelf: Drop {
+      ..shelf,
+      is_rough: shelf.is_rough
+        or bending_work(sheet, moved, moved) > most_within_cells * work
+        or design.shelf_strip < least_strip_cells * layout.mesh.cell_height,
+    },
+    x: F64(lowest.column) * layout.mesh.cell_width,
     rods: design.rod_loads.map(rod => {
       found = drop_of(layout.unit_load_on(rod), layout, sheet, moved, scale, shelf.drop, limit)
 
@@ -160,7 +164,7 @@ fn Sag.doubt_what_leans(
   least_size: F64,
   limit: Int,
 ) {
-  if @is_rough and @rods.all(rod => rod.is_rough) { return }
+  if @drops().all(drop => drop.is_rough) { return }
 
   design = layout.design
   were_air = air_cells(sheet)
@@ -171,18 +175,21 @@ fn Sag.doubt_what_leans(
 
   loads = layout.loads(loading)
   (_, freed) = loaded(opened, loads, tolerance, finer_iterations) catch NoConvergence(_) {
-    @is_rough = true
+    @shelf.is_rough = true
     for edit rod in @rods { rod.is_rough = true }
     return
   }
 
   scale = millimeters_per_unit(design, loading)
   growth = drop_at(freed, lowest_node(layout, freed)) - drop_at(moved, lowest_node(layout, moved))
-  if scale * growth > most_across_gaps * max(@drop.abs(), least_size) { @is_rough = true }
+  if scale * growth > most_across_gaps * max(@shelf.drop.abs(), least_size) {
+    @shelf.is_rough = true
+  }
+
   for i, edit rod in @rods {
     place = layout.unit_load_on(design.rod_loads[i])
     change = scale * (work_of(place, freed) - work_of(place, moved))
-    if change.abs() > most_across_gaps * max(rod.drop.abs(), @drop) { rod.is_rough = true }
+    if change.abs() > most_across_gaps * max(rod.drop.abs(), @shelf.drop) { rod.is_rough = true }
   }
 }
 

@@ -48,7 +48,7 @@ test "an arm sags as beam theory says, and a little more for its root" {
   inertia = 12.0 * depth.powi(3) / 12.0
   theory = 2.0 * 9.81 * F64(160).powi(3) / (3.0 * 7000.0 * inertia)
   expect sag.x == 200.0
-  expect theory < sag.drop < 1.15 * theory
+  expect theory < sag.shelf.drop < 1.15 * theory
 }
 
 // The same block, with an arm that may have a lug for a rod at its end.
@@ -75,8 +75,8 @@ fn check_thin_arm(
     theory += 9.81 * moment_at(x) / stiffness * (200.0 - x) * (end - root) / 1000.0
   }
 
-  expect sag.x.is_near(200.0, 1e-9) and not sag.is_rough
-  expect 0.9 < sag.drop / theory < 1.05
+  expect sag.x.is_near(200.0, 1e-9) and not sag.shelf.is_rough
+  expect 0.9 < sag.shelf.drop / theory < 1.05
 }
 
 // The cells are 4 mm, so these arms are from half a cell to three cells deep.
@@ -141,15 +141,15 @@ test "an arm gets no help from the empty space around it" {
   shape = Shape { outlines: [arm], holes: design.holes() }
   sag = estimate_sag(Layout(design, 2000), shape) else panic("it's one piece")
   theory = 2.0 * 9.81 * (160.0 + 0.7 * depth).powi(3) / (3.0 * 7000.0 * depth.powi(3))
-  expect 0.9 < sag.drop / theory < 1.05
-  expect not sag.is_rough
+  expect 0.9 < sag.shelf.drop / theory < 1.05
+  expect not sag.shelf.is_rough
 }
 
 test "a sag is marked as rough if the grid can't be made fine enough" {
   design = Design { ..arm_design(), shelf_loads: [ShelfLoad { kg: 2.0, from: 0.0, to: 200.0 }] }
   arm = polygon([(0.0, 0.0), (200.0, 0.0), (200.0, 2.0), (40.0, 2.0), (40.0, 60.0), (0.0, 60.0)])
   sag = estimate_sag(Layout(design, 750), Shape { outlines: [arm], holes: design.holes() }, 3000)
-  expect sag?.is_rough == true
+  expect sag?.shelf.is_rough == true
 }
 
 // Most of a solid plate's sag is its give around the screws.
@@ -159,7 +159,7 @@ test "a shape sags about as much on the default grid as on a far finer one" {
   shape = Shape { outlines: [plate], holes: design.holes() }
   coarse = estimate_sag(Layout(design, 10_000), shape) else panic("it's one piece")
   fine = estimate_sag(Layout(design, 90_000), shape) else panic("it's one piece")
-  expect 0.96 < coarse.drop / fine.drop < 1.04
+  expect 0.96 < coarse.shelf.drop / fine.shelf.drop < 1.04
 }
 
 test "a shape in pieces has no sag" {
@@ -171,8 +171,8 @@ test "a shape in pieces has no sag" {
 
 fn check_drops(found: Sag?, expected: FineDrops) {
   sag = found else panic("it's one piece")
-  expect not sag.is_rough
-  expect 0.9 < sag.drop / expected.shelf < 1.1
+  expect not sag.shelf.is_rough
+  expect 0.9 < sag.shelf.drop / expected.shelf < 1.1
   expect sag.rods.size == expected.rods.size
   for i, rod in sag.rods {
     expect not rod.is_rough
@@ -403,7 +403,7 @@ test "a light rod on a thin arm drops as a far finer model says, even close unde
 test "a rod's drop is marked as rough by itself, if the grid can't be made fine enough" {
   (design, shape) = low_arm(each(1.0, 6.0), arm_kg: 0.1)
   sag = estimate_sag(Layout(design, 2400), shape, 2400) else panic("it's one piece")
-  expect not sag.is_rough and sag.rods.map(rod => rod.is_rough) == [true, false]
+  expect not sag.shelf.is_rough and sag.rods.map(rod => rod.is_rough) == [true, false]
 }
 
 // The edge of a hole cuts slivers of every size from the cells.
