@@ -1,6 +1,6 @@
 import random
 import ./bracket { Bracket }
-import ./design { Circle, Rectangle, RodLoad, ShelfLoad }
+import ./design { Circle, Rectangle, ShelfLoad }
 import ./fine_model { FineDrops, fine_drops }
 import ./fixtures { busy_design, design_with_cases, polygon, small_design, written_plainly }
 import ./geometry { Point }
