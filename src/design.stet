@@ -98,11 +98,18 @@ pub fn Design.pad(self, hole: Circle) -> Region {
 
 // All that's on the bracket at one time. It has a weight for each of the design's rods, and a name
 // if it's for a case.
-pub data Loading { name: Text? = none, shelf_loads: List<ShelfLoad>, rod_kg: List<F64> }
+pub data Loading {
+  name: Text? = none,
+  shelf_loads: List<ShelfLoad>,
+  rod_kg: List<F64>,
+  // What shaping.stet adds along the whole shelf. It may be too light or too heavy for a ShelfLoad.
+  shortfall_kg: F64 = 0.0,
+}
 
 // The ways that the bracket may be loaded, one at a time.
 pub fn Design.loadings(self) -> List<Loading> {
   claim result.size == max(@load_cases.size, 1)
+  claim every loading in result { loading.shortfall_kg == 0.0 }
 
   // A case has the design's loads and its own, and no others.
   claim every i, case in @load_cases {
@@ -139,28 +146,10 @@ fn Design.loading_in(self, case: LoadCase) -> Loading {
   }
 }
 
-fn Loading.shelf_kg(self) -> F64 { @shelf_loads.sum(load => load.kg) }
-pub fn Loading.total_kg(self) -> F64 { @shelf_kg() + @rod_kg.sum() }
+// It's of the maker's shelf loads, without any shortfall.
+pub fn Loading.shelf_kg(self) -> F64 { @shelf_loads.sum(load => load.kg) }
 
-// With too little on the shelf, nothing would join the strip to the rest. This is how far the shelf
-// loads fall short of a tenth of the rod loads.
-pub fn Loading.shortfall_kg(self) -> F64 {
-  (kg, tenth) = (@shelf_kg(), @rod_kg.sum() / 10.0)
-  if falls_short(kg, tenth) { tenth - kg } else { 0.0 }
-}
-
-// With too little on a rod, nothing would join it to the rest. So for shaping, each weighs at least
-// a tenth of the shelf loads, and a tenth of the heaviest rod.
-pub fn Loading.shaping_rod_kg(self) -> List<F64> {
-  heaviest = @rod_kg.max() else return []
-  tenth = max(@shelf_kg(), heaviest) / 10.0
-  @rod_kg.map(kg => if falls_short(kg, tenth) { tenth } else { kg })
-}
-
-// Loads that add up to just a tenth may seem to fall short by a rounding error.
-fn falls_short(kg: F64, tenth: F64) -> Bool { tenth - kg > 1e-12 * tenth }
-
-pub fn Loading.shaping_kg(self) -> F64 { @shelf_kg() + @shaping_rod_kg().sum() + @shortfall_kg() }
+pub fn Loading.total_kg(self) -> F64 { @shelf_kg() + @rod_kg.sum() + @shortfall_kg }
 
 pub fn Design.screw_centers(self) -> List<Point> { @screws.map(screw => screw.center()) }
 

@@ -27,6 +27,18 @@ pub fn busy_design() -> Design {
   }
 }
 
+// The rods weigh 10 kg in all.
+pub fn two_rod_design(shelf_loads: [ShelfLoad]) -> Design {
+  Design {
+    ..small_design(),
+    shelf_loads,
+    rod_loads: [
+      RodLoad { kg: 7.0, x: 95.0, y: 50.0, diameter: 10.0 },
+      RodLoad { kg: 3.0, x: 55.0, y: 35.0, diameter: 6.0 },
+    ],
+  }
+}
+
 // It has no shelf loads of its own, so two of its cases have a shortfall.
 pub fn design_with_cases() -> Design {
   Design {

@@ -1,7 +1,7 @@
 // Lays a grid of elements over a design, and turns its screws and loads into springs and forces.
 import math { pi }
 import ./budget { Role, full, solid_fill }
-import ./design { Design, Loading, Refusal, RodLoad, ShelfLoad }
+import ./design { Circle, Design, Loading, Refusal, RodLoad, ShelfLoad }
 import ./geometry { Point, Region, box, places_near }
 import ./sheet { Sheet, Spring }
 import ./solver { Load }
@@ -88,18 +88,34 @@ pub const void_modulus = 1e-6
 // Its moduli have yet to be set.
 pub fn Layout.blank_sheet(self) -> Sheet { Sheet(@mesh.grid, @element, @springs) }
 
-// The maker's loads. They add up to 1, so displacements are for a unit load, modulus and thickness.
-pub fn Layout.loads(self, loading: Loading) -> List<Load> { @mesh.loads(@design, loading) }
+// They add up to 1, so displacements are for a unit load, modulus and thickness.
+pub fn Layout.loads(self, loading: Loading) -> List<Load> {
+  total_kg = loading.total_kg()
+  var downward = Map<Node, F64>()
+  for load in loading.shelf_loads {
+    @mesh.spread_on_shelf(edit downward, load.kg / total_kg, load.from, load.to)
+  }
 
-// The loads that the bracket is shaped for. They too add up to 1.
-pub fn Layout.shaping_loads(self, loading: Loading) -> List<Load> {
-  heavier = Loading { ..loading, rod_kg: loading.shaping_rod_kg() }
-  @mesh.loads(@design, heavier, loading.shortfall_kg())
+  if loading.shortfall_kg > 0.0 {
+    @mesh.spread_on_shelf(edit downward, loading.shortfall_kg / total_kg, 0.0, @design.width)
+  }
+
+  for i, rod in @design.rod_loads {
+    @mesh.spread_in_hole(edit downward, loading.rod_kg[i] / total_kg, rod.hole())
+  }
+
+  as_loads(downward)
 }
 
-// A weight of 1 where the rod presses, which is evenly around the lower half of its hole.
+// A weight of 1 where the rod presses.
 pub fn Layout.unit_load_on(self, rod: RodLoad) -> List<Load> {
-  @mesh.loads(Design { ..@design, rod_loads: [rod] }, Loading { shelf_loads: [], rod_kg: [1.0] })
+  var downward = Map<Node, F64>()
+  @mesh.spread_in_hole(edit downward, 1.0, rod.hole())
+  as_loads(downward)
+}
+
+fn as_loads(downward: Map<Node, F64>) -> List<Load> {
+  downward.map((node, y) => Load { node, x: 0.0, y })
 }
 
 pub fn Mesh.new(width: F64, height: F64, elements: Count) -> Mesh {
@@ -184,28 +200,9 @@ pub fn Mesh.nearest_node(self, point: Point) -> Node {
   }
 }
 
-// The loading, and `added_kg` along the whole shelf. A rod presses on its hole's lower half.
-fn Mesh.loads(self, design: Design, loading: Loading, added_kg: F64 = 0.0) -> List<Load> {
-  total_kg = loading.total_kg() + added_kg
-  var downward = Map<Node, F64>()
-  for load in loading.shelf_loads {
-    @spread_on_shelf(edit downward, load.kg / total_kg, load.from, load.to)
-  }
-
-  if added_kg > 0.0 {
-    @spread_on_shelf(edit downward, added_kg / total_kg, 0.0, design.width)
-  }
-
-  for i, load in design.rod_loads {
-    @spread(
-      edit downward,
-      loading.rod_kg[i] / total_kg,
-      pi * load.diameter,
-      along => load.hole().rim_at(pi * along),
-    )
-  }
-
-  downward.map((node, y) => Load { node, x: 0.0, y })
+// A rod presses evenly around the lower half of its hole.
+fn Mesh.spread_in_hole(self, edit nodes: Map<Node, F64>, total: F64, hole: Circle) {
+  @spread(edit nodes, total, pi * hole.diameter, along => hole.rim_at(pi * along))
 }
 
 fn Mesh.spread_on_shelf(self, edit nodes: Map<Node, F64>, total: F64, from: F64, to: F64) {

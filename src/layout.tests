@@ -1,5 +1,4 @@
 import random
-import ./design { Circle }
 import ./fixtures { busy_design, small_design }
 import ./flat { flat_forces, flat_springs }
 

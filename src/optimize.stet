@@ -11,8 +11,9 @@ import ./lanes { Lanes, zeros }
 import ./layout { Layout, is_within_share, role_of, void_modulus }
 import ./plane { Band, Bands, Plane }
 import ./search { least_fitting, least_without_excess }
+import ./shaping { load_sets }
 import ./sheet
-import ./solver { Load, Solver }
+import ./solver { Solver }
 import ./stiffness { Grid }
 import ./update { Cells, Kinds, Step }
 
@@ -139,17 +140,6 @@ fn Optimizer.new(layout: Layout, min_strut: F64) -> Optimizer {
     amounts,
     blurred: Plane.over(grid, zeros),
   }
-}
-
-// The sets keep their weights' proportions, so their energies add up as weight times drop does.
-// They're in the order of their names, so that the file's order can't even change the rounding.
-fn load_sets(layout: Layout) -> List<List<Load>> {
-  loadings = layout.design.loadings().sorted_by(loading => loading.name else "")
-  weights = loadings.map(loading => loading.shaping_kg())
-  unit = weights.sum(kg => kg * kg).sqrt()
-  List.filled_by(loadings.size, i => {
-    layout.shaping_loads(loadings[i]).map(load => Load { ..load, y: load.y * (weights[i] / unit) })
-  })
 }
 
 inline fn cells_in(kinds: Plane<Kinds>, amounts: Plane<Lanes>, from: Int, to: Int) -> Cells {
