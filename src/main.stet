@@ -10,7 +10,8 @@ import ./bracket { Bracket }
 import ./cut_files
 import ./design { Refusal }
 import ./lightest { choose_bracket }
-import ./preview
+import ./preview/page as preview
+import ./sketch { sketch }
 import ./solver { NoConvergence }
 import ./stiffness { Count }
 
@@ -153,7 +154,7 @@ fn run(options: Options) -> u8 {
     }
   }
 
-  var lines = preview.sketch(bracket.design, bracket.shape)
+  var lines = sketch(bracket.design, bracket.shape)
   lines.push("")
   lines.append(bracket.summary())
   lines.push("Wrote     {files.map(((name, _)) => name).join(", ")} in {options.out.text()}")

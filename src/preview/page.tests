@@ -1,14 +1,9 @@
-import ./design { LoadCase, RodLoad, ShelfLoad }
-import ./fixtures { busy_design, design_with_cases, polygon, small_design }
-import ./geometry { Point }
-import ./kerf { Cuts }
-import ./struts { ThinSpot }
-
-test "the sketch shows the shape in half blocks" {
-  design = Design { ..small_design(), width: 72.0, height: 4.0 }
-  steps = polygon([(0.0, 0.0), (5.0, 0.0), (5.0, 1.0), (3.0, 1.0), (3.0, 3.0), (0.0, 3.0)])
-  expect sketch(design, Shape { outlines: [steps], holes: [] }) == ["███▀▀", "▀▀▀"]
-}
+import ../design { LoadCase }
+import ../fixtures { busy_design, design_with_cases, polygon, small_design }
+import ../kerf { Cuts }
+import ../shape { Shape }
+import ../stiffness { Grid }
+import ../struts { ThinSpot }
 
 test "the picture shows the loads, the obstacles and the warnings" {
   design = busy_design()
@@ -53,16 +48,4 @@ test "each case's panel has its name, and then all its loads and no others" {
     ["hats &amp; &lt;bags&gt;", "10 kg", "0.3 kg"],
   ]
   expect svg(bracket).count(" kg<") == 9
-}
-
-test "loads whose labels would meet are drawn in rows, with the weights that were given" {
-  design = Design {
-    ..small_design(),
-    shelf_loads: [25.0, 24.0005].map(kg => ShelfLoad { kg, from: 50.0, to: 70.0 }),
-    rod_loads: [RodLoad { kg: 0.2, x: 95.0, y: 30.0, diameter: 8.0 }],
-  }
-
-  labels = load_marks(design, 1.0).labels
-  expect labels.map(label => (label.text(), label.x, label.y))
-    == [("25 kg", 60.0, -4.2), ("24.0005 kg", 60.0, -7.7), ("0.2 kg", 95.0, 92.5)]
 }
