@@ -1,6 +1,6 @@
 // The size of the preview's letters, and the room that they take.
 
-// It's in units.
+// It's in the units that page.stet describes.
 internal const letter_size = 2.2
 
 // At least the text's width in a common font, in letter sizes. An SVG shows a run of spaces as one.

@@ -4,11 +4,11 @@ import ../cut_files { mm }
 import ../design { Design, Loading }
 import ../geometry { Region, box }
 import ./letters { ems, letter_size }
-import ./scene { circle, rectangle }
+import ./scene { circle, rectangle, shelf_thickness }
 
 const load_color = "#3b78b5"
 
-// It's in units.
+// It's in the units that page.stet describes.
 internal const row_height = 3.5
 
 // A weight, written with the middle of its baseline at `x` and `y`.
@@ -63,7 +63,7 @@ fn load_blocks(design: Design, loading: Loading, unit: F64) -> LoadMarks {
     width = max(load.to - load.from, unit)
     middle = (load.from + load.to) / 2.0
     marks.add(
-      rectangle(middle - width / 2.0, -3.0 * unit - height, width, height, load_color),
+      rectangle(middle - width / 2.0, -shelf_thickness * unit - height, width, height, load_color),
       Label { x: middle, y: -height, kg: load.kg },
     )
   }
@@ -84,7 +84,7 @@ fn load_blocks(design: Design, loading: Loading, unit: F64) -> LoadMarks {
 internal fn load_rows(design: Design, loading: Loading, scale: F64, unit: F64) -> LoadMarks {
   var marks = LoadMarks {}
   for i, load in loading.shelf_loads {
-    bottom = -(3.0 * scale + 0.5 + row_height * F64(i)) * unit
+    bottom = -(shelf_thickness * scale + 0.5 + row_height * F64(i)) * unit
     width = max(scale * (load.to - load.from), 0.5 * unit)
     middle = scale * (load.from + load.to) / 2.0
     marks.add(

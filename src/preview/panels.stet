@@ -2,6 +2,7 @@
 import markup
 import ../bracket { Bracket }
 import ../cut_files { mm }
+import ../design { Loading, ShelfLoad }
 import ./letters { ems, letter_size }
 import ./loads { load_rows, row_height }
 import ./scene { piece_marks, rectangle, shelf_mark }
@@ -33,13 +34,22 @@ internal fn case_panels(bracket: Bracket, left: F64, top: F64, unit: F64) -> Pan
     x = left + (panel_margin + panel_width * F64(i % 2)) * unit
     y = top + above + (above + below) * F64(i / 2)
     name = name_label(design.load_cases[i].name, loading.shelf_loads.size, unit)
-    var rows = load_rows(design, loading, panel_scale, unit)
-    for edit label in rows.labels { label.kg = label.kg.round_to(3) }
-    (piece, loads) = (miniature(bracket, unit), rows.parts())
+    loads = load_rows(design, to_the_gram(loading), panel_scale, unit).parts()
+    piece = miniature(bracket, unit)
     parts.push("<g transform='translate({mm(x)} {mm(y)})'>\n{name}{piece}{loads}</g>\n")
   }
 
   Panels { parts, width, height }
+}
+
+// A rod's weight in a case is a sum, and 0.1 + 0.2 would be written as 0.30000000000000004. So a
+// panel gives all its weights to the gram, as the summary does.
+fn to_the_gram(loading: Loading) -> Loading {
+  Loading {
+    ..loading,
+    shelf_loads: loading.shelf_loads.map(load => ShelfLoad { ..load, kg: load.kg.round_to(3) }),
+    rod_kg: loading.rod_kg.map(kg => kg.round_to(3)),
+  }
 }
 
 // It's above the shelf's rows of loads. A name that might not fit its panel gets smaller letters.

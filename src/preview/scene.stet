@@ -4,6 +4,18 @@ import ../bracket { Bracket }
 import ../cut_files { mm, path_data }
 import ../design { Circle, Design, is_edgewise }
 
+const space_color = "#f5f5f2"
+const obstacle_color = "#d5e0ea"
+const wall_color = "#c8c8c8"
+const shelf_color = "#8a6a43"
+const screw_color = "#555"
+
+// These are in page.stet's units. The wall starts above the shelf, and runs on below the space.
+internal const shelf_thickness = 3.0
+const wall_thickness = 4.0
+const wall_above = 14.0
+const wall_longer_by = 18.0
+
 internal fn rectangle(x: F64, y: F64, width: F64, height: F64, color: Str) -> Html {
   "<rect x='{mm(x)}' y='{mm(y)}' width='{mm(width)}' height='{mm(height)}' fill='{color}'/>\n"
 }
@@ -14,23 +26,24 @@ internal fn circle(at: Circle, color: Str) -> Html {
 
 // The space, its obstacles, the wall and the shelf.
 internal fn surroundings(design: Design, unit: F64) -> List<Html> {
-  var parts: List<Html> = [rectangle(0.0, 0.0, design.width, design.height, "#f5f5f2")]
+  var parts: List<Html> = [rectangle(0.0, 0.0, design.width, design.height, space_color)]
   for obstacle in design.keep_clear {
     parts.push(match obstacle {
-      :circle(round) => circle(round, "#d5e0ea")
-      :box(sides) => rectangle(sides.x, sides.y, sides.width, sides.height, "#d5e0ea")
+      :circle(round) => circle(round, obstacle_color)
+      :box(sides) => rectangle(sides.x, sides.y, sides.width, sides.height, obstacle_color)
     })
   }
 
-  parts.push(
-    rectangle(-4.0 * unit, -14.0 * unit, 4.0 * unit, design.height + 18.0 * unit, "#c8c8c8")
-  )
-  parts.push(shelf_mark(design, unit))
-  parts
+  parts + [wall_mark(design, unit), shelf_mark(design, unit)]
+}
+
+fn wall_mark(design: Design, unit: F64) -> Html {
+  (width, height) = (wall_thickness * unit, design.height + wall_longer_by * unit)
+  rectangle(-width, -wall_above * unit, width, height, wall_color)
 }
 
 internal fn shelf_mark(design: Design, unit: F64) -> Html {
-  rectangle(0.0, -3.0 * unit, design.width, 3.0 * unit, "#8a6a43")
+  rectangle(0.0, -shelf_thickness * unit, design.width, shelf_thickness * unit, shelf_color)
 }
 
 internal fn piece_marks(bracket: Bracket, unit: F64) -> List<Html> {
@@ -40,12 +53,23 @@ internal fn piece_marks(bracket: Bracket, unit: F64) -> List<Html> {
 }
 
 fn screw_mark(screw: Circle, unit: F64) -> Html {
-  if not is_edgewise(screw) { return circle(screw, "#555") }
+  if not is_edgewise(screw) { return circle(screw, screw_color) }
   rectangle(
-    -4.0 * unit,
+    -wall_thickness * unit,
     screw.y - screw.radius(),
-    4.0 * unit + screw.diameter,
+    wall_thickness * unit + screw.diameter,
     screw.diameter,
-    "#555",
+    screw_color,
   )
+}
+
+internal fn thin_spot_marks(bracket: Bracket, unit: F64) -> List<Html> {
+  radius = mm(bracket.design.min_strut + unit)
+  var rings = List<Html>()
+  for spot in bracket.thin_spots {
+    (x, y) = (mm(spot.center.x), mm(spot.center.y))
+    rings.push("<circle cx='{x}' cy='{y}' r='{radius}' fill='none' stroke='red'/>\n")
+  }
+
+  rings
 }
