@@ -1,8 +1,8 @@
 // Works out the cutter's path, which runs half a kerf into the scrap.
-import ./design { Design, Obstacle, Refusal }
+import ./design { Circle, Design, Obstacle, Refusal }
 import ./geometry { Point, Region }
 import ./inspect { keeps_out_of, stands_off }
-import ./offset { grown, shrunk }
+import ./offset { grown, shrunk, usual_stray }
 import ./outline { Outline, Segment }
 import ./shape { Shape, allowed_area }
 
@@ -50,21 +50,34 @@ pub fn Cuts.new(design: Design, shape: Shape) -> Cuts {
     panic("the cuts aren't half a kerf from the bracket")
   }
 
-  check_what_is_left(design, Shape { outlines: left_by(lines, design.kerf), holes: shape.holes })
+  check_what_is_left(design, lines, shape.holes)
   Cuts { circles, lines, leftovers: leftovers(design, lines) }
 }
 
-// A line may be this many millimeters off.
-const tolerance = 0.01
+// A line may be this many millimeters from where it should be.
+const line_error = 0.01
 
-// The material that's sure to be there after cutting.
-fn left_by(lines: [Outline], kerf: F64) -> List<Outline> { shrunk(lines, kerf / 2.0 + tolerance) }
+// What the cutter leaves is traced in two ways, and neither can stand in for the other.
+// - A refusal mustn't be due to the lines' own error, so it goes by the material that's sure to be
+//   there, with that error taken off every edge.
+// - A warning measures how far material reaches into an obstacle. Taking anything off would move
+//   its limit and hide thin cusps, so it's traced to well under the files' last digit.
+table Tracing | taken_off: F64 | stray: F64 {
+  lenient     | line_error     | usual_stray
+  exact       | 0.0            | 0.0002
+}
+
+// The material that's there after cutting.
+fn left_by(lines: [Outline], kerf: F64, tracing: Tracing) -> List<Outline> {
+  shrunk(lines, kerf / 2.0 + tracing.taken_off, tracing.stray)
+}
 
 // A gap that the cutter can't enter stays solid, and that mustn't break rule 2 or 3.
-fn check_what_is_left(design: Design, left: Shape) {
+fn check_what_is_left(design: Design, lines: [Outline], holes: [Circle]) {
+  left = Shape { outlines: left_by(lines, design.kerf, :lenient), holes }
   for i, obstacle in design.keep_clear {
     // What's left in a wider one, such as the fillets in a box's corners, only gets a warning.
-    if least_width(obstacle) < design.kerf + tolerance
+    if least_width(obstacle) < design.kerf + line_error
         and not keeps_out_of(obstacle, left.outlines) {
       fail Refusal { reason: "kerf is too wide to cut out keep_clear[{i}]" }
     }
@@ -85,20 +98,16 @@ fn least_width(obstacle: Obstacle) -> F64 {
 }
 
 // Material may reach this many millimeters into an obstacle without a warning.
-const most_reach = 0.01
-
-// What's left is traced this closely, which is well under the files' last digit.
-const reach_stray = 0.0002
+const harmless_reach = 0.01
 
 fn leftovers(design: Design, lines: [Outline]) -> List<Leftover> {
   if design.keep_clear.is_empty() { return [] }
 
-  left = shrunk(lines, design.kerf / 2.0, reach_stray)
-  edges = left.flat_map(outline => outline.segments())
+  edges = left_by(lines, design.kerf, :exact).flat_map(outline => outline.segments())
   var found = List<Leftover>()
   for i, region in design.clear_regions() {
     at = deepest_material(region, edges) else continue
-    if -region.distance_to(at) > most_reach { found.push(Leftover { obstacle: i, at }) }
+    if -region.distance_to(at) > harmless_reach { found.push(Leftover { obstacle: i, at }) }
   }
 
   found
@@ -117,7 +126,7 @@ fn deepest_material(region: Region, edges: [Segment]) -> Point? {
 // A region is convex, so the depth along an edge has one peak, and each step can drop a third.
 fn deepest_along(edge: Segment, region: Region) -> Point {
   var from = edge.from, to = edge.to
-  while from.distance_to(to) > reach_stray {
+  while from.distance_to(to) > Tracing.exact.stray {
     (first, second) = (from.toward(to, 1.0 / 3.0), from.toward(to, 2.0 / 3.0))
     if region.distance_to(first) <= region.distance_to(second) { to = second } else { from = first }
   }

@@ -10,7 +10,7 @@ import ./outline { Outline, Segment }
 
 // Thinning out the points, and drawing arcs as straight lines, may each stray this many
 // millimeters, unless the caller allows less.
-const usual_stray = 0.002
+pub const usual_stray = 0.002
 
 // Pieces may merge, and openings may split or close. The rest keep their order.
 pub fn grown(outlines: [Outline], distance: F64) -> List<Outline> {
