@@ -6,7 +6,7 @@
 import math { tau }
 import random
 import ./geometry { Point }
-import ./outline { Outline, Segment }
+import ./outline { Outline, Segment, inside_out }
 
 // Thinning out the points, and drawing arcs as straight lines, may each stray this many
 // millimeters, unless the caller allows less.
@@ -17,13 +17,9 @@ pub fn grown(outlines: [Outline], distance: F64) -> List<Outline> {
   edge_after_moving(outlines, distance, usual_stray, outside: 0)
 }
 
-// It grows the scrap, whose outlines run the other way.
+// It grows the scrap.
 pub fn shrunk(outlines: [Outline], distance: F64, stray: F64 = usual_stray) -> List<Outline> {
-  reversed(edge_after_moving(reversed(outlines), distance, stray, outside: -1))
-}
-
-fn reversed(outlines: [Outline]) -> List<Outline> {
-  outlines.map(outline => Outline { points: outline.points.reversed() })
+  inside_out(edge_after_moving(inside_out(outlines), distance, stray, outside: -1))
 }
 
 // `outside` is how many times the outlines wind around the places on their left.

@@ -24,6 +24,11 @@ pub fn Outline.area(self) -> F64 {
   0.5 * @segments().sum(side => (side.from.x - side.to.x) * (side.from.y + side.to.y))
 }
 
+// The outlines of the scrap, which are the same lines run the other way.
+pub fn inside_out(outlines: [Outline]) -> List<Outline> {
+  outlines.map(outline => Outline { points: outline.points.reversed() })
+}
+
 // It's 1 for a point within a piece's outline, -1 within an opening's, and 0 outside either.
 pub fn Outline.turns_around(self, point: Point) -> Int {
   @segments().sum(side => side.turns_around(point))

@@ -1,8 +1,8 @@
-// Finds the struts that are too thin to cut, by measuring across the material between the very
-// edges that the cutter will leave.
+// Finds the struts that are too thin to cut, by measuring across the material between the bracket's
+// own edges, before any kerf moves the lines.
 import parallel
 import ./geometry { Point }
-import ./outline { Outline, Segment }
+import ./outline { Outline, Segment, inside_out }
 import ./shape { Shape }
 
 // The narrowest place in a stretch of thin material.
@@ -23,10 +23,9 @@ pub fn thin_spots(shape: Shape, min_strut: F64, screws: [Point] = []) -> List<Th
 }
 
 // Returns points along the gaps that are narrower than `width`, about that far apart. A gap is a
-// strut of the scrap, whose outlines run the other way.
+// strut of the scrap.
 pub fn narrow_gaps(shape: Shape, width: F64) -> List<Point> {
-  scrap = shape.outlines.map(outline => Outline { points: outline.points.reversed() })
-  thinnest_by_square(scrap, width, []).map((_, spot) => spot.center)
+  thinnest_by_square(inside_out(shape.outlines), width, []).map((_, spot) => spot.center)
 }
 
 fn thinnest_by_square(

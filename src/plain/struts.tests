@@ -1,5 +1,5 @@
-// Finds the struts that are too thin to cut, by measuring across the material between the very
-// lines that the cutter will follow.
+// Finds the struts that are too thin to cut, by measuring across the material between the bracket's
+// own edges, before any kerf moves the lines.
 import ../geometry { Point }
 import ../outline { Outline, Segment }
 import ../shape { Shape }
