@@ -1,13 +1,10 @@
 import ./fixtures { busy_design, polygon }
+import ./plates { opening, rectangle }
 
 // It suits the busy design, with nothing to spare at the box.
 const edge = [(0.0, 0.0), (120.0, 0.0), (120.0, 60.0), (50.0, 60.0), (50.0, 90.0), (0.0, 90.0)]
 
-fn opening(left: F64, top: F64, right: F64, bottom: F64) -> Outline {
-  polygon([(left, top), (left, bottom), (right, bottom), (right, top)])
-}
-
-fn around_pipe() -> Outline { opening(31.0, 21.0, 49.0, 39.0) }
+fn around_pipe() -> Outline { opening(31.0, 21.0, 18.0, 18.0) }
 
 fn passes_with(extra: Outline) -> Bool {
   keeps_to(busy_design(), [polygon(edge), around_pipe(), extra])
@@ -21,10 +18,10 @@ fn passes_with_corner(index: Int, x: F64, y: F64) -> Bool {
 
 test "an opening may touch the strip or a pad, and go no further" {
   (over, passes) = each((0.0, true), (0.001, false))
-  expect passes_with(opening(60.0, 6.0 - over, 70.0, 12.0)) == passes
-  expect passes_with(opening(7.0 - over, 10.0, 12.0, 26.0)) == passes
-  expect passes_with(opening(17.0 - over, 60.0, 30.0, 85.0)) == passes
-  expect passes_with(opening(80.0, 43.0 - over, 110.0, 50.0)) == passes
+  expect passes_with(opening(60.0, 6.0 - over, 10.0, 6.0 + over)) == passes
+  expect passes_with(opening(7.0 - over, 10.0, 5.0 + over, 16.0)) == passes
+  expect passes_with(opening(17.0 - over, 60.0, 13.0 + over, 25.0)) == passes
+  expect passes_with(opening(80.0, 43.0 - over, 30.0, 7.0 + over)) == passes
 }
 
 test "material may touch an obstacle or the space's edge, and go no further" {
@@ -34,7 +31,8 @@ test "material may touch an obstacle or the space's edge, and go no further" {
   expect passes_with_corner(5, -over, 90.0) == passes
   expect passes_with_corner(5, 0.0, 90.0 + over) == passes
   expect passes_with_corner(3, 50.0 + over, 60.0 + over) == passes
-  expect keeps_to(busy_design(), [polygon(edge), opening(31.0 + over, 21.0, 49.0, 39.0)]) == passes
+  narrowed = opening(31.0 + over, 21.0, 18.0 - over, 18.0)
+  expect keeps_to(busy_design(), [polygon(edge), narrowed]) == passes
 }
 
 test "a line may pass an obstacle's corner, but not cut it off" {
@@ -46,9 +44,9 @@ test "a line may pass an obstacle's corner, but not cut it off" {
 test "a part that's missing or covered altogether is noticed" {
   expect not keeps_to(busy_design(), [])
   expect not keeps_to(busy_design(), [polygon(edge)])
-  expect not passes_with(opening(1.0, 65.0, 20.0, 85.0))
-  expect not passes_with(opening(80.0, 15.0, 110.0, 45.0))
-  expect not passes_with(opening(0.0, 10.0, 10.0, 26.0))
+  expect not passes_with(opening(1.0, 65.0, 19.0, 20.0))
+  expect not passes_with(opening(80.0, 15.0, 30.0, 30.0))
+  expect not passes_with(opening(0.0, 10.0, 10.0, 16.0))
 }
 
 // It's around a 10 mm square, and cuts straight across each corner.
@@ -67,7 +65,7 @@ fn octagon(away: F64, past_corner: F64) -> Outline {
 }
 
 test "a line has to be neither too near nor too far, all along it" {
-  square = polygon([(0.0, 0.0), (10.0, 0.0), (10.0, 10.0), (0.0, 10.0)])
+  square = rectangle(0.0, 0.0, 10.0, 10.0)
   expect stands_off([octagon(each(0.095, 0.1, 0.1005), 0.04)], [square], 0.1)
   expect not stands_off([octagon(each(0.089, 0.111), 0.04)], [square], 0.1)
 

@@ -1,20 +1,15 @@
 import math { tau }
 import random
 import ./bracket { Bracket }
-import ./design { Circle, Rectangle }
+import ./design { Rectangle }
 import ./drawn { any_densities, any_design, any_elements }
-import ./fixtures { polygon, small_design, winding }
-import ./geometry { Region, box }
+import ./fixtures { small_design, winding }
+import ./geometry { box }
 import ./layout { Mesh }
+import ./plates { plate_without, rectangle }
 import ./shape { smooth_shape }
 import ./stiffness { Grid }
 import ./struts { ThinSpot }
-import ./trim { without_obstacles }
-
-fn plate_without(obstacles: [Region]) -> Shape {
-  plate = polygon([(0.0, 0.0), (120.0, 0.0), (120.0, 90.0), (0.0, 90.0)])
-  Shape { outlines: without_obstacles([plate], obstacles), holes: [] }
-}
 
 fn cuts_with(kerf: F64, shape: Shape) -> Cuts {
   Cuts(Design { ..small_design(), keep_percent: 100.0, kerf }, shape)
@@ -23,19 +18,23 @@ fn cuts_with(kerf: F64, shape: Shape) -> Cuts {
 fn areas(cuts: Cuts) -> List<F64> { cuts.lines.map(line => line.area().round()) }
 
 test "a hole keeps its center, and loses a kerf of its diameter" {
-  shape = Shape { ..plate_without([]), holes: [Circle { x: 10.0, y: 20.0, diameter: 2.0625 }] }
+  shape = Shape {
+    ..plate_without(120.0, 90.0, []),
+    holes: [Circle { x: 10.0, y: 20.0, diameter: 2.0625 }],
+  }
+
   expect cuts_with(2.0, shape).circles
     == [RoundCut { center: Point { x: 10.0, y: 20.0 }, radius: 0.03125 }]
 }
 
 test "the order of cutting stays, even if the larger opening becomes the smaller" {
-  shape = plate_without([box(10.0, 10.0, 10.0, 10.0), box(30.0, 10.0, 4.0, 30.0)])
+  shape = plate_without(120.0, 90.0, [box(10.0, 10.0, 10.0, 10.0), box(30.0, 10.0, 4.0, 30.0)])
   expect areas(cuts_with(0.0, shape)) == [-120.0, -100.0, 10800.0]
   expect areas(cuts_with(2.0, shape)) == [-56.0, -64.0, 11223.0]
 }
 
 test "a room whose door is too narrow for the cutter is cut before the outer edge" {
-  shape = plate_without([box(10.0, 70.0, 10.0, 10.0), box(15.0, 80.0, 0.5, 10.0)])
+  shape = plate_without(120.0, 90.0, [box(10.0, 70.0, 10.0, 10.0), box(15.0, 80.0, 0.5, 10.0)])
   expect shape.outlines.size == 1
   expect areas(cuts_with(2.0, shape)) == [-64.0, 11223.0]
 }
@@ -48,7 +47,7 @@ fn refusal(design: Design, shape: Shape) -> Text {
 // The kerf is 2 mm, and the plate also has the opening `room`.
 fn obstacle_refusal(obstacle: Obstacle, room: Region = box(1.0, 1.0, 5.0, 5.0)) -> Text {
   design = Design { ..small_design(), keep_percent: 100.0, kerf: 2.0, keep_clear: [obstacle] }
-  refusal(design, plate_without(design.clear_regions() + [room]))
+  refusal(design, plate_without(120.0, 90.0, design.clear_regions() + [room]))
 }
 
 fn slot(width: F64, height: F64) -> Obstacle { :box(Rectangle { x: 50.0, y: 40.0, width, height }) }
@@ -70,10 +69,11 @@ test "an obstacle is no bar if it's wider than the cutter, or has room around it
 test "a kerf is refused if the gaps that it can't enter would put the bracket over budget" {
   (slit, pinhole) = (box(50.0, 40.0, 1.5, 36.0), box(50.0, 40.0, 0.5, 1.0))
   design = Design { ..small_design(), keep_percent: 99.5, kerf: 2.0 }
-  expect refusal(design, plate_without([slit]))
+  expect refusal(design, plate_without(120.0, 90.0, [slit]))
     == "kerf is too wide for this bracket's gaps, and would leave more than keep_percent"
-  expect refusal(Design { ..design, kerf: 1.4 }, plate_without([slit])) == "accepted"
-  expect refusal(design, plate_without([pinhole, box(10.0, 10.0, 6.0, 8.92)])) == "accepted"
+  expect refusal(Design { ..design, kerf: 1.4 }, plate_without(120.0, 90.0, [slit])) == "accepted"
+  expect refusal(design, plate_without(120.0, 90.0, [pinhole, box(10.0, 10.0, 6.0, 8.92)]))
+    == "accepted"
 }
 
 test "a ragged and crowded shape passes the check on its cuts" (seed: u64) {
@@ -105,8 +105,7 @@ fn points_within(obstacle: Obstacle, depth: F64) -> List<Point> {
       circle.rim_at(tau * F64(i) / 48.0).toward(circle.center(), depth / circle.radius())
     })
     :box(Rectangle { x, y, width, height }) => {
-      (left, top, right, bottom) = (x + depth, y + depth, x + width - depth, y + height - depth)
-      polygon([(left, top), (right, top), (right, bottom), (left, bottom)])
+      rectangle(x + depth, y + depth, width - 2.0 * depth, height - 2.0 * depth)
         .segments()
         .flat_map(side => List.filled_by(12, i => side.from.toward(side.to, F64(i) / 12.0)))
     }
@@ -136,15 +135,13 @@ test "what the cutter leaves stays out of the obstacles, or the maker is warned 
   var rng = random.new(seed)
   kerf = [2.0, 2.0 * rng.float(), 0.06 + 0.04 * rng.float()][rng.below(3)]
   design = Design { ..any_design(edit rng, 4), keep_percent: 100.0, kerf }
-  (width, height) = (design.width, design.height)
-  plate = polygon([(0.0, 0.0), (width, 0.0), (width, height), (0.0, height)])
-  shape = Shape { outlines: without_obstacles([plate], design.clear_regions()), holes: [] }
+  shape = plate_without(design.width, design.height, design.clear_regions())
   check_warned(design, shape, Cuts(design, shape) catch Refusal(_) { return })
 }
 
 fn leftovers_in(keep_clear: [Obstacle], kerf: F64) -> List<Leftover> {
   design = Design { ..small_design(), keep_percent: 100.0, kerf, keep_clear }
-  Cuts(design, plate_without(design.clear_regions())).leftovers
+  Cuts(design, plate_without(120.0, 90.0, design.clear_regions())).leftovers
 }
 
 // A fillet reaches 0.146 kerfs into a square corner.
@@ -160,7 +157,7 @@ test "a round obstacle that's wider than the cutter is cut clean" {
 
 test "an obstacle that no line comes near is still found to be full" {
   design = Design { ..small_design(), kerf: 2.0, keep_clear: [slot(20.0, 10.0)] }
-  expect leftovers(design, grown(plate_without([]).outlines, 1.0))
+  expect leftovers(design, grown(plate_without(120.0, 90.0, []).outlines, 1.0))
     == [Leftover { obstacle: 0, at: Point { x: 60.0, y: 45.0 } }]
 }
 
@@ -176,7 +173,7 @@ test "each obstacle gets one warning, in order, after the struts' and before the
     ],
   }
 
-  shape = plate_without(design.clear_regions())
+  shape = plate_without(120.0, 90.0, design.clear_regions())
   bracket = Bracket {
     design,
     grid: Grid { columns: 1, rows: 1 },

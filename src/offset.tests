@@ -1,18 +1,15 @@
 import math { pi }
-import ./fixtures { polygon, winding }
+import ./fixtures { winding }
 import ./geometry { Region, box, disc }
-import ./trim { without_obstacles }
-
-fn plate_without(obstacles: [Region]) -> List<Outline> {
-  without_obstacles([polygon([(0.0, 0.0), (20.0, 0.0), (20.0, 12.0), (0.0, 12.0)])], obstacles)
-}
+import ./plates { plate_without, rectangle }
 
 fn grown_areas(obstacles: [Region]) -> List<F64> {
-  grown(plate_without(obstacles), 1.0).map(outline => outline.area().round())
+  grown(plate_without(20.0, 12.0, obstacles).outlines, 1.0).map(outline => outline.area().round())
 }
 
 test "a piece grows and gets round corners, and an opening shrinks and keeps sharp ones" {
-  [outer, opening] = grown(plate_without([box(4.0, 4.0, 6.0, 5.0)]), 1.0) else panic("two lines")
+  plate = plate_without(20.0, 12.0, [box(4.0, 4.0, 6.0, 5.0)])
+  [outer, opening] = grown(plate.outlines, 1.0) else panic("two lines")
   expect (outer.area() - (240.0 + 64.0 + pi)).abs() < 0.01
   expect opening.points.map(point => (point.x.round_to(3), point.y.round_to(3))).sorted()
     == [(5.0, 5.0), (5.0, 8.0), (9.0, 5.0), (9.0, 8.0)]
@@ -83,7 +80,8 @@ fn any_obstacle(edit rng: random.Rng) -> Region {
 
 test "a plate gains or loses all that's within the distance of its edge, and no more" (seed: u64) {
   var rng = random.new(seed)
-  outlines = plate_without(List.filled_by(rng.below(12), _ => any_obstacle(edit rng)))
+  obstacles = List.filled_by(rng.below(12), _ => any_obstacle(edit rng))
+  outlines = plate_without(20.0, 12.0, obstacles).outlines
   distance = any_distance(edit rng)
   for way in [1.0, -1.0] { check_moved(outlines, way * distance, edit rng) }
 }
@@ -98,7 +96,7 @@ test "so does a star, however sharp its points" (seed: u64) {
 
   is_opening = rng.below(2) == 0 and size < 6.0
   outlines: List<Outline> = if is_opening {
-    plate_without([]) + [Outline { points: points.reversed() }]
+    [rectangle(0.0, 0.0, 20.0, 12.0), Outline { points: points.reversed() }]
   } else {
     [Outline { points }]
   }
@@ -110,11 +108,6 @@ test "so does a star, however sharp its points" (seed: u64) {
 test "sides that are moved right onto each other need no special case" {
   var rng = random.new(1)
   (gap, drop) = (each(0.0, 1.0, 2.0), each(0.0, 1.0, 4.0, 5.0))
-  squares = [(2.0, 2.0), (6.0 + gap, 2.0 + drop)].map(((x, y)) => polygon([
-    (x, y),
-    (x + 4.0, y),
-    (x + 4.0, y + 4.0),
-    (x, y + 4.0),
-  ]))
+  squares = [rectangle(2.0, 2.0, 4.0, 4.0), rectangle(6.0 + gap, 2.0 + drop, 4.0, 4.0)]
   check_moved(squares, 1.0, edit rng)
 }

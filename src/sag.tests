@@ -5,9 +5,9 @@ import ./fine_model { FineDrops, fine_drops }
 import ./fixtures { busy_design, design_with_cases, polygon, small_design, written_plainly }
 import ./geometry { Point }
 import ./layout { Mesh }
-import ./outline { Segment }
+import ./outline { Outline, Segment }
+import ./plates { opening, plate_for, rectangle }
 import ./shape { smooth_shape }
-import ./trim { without_obstacles }
 
 // These designs are each loaded in one way.
 fn estimate_sag(layout: Layout, shape: Shape, max_cells: Count = 1 << 20) -> Sag? {
@@ -155,8 +155,7 @@ test "a sag is marked as rough if the grid can't be made fine enough" {
 // Most of a solid plate's sag is its give around the screws.
 test "a shape sags about as much on the default grid as on a far finer one" {
   design = small_design()
-  plate = polygon([(0.0, 0.0), (120.0, 0.0), (120.0, 90.0), (0.0, 90.0)])
-  shape = Shape { outlines: [plate], holes: design.holes() }
+  shape = plate_for(design)
   coarse = estimate_sag(Layout(design, 10_000), shape) else panic("it's one piece")
   fine = estimate_sag(Layout(design, 90_000), shape) else panic("it's one piece")
   expect 0.96 < coarse.shelf.drop / fine.shelf.drop < 1.04
@@ -239,9 +238,8 @@ test "a thin span is found to be the lowest point, though a coarse grid hides it
     keep_clear: [:box(Rectangle { x: 150.0, y: 2.0, width: 20.0, height: 30.0 })],
   }
 
-  plate = polygon([(0.0, 0.0), (320.0, 0.0), (320.0, 280.0), (0.0, 280.0)])
-  opening = polygon([(150.0, 2.0), (150.0, 32.0), (170.0, 32.0), (170.0, 2.0)])
-  shape = Shape { outlines: [plate, opening], holes: design.holes() }
+  outlines: List<Outline> = [rectangle(0.0, 0.0, 320.0, 280.0), opening(150.0, 2.0, 20.0, 30.0)]
+  shape = Shape { outlines, holes: design.holes() }
   sag = estimate_sag(Layout(design, 10_000), shape, 170_000) else panic("it's one piece")
   expect sag.x.is_near(160.0, 2.0)
 }
@@ -299,12 +297,7 @@ fn slotted_design(place: SlotPlace, edit rng: random.Rng) -> Design {
 fn check_slotted(place: SlotPlace, seed: Int, is_obstacle: Bool) {
   var rng = random.new(u64(seed))
   design = slotted_design(place, edit rng)
-  plate = polygon([(0.0, 0.0), (60.0, 0.0), (60.0, 40.0), (0.0, 40.0)])
-  shape = Shape {
-    outlines: without_obstacles([plate], design.clear_regions()),
-    holes: design.holes(),
-  }
-
+  shape = plate_for(design)
   known = if is_obstacle { design } else { Design { ..design, keep_clear: [] } }
   check_drops(
     estimate_sag(Layout(known, 600 + rng.below(400)), shape),
@@ -418,8 +411,7 @@ test "a rod of any size, anywhere in a plate, drops as a far finer model says" {
   }
 
   design = Design { ..low_arm(6.0, 1.0).0, shelf_loads: [], rod_loads: [rod] }
-  plate = polygon([(0.0, 0.0), (60.0, 0.0), (60.0, 40.0), (0.0, 40.0)])
-  shape = Shape { outlines: [plate], holes: design.holes() }
+  shape = plate_for(design)
   expected = fine_drops(design, shape, 0.25)
   for _ in 0..5 {
     check_drops(estimate_sag(Layout(design, 1500 + rng.below(1500)), shape), expected)
@@ -438,8 +430,7 @@ test "a rod that rises has a drop below 0" {
     rod_loads: [RodLoad { kg: 1.0, x: 6.0, y: 20.0, diameter: 6.0 }],
   }
 
-  plate = polygon([(0.0, 0.0), (60.0, 0.0), (60.0, 40.0), (0.0, 40.0)])
-  shape = Shape { outlines: [plate], holes: design.holes() }
+  shape = plate_for(design)
   expected = fine_drops(design, shape, 0.25)
   expect expected.rods[0] < -0.2 * expected.shelf
   check_drops(estimate_sag(Layout(design, 2400), shape), expected)

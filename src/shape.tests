@@ -2,9 +2,10 @@ import math { tau }
 import random
 import ./design { Rectangle }
 import ./drawn { any_densities, any_design, any_elements }
-import ./fixtures { busy_design, polygon, small_design, winding }
+import ./fixtures { busy_design, small_design, winding }
 import ./geometry { Point }
 import ./plain/shape as plain_shape
+import ./plates { opening, rectangle }
 
 type Elements = Int where 150 <= it <= 400
 
@@ -204,14 +205,9 @@ test "no slit breaks a plate into pieces, wherever it touches a pad" {
   expect smooth_shape(design, mesh, List.filled(mesh.grid.cells(), 1.0)).pieces().size == 1
 }
 
-fn square(x: F64, y: F64, side: F64) -> Outline {
-  polygon([(x, y), (x + side, y), (x + side, y + side), (x, y + side)])
-}
-
 test "a speck is left out with its opening, but not a larger piece or one that holds a screw" {
   design = Design { ..small_design(), min_strut: 20.0 }
-  kept: List<Outline> = [square(3.0, 13.0, 14.0), square(80.0, 50.0, 20.0)]
-  opening = Outline { points: square(42.0, 52.0, 1.0).points.reversed() }
-  outlines = kept + [square(40.0, 50.0, 19.0), opening]
+  kept: List<Outline> = [rectangle(3.0, 13.0, 14.0, 14.0), rectangle(80.0, 50.0, 20.0, 20.0)]
+  outlines = kept + [rectangle(40.0, 50.0, 19.0, 19.0), opening(42.0, 52.0, 1.0, 1.0)]
   expect without_specks(design, Mesh(120.0, 90.0, 300), outlines) == kept
 }

@@ -7,15 +7,8 @@ import ./fixtures { polygon, small_design, winding }
 import ./gauge { thin_strut_bound }
 import ./layout { Mesh }
 import ./plain/struts as plain_struts
+import ./plates { opening, rectangle }
 import ./shape { smooth_shape }
-
-fn rectangle(x: F64, y: F64, width: F64, height: F64) -> Outline {
-  polygon([(x, y), (x + width, y), (x + width, y + height), (x, y + height)])
-}
-
-fn opening(x: F64, y: F64, width: F64, height: F64) -> Outline {
-  Outline { points: rectangle(x, y, width, height).points.reversed() }
-}
 
 fn widths(outlines: [Outline], holes: [Circle] = []) -> List<F64> {
   thin_spots(Shape { outlines: copy outlines, holes: copy holes }, 3.0)

@@ -1,16 +1,13 @@
 import math { pi }
 import random
-import ./fixtures { polygon, winding }
+import ./fixtures { winding }
 import ./geometry { box, disc }
+import ./plates { rectangle }
 
-fn plate() -> Outline {
-  polygon([(0.0, 0.0), (40.0, 0.0), (40.0, 30.0), (0.0, 30.0)])
-}
+const plate = rectangle(0.0, 0.0, 40.0, 30.0)
 
 fn areas_without(obstacles: [Region]) -> List<F64> {
-  without_obstacles([plate()], obstacles)
-    .map(outline => outline.area().round_to(1))
-    .sorted_by(a => a)
+  without_obstacles([plate], obstacles).map(outline => outline.area().round_to(1)).sorted_by(a => a)
 }
 
 test "an obstacle makes a notch, an opening or two pieces, or else takes all or nothing" {
@@ -19,7 +16,7 @@ test "an obstacle makes a notch, an opening or two pieces, or else takes all or 
   expect areas_without([box(10.0, 10.0, 5.0, 4.0)]) == [-20.0, 1200.0]
   expect areas_without([box(10.0, 0.0, 5.0, 30.0)]) == [300.0, 750.0]
   expect areas_without([box(0.0, 0.0, 40.0, 30.0)]) == []
-  expect without_obstacles([plate()], [box(41.0, 0.0, 5.0, 5.0)]) == [plate()]
+  expect without_obstacles([plate], [box(41.0, 0.0, 5.0, 5.0)]) == [plate]
 }
 
 test "obstacles may share a side, or be the very same" {
@@ -38,13 +35,13 @@ fn any_region(edit rng: random.Rng) -> Region {
 test "what's left is all that's in no obstacle, and nothing else" (seed: u64) {
   var rng = random.new(seed)
   obstacles = List.filled_by(1 + rng.below(6), _ => any_region(edit rng))
-  left = without_obstacles([plate()], obstacles)
+  left = without_obstacles([plate], obstacles)
   for _ in 0..300 {
     point = Point { x: 50.0 * rng.float() - 5.0, y: 40.0 * rng.float() - 5.0 }
     distances = obstacles.map(obstacle => obstacle.distance_to(point))
     if distances.any(distance => distance <= 0.0) { expect winding(left, point) == 0 }
     if distances.all(distance => distance > overcut) {
-      expect winding(left, point) == winding([plate()], point)
+      expect winding(left, point) == winding([plate], point)
     }
   }
 }
@@ -52,7 +49,7 @@ test "what's left is all that's in no obstacle, and nothing else" (seed: u64) {
 test "a cut never leaves the plate, wherever on its edge a disc is centered" {
   (x, y) = each((0.0, 15.0), (40.0, 15.0), (20.0, 0.0), (20.0, 30.0), (0.0, 0.0), (40.0, 30.0))
   for step in 1..=40 {
-    left = without_obstacles([plate()], [disc(Point { x, y }, F64(step) / 4.0)])
+    left = without_obstacles([plate], [disc(Point { x, y }, F64(step) / 4.0)])
     points = left.flat_map(outline => outline.points)
     expect points.filter(point => not (0.0 <= point.x <= 40.0 and 0.0 <= point.y <= 30.0)) == []
   }
