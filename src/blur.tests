@@ -40,7 +40,7 @@ test "a radius may be less than a cell or more than the grid" {
 
 type Width = Int where 1 <= it <= 70
 
-test "it rounds just as the plain version does" (columns: Width, rows: Side, seed: u64) {
+test "the blur rounds just as the plain version does" (columns: Width, rows: Side, seed: u64) {
   var rng = random.new(seed)
   mesh = Mesh { grid: Grid { columns, rows }, cell_width: 2.0, cell_height: 3.0 }
   values = random_list(columns * rows, edit rng)

@@ -27,7 +27,7 @@ test "the samples come out as the plain version makes them" {
   check_against_plain(design.parse(samples[each(0..samples.size)].1), 1100, 5)
 }
 
-test "so do generated designs" {
+test "generated designs come out as the plain version makes them" {
   var rng = random.new(u64(each(0..8)))
   (width, height) = (80.0 + 100.0 * rng.float(), 80.0 + 60.0 * rng.float())
   screws: List<Circle> = [

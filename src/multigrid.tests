@@ -57,7 +57,7 @@ test "the estimate is the plain version's" (columns: Side, rows: Side, seed: u64
   check_against_plain(Grid { columns, rows }, 4, seed)
 }
 
-test "it's the same where the rows are shared among bands" {
+test "the estimate is the plain version's where the rows are shared among bands" {
   (columns, rows) = each((47, 33), (31, 48), (300, 5), (1, 801), (801, 1), (64, 26))
   check_against_plain(Grid { columns, rows }, 100, 1)
 }

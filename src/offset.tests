@@ -86,7 +86,7 @@ test "a plate gains or loses all that's within the distance of its edge, and no 
   for way in [1.0, -1.0] { check_moved(outlines, way * distance, edit rng) }
 }
 
-test "so does a star, however sharp its points" (seed: u64) {
+test "a star gains or loses just what's within the distance, however sharp its points" (seed: u64) {
   var rng = random.new(seed)
   (count, size) = (4 + rng.below(40), [0.01, 1.0, 6.0][rng.below(3)])
   points = List.filled_by(count, i => {

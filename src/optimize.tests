@@ -24,7 +24,7 @@ test "the result is nearly black and white, and far stiffer than the material sp
   expect densities.count(density => 0.2 < density < 0.8) < densities.size / 10
 }
 
-test "it beats a plain diagonal brace that weighs more" {
+test "the result beats a plain diagonal brace that weighs more" {
   layout = Layout(small_design(), 800)
   brace = List.filled_by(layout.roles.size, index => {
     corner =
@@ -57,7 +57,7 @@ fn total_work(loads: [ShelfLoad], design: Design) -> F64 {
 
 // The search is local, so two much alike shapes may differ by 3% either way. These loads call for
 // clearly different ones.
-test "for cases, it beats a shape for one of them, for all at once, or for equal weights" {
+test "a shape for cases beats one for a single case, for all at once, or for equal weights" {
   loads: List<ShelfLoad> = [
     ShelfLoad { kg: 30.0, from: 55.0, to: 65.0 },
     ShelfLoad { kg: 5.0, from: 110.0, to: 120.0 },

@@ -92,7 +92,7 @@ test "a thin arm under a spread load sags as beam theory says" {
   )
 }
 
-test "so does a steel one with a rod at its end, and a load on part of the shelf" {
+test "a steel arm with a rod at its end and a load on part of it sags as beam theory says" {
   set_time_limit(120s)
   design = Design {
     ..arm_design(),
@@ -190,8 +190,8 @@ test "a finished bracket sags as a far finer model says, under a spread load or 
   check_against_fine_model(design, 1200)
 }
 
-// They're shaped for as 0.5 kg each. So far from the wall, that would more than double the drops.
-test "so does one with many light rods, whose weight for shaping is in no figure" {
+// The rods are shaped for as 0.5 kg each, which would more than double the drops.
+test "a bracket with many light rods sags as a far finer model says, with no weight for shaping" {
   set_time_limit(120s)
   rods =
     List.filled_by(5, i => RodLoad { kg: 0.01, x: 50.0 + 15.0 * F64(i), y: 25.0, diameter: 6.0 })
@@ -199,7 +199,7 @@ test "so does one with many light rods, whose weight for shaping is in no figure
   check_against_fine_model(Design { ..small_design(), shelf_loads, rod_loads: rods }, 1200)
 }
 
-test "so does each case, just as it would if its loads were the design's only ones" {
+test "each case sags as a far finer model says, and just as its loads would if written plainly" {
   set_time_limit(120s)
   bracket = Bracket(design_with_cases(), 1200, 20)
   expect bracket.sags.size == 3
@@ -210,7 +210,7 @@ test "so does each case, just as it would if its loads were the design's only on
 }
 
 // The cells are 3 mm, and so is the strip.
-test "so does one whose strip is one cell deep, and has to bridge an obstacle or reach past it" {
+test "a strip one cell deep that bridges or overhangs an obstacle sags as a far finer model says" {
   set_time_limit(120s)
   obstacle = each(
     Rectangle { x: 40.0, y: 3.0, width: 45.0, height: 12.0 },
@@ -310,7 +310,7 @@ test "wherever a slot runs, a plate sags as a far finer model says" {
   check_slotted(each(SlotPlace.all), each(0..4), is_obstacle: true)
 }
 
-test "so does one whose slot is only in the shape, and isn't an obstacle" {
+test "a plate whose slot isn't an obstacle sags as a far finer model says" {
   set_time_limit(120s)
   check_slotted(each(SlotPlace.all), each(0..2), is_obstacle: false)
 }

@@ -25,7 +25,7 @@ test "a sample's bit is set just where its value is positive" (seed: u64) {
 }
 
 // A row of samples then fills a word exactly, or goes one past it, or ends just short of it.
-test "they agree wherever a row ends in its last word" {
+test "the samples' bits agree with their values wherever a row ends in its last word" {
   grid = Grid { columns: each(21, 64, 42), rows: 30 }
   mesh = Mesh { grid, cell_width: 120.0 / F64(grid.columns), cell_height: 3.0 }
   check_agreement(busy_design(), mesh, List.filled(grid.cells(), 1.0), each(0.5, 1.0))

@@ -165,7 +165,7 @@ test "the shape is the plain version's, to the last bit" (elements: Elements, se
   expect smooth_shape(design, mesh, densities) == plain_shape.smooth_shape(design, mesh, densities)
 }
 
-test "so it is on generated designs" (seed: u64) {
+test "the shape is the plain version's on generated designs" (seed: u64) {
   var rng = random.new(seed)
   design = any_design(edit rng, 4)
   mesh = Mesh(design.width, design.height, any_elements(edit rng, design, 600))

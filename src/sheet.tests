@@ -41,10 +41,10 @@ test "products agree with the element-by-element version" (columns: Side, rows: 
   check_against_plain(Grid { columns, rows }, seed)
 }
 
-test "they agree wherever a row ends in its last eight" {
+test "products agree with the element-by-element version wherever a row ends in its last eight" {
   check_against_plain(Grid { columns: each(7, 8, 9, 127, 128, 129, 259), rows: 3 }, 1)
 }
 
-test "they agree on ten thousand elements" {
+test "products agree with the element-by-element version on ten thousand elements" {
   check_against_plain(Grid { columns: 125, rows: 80 }, 2)
 }

@@ -23,7 +23,7 @@ fn solve(
 }
 
 // Over dozens of iterations on such sheets, even the plain version's path turns on its last bits.
-test "it takes the plain version's first steps" (columns: Side, rows: Side, seed: u64) {
+test "the solver takes the plain version's first steps" (columns: Side, rows: Side, seed: u64) {
   var rng = random.new(seed)
   grid = Grid { columns, rows }
   sheet = random_sample(grid, edit rng).sheet
@@ -38,7 +38,7 @@ test "it takes the plain version's first steps" (columns: Side, rows: Side, seed
 }
 
 // A loose tolerance stops both long before the answer, so they only agree if they take one path.
-test "it stops where the plain version does, with the rows shared among bands" {
+test "the solver stops where the plain version does, with the rows shared among bands" {
   (columns, rows) = each((47, 33), (31, 48), (300, 5))
   (grid, max_direct_nodes) = (Grid { columns, rows }, each(1000, 2000))
   var rng = random.new(1)

@@ -154,7 +154,9 @@ test "a strut that the optimizer made is found if wearing the edges away breaks 
   check_against_gauge(Bracket(design, 1000 + rng.below(1500), 25))
 }
 
-test "so is one between crowded pads and obstacles" (seed: u64) {
+test "a strut between crowded pads and obstacles is found if wearing the edges away breaks it" (
+  seed: u64,
+) {
   set_time_limit(480s)
   var rng = random.new(seed)
   design = any_design(edit rng, 6)
