@@ -46,6 +46,7 @@ It prints a sketch of the bracket, with the wall on the left and the shelf on to
  ██▀████▀▀
   ▀██▀▀
 
+
 Space     220 x 170 mm, as 114 x 88 elements
 Material  26.0% kept, 79 g of 12 mm plywood
 Sag       about 0.097 mm under 25 kg, 220 mm from the wall
